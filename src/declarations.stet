@@ -1,0 +1,87 @@
+// Reads the declarations in a rule's braces, or in a tag's style attribute.
+import ./tokens { Token }
+
+// `values` has more than one item if the property is repeated straight away, as in
+// `color: gray; color: rgba(0, 0, 0, .5)`. The earlier ones are fallbacks for older mail programs,
+// so they win and lose together with the last.
+pub data Declaration { property: Text, values: List<Text>, is_important: Bool = false, at: Size }
+
+// Text that isn't understood, as it was written. If it's open-ended, as with a missing quote or
+// bracket, it may swallow whatever is written after it.
+pub data Unread { text: Text, at: Size, is_open_ended: Bool }
+
+pub type Entry = understood(Declaration) | unread(Unread)
+
+pub fn parse(css: [Token]) -> List<Entry> {
+  var entries = List<Entry>()
+  for part in tokens.split(css, token => token.is_symbol(";")) {
+    if part.is_empty() { continue }
+
+    declaration = parse_declaration(part) else {
+      is_open_ended = part.any(token => token.kind is :broken)
+      entries.push(:unread(Unread { text: tokens.verbatim(part), at: part[0].at, is_open_ended }))
+      continue
+    }
+
+    if edit entries.last() is some(:understood(previous)) and declaration.repeats(previous) {
+      previous.values.append(declaration.values)
+      previous.values.dedup()
+    } else {
+      entries.push(:understood(declaration))
+    }
+  }
+
+  entries
+}
+
+fn Declaration.repeats(self, previous: Declaration) -> Bool {
+  @property == previous.property and @is_important == previous.is_important
+}
+
+fn parse_declaration(css: [Token]) -> Declaration? {
+  colon = try css.find_where(token => token.is_symbol(":"))
+  [name] = tokens.trim(css[..colon]) else return none
+  if name.name() != name.text { return none }
+
+  (value, is_important) = strip_important(tokens.trim(css[colon + 1..]))
+  if not is_plausible_value(value) { return none }
+
+  // Only custom properties are case-sensitive.
+  property = if name.text.starts_with("--") { Text(name.text) } else { name.text.lower_ascii() }
+  Declaration { property, values: [tokens.compact(value)], is_important, at: name.at }
+}
+
+fn strip_important(value: [Token]) -> ([Token], Bool) {
+  if value.find_last_where(token => token.is_symbol("!")) is some(bang)
+      and tokens.trim(value[bang + 1..]) is [word]
+      and word.text.equals_no_case_ascii("important") {
+    return (tokens.trim(value[..bang]), true)
+  }
+
+  (value, false)
+}
+
+// A browser ignores a value that's malformed, so such a value mustn't displace a good one. A colon
+// means that a semicolon is missing, and a backslash is a trick for old browsers, as in `red\9`.
+fn is_plausible_value(value: [Token]) -> Bool {
+  not value.is_empty()
+    and tokens.find_outside(value, token => token.is_symbol(":")) is none
+    and not value.any(token => {
+      token.kind is :broken | :html_marker
+        or token.is_block()
+        or token.is_symbol("!")
+        or (token.kind is :word and token.text.has('\\'))
+    })
+}
+
+pub fn Declaration.css(self) -> Text {
+  suffix = if @is_important { " !important" } else { "" }
+  @values.map(value => "{@property}: {value}{suffix}").join("; ")
+}
+
+pub fn Entry.css(self) -> Text {
+  match self {
+    :understood(declaration) => declaration.css()
+    :unread(unread) => unread.text
+  }
+}
