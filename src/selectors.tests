@@ -1,0 +1,42 @@
+fn read_one(css: Str) -> Selector {
+  parse(tokens.tokenize(css)) else panic("the test's selector is understood")
+}
+
+test "a selector is read into steps" {
+  expect read_one("TD.a/**/.B#c /**/ * > a:Hover>b").steps == [
+    Step { tag: "td", ids: ["c"], classes: ["a", "B"] },
+    Step {},
+    Step { relation: :child, tag: "a", states: ["hover"] },
+    Step { relation: :child, tag: "b" },
+  ]
+}
+
+test "specificity counts identifiers, then classes and states, then tags" {
+  expect read_one("*").specificity() == Specificity {}
+  expect read_one("#a td.b.b > * a:hover").specificity()
+    == Specificity { ids: 1, classes: 3, tags: 2 }
+}
+
+test "one selector that isn't understood spoils its list" {
+  bad = each(
+    "",
+    "> a",
+    "a >",
+    "a > > b",
+    "a + b",
+    "a ~ b",
+    "a[href]",
+    "li:first-child",
+    "a::before",
+    "a:not(.b)",
+    ".2col",
+    "#1",
+    "a.",
+    "a. b",
+    "a/**/b",
+    "a*",
+    "svg|a",
+  )
+  expect parse_list(tokens.tokenize("p, {bad}")) is none
+  expect parse_list(tokens.tokenize("p, a b"))?.size == 2
+}
