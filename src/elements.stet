@@ -1,0 +1,85 @@
+// An element of the newsletter, and the place in the source where its style is written.
+import html
+import html/scan
+
+pub type Site =
+  | attribute(start: Size, end: Size)  // in place of the style attribute that's there
+  | inside_tag(at: Size)               // in a new attribute
+  | missing_tag(at: Size)              // in a new tag, where HTML implies one such as `<tbody>`
+
+// `parent` is a position in the list of all elements, where a parent comes before its children.
+// `style` is the value of the element's own style attribute.
+pub data Element {
+  name: Text,
+  id: Text? = none,
+  classes: List<Text> = [],
+  parent: Size? = none,
+  style: Text? = none,
+  site: Site,
+}
+
+// Replaces the source from `start` to `end`.
+pub data Edit { start: Size, end: Size, text: Text }
+
+const html_spaces = ascii_set(" \t\n\r\u{c}")
+
+// `tag` is the start tag that begins at `at`.
+pub fn from_tag(source: Str, at: Size, tag: html.Tag) -> Element {
+  classes = (tag.get("class") else "").split_in(html_spaces).filter(class => not class.is_empty())
+  Element {
+    name: tag.name,
+    id: tag.get("id"),
+    classes: classes.map(class => Text(class)),
+    style: tag.get("style"),
+    site: find_site(source.bytes, at),
+  }
+}
+
+fn find_site(source: [u8], at: Size) -> Site {
+  var attributes = List<scan.Attribute>()
+  tag = scan.tag(source, at + 1, edit attributes) else panic("the tokenizer found a whole tag here")
+
+  // Text that's added after an unquoted attribute, such as `href=`, could become its value.
+  var insert_at = tag.name_end
+  for attribute in attributes {
+    is_quoted =
+      attribute.value_start > attribute.name_end and source[attribute.value_start - 1] is '"' | '\''
+    end = if is_quoted { attribute.value_end + 1 } else { attribute.value_end }
+    if source[attribute.name_start..attribute.name_end].equals_no_case_ascii("style") {
+      return :attribute(attribute.name_start, end)
+    }
+
+    if is_quoted { insert_at = end }
+  }
+
+  :inside_tag(insert_at)
+}
+
+pub fn Element.at(self) -> Size {
+  match @site {
+    :attribute(at, _) | :inside_tag(at) | :missing_tag(at) => at
+  }
+}
+
+// Returns the edit that gives the element this style in place of its own.
+pub fn Element.restyle(self, style: Str) -> Edit {
+  attribute = "style=\"{style.replace("&", "&amp;").replace("\"", "&quot;")}\""
+  match @site {
+    :attribute(start, end) => Edit { start, end, text: attribute }
+    :inside_tag(at) => Edit { start: at, end: at, text: " {attribute}" }
+    :missing_tag(at) => Edit { start: at, end: at, text: "<{@name} {attribute}>" }
+  }
+}
+
+// The edits mustn't overlap. Insertions at the same place are made in the order that they're given.
+pub fn apply(source: Str, edits: [Edit]) -> Text {
+  var output = "", done = 0
+  for change in edits.sorted_by(change => (change.start, change.end)) {
+    output.add(source[done..change.start])
+    output.add(change.text)
+    done = change.end
+  }
+
+  output.add(source[done..])
+  output
+}
