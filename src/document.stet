@@ -1,0 +1,239 @@
+// Finds a newsletter's elements and style sheets. Elements are nested as a browser nests them, with
+// the tags that HTML lets a writer leave out, because that's the ancestry that a selector sees.
+import html
+import html/editing { Span }
+import ./elements { Element }
+import ./notices { Notice, Problem }
+import ./tags
+
+// A `<style>` element, which is at `start..end`. Its text is at `css_start..css_end`.
+pub data StyleElement { start: Size, css_start: Size, css_end: Size, end: Size, media: Text }
+
+pub data Document {
+  elements: List<Element> = [],
+  sheets: List<StyleElement> = [],
+  notices: List<Notice> = [],
+}
+
+// `position` is the element's place in the document's list.
+data OpenElement { position: Size, name: Text, is_foreign: Bool = false }
+
+type Builder {
+  source: Str,
+  document: Document = Document {},
+  open: List<OpenElement> = [],
+  has_body: Bool = false,
+}
+
+// The html and body elements come first, since the head's elements aren't listed.
+const root = 0
+const body = 1
+
+pub fn parse(source: Str) -> Document {
+  var builder = Builder { source }, template_depth = 0
+  spans = editing.spans_of(source)
+  for index, span in spans {
+    // A template's contents aren't part of the document.
+    if span.is_start_tag("template") { template_depth += 1 }
+    if template_depth > 0 {
+      if span.is_end_tag("template") { template_depth -= 1 }
+      continue
+    }
+
+    match span.token {
+      :start(tag) => {
+        builder.look_for_sheet(tag, spans[index..])
+        builder.start_tag(tag, span.lo)
+      }
+      :end(name) => builder.end_tag(name, span.lo)
+      :text(_) => {
+        is_metadata = spans.get(index - 1)?.token is some(:start(tag))
+          and tags.metadata.has(tag.name)
+          and tag.name != "head"
+          and not html.is_void(tag.name)
+        if not is_metadata and not source[span.lo..span.hi].is_blank() {
+          builder.begin_body(span.lo)
+        }
+      }
+      :comment(_) => {}
+    }
+  }
+
+  builder.document
+}
+
+// `spans` begins with `tag`.
+fn Builder.look_for_sheet(edit self, tag: html.Tag, spans: [Span]) {
+  start = spans[0].lo
+  css_start = spans[0].hi
+  if tag.name == "link" and (tag.get("rel") else "").lower_ascii().words().has("stylesheet") {
+    @report(start, :linked_sheet, @source[start..css_start])
+  }
+
+  if tag.name != "style" { return }
+
+  is_css = (tag.get("type") else "").lower_ascii() is "" | "text/css"
+  if is_css
+      and not tag.foreign
+      and spans.first_where(span => span.is_end_tag("style")) is some(last) {
+    media = tag.get("media") else ""
+    @document.sheets.push(StyleElement { start, css_start, css_end: last.lo, end: last.hi, media })
+  } else {
+    @report(start, :skipped_sheet, @source[start..css_start])
+  }
+}
+
+fn Builder.report(edit self, at: Size, problem: Problem, subject: Str) {
+  @document.notices.push(Notice { at, problem, subject })
+}
+
+fn Builder.begin_root(edit self, at: Size) {
+  if @open.is_empty() { @add_implied("html", at) }
+}
+
+fn Builder.begin_body(edit self, at: Size) {
+  if @has_body { return }
+  @begin_root(at)
+  @add_implied("body", at)
+  @has_body = true
+}
+
+fn Builder.start_tag(edit self, tag: html.Tag, at: Size) {
+  element = elements.from_tag(@source, at, tag)
+  @begin_root(at)
+  if not tag.foreign {
+    if tag.name == "html" { return @merge(root, element) }
+    if tags.metadata.has(tag.name) or (tag.name == "noscript" and not @has_body) { return }
+
+    @begin_body(at)
+    if tag.name == "body" { return @merge(body, element) }
+
+    while @current().is_foreign and not html.is_integration_tag(@current().name) { _ = @open.pop() }
+    if tags.table_parents(tag.name).is_empty() {
+      @close_before(tag.name)
+    } else {
+      // A browser ignores a cell or a row that's outside any table.
+      table_at = @open.find_last_where(each => each.name == "table") else return
+      @enter_parent_of(tag.name, table_at, at)
+    }
+  }
+
+  is_foreign = tag.foreign or tag.name is "svg" | "math"
+  @add(element, is_foreign)
+  is_empty = if is_foreign { tag.is_self_closing } else { html.is_void(tag.name) }
+  if is_empty { _ = @open.pop() }
+}
+
+// An `<html>` or `<body>` tag adds to the one element of that name whichever attributes it lacks.
+fn Builder.merge(edit self, position: Size, from_tag: Element) {
+  edit element = @document.elements[position]
+  if element.id is none { element.id = from_tag.id }
+  if element.classes.is_empty() { element.classes = from_tag.classes }
+  if element.site is :missing_tag(_) or (element.style is none and from_tag.style is not none) {
+    element.style = from_tag.style
+    element.site = from_tag.site
+  }
+}
+
+fn Builder.current(self) -> read OpenElement { @open[@open.size - 1] }
+
+fn Builder.add_implied(edit self, name: Str, at: Size) {
+  @add(Element { name, site: :missing_tag(at) }, is_foreign: false)
+}
+
+fn Builder.add(edit self, take element: Element, is_foreign: Bool) {
+  element.parent = @parent_for(element.name)
+  @open.push(OpenElement { position: @document.elements.size, name: element.name, is_foreign })
+  @document.elements.push(element)
+}
+
+fn Builder.parent_for(self, name: Str) -> Size? {
+  current = try @open.last()
+  if tags.table_frame.has(current.name)
+      and tags.table_parents(name).is_empty()
+      and @open.last_where(each => each.name == "table") is some(table) {
+    return @document.elements[table.position].parent
+  }
+
+  current.position
+}
+
+// Closes or implies elements until the current one can hold this part of a table.
+fn Builder.enter_parent_of(edit self, name: Str, table_at: Size, at: Size) {
+  parents = tags.table_parents(name)
+  if @open[table_at..].find_last_where(each => parents.has(each.name)) is some(offset) {
+    @open.truncate(table_at + offset + 1)
+  } else {
+    @enter_parent_of(parents[0], table_at, at)
+    @add_implied(parents[0], at)
+  }
+}
+
+// Closes the elements that a start tag ends, as `<li>` ends the item before it.
+fn Builder.close_before(edit self, name: Str) {
+  match name {
+    "li" => _ = @close(each => each == "li", each => holds_items(each))
+    "dd" | "dt" => _ = @close(each => each is "dd" | "dt", each => holds_items(each))
+    "a" | "button" | "option" => _ = @close(each => each == name, each => tags.scopes.has(each))
+    "table" => _ = @close(each => each == "table", each => tags.scopes.has(each))
+    else => {}
+  }
+
+  if tags.blocks.has(name) { _ = @close_paragraph() }
+  if tags.is_heading(name) and tags.is_heading(@current().name) { _ = @open.pop() }
+}
+
+fn holds_items(name: Str) -> Bool {
+  tags.special.has(name) and name is not "address" | "div" | "p"
+}
+
+fn Builder.close_paragraph(edit self) -> Bool {
+  @close(each => each == "p", each => each == "button" or tags.scopes.has(each))
+}
+
+fn Builder.end_tag(edit self, name: Str, at: Size) {
+  if not @has_body or name is "html" | "body" { return }
+
+  if name == "p" {
+    // A browser makes an empty paragraph of a stray `</p>`, and its margins show.
+    if not @close_paragraph() {
+      @add_implied("p", at)
+      _ = @open.pop()
+    }
+  } else if name == "table" or not tags.table_parents(name).is_empty() {
+    if @find_open(each => each == name, each => each == "table") is some(depth) {
+      @open.truncate(depth)
+    }
+  } else if tags.is_heading(name) {
+    _ = @close(each => tags.is_heading(each), each => tags.scopes.has(each))
+  } else if name == "li" {
+    _ = @close(each => each == name, each => each is "ol" | "ul" or tags.scopes.has(each))
+  } else if tags.special.has(name) or tags.formatting.has(name) {
+    _ = @close(each => each == name, each => tags.scopes.has(each))
+  } else {
+    _ = @close(each => each == name, each => tags.special.has(each))
+  }
+}
+
+// Returns the depth of the innermost open target, unless a barrier is open inside it.
+fn Builder.find_open(self, is_target: fn(Str) -> Bool, is_barrier: fn(Str) -> Bool) -> Size? {
+  depth = try @open.find_last_where(each => is_target(each.name) or is_barrier(each.name))
+  if is_target(@open[depth].name) { depth } else { none }
+}
+
+// Closes what `find_open` finds, and returns false if it finds nothing. Where formatting overlaps
+// another element, as in `<b><p></b></p>`, a browser makes copies of it, which have no tags of
+// their own to write on. So that's reported, and not imitated.
+fn Builder.close(edit self, is_target: fn(Str) -> Bool, is_barrier: fn(Str) -> Bool) -> Bool {
+  depth = @find_open(is_target, is_barrier) else return false
+  is_cut_short = tags.formatting.has(@open[depth].name)
+    and @open[depth..].any(each => tags.special.has(each.name))
+  closed = if is_cut_short { List.filled(1, @open.remove(depth)) } else { @open.split_off(depth) }
+  for index, each in closed {
+    if tags.formatting.has(each.name) and (is_cut_short or index > 0) {
+      @report(@document.elements[each.position].at(), :misnested, "<{each.name}>")
+    }
+  }
+
+  true
+}

@@ -1,0 +1,92 @@
+// Shows the elements inside one, as in `p(b i)`. An element that has no tag begins with a plus.
+fn children(document: Document, parent: Size?) -> Text {
+  var shown = List<Text>()
+  for position, element in document.elements {
+    if element.parent != parent { continue }
+    mark = if element.site is :missing_tag(_) { "+" } else { "" }
+    inside = children(document, position)
+    shown.push(mark + element.name + if inside.is_empty() { "" } else { "({inside})" })
+  }
+
+  shown.join(" ")
+}
+
+fn outline(source: Str) -> Text { children(parse(source), body) }
+fn problems(source: Str) -> List<Problem> { parse(source).notices.map(notice => notice.problem) }
+
+test "html and body are there, with or without their tags" {
+  expect children(parse("<!doctype html><html><head><title>a</title></head><body><p>"), none)
+    == "html(body(p))"
+  expect children(parse("<style>a</style> <p>"), none) == "+html(+body(p))"
+  expect parse("<title>a</title><meta>b").elements[body].site == :missing_tag(22)
+  expect parse("").elements.is_empty()
+}
+
+test "a late body tag gives its attributes to the body" {
+  expect parse("hi<body class=a><body class=b style=c>").elements[body]
+    == Element { name: "body", classes: ["a"], parent: root, style: "c", site: :attribute(30, 37) }
+}
+
+test "end tags may be left out" {
+  expect outline("<p>a<br><p>b<div><img></div>") == "p(br) p div(img)"
+  expect outline("<ul><li><p>a<li><ul><li>b</ul><li></ul><hr>") == "ul(li(p) li(ul(li)) li) hr"
+  expect outline("<dl><dt>a<dd>b<dt>c</dl><h1>a<h2>b</h1><a>a<a>b") == "dl(dt dd dt) h1 h2 a a"
+}
+
+test "a table has its implied parts" {
+  expect outline("<table><col><td>a<td><b>b<tr><th><table><tr><td></table><i></table><p>")
+    == "table(+colgroup(col) +tbody(+tr(td td(b)) tr(th(table(+tbody(tr(td))) i)))) p"
+  expect outline("<table><thead><tr><td><tbody><tr></table>") == "table(thead(tr(td)) tbody(tr))"
+}
+
+test "stray tags are treated as a browser treats them" {
+  expect outline("<div><table><td></div><b></b></table></div>") == "div(table(+tbody(+tr(td(b)))))"
+  expect outline("<table><div><b></b></div><tr></table>") == "table(+tbody(tr)) div(b)"
+  expect outline("<p><div></div></p><td><span/><i>") == "p div +p span(i)"
+  expect outline("<span><div></span><b>") == "span(div(b))"
+}
+
+test "comments, scripts and templates hold no elements, and SVG closes its own tags" {
+  expect outline("<!--[if mso]><table><![endif]--><script><b></script><template><i></template><p>")
+    == "p"
+  expect outline("<svg><path/><g><path/></g></svg><svg/><svg><g><p>")
+    == "svg(path g(path)) svg svg(g) p"
+}
+
+test "overlapping formatting is reported" {
+  expect problems(each("<b><p></b></p>", "<p><b></p>", "<b><i></b></i>")) == [:misnested]
+  expect problems("<p><b></b></p><table><td><b></td></table>").is_empty()
+}
+
+test "sheets are found, and the ones that can't be inlined are reported" {
+  expect parse("<p><style media=print>a</style>").sheets
+    == [StyleElement { start: 3, css_start: 22, css_end: 23, end: 31, media: "print" }]
+  expect problems("<link rel=Stylesheet href=a.css><link rel=icon>") == [:linked_sheet]
+  expect problems(each("<style type=text/less></style>", "<svg><style></style>", "<style>a"))
+    == [:skipped_sheet]
+}
+
+type Name =
+  | a
+  | b
+  | body
+  | col
+  | div
+  | html
+  | li
+  | p
+  | span
+  | style
+  | svg
+  | table
+  | tbody
+  | td
+  | template
+  | tr
+
+test "in any soup of tags, a parent comes before its children" (soup: List<(Name, Bool)>) {
+  source = soup.map(((name, is_end)) => if is_end { "</{name.name}>" } else { "<{name.name}>" })
+  for position, element in parse(source.join("")).elements {
+    expect if element.parent is some(parent) { parent < position } else { position == root }
+  }
+}
