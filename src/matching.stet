@@ -1,0 +1,103 @@
+// Finds the elements that a selector chooses. A state such as `:hover` is taken to hold, so for a
+// selector that has one, these are the elements that it may choose.
+import ./elements { Element }
+import ./selectors { Selector, Step }
+
+spec fn meets(element: Element, step: Step) -> Bool {
+  (step.tag is none or step.tag == element.name)
+    and (every id in step.ids { element.id == id })
+    and (every class in step.classes { element.classes.has(class) })
+}
+
+spec fn is_ancestor(tree: [Element], ancestor: Int, position: Int) -> Bool {
+  claim if result { 0 <= ancestor < position }
+  decreases position
+
+  0 <= position < tree.size
+    and tree[position].parent is some(parent)
+    and parent < position
+    and (parent == ancestor or is_ancestor(tree, ancestor, parent))
+}
+
+// What a selector means, as CSS defines it. This is about its first `count` steps.
+spec fn selects(tree: [Element], steps: [Step], count: Int, position: Int) -> Bool {
+  decreases count
+
+  if not (0 <= position < tree.size and 1 <= count <= steps.size) { return false }
+  if not meets(tree[position], steps[count - 1]) { return false }
+  if count == 1 { return true }
+
+  match steps[count - 1].relation {
+    :child => tree[position].parent is some(parent) and selects(tree, steps, count - 1, parent)
+    :descendant => any other in 0..position {
+      is_ancestor(tree, other, position) and selects(tree, steps, count - 1, other)
+    }
+  }
+}
+
+// Returns whether each element is chosen. It takes one pass for each step, and never backtracks, so
+// deep nesting can't make it slow.
+pub fn chosen_by(selector: Selector, tree: [Element]) -> List<Bool> {
+  claim result.size == tree.size
+  claim every position in 0..tree.size {
+    result[position] == selects(tree, selector.steps, selector.steps.size, position)
+  }
+
+  var chosen = tree.map(element => fits(element, selector.steps[0]))
+  for count in 1..selector.steps.size {
+    invariant chosen.size == tree.size
+    invariant every position in 0..tree.size {
+      chosen[position] == selects(tree, selector.steps, count, position)
+    }
+
+    step = selector.steps[count]
+    related = match step.relation {
+      :child => children_of(chosen, tree)
+      :descendant => descendants_of(chosen, tree)
+    }
+
+    chosen = List.filled_by(tree.size, position => related[position] and fits(tree[position], step))
+  }
+
+  chosen
+}
+
+fn fits(element: Element, step: Step) -> Bool {
+  claim result == meets(element, step)
+
+  if step.tag is some(tag) and tag != element.name { return false }
+  step.ids.all(id => element.id == id) and step.classes.all(class => element.classes.has(class))
+}
+
+fn children_of(chosen: [Bool], tree: [Element]) -> List<Bool> {
+  tree.map(element => element.parent is some(parent) and chosen[parent])
+}
+
+fn descendants_of(chosen: [Bool], tree: [Element]) -> List<Bool> {
+  require chosen.size == tree.size
+  claim result.size == tree.size
+  claim every position in 0..tree.size {
+    result[position]
+      == any other in 0..position { is_ancestor(tree, other, position) and chosen[other] }
+  }
+
+  var inside = List<Bool>()
+  for position, element in tree {
+    invariant inside.size == position
+    invariant every done in 0..position {
+      inside[done] == any other in 0..done { is_ancestor(tree, other, done) and chosen[other] }
+    }
+
+    // An element's ancestors are its parent and its parent's ancestors.
+    prove if element.parent is some(parent) and parent < position {
+      is_ancestor(tree, parent, position) and every other in 0..position {
+        is_ancestor(tree, other, position)
+          == (other == parent or (other < parent and is_ancestor(tree, other, parent)))
+      }
+    }
+
+    inside.push(element.parent is some(parent) and (inside[parent] or chosen[parent]))
+  }
+
+  inside
+}
