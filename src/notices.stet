@@ -1,10 +1,20 @@
 // What the writer of the newsletter is told about. None of these stops the work.
+import ./declarations { Entry }
 
-pub table Problem | message: Str {
-  misnested       | "this tag isn't closed where it should be, so rules may miss what follows it"
-  linked_sheet    | "a sheet in another file isn't inlined"
-  skipped_sheet   | "this sheet isn't inlined, and is kept as it is"
+pub table Problem    | message: Str {
+  unread_rule        | "this rule isn't understood, and is kept in the sheet"
+  unread_declaration | "this declaration isn't understood, and is kept as it is"
+  misnested          | "this tag isn't closed where it should be, so rules may miss what follows it"
+  linked_sheet       | "a sheet in another file isn't inlined"
+  skipped_sheet      | "this sheet isn't inlined, and is kept as it is"
 }
 
 // `at` is an offset in the newsletter, and `subject` is the text that the notice is about.
 pub data Notice { at: Size, problem: Problem, subject: Text }
+
+pub fn about_unread(entries: [Entry]) -> List<Notice> {
+  entries.filter_map(entry => {
+    :unread(unread) = entry else return none
+    Notice { at: unread.at, problem: :unread_declaration, subject: unread.text }
+  })
+}

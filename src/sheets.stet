@@ -1,0 +1,118 @@
+// Reads a style sheet into rules, and writes what remains of one.
+import ./declarations { Entry }
+import ./notices { Notice, Problem }
+import ./selectors { Selector }
+import ./tokens { Token }
+
+// `condition` has the media queries and the like that the rule is under, or is empty if it always
+// applies.
+pub data Rule { selectors: List<Selector>, entries: List<Entry>, condition: Text, at: Size }
+
+// A sheet is a flat list, in which the rules of an `@media` come between its start and its end.
+pub type Item = rule(Rule) | group_start(Text) | group_end | verbatim(Text)
+
+pub data Sheet { items: List<Item> = [], notices: List<Notice> = [] }
+
+type Treatment = group | keep | link | unknown
+
+table treatment_of(at_rule: Str) -> Treatment {
+  "media" or "supports" or "container" => :group
+  "charset" or "font-face" or "page" or "keyframes" or "-webkit-keyframes" => :keep
+  "import"                             => :link
+  else                                 => :unknown
+}
+
+// `offset` is where `css` begins in the newsletter, and `media` is its element's media attribute.
+pub fn parse(css: Str, offset: Size, media: Str) -> Sheet {
+  always_applies = media.trim().lower_ascii() is "" | "all" | "screen"
+  var conditions: List<Text> = if always_applies { [] } else { ["@media {media}"] }
+  var sheet = Sheet {}, at = 0
+  all = tokens.tokenize(css, offset)
+  while all.get(at) is some(token) {
+    if token.is_blank() or token.kind is :html_marker {
+      at += 1
+    } else if token.kind is :close {
+      sheet.items.push(:group_end)
+      _ = conditions.pop()
+      at += 1
+    } else {
+      at += sheet.read_item(all[at..], edit conditions)
+    }
+  }
+
+  sheet
+}
+
+// Reads the item that `css` begins with, and returns how many tokens that took.
+fn Sheet.read_item(edit self, css: [Token], edit conditions: List<Text>) -> Size {
+  at_rule = if css[0].is_symbol("@") { css.get(1)?.name()?.lower_ascii() } else { none }
+  stop = tokens.find_outside(css, token => {
+    token.is_block() or token.kind is :close or (at_rule is not none and token.is_symbol(";"))
+  }) else css.size
+
+  prelude = tokens.trim(css[..stop])
+  is_complete = stop < css.size and css[stop].kind is not :close
+  end = if is_complete { stop + css[stop].extent } else { stop }
+  whole = css[..end]
+
+  if not is_complete {
+    @keep(whole, :unread_rule)
+  } else if at_rule is some(name) {
+    match treatment_of(name) {
+      :group if css[stop].is_block() => {
+        conditions.push(tokens.compact(prelude))
+        @items.push(:group_start(tokens.compact(prelude)))
+        return stop + 1
+      }
+      :keep => @keep(whole, none)
+      :link => @keep(whole, :linked_sheet)
+      :group | :unknown => @keep(whole, :unread_rule)
+    }
+  } else if selectors.parse_list(prelude) is some(list) {
+    entries = declarations.parse(css[stop + 1..end - 1])
+    @notices.append(notices.about_unread(entries))
+    @items.push(:rule(Rule {
+      selectors: list,
+      entries,
+      condition: conditions.join(" "),
+      at: css[0].at,
+    }))
+  } else {
+    @keep(whole, :unread_rule)
+  }
+
+  end
+}
+
+fn Sheet.keep(edit self, css: [Token], problem: Problem?) {
+  text = tokens.verbatim(tokens.trim(css))
+  if problem is some(reason) {
+    @notices.push(Notice { at: css[0].at, problem: reason, subject: text })
+  }
+
+  @items.push(:verbatim(text))
+}
+
+// Returns the text of a `<style>` element that holds these items, each on a line of its own.
+pub fn render(items: [Item], line_break: Str) -> Text {
+  var css = Text(line_break), depth = 0
+  for item in items {
+    if item is :group_end { depth -= 1 }
+    line = match item {
+      :rule(rule) => rule.css()
+      :group_start(prelude) => "{prelude} \{"
+      :group_end => "}"
+      :verbatim(text) => text
+    }
+
+    css.add("{if depth > 0 { "  " } else { "" }}{line}{line_break}")
+    if item is :group_start(_) { depth += 1 }
+  }
+
+  css
+}
+
+fn Rule.css(self) -> Text {
+  prelude = @selectors.map(selector => selector.text).join(", ")
+  "{prelude} \{ {@entries.map(entry => entry.css()).join("; ")} }"
+}
