@@ -1,0 +1,58 @@
+// Which properties compete with each other. A longhand, such as `margin-top`, sets one thing, and a
+// shorthand sets several. Two declarations compete if they have a longhand in common.
+
+pub const sides: List<Text> = ["top", "right", "bottom", "left"]
+pub const border_aspects: List<Text> = ["width", "style", "color"]
+
+// Returns the longhands that a property sets. A property that isn't a known shorthand sets itself.
+pub fn longhands(property: Str) -> List<Text> { shorthands.get(property) else [property] }
+
+const shorthands = list_shorthands()
+
+fn list_shorthands() -> Map<Text, List<Text>> {
+  var all = Map<Text, List<Text>>()
+  for box in ["margin", "padding"] { all[box] = sides.map(side => "{box}-{side}") }
+  for side in sides {
+    all["border-{side}"] = border_aspects.map(aspect => "border-{side}-{aspect}")
+  }
+
+  for aspect in border_aspects {
+    all["border-{aspect}"] = sides.map(side => "border-{side}-{aspect}")
+  }
+
+  all["border"] = sides.flat_map(side => border_aspects.map(aspect => "border-{side}-{aspect}"))
+  all["border-radius"] =
+    ["top-left", "top-right", "bottom-right", "bottom-left"].map(corner => "border-{corner}-radius")
+  all["inset"] = sides
+  all["gap"] = ["row-gap", "column-gap"]
+  all["word-wrap"] = ["overflow-wrap"]
+  all["flex-flow"] = ["flex-direction", "flex-wrap"]
+  all["background-position"] = ["background-position-x", "background-position-y"]
+
+  for (shorthand, endings) in [
+    (
+      "animation",
+      "name duration timing-function delay iteration-count direction fill-mode play-state",
+    ),
+    ("background", "color image repeat attachment position-x position-y size origin clip"),
+    ("flex", "grow shrink basis"),
+    ("font", "style variant weight stretch size family"),
+    ("list-style", "type position image"),
+    ("outline", "width style color"),
+    ("overflow", "x y"),
+    ("text-decoration", "line style color thickness"),
+    ("transition", "property duration timing-function delay"),
+  ] {
+    all[shorthand] = endings.words().map(ending => "{shorthand}-{ending}")
+  }
+
+  all["font"].push("line-height")
+  all
+}
+
+test "a shorthand sets its longhands, and not everything that's named like them" {
+  expect longhands("color") == ["color"]
+  expect longhands("border-top") == ["border-top-width", "border-top-style", "border-top-color"]
+  expect longhands("border").size == 12 and not longhands("border").has("border-collapse")
+  expect longhands("font").has("line-height")
+}
