@@ -1,0 +1,29 @@
+// Returns the style of an element that has `own`, and is chosen by one very specific rule.
+fn style(rule: Str, own: Str = "") -> Text {
+  from_sheet = declarations.parse(tokens.tokenize(rule))
+    .filter_map(entry => from_rule(entry, Specificity { ids: 9 }))
+  from_tag = declarations.parse(tokens.tokenize(own)).map(entry => from_attribute(entry))
+  attribute_text(winners(from_sheet + from_tag))
+}
+
+test "the tag's own style beats a rule, unless only the rule is important" {
+  expect style("color: red; top: 0", own: "color: blue") == "top: 0; color: blue"
+  expect style("color: red !important", own: "color: blue") == "color: red !important"
+  expect style("color: red !important", own: "color: blue !important") == "color: blue !important"
+}
+
+test "a shorthand comes before what overrides part of it, and displaces what it overrides" {
+  expect style("line-height: 2 !important; font-size: 9px; font: 12px serif")
+    == "font: 12px serif; line-height: 2 !important"
+}
+
+test "the tag's own text that isn't understood is kept, and swallows nothing new" {
+  expect style("top: 0", own: "*zoom: 1; left: 0") == "top: 0; *zoom: 1; left: 0"
+  expect style("top: 0 !important", own: "left: 0 !important; font: 'A")
+    == "top: 0 !important; left: 0 !important; font: 'A"
+}
+
+test "strings get single quotes where that's safe" {
+  expect style(`font-family: "A B", "O'Neil", "a\"b", 'c"d"'`)
+    == `font-family: 'A B', "O'Neil", "a\"b", 'c"d"'`
+}
