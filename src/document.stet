@@ -7,7 +7,15 @@ import ./notices { Notice, Problem }
 import ./tags
 
 // A `<style>` element, which is at `start..end`. Its text is at `css_start..css_end`.
-pub data StyleElement { start: Size, css_start: Size, css_end: Size, end: Size, media: Text }
+// It's removable if the text on either side of it would mean the same without it.
+pub data StyleElement {
+  start: Size,
+  css_start: Size,
+  css_end: Size,
+  end: Size,
+  media: Text,
+  is_removable: Bool,
+}
 
 pub data Document {
   elements: List<Element> = [],
@@ -77,10 +85,24 @@ fn Builder.look_for_sheet(edit self, tag: html.Tag, spans: [Span]) {
       and not tag.foreign
       and spans.first_where(span => span.is_end_tag("style")) is some(last) {
     media = tag.get("media") else ""
-    @document.sheets.push(StyleElement { start, css_start, css_end: last.lo, end: last.hi, media })
+    @document.sheets.push(StyleElement {
+      start,
+      css_start,
+      css_end: last.lo,
+      end: last.hi,
+      media,
+      is_removable: @is_break_in_text(start),
+    })
   } else {
     @report(start, :skipped_sheet, @source[start..css_start])
   }
+}
+
+// Taking an element out of `&am<style></style>p;` would change the text. So would taking one from
+// the start of a `<pre>`, which ignores a line break there.
+fn Builder.is_break_in_text(self, at: Size) -> Bool {
+  (at == 0 or @source[at - 1] is '>' | ' ' | '\t' | '\n')
+    and not @open.any(each => each.name is "pre" | "listing")
 }
 
 fn Builder.report(edit self, at: Size, problem: Problem, subject: Str) {

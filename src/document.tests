@@ -59,8 +59,16 @@ test "overlapping formatting is reported" {
 }
 
 test "sheets are found, and the ones that can't be inlined are reported" {
-  expect parse("<p><style media=print>a</style>").sheets
-    == [StyleElement { start: 3, css_start: 22, css_end: 23, end: 31, media: "print" }]
+  expect parse("<p><style media=print>a</style>").sheets == [
+    StyleElement {
+      start: 3,
+      css_start: 22,
+      css_end: 23,
+      end: 31,
+      media: "print",
+      is_removable: true,
+    },
+  ]
   expect problems("<link rel=Stylesheet href=a.css><link rel=icon>") == [:linked_sheet]
   expect problems(each("<style type=text/less></style>", "<svg><style></style>", "<style>a"))
     == [:skipped_sheet]

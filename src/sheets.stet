@@ -13,6 +13,10 @@ pub type Item = rule(Rule) | group_start(Text) | group_end | verbatim(Text)
 
 pub data Sheet { items: List<Item> = [], notices: List<Notice> = [] }
 
+pub fn Sheet.rules(self) -> List<Rule> {
+  @items.filter_map(item => if item is :rule(rule) { rule } else { none })
+}
+
 type Treatment = group | keep | link | unknown
 
 table treatment_of(at_rule: Str) -> Treatment {
@@ -112,7 +116,7 @@ pub fn render(items: [Item], line_break: Str) -> Text {
   css
 }
 
-fn Rule.css(self) -> Text {
+pub fn Rule.css(self) -> Text {
   prelude = @selectors.map(selector => selector.text).join(", ")
   "{prelude} \{ {@entries.map(entry => entry.css()).join("; ")} }"
 }

@@ -1,0 +1,123 @@
+// Moves a newsletter's style sheets onto its tags. The result is the source with a few edits, so
+// everything else stays exactly as it was written.
+import ./declarations
+import ./document { StyleElement }
+import ./elements { Edit, Element }
+import ./matching
+import ./notices { Notice }
+import ./selectors { Selector, Specificity }
+import ./sheets { Item, Rule }
+import ./styles { Ranked }
+import ./tokens
+
+// The notices are in the order of the source.
+pub data Outcome { html: Text, notices: List<Notice> }
+
+// A rule that applies to an element. `rule` is its position among the rules of all the sheets.
+data Match { rule: Size, specificity: Specificity }
+
+// `by_element` has each element's matches, and `used` has the selectors that choose any element.
+data Matches { by_element: List<List<Match>>, used: Set<Text> }
+
+pub fn inline_styles(source: Str, keep_unused: Bool = false) -> Outcome {
+  page = document.parse(source)
+  all_sheets = page.sheets.map(place => {
+    sheets.parse(source[place.css_start..place.css_end], place.css_start, place.media)
+  })
+
+  rules = all_sheets.flat_map(sheet => sheet.rules())
+  matches = find_matches(rules, page.elements)
+
+  var edits = List<Edit>(), found = page.notices + all_sheets.flat_map(sheet => sheet.notices)
+  for position, element in page.elements {
+    own = declarations.parse(tokens.tokenize(element.style else ""))
+    found.append(notices.about_unread(own).map(notice => Notice { ..notice, at: element.at() }))
+
+    from_sheets = matches.by_element[position].flat_map(each => ranked(rules[each.rule], each))
+    style = styles.winners(from_sheets + own.map(entry => styles.from_attribute(entry)))
+    if style.any(each => not each.rank.is_inline) {
+      edits.push(element.restyle(styles.attribute_text(style)))
+    }
+  }
+
+  for index, sheet in all_sheets {
+    remaining = sheet.items.flat_map(item => remainder(item, matches.used, keep_unused))
+    if remaining != sheet.items { edits.push(rewrite(source, page.sheets[index], remaining)) }
+  }
+
+  if not keep_unused {
+    found.append(rules.filter_map(rule => notice_if_unused(rule, matches.used)))
+  }
+
+  Outcome { html: elements.apply(source, edits), notices: found.sorted_by(notice => notice.at) }
+}
+
+// Whether the rule, as far as this selector goes, depends on the screen or on what the reader does.
+fn is_conditional(rule: Rule, selector: Selector) -> Bool {
+  not rule.condition.is_empty() or selector.has_state()
+}
+
+fn find_matches(rules: [Rule], tree: [Element]) -> Matches {
+  var by_element = List.filled(tree.size, List<Match>()), used = Set<Text>()
+  for index, rule in rules {
+    for selector in rule.selectors {
+      if is_conditional(rule, selector) { continue }
+
+      found = Match { rule: index, specificity: selector.specificity() }
+      for position, is_chosen in matching.chosen_by(selector, tree) {
+        if not is_chosen { continue }
+        used.add(selector.text)
+
+        // Two equally specific selectors of one rule would tie, and both would be written.
+        edit list = by_element[position]
+        if not list[list.partition_point(each => each.rule < index)..].has(found) {
+          list.push(found)
+        }
+      }
+    }
+  }
+
+  Matches { by_element, used }
+}
+
+fn ranked(rule: Rule, found: Match) -> List<Ranked> {
+  rule.entries.filter_map(entry => styles.from_rule(entry, found.specificity))
+}
+
+// Returns what stays in the sheet. A rule such as `a, a:hover` is split between the tags and the
+// sheet, and so is one that has a declaration that isn't understood.
+fn remainder(item: Item, used: Set<Text>, keep_unused: Bool) -> List<Item> {
+  :rule(rule) = item else return [item]
+
+  var staying = List<Selector>(), leaving = List<Selector>()
+  for selector in rule.selectors {
+    stays = is_conditional(rule, selector) or (keep_unused and not used.has(selector.text))
+    if stays { staying.push(selector) } else { leaving.push(selector) }
+  }
+
+  var items = List<Item>()
+  if not staying.is_empty() { items.push(:rule(Rule { ..rule, selectors: staying })) }
+
+  unread = rule.entries.filter(entry => entry is :unread(_))
+  if not leaving.is_empty() and not unread.is_empty() {
+    items.push(:rule(Rule { ..rule, selectors: leaving, entries: unread }))
+  }
+
+  items
+}
+
+fn notice_if_unused(rule: Rule, used: Set<Text>) -> Notice? {
+  if rule.entries.all(entry => entry is :unread(_)) { return none }
+  if rule.selectors.any(each => is_conditional(rule, each) or used.has(each.text)) { return none }
+
+  Notice { at: rule.at, problem: :unused_rule, subject: rule.css() }
+}
+
+fn rewrite(source: Str, place: StyleElement, remaining: [Item]) -> Edit {
+  if remaining.is_empty() and place.is_removable {
+    return Edit { start: place.start, end: place.end, text: "" }
+  }
+
+  line_break = if source[place.css_start..place.css_end].contains("\r\n") { "\r\n" } else { "\n" }
+  Edit { start: place.css_start, end: place.css_end, text: sheets.render(remaining, line_break) }
+}

@@ -1,0 +1,76 @@
+import ./notices { Problem }
+
+fn inlined(css: Str, body: Str) -> Text { inline_styles("<style>{css}</style>{body}").html }
+
+fn problems(css: Str, body: Str) -> List<Problem> {
+  inline_styles("<style>{css}</style>{body}").notices.map(notice => notice.problem)
+}
+
+test "the winner is chosen by importance, then specificity, then order" {
+  tag = "<p id=a class=b>"
+  expect inlined(`p{top:1} p{top:2}`, tag) == `<p style="top: 2" id=a class=b>`
+  expect inlined(`#a{top:1} p.b.b{top:2}`, tag) == `<p style="top: 1" id=a class=b>`
+  expect inlined(`*{top:1!important} #a{top:2}`, tag)
+    .ends_with(`<p style="top: 1 !important" id=a class=b>`)
+}
+
+test "a rule counts once, as its most specific selector that matches" {
+  expect inlined(`p, #a, #z, #a {top:1} .b{top:2}`, "<p id=a class=b>")
+    == `<p style="top: 1" id=a class=b>`
+  expect inlined(`p, #z {top:1} .b{top:2}`, "<p class=b>") == `<p style="top: 2" class=b>`
+}
+
+test "a later sheet beats an earlier one, wherever it is" {
+  expect inlined(`p{top:1}`, `<p>a</p><style>p{top:2}</style>`) == `<p style="top: 2">a</p>`
+}
+
+test "a tag that gains nothing is left exactly as it was" {
+  body = `<P STYLE='TOP:2;' >a &amp b</p><!-- <p> --><b style=top:1;top:2>`
+  expect inlined(`p{top:1}`, body) == body
+}
+
+test "an element with no tag gets one, and the head gets no styles" {
+  expect inlined(`tbody, tr {top:1}`, "<table><td>a</table>")
+    == `<table><tbody style="top: 1"><tr style="top: 1"><td>a</table>`
+  expect inlined(`*{top:1}`, "<title>a</title>b")
+    == `<html style="top: 1"><title>a</title><body style="top: 1">b`
+}
+
+test "rules for screen width and hovering stay in the sheet" {
+  css = `a, a:hover {top:1} @media (max-width:600px) { a, .none {left:1} }`
+  expect inlined(css, "<a>") == """
+    <style>
+    a:hover \{ top: 1 }
+    @media (max-width:600px) \{
+      a, .none \{ left: 1 }
+    }
+    </style><a style="top: 1">
+    """
+  expect problems(css, "<a>").is_empty()
+
+  for_print = `<style media=print>a{top:1}</style><a>`
+  expect inline_styles(for_print).html == for_print
+}
+
+test "what isn't understood is kept and reported, and the rest is inlined" {
+  css = `p + p{top:1} p{left:1; color red}`
+  expect inlined(css, "<p>")
+    == "<style>\np + p\{top:1}\np \{ color red }\n</style><p style=\"left: 1\">"
+  expect problems(css, "<p style=oops>") == [:unread_rule, :unread_declaration, :unread_declaration]
+}
+
+test "a rule that matches nothing is dropped and reported, or else kept on request" {
+  source = `<style>#outlook a, p {top:1} .old {top:2}</style><p>`
+  expect inline_styles(source).html == `<p style="top: 1">`
+  expect inline_styles(source).notices
+    == [Notice { at: 29, problem: :unused_rule, subject: `.old { top: 2 }` }]
+  expect inline_styles(source, keep_unused: true) == Outcome {
+    html: "<style>\n#outlook a \{ top: 1 }\n.old \{ top: 2 }\n</style><p style=\"top: 1\">",
+    notices: [],
+  }
+}
+
+test "an emptied sheet stays if its removal would change the text" {
+  expect inline_styles(`&am<style>i{}</style>p;`).html == "&am<style>\n</style>p;"
+  expect inline_styles(`<pre><style>i{}</style>` + "\na").html == "<pre><style>\n</style>\na"
+}
