@@ -39,7 +39,7 @@ fn Declaration.repeats(self, previous: Declaration) -> Bool {
 }
 
 fn parse_declaration(css: [Token]) -> Declaration? {
-  colon = try css.find_where(token => token.is_symbol(":"))
+  colon = try tokens.find_outside(css, token => token.is_symbol(":"))
   [name] = tokens.trim(css[..colon]) else return none
   if name.name() != name.text { return none }
 
@@ -52,7 +52,7 @@ fn parse_declaration(css: [Token]) -> Declaration? {
 }
 
 fn strip_important(value: [Token]) -> ([Token], Bool) {
-  if value.find_last_where(token => token.is_symbol("!")) is some(bang)
+  if tokens.find_outside(value, token => token.is_symbol("!")) is some(bang)
       and tokens.trim(value[bang + 1..]) is [word]
       and word.text.equals_no_case_ascii("important") {
     return (tokens.trim(value[..bang]), true)

@@ -23,6 +23,8 @@ test "a malformed declaration is kept as it was written, and spoils no other" {
     "color: !important",
     ": red",
     "*zoom: 1",
+    `{:}`,
+    "top: (!important)",
     "color: red margin: 0",
     "color: red !importnat",
     `color: red\9`,
@@ -31,4 +33,9 @@ test "a malformed declaration is kept as it was written, and spoils no other" {
     "content: 'a\n",
   )
   expect entries("top: 0; {bad}; left: 0") == ["top: 0", "?{bad}", "left: 0"]
+}
+
+test "a bracket that isn't closed takes in the rest" {
+  expect entries("top: (!important; left: 0") == ["?top: (!important; left: 0"]
+  expect entries("top: (!important") == ["?top: (!important"]
 }

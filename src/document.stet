@@ -91,17 +91,21 @@ fn Builder.look_for_sheet(edit self, tag: html.Tag, spans: [Span]) {
       css_end: last.lo,
       end: last.hi,
       media,
-      is_removable: @is_break_in_text(start),
+      is_removable: @is_removable(start, last.hi),
     })
   } else {
     @report(start, :skipped_sheet, @source[start..css_start])
   }
 }
 
-// Taking an element out of `&am<style></style>p;` would change the text. So would taking one from
-// the start of a `<pre>`, which ignores a line break there.
-fn Builder.is_break_in_text(self, at: Size) -> Bool {
-  (at == 0 or @source[at - 1] is '>' | ' ' | '\t' | '\n')
+const byte_order_mark = "\u{feff}"
+
+// Taking an element out of `&am<style></style>p;` would change the text. So would moving a line
+// break to the start of a `<pre>`, or a byte order mark to the start of the file.
+fn Builder.is_removable(self, start: Size, end: Size) -> Bool {
+  before = @source[..start].trim_prefix(byte_order_mark)
+  before.bytes.last() is none | some('>' | ' ' | '\t' | '\n')
+    and not @source[end..].starts_with(byte_order_mark)
     and not @open.any(each => each.name is "pre" | "listing")
 }
 

@@ -1,5 +1,6 @@
 // Moves a newsletter's style sheets onto its tags. The result is the source with a few edits, so
 // everything else stays exactly as it was written.
+import ./content
 import ./declarations
 import ./document { StyleElement }
 import ./elements { Edit, Element }
@@ -19,7 +20,18 @@ data Match { rule: Size, specificity: Specificity }
 // `by_element` has each element's matches, and `used` has the selectors that choose any element.
 data Matches { by_element: List<List<Match>>, used: Set<Text> }
 
+// Only a bug can cause this. It's better to write nothing than to send customers a wrong link.
+pub type ContentChanged {}
+
 pub fn inline_styles(source: Str, keep_unused: Bool = false) -> Outcome {
+  claim if succeeds { content.is_same(source, result.html) }
+
+  outcome = move_styles(source, keep_unused)
+  if not content.is_same(source, outcome.html) { fail ContentChanged {} }
+  outcome
+}
+
+fn move_styles(source: Str, keep_unused: Bool) -> Outcome {
   page = document.parse(source)
   all_sheets = page.sheets.map(place => {
     sheets.parse(source[place.css_start..place.css_end], place.css_start, place.media)

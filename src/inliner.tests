@@ -73,4 +73,88 @@ test "a rule that matches nothing is dropped and reported, or else kept on reque
 test "an emptied sheet stays if its removal would change the text" {
   expect inline_styles(`&am<style>i{}</style>p;`).html == "&am<style>\n</style>p;"
   expect inline_styles(`<pre><style>i{}</style>` + "\na").html == "<pre><style>\n</style>\na"
+  expect inline_styles("<style>i\{}</style>\u{feff}").html == "<style>\n</style>\u{feff}"
+  expect inline_styles("\u{feff}<style>i\{}</style>a").html == "\u{feff}a"
+}
+
+const scraps: List<Text> = [
+  "<style>",
+  "</style>",
+  `<style>*{top:"&<"}</style>`,
+  `<style>a{top:1}a:hover{top:2}</style>`,
+  "<style>i\{}</style>",
+  "*\{left:0}",
+  "@media x\{",
+  "\{",
+  "}",
+  "/*",
+  "*/",
+  "\\",
+  "'",
+  "\"",
+  ";",
+  "<",
+  ">",
+  "</",
+  "<!--",
+  "-->",
+  "&am",
+  "p;",
+  "\r",
+  "\n",
+  " ",
+  "é",
+  "\u{feff}",
+  "\u{0}",
+  "<a href=",
+  "<a href='x'",
+  " style=",
+  " style='top:2;",
+  "/",
+  "<p>",
+  "</p>",
+  "<table>",
+  "<td>",
+  "<col>",
+  "</table>",
+  "<svg>",
+  "</svg>",
+  "<desc>",
+  "<![CDATA[",
+  "<pre>",
+  "<title>",
+  "</title>",
+  "<script>",
+  "<textarea>",
+  "<template>",
+  "<body>",
+  "<html>",
+  "<plaintext>",
+  "<noscript>",
+  "<select>",
+  "<math>",
+]
+
+test "however mangled a newsletter is, its content comes through" (
+  picks: List<u8>,
+  style_all: Bool,
+) {
+  soup = picks.map(pick => scraps[Int(pick) % scraps.size]).join("")
+  source = if style_all { "<style>*\{left:0}</style>{soup}" } else { soup }
+  expect content.is_same(source, inline_styles(source).html)
+}
+
+test "a sheet can be anywhere around any two scraps" {
+  set_time_limit(120s)
+  for first in scraps {
+    for second in scraps {
+      for source in [
+        "{first}{scraps[2]}{second}",
+        "{scraps[2]}{first}{second}",
+        "{first}{second}{scraps[2]}",
+      ] {
+        expect content.is_same(source, inline_styles(source).html)
+      }
+    }
+  }
 }

@@ -16,7 +16,7 @@ data Options {
 
 Options is cli.Cli { file as "FILE", out as "-o --out OUT" }
 
-type Failure = bad_input(Text) | write_failed(Text)
+type Failure = content_changed | bad_input(Text) | write_failed(Text)
 
 const max_excerpt_chars = 60
 
@@ -24,7 +24,9 @@ fn run(options: Options) {
   out = options.out?.path()
   (bytes, original) = read_input(options.file?.path()) catch e { fail Failure.bad_input("{e}") }
   source = bytes.utf8() else fail Failure.bad_input("the newsletter isn't UTF-8")
-  outcome = inliner.inline_styles(source, options.keep_unused)
+  outcome = inliner.inline_styles(source, options.keep_unused) catch _ {
+    fail Failure.content_changed
+  }
 
   save(out, outcome.html, original) catch io.Error(e) { fail Failure.write_failed("{e}") }
   print_notices(options.file?.text() else "-", source, outcome.notices)
@@ -70,6 +72,8 @@ fn main() -> u8 {
   options = cli.read<Options>("inline-styles") catch e { return cli.report(e) }
   run(options) catch failure {
     return match failure {
+      :content_changed =>
+        report_error(1, "a bug would have changed the text or a link, so nothing was written")
       :bad_input(message) => report_error(2, message)
       :write_failed(message) => report_error(3, message)
     }

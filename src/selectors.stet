@@ -33,6 +33,8 @@ pub fn parse_list(css: [Token]) -> List<Selector>? {
 }
 
 fn parse(css: [Token]) -> Selector? {
+  if css.any(token => token.kind is :open | :broken) { return none }
+
   // A comment isn't a space: `a/**/.b` means `a.b`.
   significant = css.filter(token => token.kind is not :comment)
   var steps = List<Step>()

@@ -35,6 +35,7 @@ test "one selector that isn't understood spoils its list" {
     "a. b",
     "a/**/b",
     "a*",
+    "a(/**/)",
     "svg|a",
   )
   expect parse_list(tokens.tokenize("p, {bad}")) is none
