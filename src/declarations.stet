@@ -1,4 +1,5 @@
 // Reads the declarations in a rule's braces, or in a tag's style attribute.
+import ./boxes
 import ./tokens { Token }
 
 // `values` has more than one item if the property is repeated straight away, as in
@@ -48,7 +49,10 @@ fn parse_declaration(css: [Token]) -> Declaration? {
 
   // Only custom properties are case-sensitive.
   property = if name.text.starts_with("--") { Text(name.text) } else { name.text.lower_ascii() }
-  Declaration { property, values: [tokens.compact(value)], is_important, at: name.at }
+  text = tokens.compact(value)
+  if boxes.is_malformed(property, text) { return none }
+
+  Declaration { property, values: [text], is_important, at: name.at }
 }
 
 fn strip_important(value: [Token]) -> ([Token], Bool) {

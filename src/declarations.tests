@@ -23,6 +23,7 @@ test "a malformed declaration is kept as it was written, and spoils no other" {
     "color: !important",
     ": red",
     "*zoom: 1",
+    "margin: 10 px",
     `{:}`,
     "top: (!important)",
     "color: red margin: 0",

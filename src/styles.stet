@@ -1,6 +1,7 @@
 // Works out what goes in one element's style attribute.
+import ./boxes
 import ./cascade { Candidate, Rank }
-import ./declarations { Entry }
+import ./declarations { Declaration, Entry }
 import ./properties
 import ./selectors { Specificity }
 import ./tokens
@@ -43,11 +44,34 @@ pub fn winners(applied: [Ranked]) -> List<Ranked> {
   winnings = cascade.winnings(applied.map(each => each.candidate()))
   var kept = List<Ranked>()
   for index, each in applied {
-    if each.entry is :unread(_) or not winnings[index].is_empty() { kept.push(each) }
+    match each.entry {
+      :understood(declaration) => for part in narrowed(declaration, winnings[index]) {
+        kept.push(Ranked { entry: :understood(part), rank: each.rank })
+      }
+      :unread(_) => kept.push(each)
+    }
   }
 
   kept.sort_by(each => each.rank.key())
   kept
+}
+
+// Cuts a declaration down to the longhands that it won, if it can be split.
+fn narrowed(declaration: Declaration, won: [Text]) -> List<Declaration> {
+  if won.is_empty() { return [] }
+  if won == properties.longhands(declaration.property) { return [declaration] }
+
+  // Each fallback is split in the same way as the value that it stands in for.
+  var values = Map<Text, List<Text>>()
+  for value in declaration.values {
+    parts = boxes.expand(declaration.property, value, won) else return [declaration]
+    for (property, part) in parts {
+      values.get_or_insert(property, []).push(part)
+      values[property].dedup()
+    }
+  }
+
+  values.map((property, parts) => Declaration { ..declaration, property, values: parts })
 }
 
 pub fn attribute_text(style: [Ranked]) -> Text {

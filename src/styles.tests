@@ -27,3 +27,23 @@ test "strings get single quotes where that's safe" {
   expect style(`font-family: "A B", "O'Neil", "a\"b", 'c"d"'`)
     == `font-family: 'A B', "O'Neil", "a\"b", 'c"d"'`
 }
+
+test "a margin or a border is expanded only where it loses some of its sides" {
+  expect style("margin: 0 auto; margin-top: 5px")
+    == "margin-right: auto; margin-bottom: 0; margin-left: auto; margin-top: 5px"
+  expect style("margin-top: 5px; margin: 0 auto") == "margin: 0 auto"
+  expect style("margin-top: 5px !important", own: "margin: 0")
+    == "margin-right: 0; margin-bottom: 0; margin-left: 0; margin-top: 5px !important"
+  expect style("border: 1px solid !important", own: "border-color: red !important; border-top: 0")
+    == "border-width: 1px !important; border-style: solid !important; border-color: red !important"
+}
+
+test "a fallback is expanded too, and a variable is left whole" {
+  expect style("border-top: solid gray; border-top: solid rgba(0,0,0,.5)", own: "border-width: 0")
+    == "border-top-style: solid; border-top-color: gray; border-top-color: rgba(0,0,0,.5); border-width: 0"
+  expect style("margin: var(--gap)", own: "margin-top: 0") == "margin: var(--gap); margin-top: 0"
+}
+
+test "a malformed margin displaces nothing" {
+  expect style("margin: 1px; margin-top: 10 px") == "margin: 1px"
+}

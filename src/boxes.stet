@@ -1,0 +1,174 @@
+// Reads the values of margins, padding and borders, and splits their shorthands into sides.
+import ./properties { border_aspects, sides }
+import ./tokens { Token }
+
+// What one word of a value stands for.
+type Component = margin | padding | width | style | color
+
+// `sides` has a value for each longhand. `opaque` is for any other property, and for a value that
+// can't be split until it's displayed, as with `var(--gap)`.
+type Reading = sides(Map<Text, Text>) | opaque | malformed
+
+pub fn is_malformed(property: Str, value: Str) -> Bool { read_value(property, value) is :malformed }
+
+// Returns the properties and values that set just `wanted` of the shorthand's longhands, or none if
+// it can't be split. A border is split no further than it has to be.
+pub fn expand(property: Str, value: Str, wanted: [Text]) -> List<(Text, Text)>? {
+  :sides(values) = read_value(property, value) else return none
+
+  var choices = List<(Text, Text)>()
+  if property == "border" {
+    for side in sides { choices.push(("border-{side}", value)) }
+    for aspect in border_aspects {
+      choices.push(("border-{aspect}", values["border-top-{aspect}"]))
+    }
+  }
+
+  for longhand, part in values { choices.push((longhand, part)) }
+
+  var parts = List<(Text, Text)>(), missing = copy wanted
+  for choice in choices {
+    covered = properties.longhands(choice.0)
+    if covered.all(longhand => missing.has(longhand)) {
+      parts.push(choice)
+      missing.retain(longhand => not covered.has(longhand))
+    }
+  }
+
+  parts
+}
+
+fn read_value(property: Str, value: Str) -> Reading {
+  longhands = properties.longhands(property)
+  if not longhands.all(longhand => components.has(longhand)) { return :opaque }
+
+  css = tokens.tokenize(value)
+  if css.any(token => token.kind is :word and token.text.lower_ascii() is "var" | "env") {
+    return :opaque
+  }
+
+  if is_global_keyword(value) {
+    return :sides(Map.of(longhands, longhand => (longhand, Text(value))))
+  }
+
+  words = split_words(css)
+  is_one_component = longhands.all(longhand => components[longhand] == components[longhands[0]])
+  if is_one_component { read_sides(longhands, words) } else { read_border(longhands, words) }
+}
+
+const components = list_components()
+
+fn list_components() -> Map<Text, Component> {
+  var all = Map<Text, Component>()
+  for side in sides {
+    all["margin-{side}"] = :margin
+    all["padding-{side}"] = :padding
+    all["border-{side}-width"] = :width
+    all["border-{side}-style"] = :style
+    all["border-{side}-color"] = :color
+  }
+
+  all
+}
+
+// A minifier leaves out the space before a `#` and after a bracket, as in `1px solid#ccc`.
+fn split_words(css: [Token]) -> List<Text> {
+  var words = List<Text>(), at = 0, is_in_word = false
+  while css.get(at) is some(token) {
+    if not token.is_blank() {
+      if not is_in_word or token.is_symbol("#") { words.push("") }
+      words[words.size - 1].add(tokens.verbatim(css[at..at + token.extent]))
+    }
+
+    is_in_word = not token.is_blank() and token.kind is not :open
+    at += token.extent
+  }
+
+  words
+}
+
+// Reads a value for each side, clockwise from the top. A side that's left out copies its opposite.
+fn read_sides(longhands: [Text], words: [Text]) -> Reading {
+  component = components[longhands[0]]
+  if words.size > longhands.size or not words.all(word => component.accepts(word)) {
+    return :malformed
+  }
+
+  clockwise: List<Str> = match words {
+    [all] => [all, all, all, all]
+    [vertical, horizontal] => [vertical, horizontal, vertical, horizontal]
+    [top, horizontal, bottom] => [top, horizontal, bottom, horizontal]
+    [top, right, bottom, left] => [top, right, bottom, left]
+    else => return :malformed
+  }
+
+  var values = Map<Text, Text>()
+  for index, longhand in longhands { values[longhand] = clockwise[index] }
+  :sides(values)
+}
+
+const border_defaults: List<(Component, Text)> = [
+  (:width, "medium"),
+  (:style, "none"),
+  (:color, "currentcolor"),
+]
+
+// Reads a width, a style and a color, in any order. One that's left out is set to its default.
+fn read_border(longhands: [Text], words: [Text]) -> Reading {
+  var parts = Map.of_pairs(border_defaults), given = Set<Component>()
+  for word in words {
+    component = parts.keys().first_where(each => each.accepts(word)) else return :malformed
+    if given.has(component) { return :malformed }
+    given.add(component)
+    parts[component] = word
+  }
+
+  :sides(Map.of(longhands, longhand => (longhand, parts[components[longhand]])))
+}
+
+fn Component.accepts(self, text: Str) -> Bool {
+  word = text.lower_ascii()
+  is_negative = word.starts_with("-")
+  match self {
+    :margin => word == "auto" or is_length(word)
+    :padding => is_length(word) and not is_negative
+    :width =>
+      is_named_width(word) or (is_length(word) and not is_negative and not word.ends_with("%"))
+    :style => is_line_style(word)
+    :color => is_color(word)
+  }
+}
+
+const letters = ascii_set_where(byte => byte.is_letter())
+
+// Only zero may go without a unit.
+fn is_length(word: Str) -> Bool {
+  if word.cut('(') is ("calc" | "min" | "max" | "clamp", some(_)) { return true }
+
+  number = word.strip_suffix("%") else word.trim_end_chars(letters)
+  number.to_float() is some(amount) and (amount == 0.0 or number.size < word.size)
+}
+
+// The names of colors aren't checked.
+fn is_color(word: Str) -> Bool {
+  if word.strip_prefix("#") is some(digits) {
+    return digits.size is 3 | 4 | 6 | 8 and digits.parse_digits(16) is not none
+  }
+
+  word[0].is_letter()
+    and not (is_length(word)
+      or is_named_width(word)
+      or is_line_style(word)
+      or is_global_keyword(word))
+    and (word.ends_with(")") or word.bytes.all(byte => byte.is_letter()))
+}
+
+fn is_named_width(word: Str) -> Bool { word is "thin" | "medium" | "thick" }
+
+const line_styles = "none hidden dotted dashed solid double groove ridge inset outset"
+
+fn is_line_style(word: Str) -> Bool { line_styles.words().has(word) }
+
+fn is_global_keyword(word: Str) -> Bool {
+  word.lower_ascii() is "inherit" | "initial" | "unset" | "revert" | "revert-layer"
+}
