@@ -89,3 +89,8 @@ pub fn Entry.css(self) -> Text {
     :unread(unread) => unread.text
   }
 }
+
+pub fn Entry.with_importance(self, is_important: Bool) -> Entry {
+  :understood(declaration) = self else return self
+  :understood(Declaration { ..declaration, is_important })
+}

@@ -1,9 +1,10 @@
 // Moves a newsletter's style sheets onto its tags. The result is the source with a few edits, so
 // everything else stays exactly as it was written.
 import ./content
-import ./declarations
+import ./declarations { Entry }
 import ./document { StyleElement }
 import ./elements { Edit, Element }
+import ./importance { Contest, Promotions }
 import ./matching
 import ./notices { Notice }
 import ./selectors { Selector, Specificity }
@@ -15,7 +16,7 @@ import ./tokens
 pub data Outcome { html: Text, notices: List<Notice> }
 
 // A rule that applies to an element. `rule` is its position among the rules of all the sheets.
-data Match { rule: Size, specificity: Specificity }
+data Match { rule: Size, specificity: Specificity, condition: Text? }
 
 // `by_element` has each element's matches, and `used` has the selectors that choose any element.
 data Matches { by_element: List<List<Match>>, used: Set<Text> }
@@ -40,20 +41,24 @@ fn move_styles(source: Str, keep_unused: Bool) -> Outcome {
   rules = all_sheets.flat_map(sheet => sheet.rules())
   matches = find_matches(rules, page.elements)
 
-  var edits = List<Edit>(), found = page.notices + all_sheets.flat_map(sheet => sheet.notices)
+  var contests = List<Contest>(), found = page.notices + all_sheets.flat_map(sheet => sheet.notices)
   for position, element in page.elements {
     own = declarations.parse(tokens.tokenize(element.style else ""))
     found.append(notices.about_unread(own).map(notice => Notice { ..notice, at: element.at() }))
+    contests.push(contest_for(own, matches.by_element[position], rules))
+  }
 
-    from_sheets = matches.by_element[position].flat_map(each => ranked(rules[each.rule], each))
-    style = styles.winners(from_sheets + own.map(entry => styles.from_attribute(entry)))
-    if style.any(each => not each.rank.is_inline) {
+  promotions = importance.choose_promotions(contests)
+  var edits = List<Edit>()
+  for position, element in page.elements {
+    style = contests[position].style(promotions)
+    if not style.all(each => each.is_as_written()) {
       edits.push(element.restyle(styles.attribute_text(style)))
     }
   }
 
   for index, sheet in all_sheets {
-    remaining = sheet.items.flat_map(item => remainder(item, matches.used, keep_unused))
+    remaining = sheet.items.flat_map(item => remainder(item, matches.used, keep_unused, promotions))
     if remaining != sheet.items { edits.push(rewrite(source, page.sheets[index], remaining)) }
   }
 
@@ -64,18 +69,33 @@ fn move_styles(source: Str, keep_unused: Bool) -> Outcome {
   Outcome { html: elements.apply(source, edits), notices: found.sorted_by(notice => notice.at) }
 }
 
-// Whether the rule, as far as this selector goes, depends on the screen or on what the reader does.
+// Names what the rule depends on, as far as this selector goes: the screen, or what the reader
+// does. It's none if the rule always applies.
+fn condition_of(rule: Rule, selector: Selector) -> Text? {
+  if rule.condition.is_empty() and not selector.has_state() { return none }
+
+  // On any one element, `a:hover` and `.menu a:hover` wait for the same thing. An ancestor's state
+  // could be that of a different ancestor for each selector.
+  last = selector.steps.size - 1
+  is_about_ancestor = selector.steps[..last].any(step => not step.states.is_empty())
+  state = if is_about_ancestor { selector.text } else { selector.steps[last].states.join(":") }
+  "{rule.condition} \{ {state}"
+}
+
 fn is_conditional(rule: Rule, selector: Selector) -> Bool {
-  not rule.condition.is_empty() or selector.has_state()
+  condition_of(rule, selector) is not none
 }
 
 fn find_matches(rules: [Rule], tree: [Element]) -> Matches {
   var by_element = List.filled(tree.size, List<Match>()), used = Set<Text>()
   for index, rule in rules {
     for selector in rule.selectors {
-      if is_conditional(rule, selector) { continue }
+      found = Match {
+        rule: index,
+        specificity: selector.specificity(),
+        condition: condition_of(rule, selector),
+      }
 
-      found = Match { rule: index, specificity: selector.specificity() }
       for position, is_chosen in matching.chosen_by(selector, tree) {
         if not is_chosen { continue }
         used.add(selector.text)
@@ -92,13 +112,25 @@ fn find_matches(rules: [Rule], tree: [Element]) -> Matches {
   Matches { by_element, used }
 }
 
-fn ranked(rule: Rule, found: Match) -> List<Ranked> {
-  rule.entries.filter_map(entry => styles.from_rule(entry, found.specificity))
+fn contest_for(own: [Entry], matches: [Match], rules: [Rule]) -> Contest {
+  var certain = own.map(entry => styles.from_attribute(entry)), staying = List<(Ranked, Text)>()
+  for found in matches {
+    for entry in rules[found.rule].entries {
+      ranked = styles.from_rule(entry, found.specificity) else continue
+      if found.condition is some(condition) {
+        staying.push((ranked, condition))
+      } else {
+        certain.push(ranked)
+      }
+    }
+  }
+
+  Contest(styles.winners(certain), staying)
 }
 
 // Returns what stays in the sheet. A rule such as `a, a:hover` is split between the tags and the
 // sheet, and so is one that has a declaration that isn't understood.
-fn remainder(item: Item, used: Set<Text>, keep_unused: Bool) -> List<Item> {
+fn remainder(item: Item, used: Set<Text>, keep_unused: Bool, promotions: Promotions) -> List<Item> {
   :rule(rule) = item else return [item]
 
   var staying = List<Selector>(), leaving = List<Selector>()
@@ -108,7 +140,14 @@ fn remainder(item: Item, used: Set<Text>, keep_unused: Bool) -> List<Item> {
   }
 
   var items = List<Item>()
-  if not staying.is_empty() { items.push(:rule(Rule { ..rule, selectors: staying })) }
+  if not staying.is_empty() {
+    entries = rule.entries.map(entry => {
+      is_promoted = entry is :understood(declaration) and promotions.has(declaration.at)
+      if is_promoted { entry.with_importance(true) } else { entry }
+    })
+
+    items.push(:rule(Rule { ..rule, selectors: staying, entries }))
+  }
 
   unread = rule.entries.filter(entry => entry is :unread(_))
   if not leaving.is_empty() and not unread.is_empty() {

@@ -40,7 +40,7 @@ test "rules for screen width and hovering stay in the sheet" {
   css = `a, a:hover {top:1} @media (max-width:600px) { a, .none {left:1} }`
   expect inlined(css, "<a>") == """
     <style>
-    a:hover \{ top: 1 }
+    a:hover \{ top: 1 !important }
     @media (max-width:600px) \{
       a, .none \{ left: 1 }
     }

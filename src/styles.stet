@@ -84,3 +84,8 @@ fn with_single_quotes(token: tokens.Token) -> Text {
   is_plain = token.kind is :string and token.text.starts_with("\"") and token.text.count("\"") == 2
   if is_plain and not token.text.has('\'') { token.text.replace("\"", "'") } else { token.text }
 }
+
+// Whether this was in the style attribute already, just as it is now.
+pub fn Ranked.is_as_written(self) -> Bool {
+  @rank.is_inline and @entry == @entry.with_importance(@rank.is_important)
+}

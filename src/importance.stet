@@ -1,0 +1,100 @@
+// Keeps the rules that stay in the sheet in their old order with the styles that move onto tags.
+//
+// A style on a tag beats any ordinary rule, so inlining `a` would silence `a:hover`. The only
+// remedy is `!important`. A staying declaration gains it if it has to beat something on a tag. A
+// declaration on a tag has it if it has to beat an important one, and loses it if it has to yield.
+import ./styles { Ranked }
+
+// A declaration that's on an element, or that stays in the sheet and may apply to it. `condition`
+// is none for the first kind. Two with the same condition always apply together.
+pub data Contender { ranked: Ranked, longhands: List<Text>, condition: Text? }
+
+// An element's contenders, with the weakest first.
+pub type Contest { pub readonly contenders: List<Contender> }
+
+// The offsets of the staying declarations that gain `!important`.
+pub type Promotions = Set<Int>
+
+pub fn Contest.new(on_tag: [Ranked], staying: [(Ranked, Text)]) -> Contest {
+  var contenders = staying.map(((ranked, condition)) => contender(ranked, condition))
+  contenders.append(on_tag.map(ranked => contender(ranked, none)))
+  contenders.sort_by(each => each.ranked.rank.key())
+  Contest { contenders }
+}
+
+fn contender(ranked: Ranked, condition: Str?) -> Contender {
+  Contender { ranked, longhands: ranked.candidate().longhands, condition }
+}
+
+fn Contender.is_on_tag(self) -> Bool { @condition is none }
+
+fn Contender.sets_any(self, longhands: Set<Text>) -> Bool {
+  @longhands.any(each => longhands.has(each))
+}
+
+fn Contender.is_important_in_sheet(self, promotions: Promotions) -> Bool {
+  not @is_on_tag() and (@ranked.rank.is_important or promotions.has(@ranked.rank.order))
+}
+
+// A promotion for the sake of one element can call for more on another, so this repeats until no
+// more are needed.
+pub fn choose_promotions(contests: [Contest]) -> Promotions {
+  var promotions = Promotions()
+  loop {
+    count = promotions.size
+    for contest in contests { contest.promote(edit promotions) }
+    if promotions.size == count { return promotions }
+  }
+}
+
+fn Contest.promote(self, edit promotions: Promotions) {
+  var out_of_reach = Set<Text>()  // What an ordinary rule could no longer override.
+  for each in @contenders {
+    rank = each.ranked.rank
+    if not each.is_on_tag() and not rank.is_important and each.sets_any(out_of_reach) {
+      promotions.add(rank.order)
+    }
+
+    if each.is_on_tag() or each.is_important_in_sheet(promotions) {
+      out_of_reach.extend(each.longhands)
+    }
+  }
+}
+
+// Returns whether each contender is important in the output.
+fn Contest.marks(self, promotions: Promotions) -> List<Bool> {
+  // Nothing in a sheet beats an important style on a tag. So one that has to yield to the sheet
+  // can't be important, and nor can one that has to yield to that one.
+  var must_yield = List.filled(@contenders.size, false), contested = Set<Text>()
+  for index, each in reverse @contenders {
+    must_yield[index] = each.sets_any(contested)
+    if not each.is_on_tag() or must_yield[index] { contested.extend(each.longhands) }
+  }
+
+  var marks = List<Bool>(), marked = Set<Text>()
+  for index, each in @contenders {
+    is_important = if each.is_on_tag() {
+      not must_yield[index] and (each.ranked.rank.is_important or each.sets_any(marked))
+    } else {
+      each.is_important_in_sheet(promotions)
+    }
+
+    if is_important { marked.extend(each.longhands) }
+    marks.push(is_important)
+  }
+
+  marks
+}
+
+// Returns what's written on the element's tag.
+pub fn Contest.style(self, promotions: Promotions) -> List<Ranked> {
+  marks = @marks(promotions)
+  var style = List<Ranked>()
+  for index, each in @contenders {
+    if each.is_on_tag() {
+      style.push(Ranked { ..each.ranked, entry: each.ranked.entry.with_importance(marks[index]) })
+    }
+  }
+
+  style
+}

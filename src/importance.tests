@@ -1,0 +1,37 @@
+import ./inliner
+
+// Returns the remaining sheet and the body, on one line.
+fn inlined(css: Str, body: Str) -> Text {
+  html = inliner.inline_styles("<style>{css}</style>{body}").html
+  html.replace("<style>", "").replace("</style>", "").words().list().join(" ")
+}
+
+test "a staying declaration becomes important only if it has to beat a style on a tag" {
+  expect inlined(`a{top:1} a:hover{top:2;left:2}`, "<a>")
+    == `a:hover { top: 2 !important; left: 2 } <a style="top: 1">`
+  expect inlined(`@media m{a{margin-top:0}} a{margin:1px}`, "<a>")
+    == `@media m { a { margin-top: 0 } } <a style="margin: 1px">`
+  expect inlined(`a:hover{top:2}`, "<a style=top:1>") == `a:hover{top:2}<a style=top:1>`
+  expect inlined(`a{font:1px a}`, `<style media=print>a{line-height:2}</style><a>`)
+    == `<style media=print> a { line-height: 2 !important } <a style="font: 1px a">`
+}
+
+test "a style that used to beat a promoted declaration still does" {
+  expect inlined(`a{top:1} a:hover{top:2} #b{top:3}`, "<a><a id='b'><a style=top:4>")
+    == `a:hover { top: 2 !important } <a style="top: 1"><a id='b' style="top: 3 !important">`
+      + `<a style="top: 4 !important">`
+}
+
+test "so does a staying declaration" {
+  expect inlined(`.a{top:1} a:hover{top:2} #b:hover{top:3}`, "<a id='b'><a class='a'>")
+    == `a:hover { top: 2 !important } #b:hover { top: 3 !important } <a id='b'><a class='a' style="top: 1">`
+}
+
+test "an important style that has to yield to the sheet loses its mark" {
+  expect inlined(`a{top:1!important;left:1!important} a:hover{top:2!important}`, "<a>")
+    == `a:hover { top: 2 !important } <a style="top: 1; left: 1 !important">`
+  expect inlined(
+    `a{font:1px a!important;font-size:2px!important} a:hover{font-size:3px!important}`,
+    "<a>",
+  ) == `a:hover { font-size: 3px !important } <a style="font: 1px a; font-size: 2px">`
+}
