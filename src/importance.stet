@@ -3,7 +3,10 @@
 // A style on a tag beats any ordinary rule, so inlining `a` would silence `a:hover`. The only
 // remedy is `!important`. A staying declaration gains it if it has to beat something on a tag. A
 // declaration on a tag has it if it has to beat an important one, and loses it if it has to yield.
+import ./cascade { Rank }
+import ./selectors { Specificity }
 import ./styles { Ranked }
+import ./upsets { Standing }
 
 // A declaration that's on an element, or that stays in the sheet and may apply to it. `condition`
 // is none for the first kind. Two with the same condition always apply together.
@@ -97,4 +100,41 @@ pub fn Contest.style(self, promotions: Promotions) -> List<Ranked> {
   }
 
   style
+}
+
+// Returns the declarations that can now win on this element where they used to lose.
+pub fn Contest.upsets(self, promotions: Promotions) -> List<Ranked> {
+  if @contenders.all(each => each.is_on_tag()) { return [] }
+
+  var by_longhand = Map<Text, List<Standing>>(), standings = List<Standing>()
+  for index, is_important in @marks(promotions) {
+    standing = @contenders[index].standing(is_important, index)
+    for longhand in @contenders[index].longhands {
+      by_longhand.get_or_insert(longhand, []).push(standing)
+    }
+
+    standings.push(standing)
+  }
+
+  var found = List<Ranked>()
+  for index, each in @contenders {
+    if each.longhands.any(
+      longhand => upsets.can_wrongly_win(standings[index], by_longhand[longhand])
+    ) {
+      found.push(each.ranked)
+    }
+  }
+
+  found
+}
+
+// `position` is the contender's place in its contest, which is also its order on the tag.
+fn Contender.standing(self, is_important: Bool, position: Size) -> Standing {
+  after = if @is_on_tag() {
+    Rank { is_important, is_inline: true, specificity: Specificity {}, order: position }
+  } else {
+    Rank { ..@ranked.rank, is_important }
+  }
+
+  Standing { before: @ranked.rank, after, condition: @condition }
 }

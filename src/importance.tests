@@ -35,3 +35,20 @@ test "an important style that has to yield to the sheet loses its mark" {
     "<a>",
   ) == `a:hover { font-size: 3px !important } <a style="font: 1px a; font-size: 2px">`
 }
+
+fn reported(css: Str, body: Str) -> List<Text> {
+  outcome = inliner.inline_styles("<style>{css}</style>{body}")
+  outcome.notices.filter(notice => notice.problem is :upset).map(notice => notice.subject)
+}
+
+test "an order that can't be kept is reported once, and the plain look is still right" {
+  css = `a{top:1} a:hover{top:2} #b{top:3} @media m{#b{top:4}}`
+  expect reported(css, "<a><a id=b><a id=b>") == ["top: 2"]
+  expect inlined(css, "<a><a id='b'>").ends_with(`<a style="top: 1"><a id='b' style="top: 3">`)
+  expect reported(`a{top:1} #b:hover{top:2} @media m{a{top:3!important}}`, "<a id=b>") == ["top: 2"]
+}
+
+test "there's no report if the right winner always comes along" {
+  expect reported(`a{top:1} a:hover{top:2} #b{top:3} #b:hover{top:4}`, "<a><a id=b>").is_empty()
+  expect reported(`p{top:1} .b{top:2} @media m{p{top:3} .b{top:4}}`, "<p><p class=b>").is_empty()
+}

@@ -57,6 +57,10 @@ fn move_styles(source: Str, keep_unused: Bool) -> Outcome {
     }
   }
 
+  for upset in contests.flat_map(contest => contest.upsets(promotions)) {
+    found.push(Notice { at: upset.rank.order, problem: :upset, subject: upset.entry.css() })
+  }
+
   for index, sheet in all_sheets {
     remaining = sheet.items.flat_map(item => remainder(item, matches.used, keep_unused, promotions))
     if remaining != sheet.items { edits.push(rewrite(source, page.sheets[index], remaining)) }
@@ -66,7 +70,10 @@ fn move_styles(source: Str, keep_unused: Bool) -> Outcome {
     found.append(rules.filter_map(rule => notice_if_unused(rule, matches.used)))
   }
 
-  Outcome { html: elements.apply(source, edits), notices: found.sorted_by(notice => notice.at) }
+  // A declaration that's upset on many elements is reported once.
+  found.sort_by(notice => notice.at)
+  found.dedup()
+  Outcome { html: elements.apply(source, edits), notices: found }
 }
 
 // Names what the rule depends on, as far as this selector goes: the screen, or what the reader
