@@ -4,6 +4,7 @@ import io
 import printf
 import scan
 import system
+import ./encoding
 import ./inliner
 import ./notices { Notice }
 
@@ -23,12 +24,17 @@ const max_excerpt_chars = 60
 fn run(options: Options) {
   out = options.out?.path()
   (bytes, original) = read_input(options.file?.path()) catch e { fail Failure.bad_input("{e}") }
-  source = bytes.utf8() else fail Failure.bad_input("the newsletter isn't UTF-8")
+  (source, charset) = encoding.decode(bytes)
+    else fail Failure.bad_input("the newsletter is in UTF-16; save it as UTF-8")
+
   outcome = inliner.inline_styles(source, options.keep_unused) catch _ {
     fail Failure.content_changed
   }
 
-  save(out, outcome.html, original) catch io.Error(e) { fail Failure.write_failed("{e}") }
+  save(out, charset.encode(outcome.html), original) catch io.Error(e) {
+    fail Failure.write_failed("{e}")
+  }
+
   print_notices(options.file?.text() else "-", source, outcome.notices)
 }
 

@@ -1,6 +1,7 @@
 // These tests run the real main on a simulated machine.
 import server/scenarios {
-  CommandResult, check_all_or_nothing, check_concurrent, read_file, run_command, write_file,
+  CommandResult, check_all_or_nothing, check_concurrent, read_file, read_file_bytes, run_command,
+  write_file,
 }
 
 const newsletter = `<style>p { color: gold }</style><p>Rings</p>`
@@ -33,6 +34,20 @@ test "each notice is one line, which says where to look" with scenarios {
       "in:3: this rule isn't understood, and is kept in the sheet: p + p \{ top: \u{fffd}{"0".repeat(46)}...",
     ]
     expect run_command("in --keep-unused").stdout.contains(".a \{ top: 0 }")
+  })
+}
+
+test "an older encoding is kept, and UTF-16 is refused" with scenarios {
+  with_tool(() => {
+    write_file("in", concat([newsletter, [0xa3, 0x80]]))
+    expect run_command("in -o out") == CommandResult {}
+    expect read_file_bytes("out") == concat([inlined, [0xa3, 0x80]])
+
+    write_file("in", [0xff, 0xfe, '<', 0])
+    expect run_command("in") == CommandResult {
+      exit_code: 2,
+      stderr: "inline-styles: the newsletter is in UTF-16; save it as UTF-8\n",
+    }
   })
 }
 
