@@ -78,3 +78,17 @@ test "whatever fails, the output is the old one or the new one" with scenarios {
 test "two runs that save the same file act as if one ran after the other" with scenarios {
   with_tool(() => check_concurrent("in -o out", "other -o out"))
 }
+
+const example: [u8] = embed "../examples/spring.html"
+const example_inlined: [u8] = embed "../examples/spring.inlined.html"
+
+test "the example newsletter" with scenarios {
+  with_tool(() => {
+    write_file("in", example)
+    expect run_command("in -o out") == CommandResult {
+      stderr: "in:16: this rule isn't understood, and is kept in the sheet: h1 + p \{ font-style: italic }\n",
+    }
+
+    expect read_file_bytes("out") == example_inlined
+  })
+}

@@ -1,0 +1,32 @@
+#!/bin/sh
+# Runs the built program, $PROGRAM, on newsletters far larger and deeper than any real one.
+set -eu
+
+expect_count() {
+  count=$(grep -cF -- "$2" out || true)
+  [ "$count" = "$1" ] || { echo "expected $1 lines with '$2', but got $count"; exit 1; }
+}
+
+# 1,000 rules and 60,000 elements.
+awk 'BEGIN {
+  print "<style>td { border: 1px solid } a { color: red } a:hover { color: blue }"
+  for (i = 0; i < 500; i++) printf "table .c%d a { margin: %dpx } .c%d { border-top: 0 }\n", i, i, i
+  print "</style><table>"
+  for (i = 0; i < 20000; i++) printf "<tr><td class=c%d><a href=\"/r/%d\">Ring</a>\n", i % 500, i
+}' > wide
+"$PROGRAM" wide > out
+expect_count 20000 'border-left: 1px solid; border-top: 0"'
+expect_count 1 '<a href="/r/19999" style="color: red; margin: 499px">Ring</a>'
+expect_count 1 'a:hover { color: blue !important }'
+
+# 10,000 levels of elements, and as many of media queries.
+awk 'BEGIN {
+  print "<style>div div div { top: 0 }"
+  for (i = 0; i < 10000; i++) print "@media print {"
+  for (i = 0; i < 10000; i++) print "}"
+  print "</style>"
+  for (i = 0; i < 10000; i++) print "<div>"
+}' > deep
+"$PROGRAM" deep > out
+expect_count 9998 '<div style="top: 0">'
+expect_count 10000 '@media print {'
