@@ -39,7 +39,7 @@ const body = 1
 
 pub fn parse(source: Str) -> Document {
   var builder = Builder { source }, template_depth = 0
-  spans = editing.spans_of(source)
+  spans = find_spans(source)
   for index, span in spans {
     // A template's contents aren't part of the document.
     if span.is_start_tag("template") { template_depth += 1 }
@@ -68,6 +68,17 @@ pub fn parse(source: Str) -> Document {
   }
 
   builder.document
+}
+
+// The tokenizer ignores `</>`, and counts it as part of whatever follows. A start tag's span has to
+// begin with the tag itself, since its attributes are found from there.
+fn find_spans(source: Str) -> List<Span> {
+  var spans = editing.spans_of(source)
+  for edit span in spans {
+    while span.token is :start(_) and source[span.lo..].starts_with("</>") { span.lo += 3 }
+  }
+
+  spans
 }
 
 // `spans` begins with `tag`.

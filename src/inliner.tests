@@ -79,6 +79,10 @@ test "an emptied sheet stays if its removal would change the text" {
   expect inline_styles("\u{feff}<style>i\{}</style>a").html == "\u{feff}a"
 }
 
+test "an empty end tag isn't taken for the tag after it" {
+  expect inlined(`p{top:1}`, "</></><p>") == `</></><p style="top: 1">`
+}
+
 const scraps: List<Text> = [
   "<style>",
   "</style>",
@@ -98,6 +102,7 @@ const scraps: List<Text> = [
   "<",
   ">",
   "</",
+  "</>",
   "<!--",
   "-->",
   "&am",
@@ -158,6 +163,22 @@ test "a sheet can be anywhere around any two scraps" {
         expect content.is_same(source, inline_styles(source).html)
       }
     }
+  }
+}
+
+const css_scraps = `p * . # : hover , > ; { } ( ) [ ] /**/ /* ' \ \31 é - ! important url( var( `
+  + `calc( @media @x <!-- --> </sty le> &quot; margin: border: border-top: top: 0 1px solid #fff `
+  + `p{ p:hover{`
+
+test "mangled CSS is safe in a sheet, a rule or an attribute" (picks: List<u8>) {
+  choices = css_scraps.words().list() + [" ", "\n"]
+  css = picks.map(pick => choices[Int(pick) % choices.size]).join("")
+  for source in [
+    "<style>{css}</style><p>a",
+    "<style>p\{{css}} p\{margin-top:0;border-left-width:0}</style><p>a",
+    "<style>p\{margin-top:0!important}</style><p style=\"{css}\">a",
+  ] {
+    expect content.is_same(source, inline_styles(source).html)
   }
 }
 
