@@ -19,3 +19,33 @@
    If that can't be arranged, I'm told.
 6. A rule that can't be understood is kept, and I'm told about it.
 7. My original newsletter is never overwritten.
+
+## Other rules
+- A property that one rule repeats straight away is taken as a fallback, and both values are written.
+- If one selector in a list isn't understood, the whole rule is kept. If one declaration isn't, only
+  that declaration is kept, and the rule's others are inlined.
+- A selector that matches nothing is dropped without a report if another in its list matches or stays.
+- The values of margins, padding and borders are checked, apart from the names of colors and units.
+  Other values are only checked for their punctuation, so a misspelled one can win.
+- Other shorthands, such as `font`, and any that use `var()`, are written whole, before whatever
+  overrides a part of them. A shorthand that src/properties.stet doesn't list, such as `grid`, isn't
+  known to compete with its parts when `!important` is placed.
+- `!important` stays on an inlined declaration unless a rule in the sheet has to beat it. A tag's own
+  declaration may gain it, to stay ahead of a rule that gained it.
+- The report of a changed winner treats differently worded media queries as unrelated, so it may name
+  two that never hold together.
+- `@supports` and `@container` stay as `@media` does. Fonts, animations, `@page` and `@charset` stay
+  without a report.
+- A `<style>` whose `media` is other than `all` or `screen` stays, as if it were an `@media`.
+- Linked and imported sheets aren't read, and are reported. So is a `<style>` that's inside an SVG,
+  isn't closed or isn't CSS.
+- Comments, including Outlook's conditional ones, and `<template>` contents are neither read nor
+  styled. Nothing in the head is styled.
+- Elements nest as in a browser in standards mode. So classes are case-sensitive, `table > tr` matches
+  nothing, and a cell outside any table is ignored. Overlapping tags, as in `<b><p></b></p>`, are
+  reported, since a browser may nest what follows them differently.
+- An implied element, such as a `<tbody>` that was left out, gets a tag if a rule styles it.
+- A tag that gains nothing, and a sheet in which nothing changes, stay byte for byte. A sheet that
+  changes is laid out afresh without its comments. An emptied one is removed, unless that could change
+  the text around it.
+- The output has the input's encoding. UTF-16 is refused.
