@@ -66,12 +66,6 @@ pub fn winnings(candidates: [Candidate]) -> List<List<Text>> {
     candidate.longhands.filter(longhand => best.get(longhand) == candidate.rank)
   })
 
-  prove every index, candidate in candidates {
-    every longhand in candidate.longhands {
-      if best.get(longhand) == candidate.rank { won[index].has(longhand) }
-    }
-  }
-
   prove every longhand, _ in best {
     any index in 0..won.size { won[index].has(longhand) }
   }

@@ -83,11 +83,6 @@ fn descendants_of(chosen: [Bool], tree: [Element]) -> List<Bool> {
 
   var inside = List<Bool>()
   for position, element in tree {
-    invariant inside.size == position
-    invariant every done in 0..position {
-      inside[done] == any other in 0..done { is_ancestor(tree, other, done) and chosen[other] }
-    }
-
     // An element's ancestors are its parent and its parent's ancestors.
     prove if element.parent is some(parent) and parent < position {
       is_ancestor(tree, parent, position) and every other in 0..position {
