@@ -7,7 +7,8 @@ Build it with `stet release -o out/inline-styles`, and then run:
     out/inline-styles examples/spring.html -o ready.html
     out/inline-styles < examples/spring.html
 
-Both give [examples/spring.inlined.html](examples/spring.inlined.html), and report one rule:
+Both give [examples/spring.inlined.html](examples/spring.inlined.html), and report one rule. The
+first says:
 
     examples/spring.html:16: this rule isn't understood, and is kept in the sheet: h1 + p { font-style: italic }
 
@@ -27,7 +28,7 @@ written. `-o` refuses to overwrite the newsletter itself.
 
 ## What's proved
 - Given the elements and their nesting, a selector that has been read chooses exactly the elements
-  that CSS says it does.
+  that CSS says it does, with states such as `:hover` taken to hold.
 - Of the declarations that apply to an element, the one that ranks highest wins each property, and
   no property is left without a winner. The ranking is the one above.
 - Given the declarations' ranks before and after inlining, the search for a changed winner misses
