@@ -38,7 +38,7 @@ const root = 0
 const body = 1
 
 pub fn parse(source: Str) -> Document {
-  var builder = Builder { source }, template_depth = 0
+  var builder = Builder { source }, template_depth = 0, is_in_metadata = false
   spans = find_spans(source)
   for index, span in spans {
     // A template's contents aren't part of the document.
@@ -52,16 +52,12 @@ pub fn parse(source: Str) -> Document {
       :start(tag) => {
         builder.look_for_sheet(tag, spans[index..])
         builder.start_tag(tag, span.lo)
+        is_in_metadata = tags.metadata_with_text.has(tag.name) and not tag.foreign
       }
+      :end(_) if is_in_metadata => is_in_metadata = false
       :end(name) => builder.end_tag(name, span.lo)
-      :text(_) => {
-        is_metadata = spans.get(index - 1)?.token is some(:start(tag))
-          and tags.metadata.has(tag.name)
-          and tag.name != "head"
-          and not html.is_void(tag.name)
-        if not is_metadata and not source[span.lo..span.hi].is_blank() {
-          builder.begin_body(span.lo)
-        }
+      :text(_) => if not is_in_metadata and not source[span.lo..span.hi].is_blank() {
+        builder.begin_body(span.lo)
       }
       :comment(_) => {}
     }
@@ -145,7 +141,7 @@ fn Builder.start_tag(edit self, tag: html.Tag, at: Size) {
     @begin_body(at)
     if tag.name == "body" { return @merge(body, element) }
 
-    while @current().is_foreign and not html.is_integration_tag(@current().name) { _ = @open.pop() }
+    @leave_foreign()
     if tags.table_parents(tag.name).is_empty() {
       @close_before(tag.name)
     } else {
@@ -159,6 +155,11 @@ fn Builder.start_tag(edit self, tag: html.Tag, at: Size) {
   @add(element, is_foreign)
   is_empty = if is_foreign { tag.is_self_closing } else { html.is_void(tag.name) }
   if is_empty { _ = @open.pop() }
+}
+
+// Closes the SVG and MathML elements that can't hold HTML.
+fn Builder.leave_foreign(edit self) {
+  while @current().is_foreign and not html.is_integration_tag(@current().name) { _ = @open.pop() }
 }
 
 // An `<html>` or `<body>` tag adds to the one element of that name whichever attributes it lacks.
@@ -232,6 +233,8 @@ fn Builder.end_tag(edit self, name: Str, at: Size) {
   if not @has_body or name is "html" | "body" { return }
 
   if name == "p" {
+    @leave_foreign()
+
     // A browser makes an empty paragraph of a stray `</p>`, and its margins show.
     if not @close_paragraph() {
       @add_implied("p", at)

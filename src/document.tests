@@ -53,6 +53,15 @@ test "comments, scripts and templates hold no elements, and SVG closes its own t
     == "svg(path g(path)) svg svg(g) p"
 }
 
+test "a stray end tag of a paragraph ends SVG or MathML" {
+  expect outline("<math></p>") == "math +p"
+  expect outline("<svg><g></p><a>") == "svg(g) +p a"
+}
+
+test "a sheet's end tag doesn't close an SVG element of the same name" {
+  expect outline("<svg><style><desc><style>a</style><b>") == "svg(style(desc(b)))"
+}
+
 test "overlapping formatting is reported" {
   expect problems(each("<b><p></b></p>", "<p><b></p>", "<b><i></b></i>")) == [:misnested]
   expect problems("<p><b></b></p><table><td><b></td></table>").is_empty()

@@ -142,13 +142,25 @@ const scraps: List<Text> = [
   "<math>",
 ]
 
+// Leaves out the root, which isn't listed in a newsletter that has no tags.
+fn nesting(source: Str) -> List<(Text, Size)> {
+  document.parse(source).elements.filter_map(element => (element.name, try element.parent))
+}
+
+// A tag that's added has to be that of an element which was there already.
+fn check_content(source: Str) {
+  output = inline_styles(source).html
+  expect content.is_same(source, output)
+  expect nesting(output) == nesting(source)
+}
+
 test "however mangled a newsletter is, its content comes through" (
   picks: List<u8>,
   style_all: Bool,
 ) {
   soup = picks.map(pick => scraps[Int(pick) % scraps.size]).join("")
   source = if style_all { "<style>*\{left:0}</style>{soup}" } else { soup }
-  expect content.is_same(source, inline_styles(source).html)
+  check_content(source)
 }
 
 test "a sheet can be anywhere around any two scraps" {
@@ -160,7 +172,7 @@ test "a sheet can be anywhere around any two scraps" {
         "{scraps[2]}{first}{second}",
         "{first}{second}{scraps[2]}",
       ] {
-        expect content.is_same(source, inline_styles(source).html)
+        check_content(source)
       }
     }
   }
@@ -178,7 +190,7 @@ test "mangled CSS is safe in a sheet, a rule or an attribute" (picks: List<u8>) 
     "<style>p\{{css}} p\{margin-top:0;border-left-width:0}</style><p>a",
     "<style>p\{margin-top:0!important}</style><p style=\"{css}\">a",
   ] {
-    expect content.is_same(source, inline_styles(source).html)
+    check_content(source)
   }
 }
 

@@ -5,6 +5,9 @@ const headings = names("h1 h2 h3 h4 h5 h6")
 // These are never displayed, so they get no style.
 pub const metadata = names("head base basefont bgsound link meta noframes script style title")
 
+// These hold nothing but text, so the next end tag is their own.
+pub const metadata_with_text = names("noframes script style title")
+
 pub const blocks = headings.union(names("""
   address article aside blockquote center dd details dialog dir div dl dt fieldset figcaption figure
   footer form header hgroup hr li listing main menu nav ol p pre search section summary table ul xmp

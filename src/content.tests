@@ -1,0 +1,49 @@
+test "styles may change" {
+  expect is_same(
+    "a<style>b</style>c<table><td style=d><a href=e>",
+    `ac<table><tbody style="f"><td><a style="g" href=e>`,
+  )
+}
+
+test "nothing else may" {
+  after = each(
+    "<a href=ring>Golf</a><!--c-->",
+    "<a href=ring>Gold </a><!--c-->",
+    "<a href=rings>Gold</a><!--c-->",
+    "<a>Gold</a><!--c-->",
+    "<a href=ring></a>Gold<!--c-->",
+    "<a href=ring>Gold</a><!--d-->",
+    "<a href=ring><style>Gold</a><!--c-->",
+    "<a href=ring>Gold</a><!--c--><style></style>s",
+  )
+  expect not is_same("<a href=ring>Gold</a><!--c-->", after)
+}
+
+test "a tag that HTML could imply still mustn't be lost or moved" {
+  name = each("p", "tr", "tbody", "colgroup", "body", "html")
+  before = "<{name}>Gold<{name}>rings"
+  expect is_same(before, "<{name} style=a>Gold<{name} style=b>rings")
+  expect not is_same(before, "<{name}>Goldrings")
+  expect not is_same(before, "<{name}>Goldr<{name}>ings")
+}
+
+test "a tag may be added just ahead of what implies it" {
+  expect is_same("a</p><p>b", "a<p style=c></p><p style=c>b")
+  expect is_same(" <style></style>a", "<html style=c> <body style=c>a")
+  expect is_same(
+    "<table><col><th>",
+    "<table><colgroup style=c><col><tbody style=c><tr style=c><th>",
+  )
+}
+
+test "and nowhere else" {
+  after = each(
+    "<p>Gold<p style=c> rings</p><td>",
+    "<p>Gold rings</p><p style=c><td>",
+    "<p>Gold rings<tr style=c></p><td>",
+    "<p>Gold rings</p><colgroup style=c><td>",
+    "<p>Gold rings</p><tr id=c><td>",
+    "<p>Gold rings</p><td><tr style=c>",
+  )
+  expect not is_same("<p>Gold rings</p><td>", after)
+}
