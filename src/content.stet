@@ -7,22 +7,80 @@ data Mark { at: Size, token: Token }
 
 data Content { text: Text, marks: List<Mark> }
 
+spec fn ends_in_sheet(tokens: [Token]) -> Bool {
+  last = tokens.last() else return false
+  if last is :start(tag) and tag.name == "style" and not tag.foreign { return true }
+  last is not :end(_) and ends_in_sheet(tokens[..tokens.size - 1])
+}
+
+// All the text that isn't a style sheet.
+spec fn text_of(tokens: [Token]) -> [u8] {
+  last = tokens.last() else return []
+  earlier = tokens[..tokens.size - 1]
+  if last is :text(run) and not ends_in_sheet(earlier) { return text_of(earlier) + run.bytes }
+  text_of(earlier)
+}
+
+spec fn is_link(token: Token) -> Bool { token is :start(tag) and tag.name is "a" | "area" }
+
+spec fn address_of(token: Token) -> [(Text, Text)] {
+  :start(tag) = token else return []
+  tag.attributes.filter(attribute => attribute.0 == "href")
+}
+
+spec fn addresses_of(tokens: [Token]) -> [[(Text, Text)]] {
+  tokens.filter(token => is_link(token)).map(token => address_of(token))
+}
+
+spec fn count_tags(tokens: [Token], name: Str) -> Int {
+  tokens.count(token => token is :start(tag) and tag.name == name)
+}
+
+// What a reader would notice: the same text, the same addresses in the same order, and no fewer
+// paragraphs, rows or other elements.
+pub spec fn reads_the_same(before: [Token], after: [Token]) -> Bool {
+  text_of(after) == text_of(before)
+    and addresses_of(after) == addresses_of(before)
+    and every name: Text {
+      name == "style" or count_tags(after, name) >= count_tags(before, name)
+    }
+}
+
 // Whether `after` has the text, comments, tags and attributes of `before`, which include every
 // link. All that it may add is a tag that HTML implies.
 pub fn is_same(before: Str, after: Str) -> Bool {
+  claim if result { reads_the_same(html.tokens(before), html.tokens(after)) }
+  claim if before == after { result }
+
   original = without_styles(html.tokens(before))
   changed = without_styles(html.tokens(after))
   original.text == changed.text and adds_only_implied(original.marks, changed.marks)
 }
 
+spec fn tokens_of(marks: [Mark]) -> [Token] { marks.map(mark => mark.token) }
+
 fn without_styles(tokens: [Token]) -> Content {
+  claim result.text.bytes == text_of(tokens)
+  claim addresses_of(tokens_of(result.marks)) == addresses_of(tokens)
+  claim every name: Text {
+    name == "style" or count_tags(tokens_of(result.marks), name) == count_tags(tokens, name)
+  }
+
   var text = "", marks = List<Mark>(), is_in_sheet = false
-  for token in tokens {
+  for index, token in tokens {
+    invariant is_in_sheet == ends_in_sheet(tokens[..index])
+    invariant text.bytes == text_of(tokens[..index])
+    invariant addresses_of(tokens_of(marks)) == addresses_of(tokens[..index])
+    invariant every name: Text {
+      name == "style" or count_tags(tokens_of(marks), name) == count_tags(tokens[..index], name)
+    }
+
     match token {
       :text(run) => if not is_in_sheet { text.add(run) }
       :start(tag) if tag.name == "style" and not tag.foreign => is_in_sheet = true
       :start(tag) => {
         attributes = tag.attributes.filter(((name, _)) => name != "style")
+        prove attributes.filter(attribute => attribute.0 == "href") == address_of(token)
         marks.push(Mark { at: text.size, token: :start(Tag { ..tag, attributes }) })
       }
       :end(_) if is_in_sheet => is_in_sheet = false
@@ -34,8 +92,27 @@ fn without_styles(tokens: [Token]) -> Content {
 }
 
 fn adds_only_implied(before: [Mark], after: [Mark]) -> Bool {
+  claim if result {
+    addresses_of(tokens_of(after)) == addresses_of(tokens_of(before))
+  }
+
+  claim if result {
+    every name: Text {
+      count_tags(tokens_of(after), name) >= count_tags(tokens_of(before), name)
+    }
+  }
+
+  claim if before == after { result }
+
   var found = 0
-  for mark in after {
+  for index, mark in after {
+    invariant 0 <= found <= before.size
+    invariant if before == after { found == index }
+    invariant addresses_of(tokens_of(after[..index])) == addresses_of(tokens_of(before[..found]))
+    invariant every name: Text {
+      count_tags(tokens_of(after[..index]), name) >= count_tags(tokens_of(before[..found]), name)
+    }
+
     if found < before.size and before[found] == mark {
       found += 1
     } else if not mark.may_be_implied(before[found..]) {

@@ -1,5 +1,6 @@
 // Moves a newsletter's style sheets onto its tags. The result is the source with a few edits, so
 // everything else stays exactly as it was written.
+import html
 import ./content
 import ./declarations { Entry }
 import ./document { StyleElement }
@@ -26,6 +27,9 @@ pub type ContentChanged {}
 
 pub fn inline_styles(source: Str, keep_unused: Bool = false) -> Outcome {
   claim if succeeds { content.is_same(source, result.html) }
+  claim if succeeds {
+    content.reads_the_same(html.tokens(source), html.tokens(result.html))
+  }
 
   outcome = move_styles(source, keep_unused)
   if not content.is_same(source, outcome.html) { fail ContentChanged {} }
