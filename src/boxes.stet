@@ -11,9 +11,29 @@ type Reading = sides(Map<Text, Text>) | opaque | malformed
 
 pub fn is_malformed(property: Str, value: Str) -> Bool { read_value(property, value) is :malformed }
 
+pub spec fn can_split(property: Str, value: Str) -> Bool {
+  opaque
+
+  read_value(property, value) returns _ and read_value(property, value) is :sides(_)
+}
+
+// How many of the properties set the longhand.
+pub spec fn times_set(parts: [(Text, Text)], longhand: Str) -> Int {
+  parts.count(part => properties.sets(part.0, longhand))
+}
+
 // Returns the properties and values that set just `wanted` of the shorthand's longhands, or none if
 // it can't be split. A border is split no further than it has to be.
 pub fn expand(property: Str, value: Str, wanted: [Text]) -> List<(Text, Text)>? {
+  proved require every longhand in wanted { properties.sets(property, longhand) }
+
+  claim (result is not none) == can_split(property, value)
+  claim if result is some(parts) {
+    every longhand: Text {
+      times_set(parts, longhand) == if wanted.has(longhand) { 1 } else { 0 }
+    }
+  }
+
   :sides(values) = read_value(property, value) else return none
 
   var choices = List<(Text, Text)>()
@@ -25,9 +45,46 @@ pub fn expand(property: Str, value: Str, wanted: [Text]) -> List<(Text, Text)>? 
   }
 
   for longhand, part in values { choices.push((longhand, part)) }
+  prove every longhand in wanted { sets_only_itself(longhand) } by { is_single_side(longhand) }
+  cover(wanted, choices)
+}
+
+spec fn sets_only_itself(property: Str) -> Bool {
+  every longhand: Text {
+    properties.sets(property, longhand) == (longhand == property)
+  }
+}
+
+const are_single_sides = components.keys().all(name => properties.longhands(name) == [name])
+
+proof fn is_single_side(longhand: Text) {
+  require components.has(longhand)
+  claim sets_only_itself(longhand)
+
+  prove are_single_sides
+}
+
+// Takes each choice in turn, if all that it sets is still missing.
+fn cover(wanted: [Text], choices: [(Text, Text)]) -> List<(Text, Text)> {
+  proved require every longhand in wanted {
+    sets_only_itself(longhand) and choices.any(choice => choice.0 == longhand)
+  }
+
+  claim every longhand: Text {
+    times_set(result, longhand) == if wanted.has(longhand) { 1 } else { 0 }
+  }
 
   var parts = List<(Text, Text)>(), missing = copy wanted
-  for choice in choices {
+  for index, choice in choices {
+    invariant every longhand in missing {
+      wanted.has(longhand) and every earlier in 0..index { choices[earlier].0 != longhand }
+    }
+
+    invariant every longhand: Text {
+      times_set(parts, longhand)
+        == if wanted.has(longhand) and not missing.has(longhand) { 1 } else { 0 }
+    }
+
     covered = properties.longhands(choice.0)
     if covered.all(longhand => missing.has(longhand)) {
       parts.push(choice)
@@ -39,6 +96,12 @@ pub fn expand(property: Str, value: Str, wanted: [Text]) -> List<(Text, Text)>? 
 }
 
 fn read_value(property: Str, value: Str) -> Reading {
+  claim if result is :sides(values) {
+    every longhand: Text {
+      if properties.sets(property, longhand) { values.has(longhand) and components.has(longhand) }
+    }
+  }
+
   longhands = properties.longhands(property)
   if not longhands.all(longhand => components.has(longhand)) { return :opaque }
 
@@ -89,6 +152,10 @@ fn split_words(css: [Token]) -> List<Text> {
 
 // Reads a value for each side, clockwise from the top. A side that's left out copies its opposite.
 fn read_sides(longhands: [Text], words: [Text]) -> Reading {
+  claim if result is :sides(values) {
+    every longhand in longhands { values.has(longhand) }
+  }
+
   component = components[longhands[0]]
   if words.size > longhands.size or not words.all(word => component.accepts(word)) {
     return :malformed
@@ -115,6 +182,10 @@ const border_defaults: List<(Component, Text)> = [
 
 // Reads a width, a style and a color, in any order. One that's left out is set to its default.
 fn read_border(longhands: [Text], words: [Text]) -> Reading {
+  claim if result is :sides(values) {
+    every longhand in longhands { values.has(longhand) }
+  }
+
   var parts = Map.of_pairs(border_defaults), given = Set<Component>()
   for word in words {
     component = parts.keys().first_where(each => each.accepts(word)) else return :malformed

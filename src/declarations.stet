@@ -6,6 +6,7 @@ import ./tokens { Token }
 // `color: gray; color: rgba(0, 0, 0, .5)`. The earlier ones are fallbacks for older mail programs,
 // so they win and lose together with the last.
 pub data Declaration { property: Text, values: List<Text>, is_important: Bool = false, at: Size }
+  where values.size > 0
 
 // Text that isn't understood, as it was written. If it's open-ended, as with a missing quote or
 // bracket, it may swallow whatever is written after it.

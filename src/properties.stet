@@ -4,8 +4,18 @@
 pub const sides: List<Text> = ["top", "right", "bottom", "left"]
 pub const border_aspects: List<Text> = ["width", "style", "color"]
 
-// Returns the longhands that a property sets. A property that isn't a known shorthand sets itself.
-pub fn longhands(property: Str) -> List<Text> { shorthands.get(property) else [property] }
+// A property that isn't a known shorthand sets itself.
+pub spec fn sets(property: Str, longhand: Str) -> Bool {
+  opaque
+
+  if shorthands.get(property) is some(parts) { parts.has(longhand) } else { longhand == property }
+}
+
+pub fn longhands(property: Str) -> List<Text> {
+  claim every longhand: Text { result.has(longhand) == sets(property, longhand) }
+
+  shorthands.get(property) else [property]
+}
 
 const shorthands = list_shorthands()
 

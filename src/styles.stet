@@ -56,22 +56,58 @@ pub fn winners(applied: [Ranked]) -> List<Ranked> {
   kept
 }
 
+spec fn can_split(declaration: Declaration) -> Bool {
+  every value in declaration.values { boxes.can_split(declaration.property, value) }
+}
+
 // Cuts a declaration down to the longhands that it won, if it can be split.
 fn narrowed(declaration: Declaration, won: [Text]) -> List<Declaration> {
+  proved require every longhand in won { properties.sets(declaration.property, longhand) }
+
+  // The parts set every side that was won, and no other.
+  claim if can_split(declaration) {
+    every longhand: Text {
+      won.has(longhand) == any part in result { properties.sets(part.property, longhand) }
+    }
+  } else if won.is_empty() {
+    result.is_empty()
+  } else {
+    result == [declaration]
+  }
+
   if won.is_empty() { return [] }
   if won == properties.longhands(declaration.property) { return [declaration] }
 
   // Each fallback is split in the same way as the value that it stands in for.
-  var values = Map<Text, List<Text>>()
-  for value in declaration.values {
-    parts = boxes.expand(declaration.property, value, won) else return [declaration]
-    for (property, part) in parts {
-      values.get_or_insert(property, []).push(part)
-      values[property].dedup()
+  var parts = List<(Text, Text)>()
+  for index, value in declaration.values {
+    invariant every earlier in declaration.values[..index] {
+      boxes.can_split(declaration.property, earlier)
     }
+
+    invariant every longhand: Text {
+      (boxes.times_set(parts, longhand) > 0) == (index > 0 and won.has(longhand))
+    }
+
+    parts.append(boxes.expand(declaration.property, value, won) else return [declaration])
   }
 
-  values.map((property, parts) => Declaration { ..declaration, property, values: parts })
+  by_property(parts).map((property, values) => Declaration { ..declaration, property, values })
+}
+
+fn by_property(parts: [(Text, Text)]) -> Map<Text, List<Text>> {
+  claim every part in parts { result.has(part.0) }
+  claim every property, _ in result {
+    any part in parts { part.0 == property }
+  }
+
+  var values = Map<Text, List<Text>>()
+  for (property, value) in parts {
+    values.get_or_insert(property, []).push(value)
+    values[property].dedup()
+  }
+
+  values
 }
 
 pub fn attribute_text(style: [Ranked]) -> Text {
