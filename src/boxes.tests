@@ -1,3 +1,5 @@
+import ./browser
+
 // Expands a shorthand that has lost everything that the property `rival` sets.
 fn beside(property: Str, value: Str, rival: Str) -> Text? {
   lost = properties.longhands(rival)
@@ -27,6 +29,44 @@ test "a shorthand is split into what it still has" {
     == "border-width: thin; border-style: dotted"
   expect beside("border-top", "1px solid#ccc", "border-width")
     == "border-top-style: solid; border-top-color: #ccc"
+}
+
+fn displayed(parts: [(Text, Text)]) -> Map<Text, Text> {
+  var shown = Map<Text, Text>()
+  for (property, value) in parts { browser.set(edit shown, property, value.words().list()) }
+  shown
+}
+
+// Tries every set of sides that the shorthand could win.
+fn check_every_split(property: Str, value: Str) {
+  whole = displayed([(property, value)])
+  for choice in 0..1 << whole.size {
+    var won = Map<Text, Text>()
+    for index, longhand in whole.keys() {
+      if ((choice >> index) & 1) == 1 { won[longhand] = whole[longhand] }
+    }
+
+    expect expand(property, value, won.keys()).map(parts => displayed(parts)) == won
+  }
+}
+
+test "whichever sides a shorthand wins, each keeps its value" {
+  (property, values) = each(
+    ("margin", "1px -2em auto 4%"),
+    ("padding", "1px 2em 0 4%"),
+    ("border-width", "1px thin 0 thick"),
+    ("border-style", "solid dotted none double"),
+    ("border-color", "#111 red #333333 rgb(4,4,4)"),
+  )
+  check_every_split(property, values.words().list()[..each(1..=4)].join(" "))
+}
+
+test "so does each part of a border" {
+  set_time_limit(120s)
+  check_every_split(
+    each("border", "border-top", "border-right", "border-bottom", "border-left"),
+    each("1px solid #111", "#111 2px dashed", "dotted", "3px"),
+  )
 }
 
 test "what a border leaves out is reset" {

@@ -95,16 +95,21 @@ fn selects(words: [Str], path: [Node]) -> Bool {
 
 const sides: List<Text> = ["top", "right", "bottom", "left"]
 
-fn set(edit shown: Map<Text, Text>, name: Str, words: [Str]) {
+const line_styles: List<Text> = ["solid", "dotted", "dashed", "double", "groove", "none"]
+
+// Applies one declaration, whose value is these words.
+pub fn set(edit shown: Map<Text, Text>, name: Str, words: [Str]) {
   match name.split('-').list() {
-    ["margin"] => for side, word in clockwise(words) { shown["margin-{sides[side]}"] = word }
+    ["margin"] | ["padding"] => for side, word in clockwise(words) {
+      shown["{name}-{sides[side]}"] = word
+    }
     ["border"] => for side in sides { set(edit shown, "border-{side}", words) }
     ["border", aspect] if not sides.has(aspect) => for side, word in clockwise(words) {
       shown["border-{sides[side]}-{aspect}"] = word
     }
     ["border", _] => {
       shown["{name}-width"] = words.first_where(word => word.ends_with("px")) else "medium"
-      shown["{name}-style"] = words.first_where(word => word == "solid") else "none"
+      shown["{name}-style"] = words.first_where(word => line_styles.has(word)) else "none"
       shown["{name}-color"] = words.first_where(word => word.starts_with("#")) else "currentcolor"
     }
     ["font"] => {

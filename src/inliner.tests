@@ -206,14 +206,23 @@ const families: List<List<Text>> = [
     "margin: Npx",
     "margin: Npx N1px",
     "margin: Npx N1px N2px",
-    "margin-top: Npx",
-    "margin-left: Npx",
+    "margin-SIDE: Npx",
+    "margin-SIDE: -Npx",
   ],
+  ["padding: Npx", "padding: Npx N1px", "padding: Npx N1px N2px N3px", "padding-SIDE: Npx"],
   [
     "border: Npx solid #N",
-    "border-top: #N",
+    "border: #N dashed",
+    "border-SIDE: #N",
+    "border-SIDE: double Npx #N",
     "border-width: Npx N1px N2px N3px",
-    "border-top-color: #N",
+    "border-style: dotted groove",
+    "border-style: none solid dashed double",
+    "border-color: #N",
+    "border-color: #N #N1 #N2",
+    "border-SIDE-width: Npx",
+    "border-SIDE-style: groove",
+    "border-SIDE-color: #N",
   ],
 ]
 
@@ -225,7 +234,9 @@ fn Writer.declarations(edit self, count: Int) -> Text {
   var list = List<Text>()
   for _ in 0..count {
     @number += 1
-    list.push(@pick(@templates).replace("N", "{@number}") + @pick(["", "", "", "", " !important"]))
+    side = @pick(["top", "right", "bottom", "left"])
+    declaration = @pick(@templates).replace("N", "{@number}").replace("SIDE", side)
+    list.push(declaration + @pick(["", "", "", "", " !important"]))
   }
 
   list.join("; ")
