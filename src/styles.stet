@@ -1,6 +1,6 @@
 // Works out what goes in one element's style attribute.
 import ./boxes
-import ./cascade { Candidate, Rank }
+import ./cascade { Candidate, Rank, beats }
 import ./declarations { Declaration, Entry }
 import ./properties
 import ./selectors { Specificity }
@@ -29,7 +29,14 @@ pub fn from_attribute(entry: Entry) -> Ranked {
   Ranked { entry, rank: Rank { is_important, is_inline: true, specificity: Specificity {}, order } }
 }
 
+pub spec fn sets(entry: Entry, longhand: Str) -> Bool {
+  entry is :understood(declaration) and properties.sets(declaration.property, longhand)
+}
+
 pub fn Ranked.candidate(self) -> Candidate {
+  claim result.rank == @rank
+  claim every longhand: Text { result.longhands.has(longhand) == sets(@entry, longhand) }
+
   longhands = match @entry {
     :understood(declaration) => properties.longhands(declaration.property)
     :unread(_) => []
@@ -38,22 +45,127 @@ pub fn Ranked.candidate(self) -> Candidate {
   Candidate { rank: @rank, longhands }
 }
 
+pub spec fn wins(applied: [Ranked], source: Ranked, longhand: Str) -> Bool {
+  sets(source.entry, longhand) and every rival in applied {
+    not (sets(rival.entry, longhand) and beats(rival.rank, source.rank))
+  }
+}
+
+// Whether `given` is what's written for `source`. If that can be split, it's a part that sets only
+// what `source` wins. Otherwise it's `source` itself.
+pub spec fn stands_for(applied: [Ranked], given: Ranked, source: Ranked) -> Bool {
+  if source.entry is :understood(declaration) and can_split(declaration) {
+    given.rank == source.rank and every longhand: Text {
+      if sets(given.entry, longhand) { wins(applied, source, longhand) }
+    }
+  } else {
+    given == source
+  }
+}
+
+// Whether `style` is right for an element to which these entries apply.
+pub spec fn has_winners(style: [Ranked], applied: [Ranked]) -> Bool {
+  is_weakest_first(style) and comes_from(style, applied) and covers(style, applied)
+}
+
+pub spec fn is_weakest_first(style: [Ranked]) -> Bool {
+  every later in 0..style.size {
+    every earlier in 0..later { not beats(style[earlier].rank, style[later].rank) }
+  }
+}
+
+spec fn comes_from(style: [Ranked], applied: [Ranked]) -> Bool {
+  every given in style {
+    any source in applied { stands_for(applied, given, source) }
+  }
+}
+
+// Whatever is declared is set, by something that's at least as strong.
+spec fn covers(style: [Ranked], applied: [Ranked]) -> Bool {
+  every source in applied {
+    every longhand: Text {
+      if sets(source.entry, longhand) {
+        any given in style {
+          sets(given.entry, longhand) and not beats(source.rank, given.rank)
+        }
+      }
+    }
+  }
+}
+
 // Returns the declarations that win something, and all that isn't understood. The weakest comes
 // first, so that a shorthand such as `font` is followed by whatever overrides a part of it.
 pub fn winners(applied: [Ranked]) -> List<Ranked> {
-  winnings = cascade.winnings(applied.map(each => each.candidate()))
+  claim has_winners(result, applied)
+  claim every source in applied {
+    if source.entry is :unread(_) { result.has(source) }
+  }
+
+  winnings = winnings_of(applied)
   var kept = List<Ranked>()
   for index, each in applied {
-    match each.entry {
-      :understood(declaration) => for part in narrowed(declaration, winnings[index]) {
-        kept.push(Ranked { entry: :understood(part), rank: each.rank })
+    invariant comes_from(kept, applied)
+    invariant every done in 0..index {
+      if applied[done].entry is :unread(_) { kept.has(applied[done]) }
+    }
+
+    invariant every done in 0..index {
+      every longhand in winnings[done] {
+        any given in kept {
+          sets(given.entry, longhand) and given.rank == applied[done].rank
+        }
       }
-      :unread(_) => kept.push(each)
+    }
+
+    parts = each.parts(winnings[index])
+    prove every given in parts { stands_for(applied, given, each) }
+    kept.append(parts)
+  }
+
+  prove covers(kept, applied)
+  kept.sort_by(each => each.rank.key())
+  kept
+}
+
+fn winnings_of(applied: [Ranked]) -> List<List<Text>> {
+  claim result.size == applied.size
+  claim every index, source in applied {
+    every longhand: Text {
+      result[index].has(longhand) == wins(applied, source, longhand)
     }
   }
 
-  kept.sort_by(each => each.rank.key())
-  kept
+  claim every source in applied {
+    every longhand: Text {
+      if sets(source.entry, longhand) {
+        any index in 0..result.size { result[index].has(longhand) }
+      }
+    }
+  }
+
+  cascade.winnings(applied.map(each => each.candidate()))
+}
+
+fn Ranked.parts(self, won: [Text]) -> List<Ranked> {
+  proved require every longhand in won { sets(@entry, longhand) }
+
+  claim every longhand in won {
+    any part in result { sets(part.entry, longhand) }
+  }
+
+  claim if @entry is :unread(_) { result == [self] }
+  claim every part in result {
+    if @entry is :understood(declaration) and can_split(declaration) {
+      part.rank == @rank and every longhand: Text {
+        if sets(part.entry, longhand) { won.has(longhand) }
+      }
+    } else {
+      part == self
+    }
+  }
+
+  :understood(declaration) = @entry else return [self]
+  narrowed(declaration, won).map(part => Ranked { entry: :understood(part), rank: @rank })
 }
 
 spec fn can_split(declaration: Declaration) -> Bool {
