@@ -91,7 +91,23 @@ pub fn Entry.css(self) -> Text {
   }
 }
 
+pub spec fn is_marked(entry: Entry) -> Bool {
+  entry is :understood(declaration) and declaration.is_important
+}
+
+// Whether the two differ in nothing but `!important`.
+pub spec fn says_the_same(a: Entry, b: Entry) -> Bool {
+  if a is :understood(first) and b is :understood(second) {
+    first.property == second.property and first.values == second.values
+  } else {
+    a == b
+  }
+}
+
 pub fn Entry.with_importance(self, is_important: Bool) -> Entry {
+  claim says_the_same(result, self)
+  claim is_marked(result) == (is_important and self is :understood(_))
+
   :understood(declaration) = self else return self
   :understood(Declaration { ..declaration, is_important })
 }

@@ -3,7 +3,8 @@
 // A style on a tag beats any ordinary rule, so inlining `a` would silence `a:hover`. The only
 // remedy is `!important`. A staying declaration gains it if it has to beat something on a tag. A
 // declaration on a tag has it if it has to beat an important one, and loses it if it has to yield.
-import ./cascade { Rank }
+import ./cascade { Rank, beats }
+import ./declarations { is_marked }
 import ./selectors { Specificity }
 import ./styles { Ranked }
 import ./upsets { Standing }
@@ -14,11 +15,27 @@ pub data Contender { ranked: Ranked, longhands: List<Text>, condition: Text? }
 
 // An element's contenders, with the weakest first.
 pub type Contest { pub readonly contenders: List<Contender> }
+  claim every later in 0..@contenders.size {
+    every earlier in 0..later {
+      not beats(@contenders[earlier].ranked.rank, @contenders[later].ranked.rank)
+    }
+  }
+  claim every each in @contenders {
+    every longhand: Text {
+      each.longhands.has(longhand) == styles.sets(each.ranked.entry, longhand)
+    }
+  }
+
+pub spec fn Contest.on_tag(self) -> [Ranked] {
+  @contenders.filter(each => each.condition is none).map(each => each.ranked)
+}
 
 // The offsets of the staying declarations that gain `!important`.
 pub type Promotions = Set<Int>
 
 pub fn Contest.new(on_tag: [Ranked], staying: [(Ranked, Text)]) -> Contest {
+  claim every ranked: Ranked { result.on_tag().has(ranked) == on_tag.has(ranked) }
+
   var contenders = staying.map(((ranked, condition)) => contender(ranked, condition))
   contenders.append(on_tag.map(ranked => contender(ranked, none)))
   contenders.sort_by(each => each.ranked.rank.key())
@@ -64,18 +81,82 @@ fn Contest.promote(self, edit promotions: Promotions) {
   }
 }
 
-// Returns whether each contender is important in the output.
-fn Contest.marks(self, promotions: Promotions) -> List<Bool> {
-  // Nothing in a sheet beats an important style on a tag. So one that has to yield to the sheet
-  // can't be important, and nor can one that has to yield to that one.
+// Whether both are on the tag, and set the same longhand.
+spec fn compete_on_tag(a: Contender, b: Contender) -> Bool {
+  a.condition is none
+    and b.condition is none
+    and any longhand in a.longhands { b.longhands.has(longhand) }
+}
+
+// Nothing in a sheet beats an important style on a tag. So one that has to yield to the sheet can't
+// be important, and nor can one that has to yield to that one.
+fn Contest.yielders(self) -> List<Bool> {
+  claim result.size == @contenders.size
+  claim every later in 0..result.size {
+    every earlier in 0..later {
+      if result[later] and compete_on_tag(@contenders[earlier], @contenders[later]) {
+        result[earlier]
+      }
+    }
+  }
+
   var must_yield = List.filled(@contenders.size, false), contested = Set<Text>()
   for index, each in reverse @contenders {
+    invariant must_yield.size == @contenders.size
+    invariant every later in index..must_yield.size {
+      if must_yield[later] {
+        every longhand in @contenders[later].longhands { contested.has(longhand) }
+      }
+    }
+
+    invariant every later in index..must_yield.size {
+      every earlier in index..later {
+        if must_yield[later] and compete_on_tag(@contenders[earlier], @contenders[later]) {
+          must_yield[earlier]
+        }
+      }
+    }
+
     must_yield[index] = each.sets_any(contested)
     if not each.is_on_tag() or must_yield[index] { contested.extend(each.longhands) }
   }
 
+  must_yield
+}
+
+// Returns whether each contender is important in the output.
+fn Contest.marks(self, promotions: Promotions) -> List<Bool> {
+  claim result.size == @contenders.size
+  claim every later in 0..result.size {
+    every earlier in 0..later {
+      if result[earlier] and compete_on_tag(@contenders[earlier], @contenders[later]) {
+        result[later]
+      }
+    }
+  }
+
+  must_yield = @yielders()
   var marks = List<Bool>(), marked = Set<Text>()
   for index, each in @contenders {
+    invariant marks.size == index
+    invariant every earlier in 0..index {
+      not (marks[earlier] and must_yield[earlier] and @contenders[earlier].condition is none)
+    }
+
+    invariant every earlier in 0..index {
+      if marks[earlier] {
+        every longhand in @contenders[earlier].longhands { marked.has(longhand) }
+      }
+    }
+
+    invariant every later in 0..index {
+      every earlier in 0..later {
+        if marks[earlier] and compete_on_tag(@contenders[earlier], @contenders[later]) {
+          marks[later]
+        }
+      }
+    }
+
     is_important = if each.is_on_tag() {
       not must_yield[index] and (each.ranked.rank.is_important or each.sets_any(marked))
     } else {
@@ -91,10 +172,32 @@ fn Contest.marks(self, promotions: Promotions) -> List<Bool> {
 
 // Returns what's written on the element's tag.
 pub fn Contest.style(self, promotions: Promotions) -> List<Ranked> {
+  claim styles.are_copies(result, @on_tag())
+  claim styles.is_weakest_first(result)
+  claim styles.last_one_counts(result)
+
   marks = @marks(promotions)
   var style = List<Ranked>()
+  spec var origins: [Int] = []  // Which contender each declaration is.
   for index, each in @contenders {
+    invariant origins.size == style.size
+    invariant every at, origin in origins {
+      0 <= origin < index
+        and @contenders[origin].condition is none
+        and styles.is_copy_of(style[at], @contenders[origin].ranked)
+        and is_marked(style[at].entry) == (marks[origin] and style[at].entry is :understood(_))
+    }
+
+    invariant every later in 0..origins.size {
+      every earlier in 0..later { origins[earlier] < origins[later] }
+    }
+
+    invariant every done in 0..index {
+      if @contenders[done].condition is none { origins.has(done) }
+    }
+
     if each.is_on_tag() {
+      spec origins = origins + [index]
       style.push(Ranked { ..each.ranked, entry: each.ranked.entry.with_importance(marks[index]) })
     }
   }

@@ -1,7 +1,7 @@
 // Works out what goes in one element's style attribute.
 import ./boxes
 import ./cascade { Candidate, Rank, beats }
-import ./declarations { Declaration, Entry }
+import ./declarations { Declaration, Entry, is_marked, says_the_same }
 import ./properties
 import ./selectors { Specificity }
 import ./tokens
@@ -51,15 +51,20 @@ pub spec fn wins(applied: [Ranked], source: Ranked, longhand: Str) -> Bool {
   }
 }
 
+// A copy may have gained or lost `!important`, but it keeps the rank that it was written with.
+pub spec fn is_copy_of(given: Ranked, source: Ranked) -> Bool {
+  given.rank == source.rank and says_the_same(given.entry, source.entry)
+}
+
 // Whether `given` is what's written for `source`. If that can be split, it's a part that sets only
-// what `source` wins. Otherwise it's `source` itself.
+// what `source` wins. Otherwise it's a copy of the whole.
 pub spec fn stands_for(applied: [Ranked], given: Ranked, source: Ranked) -> Bool {
   if source.entry is :understood(declaration) and can_split(declaration) {
     given.rank == source.rank and every longhand: Text {
       if sets(given.entry, longhand) { wins(applied, source, longhand) }
     }
   } else {
-    given == source
+    is_copy_of(given, source)
   }
 }
 
@@ -91,6 +96,63 @@ spec fn covers(style: [Ranked], applied: [Ranked]) -> Bool {
       }
     }
   }
+}
+
+// No `!important` lets a declaration overrule a later one.
+pub spec fn last_one_counts(style: [Ranked]) -> Bool {
+  every later in 0..style.size {
+    every earlier in 0..later {
+      every longhand: Text {
+        if sets(style[earlier].entry, longhand) and sets(style[later].entry, longhand) {
+          is_marked(style[later].entry) or not is_marked(style[earlier].entry)
+        }
+      }
+    }
+  }
+}
+
+// Whether a mail program that reads the attribute takes the longhand from this declaration. It
+// takes the last important one, or else the last one.
+spec fn is_shown(style: [Ranked], index: Int, longhand: Str) -> Bool {
+  0 <= index < style.size and sets(style[index].entry, longhand) and every other, rival in style {
+    if sets(rival.entry, longhand) {
+      if is_marked(rival.entry) == is_marked(style[index].entry) {
+        other <= index
+      } else {
+        is_marked(style[index].entry)
+      }
+    }
+  }
+}
+
+// The reader never sees a value that lost, even from a shorthand that's written whole.
+pub proof fn only_a_winner_is_shown(
+  style: [Ranked],
+  applied: [Ranked],
+  index: Size,
+  longhand: Text,
+) {
+  require has_winners(style, applied), last_one_counts(style), is_shown(style, index, longhand)
+
+  claim any source in applied {
+    wins(applied, source, longhand) and stands_for(applied, style[index], source)
+  }
+}
+
+// Whether each has a copy of everything in the other.
+pub spec fn are_copies(copies: [Ranked], style: [Ranked]) -> Bool {
+  (every given in copies {
+    any source in style { is_copy_of(given, source) }
+  })
+    and every source in style {
+      any given in copies { is_copy_of(given, source) }
+    }
+}
+
+pub proof fn copies_have_winners(copies: [Ranked], style: [Ranked], applied: [Ranked]) {
+  require has_winners(style, applied), are_copies(copies, style), is_weakest_first(copies)
+
+  claim has_winners(copies, applied)
 }
 
 // Returns the declarations that win something, and all that isn't understood. The weakest comes
