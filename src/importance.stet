@@ -35,6 +35,7 @@ pub type Promotions = Set<Int>
 
 pub fn Contest.new(on_tag: [Ranked], staying: [(Ranked, Text)]) -> Contest {
   claim every ranked: Ranked { result.on_tag().has(ranked) == on_tag.has(ranked) }
+  claim styles.is_weakest_first(result.on_tag())
 
   var contenders = staying.map(((ranked, condition)) => contender(ranked, condition))
   contenders.append(on_tag.map(ranked => contender(ranked, none)))

@@ -35,13 +35,17 @@ spec fn selects(tree: [Element], steps: [Step], count: Int, position: Int) -> Bo
   }
 }
 
+pub spec fn chooses(selector: Selector, tree: [Element], position: Int) -> Bool {
+  opaque
+
+  selects(tree, selector.steps, selector.steps.size, position)
+}
+
 // Returns whether each element is chosen. It takes one pass for each step, and never backtracks, so
 // deep nesting can't make it slow.
 pub fn chosen_by(selector: Selector, tree: [Element]) -> List<Bool> {
   claim result.size == tree.size
-  claim every position in 0..tree.size {
-    result[position] == selects(tree, selector.steps, selector.steps.size, position)
-  }
+  claim every position in 0..tree.size { result[position] == chooses(selector, tree, position) }
 
   var chosen = tree.map(element => fits(element, selector.steps[0]))
   for count in 1..selector.steps.size {

@@ -21,26 +21,127 @@ data Match { rule: Size, specificity: Specificity, condition: Text? }
 
 data Matches { by_element: List<List<Match>>, used: Set<Text> }
 
+// Whether this selector of the rule waits for neither a kind of screen nor a state.
+pub spec fn always_holds(rule: Rule, selector: Selector) -> Bool {
+  rule.condition.is_empty() and every step in selector.steps { step.states.is_empty() }
+}
+
+spec fn is_declared_in(rule: Rule, source: Ranked) -> Bool {
+  rule.entries.has(source.entry)
+    and source.entry is :understood(declaration)
+    and source.rank.is_important == declaration.is_important
+    and not source.rank.is_inline
+    and source.rank.order == declaration.at
+}
+
+// Whether a rule always gives this declaration, with this rank, to the element at `position`.
+spec fn lands_on(rules: [Rule], tree: [Element], position: Int, source: Ranked) -> Bool {
+  any rule in rules {
+    is_declared_in(rule, source) and any selector in rule.selectors {
+      always_holds(rule, selector)
+        and matching.chooses(selector, tree, position)
+        and selector.has_specificity(source.rank.specificity)
+    }
+  }
+}
+
+spec fn is_own(own: [Entry], source: Ranked) -> Bool {
+  own.has(source.entry) and source == styles.from_attribute(source.entry)
+}
+
+// Whether `style` has the winners among the element's own entries and all that land on it.
+spec fn is_style_of(
+  style: [Ranked],
+  rules: [Rule],
+  tree: [Element],
+  position: Int,
+  own: [Entry],
+) -> Bool {
+  opaque
+
+  any applied: List<Ranked> {
+    styles.has_winners(style, applied) and every source: Ranked {
+      applied.has(source) == (is_own(own, source) or lands_on(rules, tree, position, source))
+    }
+  }
+}
+
 // `own` has the entries of each element's style attribute.
 pub fn place(rules: [Rule], tree: [Element], own: [List<Entry>]) -> Placement {
+  require own.size == tree.size
+
+  claim result.styles.size == tree.size
+  claim every position, style in result.styles {
+    is_style_of(style, rules, tree, position, own[position]) and styles.last_one_counts(style)
+  }
+
   matches = find_matches(rules, tree)
-  contests = List.filled_by(tree.size, position => {
-    contest_for(own[position], matches.by_element[position], rules)
-  })
+  var contests = List<Contest>()
+  for position, found in matches.by_element {
+    invariant contests.size == position
+    invariant every done, contest in contests {
+      is_style_of(contest.on_tag(), rules, tree, done, own[done])
+    }
+
+    contest = contest_for(own[position], found, rules)
+    proof matches_bring_what_lands(found, rules, tree, position)
+    prove is_style_of(contest.on_tag(), rules, tree, position, own[position])
+    contests.push(contest)
+  }
 
   promotions = importance.choose_promotions(contests)
   var given = List<List<Ranked>>(), upsets = List<Ranked>()
-  for contest in take contests {
-    given.push(contest.style(promotions))
+  for position, contest in take contests {
+    invariant given.size == position
+    invariant every done, style in given {
+      is_style_of(style, rules, tree, done, own[done]) and styles.last_one_counts(style)
+    }
+
+    style = contest.style(promotions)
+    proof copies_are_the_style(style, contest.on_tag(), rules, tree, position, own[position])
+    given.push(style)
     upsets.append(contest.upsets(promotions))
   }
 
   Placement { styles: given, used: matches.used, promotions, upsets }
 }
 
+proof fn copies_are_the_style(
+  copies: [Ranked],
+  style: [Ranked],
+  rules: [Rule],
+  tree: [Element],
+  position: Int,
+  own: [Entry],
+) {
+  require is_style_of(style, rules, tree, position, own)
+  require styles.are_copies(copies, style), styles.is_weakest_first(copies)
+
+  claim is_style_of(copies, rules, tree, position, own)
+
+  prove every applied: List<Ranked> {
+    if styles.has_winners(style, applied) { styles.has_winners(copies, applied) }
+  } by {
+    styles.copies_have_winners(copies, style, applied)
+  }
+}
+
+proof fn matches_bring_what_lands(matches: [Match], rules: [Rule], tree: [Element], position: Int) {
+  require every found in matches { is_match(found, rules, tree, position) }
+  require every index, rule in rules {
+    every selector in rule.selectors { is_recorded(matches, index, rule, selector, tree, position) }
+  }
+
+  claim every source: Ranked {
+    brings(matches, rules, source) == lands_on(rules, tree, position, source)
+  }
+}
+
 // Names what the rule depends on, as far as this selector goes: the screen, or what the reader
 // does. It's none if the rule always applies.
 fn condition_of(rule: Rule, selector: Selector) -> Text? {
+  claim (result is none) == always_holds(rule, selector)
+
   if rule.condition.is_empty() and not selector.has_state() { return none }
 
   // On any one element, `a:hover` and `.menu a:hover` wait for the same thing. An ancestor's state
@@ -55,44 +156,157 @@ pub fn is_conditional(rule: Rule, selector: Selector) -> Bool {
   condition_of(rule, selector) is not none
 }
 
+spec fn describes(found: Match, rule: Rule, selector: Selector) -> Bool {
+  (found.condition is none) == always_holds(rule, selector) and every counts: Specificity {
+    selector.has_specificity(counts) == (counts == found.specificity)
+  }
+}
+
+spec fn is_match(found: Match, rules: [Rule], tree: [Element], position: Int) -> Bool {
+  found.rule < rules.size and any selector in rules[found.rule].selectors {
+    matching.chooses(selector, tree, position) and describes(found, rules[found.rule], selector)
+  }
+}
+
+// If the selector of the rule at `index` chooses the element, that's among its matches.
+spec fn is_recorded(
+  matches: [Match],
+  index: Int,
+  rule: Rule,
+  selector: Selector,
+  tree: [Element],
+  position: Int,
+) -> Bool {
+  not matching.chooses(selector, tree, position)
+    or any found in matches { found.rule == index and describes(found, rule, selector) }
+}
+
 fn find_matches(rules: [Rule], tree: [Element]) -> Matches {
+  claim result.by_element.size == tree.size
+  claim every position, matches in result.by_element {
+    every found in matches { is_match(found, rules, tree, position) }
+  }
+
+  claim every position, matches in result.by_element {
+    every index, rule in rules {
+      every selector in rule.selectors {
+        is_recorded(matches, index, rule, selector, tree, position)
+      }
+    }
+  }
+
   var by_element = List.filled(tree.size, List<Match>()), used = Set<Text>()
   for index, rule in rules {
-    for selector in rule.selectors {
+    invariant by_element.size == tree.size
+    invariant every position, matches in by_element {
+      every found in matches { is_match(found, rules, tree, position) }
+    }
+
+    invariant every position, matches in by_element {
+      every done in 0..index {
+        every selector in rules[done].selectors {
+          is_recorded(matches, done, rules[done], selector, tree, position)
+        }
+      }
+    }
+
+    for at, selector in rule.selectors {
+      invariant by_element.size == tree.size
+      invariant every position, matches in by_element {
+        every found in matches { is_match(found, rules, tree, position) }
+      }
+
+      invariant every position, matches in by_element {
+        every done in 0..index {
+          every other in rules[done].selectors {
+            is_recorded(matches, done, rules[done], other, tree, position)
+          }
+        }
+      }
+
+      invariant every position, matches in by_element {
+        every done in 0..at {
+          is_recorded(matches, index, rule, rule.selectors[done], tree, position)
+        }
+      }
+
       found = Match {
         rule: index,
         specificity: selector.specificity(),
         condition: condition_of(rule, selector),
       }
 
-      for position, is_chosen in matching.chosen_by(selector, tree) {
-        if not is_chosen { continue }
-        used.add(selector.text)
-
-        // Two equally specific selectors of one rule would tie, and both would be written.
-        edit list = by_element[position]
-        if not list[list.partition_point(each => each.rule < index)..].has(found) {
-          list.push(found)
-        }
-      }
+      chosen = matching.chosen_by(selector, tree)
+      if chosen.has(true) { used.add(selector.text) }
+      record(edit by_element, found, chosen)
     }
   }
 
   Matches { by_element, used }
 }
 
-fn contest_for(own: [Entry], matches: [Match], rules: [Rule]) -> Contest {
-  var certain = own.map(entry => styles.from_attribute(entry)), staying = List<(Ranked, Text)>()
-  for found in matches {
-    for entry in rules[found.rule].entries {
-      ranked = styles.from_rule(entry, found.specificity) else continue
-      if found.condition is some(condition) {
-        staying.push((ranked, condition))
-      } else {
-        certain.push(ranked)
-      }
+fn record(edit by_element: List<List<Match>>, found: Match, chosen: [Bool]) {
+  require chosen.size == by_element.size
+
+  claim by_element.size == chosen.size
+  claim every position, matches in by_element {
+    every each: Match {
+      matches.has(each)
+        == ((old by_element)[position].has(each) or (chosen[position] and each == found))
     }
   }
 
-  Contest(styles.winners(certain), staying)
+  for position, is_chosen in chosen {
+    if not is_chosen { continue }
+
+    // Two equally specific selectors of one rule would tie, and both would be written.
+    edit list = by_element[position]
+    if not list[list.partition_point(each => each.rule < found.rule)..].has(found) {
+      list.push(found)
+    }
+  }
+}
+
+spec fn brings(matches: [Match], rules: [Rule], source: Ranked) -> Bool {
+  any found in matches {
+    found.condition is none
+      and found.specificity == source.rank.specificity
+      and found.rule < rules.size
+      and is_declared_in(rules[found.rule], source)
+  }
+}
+
+fn contest_for(own: [Entry], matches: [Match], rules: [Rule]) -> Contest {
+  claim any applied: List<Ranked> {
+    styles.has_winners(result.on_tag(), applied) and every source: Ranked {
+      applied.has(source) == (is_own(own, source) or brings(matches, rules, source))
+    }
+  }
+
+  var certain = own.map(entry => styles.from_attribute(entry)), staying = List<(Ranked, Text)>()
+  for index, found in matches {
+    invariant every source: Ranked {
+      certain.has(source) == (is_own(own, source) or brings(matches[..index], rules, source))
+    }
+
+    declared = ranked_entries(rules[found.rule], found.specificity)
+    if found.condition is some(condition) {
+      for ranked in take declared { staying.push((ranked, condition)) }
+    } else {
+      certain.append(declared)
+    }
+  }
+
+  winners = styles.winners(certain)
+  contest = Contest(winners, staying)
+  proof styles.copies_have_winners(contest.on_tag(), winners, certain)
+  contest
+}
+
+fn ranked_entries(rule: Rule, specificity: Specificity) -> List<Ranked> {
+  claim every source: Ranked {
+    result.has(source) == (is_declared_in(rule, source) and source.rank.specificity == specificity)
+  }
+
+  rule.entries.filter_map(entry => styles.from_rule(entry, specificity))
 }

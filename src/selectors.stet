@@ -69,7 +69,19 @@ fn parse_step(css: [Token], relation: Relation) -> Step? {
   step
 }
 
+// A state counts as a class, and `*` counts for nothing.
+pub spec fn Selector.has_specificity(self, counts: Specificity) -> Bool {
+  opaque
+
+  counts.ids == @steps.sum(step => step.ids.size)
+    and counts.classes
+      == @steps.sum(step => step.classes.size) + @steps.sum(step => step.states.size)
+    and counts.tags == @steps.count(step => step.tag is not none)
+}
+
 pub fn Selector.specificity(self) -> Specificity {
+  claim every counts: Specificity { @has_specificity(counts) == (counts == result) }
+
   Specificity {
     ids: @steps.sum(step => step.ids.size),
     classes: @steps.sum(step => step.classes.size + step.states.size),

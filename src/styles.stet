@@ -21,6 +21,13 @@ pub fn from_rule(entry: Entry, specificity: Specificity) -> Ranked? {
 // Ranks an entry of the element's own style. Text that isn't understood keeps its place among the
 // rest. But if it's open-ended, it has to stay behind the important declarations as well.
 pub fn from_attribute(entry: Entry) -> Ranked {
+  claim result.entry == entry
+    and result.rank.is_inline
+    and result.rank.specificity == Specificity {}
+  claim if entry is :understood(declaration) {
+    result.rank.is_important == declaration.is_important and result.rank.order == declaration.at
+  }
+
   (is_important, order) = match entry {
     :understood(declaration) => (declaration.is_important, declaration.at)
     :unread(unread) => (unread.is_open_ended, unread.at)
