@@ -2,67 +2,126 @@
 // written from the rules of CSS, and calls none of the inliner's code.
 import html
 
-// The reader's situation. When there's hovering, it's over every element.
-pub data View { is_narrow: Bool = false, is_hovering: Bool = false, discards_sheets: Bool = false }
+// The reader's situation. `hovered` and `focused` have positions of elements.
+pub data View {
+  width: Int = 800,
+  is_dark: Bool = false,
+  hovered: List<Int> = [],
+  focused: Int? = none,
+  discards_sheets: Bool = false,
+}
 
-data Node { marks: List<Text>, style: Text }
-data Block { selector: Text, body: Text }
+// `path` has the positions of the element's ancestors, and then its own.
+pub data Node { marks: List<Text>, style: List<Setting>, path: List<Int> }
 
-// Returns each element's properties. Every element needs an end tag.
-pub fn display(source: Str, view: View) -> List<Map<Text, Text>> {
-  var shown = List<Map<Text, Text>>(), path = List<Node>(), blocks = List<Block>()
+// A declaration. `text` is without its `!important`.
+pub data Setting { text: Text, is_important: Bool }
+
+// A rule, and the at-rules that it's inside.
+pub data Block { inside: List<Text>, selectors: List<Text>, body: List<Setting> }
+
+pub data Page { nodes: List<Node> = [], blocks: List<Block> = [] }
+
+// A declaration that applies to an element. `selector` is none if it's on the tag.
+pub data Origin { selector: Text?, setting: Setting }
+
+// Every element needs an end tag.
+pub fn load(source: Str) -> Page {
+  var page = Page {}, path = List<Int>(), sheet_media = List<Text>()
   for token in html.tokens(source) {
     match token {
-      :text(css) => if not view.discards_sheets { blocks.append(read_blocks(css, view)) }
-      :start(tag) if tag.name != "style" => {
+      :start(tag) if tag.name == "style" => sheet_media = if tag.get("media") is some(query) {
+        ["@media {query}"]
+      } else {
+        []
+      }
+      :text(css) => page.blocks.append(read_blocks(css, sheet_media))
+      :start(tag) => {
         var marks = (tag.get("class") else "").words().map(class => ".{class}")
         marks.append([tag.name, "#{tag.get("id") else ""}"])
-        if view.is_hovering { marks.push(":hover") }
-        path.push(Node { marks, style: tag.get("style") else "" })
-        shown.push(properties_of(path, blocks))
+        path.push(page.nodes.size)
+        page.nodes.push(Node { marks, style: read_settings(tag.get("style") else ""), path })
       }
       :end(name) if name != "style" => _ = path.pop()
       else => {}
     }
   }
 
-  shown
+  page
 }
 
-fn read_blocks(css: Str, view: View) -> List<Block> {
-  var blocks = List<Block>(), is_in_media = false
+fn read_blocks(css: Str, take open: List<Text>) -> List<Block> {
+  var blocks = List<Block>()
   for chunk in css.split('}') {
-    parts = chunk.split('{').list()
-    if parts.size == 3 { is_in_media = true }
-    if parts.size == 1 { is_in_media = false }
-    if parts.size == 1 or (is_in_media and not view.is_narrow) { continue }
-    for selector in parts[parts.size - 2].split(',') {
-      blocks.push(Block { selector, body: parts[parts.size - 1] })
-    }
+    parts = chunk.split('{').map(part => Text(part.trim()))
+    open.extend(parts[..parts.size - 1])
+    prelude = open.pop() else break
+    body = read_settings(parts[parts.size - 1])
+    selectors = prelude.split(',').map(selector => Text(selector.trim()))
+    if not body.is_empty() { blocks.push(Block { inside: open, selectors, body }) }
   }
 
   blocks
 }
 
-// Applies every declaration in turn, from the weakest to the strongest.
-fn properties_of(path: [Node], blocks: [Block]) -> Map<Text, Text> {
-  var bodies = blocks
-    .filter(block => selects(block.selector.words().list(), path))
-    .sorted_by(block => weight(block.selector))
-    .map(block => block.body)
-  bodies.push(path[path.size - 1].style)
+fn read_settings(body: Str) -> List<Setting> {
+  body.split(';').filter(text => not text.is_blank()).map(text => {
+    Setting {
+      text: text.replace("!important", "").trim(),
+      is_important: text.contains("!important"),
+    }
+  })
+}
 
-  var shown = Map<Text, Text>()
-  for is_important in [false, true] {
-    for declaration in bodies.join(";").split(';') {
-      (name, some(value)) = declaration.cut(':') else continue
-      if value.contains("!important") == is_important {
-        set(edit shown, name.trim(), value.replace("!important", "").words().list())
+fn View.meets(self, at_rule: Str) -> Bool {
+  match at_rule {
+    "@media (max-width: 480px)" => @width <= 480
+    "@media (max-width: 600px)" => @width <= 600
+    "@media (min-width: 900px)" => @width >= 900
+    "@media (prefers-color-scheme: dark)" => @is_dark
+    else => false
+  }
+}
+
+// Returns each element's properties.
+pub fn Page.display(self, view: View) -> List<Map<Text, Text>> {
+  @nodes.map(node => {
+    var shown = Map<Text, Text>()
+    for origin in @cascade(node, view) { origin.setting.apply(edit shown) }
+    shown
+  })
+}
+
+// Returns the declaration from which an element has a property.
+pub fn Page.origin_of(self, position: Int, property: Str, view: View) -> Origin? {
+  copy @cascade(@nodes[position], view).last_where(origin => {
+    var shown = Map<Text, Text>()
+    origin.setting.apply(edit shown)
+    shown.has(property)
+  })
+}
+
+// Returns every declaration that applies, from the weakest to the strongest.
+fn Page.cascade(self, node: Node, view: View) -> List<Origin> {
+  var all = List<Origin>()
+  for block in @blocks {
+    if view.discards_sheets or not block.inside.all(at_rule => view.meets(at_rule)) { continue }
+    for selector in block.selectors {
+      if @selects(selector.words().list(), node.path, view) {
+        all.append(block.body.map(setting => Origin { selector, setting }))
       }
     }
   }
 
-  shown
+  all.sort_by(origin => origin.selector.map(selector => weight(selector)) else 0)
+  all.append(node.style.map(setting => Origin { selector: none, setting }))
+  all.sort_by(origin => origin.setting.is_important)
+  all
+}
+
+fn Setting.apply(self, edit shown: Map<Text, Text>) {
+  (name, some(value)) = @text.cut(':') else return
+  set(edit shown, name, value.words().list())
 }
 
 fn marks_of(compound: Str) -> List<Text> {
@@ -78,16 +137,27 @@ fn weight(selector: Str) -> Int {
   })
 }
 
-fn selects(words: [Str], path: [Node]) -> Bool {
-  node = path.last() else return false
-  if not marks_of(words[words.size - 1]).all(mark => node.marks.has(mark)) { return false }
+fn Page.has_mark(self, position: Int, mark: Str, view: View) -> Bool {
+  match mark {
+    ":hover" => view.hovered.has(position)
+    ":focus" => view.focused == position
+    else => @nodes[position].marks.has(mark)
+  }
+}
+
+fn Page.selects(self, words: [Str], path: [Int], view: View) -> Bool {
+  position = path.last() else return false
+  if not marks_of(words[words.size - 1]).all(mark => @has_mark(position, mark, view)) {
+    return false
+  }
+
   if words.size == 1 { return true }
   if words[words.size - 2] == ">" {
-    return selects(words[..words.size - 2], path[..path.size - 1])
+    return @selects(words[..words.size - 2], path[..path.size - 1], view)
   }
 
   for depth in 1..path.size {
-    if selects(words[..words.size - 1], path[..depth]) { return true }
+    if @selects(words[..words.size - 1], path[..depth], view) { return true }
   }
 
   false

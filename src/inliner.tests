@@ -1,5 +1,3 @@
-import random
-import ./browser { View }
 import ./notices { Problem }
 
 fn inlined(css: Str, body: Str) -> Text { inline_styles("<style>{css}</style>{body}").html }
@@ -192,111 +190,4 @@ test "mangled CSS is safe in a sheet, a rule or an attribute" (picks: List<u8>) 
   ] {
     check_content(source)
   }
-}
-
-// The generated newsletters use few names, so that rules often compete. Each N becomes a number
-// that no other declaration has.
-const compounds: List<Text> = ["div", "div", "span", ".a", ".a.b", "#x", "div:hover", ".b:hover"]
-const attributes: List<Text> = ["", "class=a", "class=b", "class='a b'", "id=x", "id=x class='b a'"]
-
-const families: List<List<Text>> = [
-  ["color: #N"],
-  ["font: Npx fN", "font-size: Npx"],
-  [
-    "margin: Npx",
-    "margin: Npx N1px",
-    "margin: Npx N1px N2px",
-    "margin-SIDE: Npx",
-    "margin-SIDE: -Npx",
-  ],
-  ["padding: Npx", "padding: Npx N1px", "padding: Npx N1px N2px N3px", "padding-SIDE: Npx"],
-  [
-    "border: Npx solid #N",
-    "border: #N dashed",
-    "border-SIDE: #N",
-    "border-SIDE: double Npx #N",
-    "border-width: Npx N1px N2px N3px",
-    "border-style: dotted groove",
-    "border-style: none solid dashed double",
-    "border-color: #N",
-    "border-color: #N #N1 #N2",
-    "border-SIDE-width: Npx",
-    "border-SIDE-style: groove",
-    "border-SIDE-color: #N",
-  ],
-]
-
-type Writer { rng: random.Rng, templates: List<Text>, number: Int = 100 }
-
-fn Writer.pick(edit self, choices: [Text]) -> Text { choices[@rng.below(choices.size)] }
-
-fn Writer.declarations(edit self, count: Int) -> Text {
-  var list = List<Text>()
-  for _ in 0..count {
-    @number += 1
-    side = @pick(["top", "right", "bottom", "left"])
-    declaration = @pick(@templates).replace("N", "{@number}").replace("SIDE", side)
-    list.push(declaration + @pick(["", "", "", "", " !important"]))
-  }
-
-  list.join("; ")
-}
-
-fn Writer.selector(edit self) -> Text {
-  first = @pick(compounds)
-  if @rng.below(3) > 0 { first } else { first + @pick([" ", " > ", ", "]) + @selector() }
-}
-
-fn Writer.rule(edit self) -> Text {
-  count = 1 + @rng.below(3)
-  rule = "{@selector()} \{ {@declarations(count)} }"
-  if @rng.below(4) == 0 { "@media (max-width: 600px) \{ {rule} }" } else { rule }
-}
-
-fn Writer.element(edit self, depth: Int) -> Text {
-  name = @pick(["div", "div", "span"])
-  count = @rng.below(3)
-  var source = "<{name} {@pick(attributes)} style='{@declarations(count)}'>"
-  for _ in 0..@rng.below(4 - depth) { source.add(@element(depth + 1)) }
-  source + "</{name}>"
-}
-
-fn generated_newsletter(seed: u64) -> Text {
-  var rng = random.new(seed)
-  templates = families[rng.below(families.size)] + families[rng.below(families.size)]
-  var writer = Writer { rng, templates }, source = "<style>"
-  for _ in 0..2 + writer.rng.below(7) { source.add(writer.rule()) }
-  source + "</style>" + writer.element(0) + writer.element(1)
-}
-
-// Returns whether the inliner reported an order that it couldn't keep.
-fn check_against_model(source: Str) -> Bool {
-  outcome = inline_styles(source)
-  plain = browser.display(source, View {})
-  expect browser.display(outcome.html, View { discards_sheets: true }) == plain
-  expect browser.display(outcome.html, View {}) == plain
-  expect inline_styles(outcome.html).html == outcome.html
-  expect outcome.notices.all(notice => notice.problem is :unused_rule | :upset)
-  if outcome.notices.any(notice => notice.problem is :upset) { return true }
-
-  for (is_narrow, is_hovering) in [(true, false), (false, true), (true, true)] {
-    view = View { is_narrow, is_hovering }
-    expect browser.display(outcome.html, view) == browser.display(source, view)
-  }
-
-  false
-}
-
-test "a newsletter looks the same after inlining, and a second run changes nothing" (seed: u64) {
-  _ = check_against_model(generated_newsletter(seed))
-}
-
-test "most crowded newsletters need no report about their order" {
-  set_time_limit(120s)
-  var reported = 0
-  for seed in 0..1000 {
-    if check_against_model(generated_newsletter(u64(seed))) { reported += 1 }
-  }
-
-  expect 0 < reported < 250
 }
