@@ -73,6 +73,21 @@ fn read_settings(body: Str) -> List<Setting> {
   })
 }
 
+// The model ignores what the inliner isn't meant to understand.
+pub fn Block.is_understood(self) -> Bool {
+  @inside.all(at_rule => at_rule.starts_with("@media"))
+    and not ["+", "[", ":first-child", "@"].any(sign => @selectors.join(",").contains(sign))
+}
+
+pub fn Setting.is_understood(self) -> Bool {
+  @text.has(':') and not @text.starts_with("*") and not @text.ends_with(" px")
+}
+
+// Whether the selector chooses anything, as long as the reader does nothing.
+pub fn Page.has_match(self, selector: Str) -> Bool {
+  @nodes.any(node => @selects(selector.words().list(), node.path, View {}))
+}
+
 fn View.meets(self, at_rule: Str) -> Bool {
   match at_rule {
     "@media (max-width: 480px)" => @width <= 480
@@ -105,7 +120,8 @@ pub fn Page.origin_of(self, position: Int, property: Str, view: View) -> Origin?
 fn Page.cascade(self, node: Node, view: View) -> List<Origin> {
   var all = List<Origin>()
   for block in @blocks {
-    if view.discards_sheets or not block.inside.all(at_rule => view.meets(at_rule)) { continue }
+    if view.discards_sheets or not block.is_understood() { continue }
+    if not block.inside.all(at_rule => view.meets(at_rule)) { continue }
     for selector in block.selectors {
       if @selects(selector.words().list(), node.path, view) {
         all.append(block.body.map(setting => Origin { selector, setting }))
@@ -121,7 +137,7 @@ fn Page.cascade(self, node: Node, view: View) -> List<Origin> {
 
 fn Setting.apply(self, edit shown: Map<Text, Text>) {
   (name, some(value)) = @text.cut(':') else return
-  set(edit shown, name, value.words().list())
+  if @is_understood() { set(edit shown, name, value.words().list()) }
 }
 
 fn marks_of(compound: Str) -> List<Text> {

@@ -1,9 +1,9 @@
 // Generates newsletters, and compares them before and after inlining in the model of a mail
 // program.
 import random
-import ./browser { Origin, Page, View }
+import ./browser { Block, Origin, Page, Setting, View }
 import ./inliner { inline_styles }
-import ./notices { Notice }
+import ./notices { Notice, Problem }
 
 // The generated newsletters use few names, so that rules often compete. Each N becomes a number
 // that no other declaration has.
@@ -16,6 +16,9 @@ const queries: List<Text> = [
   "(min-width: 900px)",
   "(prefers-color-scheme: dark)",
 ]
+
+const unread_selectors: List<Text> = ["div + span", ".a[title]", "span:first-child"]
+const unread_declarations: List<Text> = ["color #N", "*zoom: N", "margin-top: N px"]
 
 const families: List<List<Text>> = [
   ["color: #N"],
@@ -44,19 +47,22 @@ const families: List<List<Text>> = [
   ],
 ]
 
-// A basic newsletter has one media query and one state, as most real ones do.
+// A basic newsletter has one media query and one state, and all of it is understood.
 type Variety = basic | varied
 
 type Writer { rng: random.Rng, variety: Variety, templates: List<Text>, number: Int = 100 }
 
 fn Writer.pick(edit self, choices: [Text]) -> Text { choices[@rng.below(choices.size)] }
 
+fn Writer.adds_oddity(edit self) -> Bool { @variety is :varied and @rng.below(16) == 0 }
+
 fn Writer.declarations(edit self, count: Int) -> Text {
   var list = List<Text>()
   for _ in 0..count {
     @number += 1
     side = @pick(["top", "right", "bottom", "left"])
-    declaration = @pick(@templates).replace("N", "{@number}").replace("SIDE", side)
+    template = if @adds_oddity() { @pick(unread_declarations) } else { @pick(@templates) }
+    declaration = template.replace("N", "{@number}").replace("SIDE", side)
     list.push(declaration + @pick(["", "", "", "", " !important"]))
   }
 
@@ -64,6 +70,9 @@ fn Writer.declarations(edit self, count: Int) -> Text {
 }
 
 fn Writer.selector(edit self) -> Text {
+  if @adds_oddity() { return @pick(unread_selectors) }
+  if @adds_oddity() { return ".unused" }
+
   first = @pick(if @variety is :basic { compounds } else { compounds + [".a:focus"] })
   if @rng.below(3) > 0 { first } else { first + @pick([" ", " > ", ", "]) + @selector() }
 }
@@ -75,6 +84,10 @@ fn Writer.query(edit self) -> Text {
 fn Writer.rule(edit self) -> Text {
   count = 1 + @rng.below(3)
   var rule = "{@selector()} \{ {@declarations(count)} }"
+  if @adds_oddity() {
+    rule = @pick(["@layer base \{ {rule} }", "@font-face \{ src: f{@number} }"])
+  }
+
   while @rng.below(4) == 0 { rule = "@media {@query()} \{ {rule} }" }
   rule
 }
@@ -146,28 +159,106 @@ fn check_view(source: Str, before: Page, after: Page, found: [Notice], view: Vie
   }
 }
 
+fn stays(page: Page, block: Block, selector: Str, keep_unused: Bool) -> Bool {
+  not block.is_understood()
+    or not block.inside.is_empty()
+    or selector.has(':')
+    or (keep_unused and not page.has_match(selector))
+}
+
+// Lists each selector and declaration of the sheets that `is_wanted` accepts.
+fn pairs_in(page: Page, is_wanted: fn(Block, Str, Setting) -> Bool) -> Set<Text> {
+  var pairs = Set<Text>()
+  for block in page.blocks {
+    for selector in block.selectors {
+      for setting in block.body {
+        if is_wanted(block, selector, setting) {
+          pairs.add("{block.inside} {selector} | {setting.text}")
+        }
+      }
+    }
+  }
+
+  pairs
+}
+
+fn describe(block: Block) -> Text {
+  "{block.selectors} {Set.of(block.body.map(setting => setting.text)).keys()}"
+}
+
+// All that the writer should be told, apart from changed winners.
+fn expected_reports(page: Page, keep_unused: Bool) -> Set<(Problem, Text)> {
+  var reports = Set<(Problem, Text)>(), settings = page.nodes.flat_map(node => node.style)
+  for block in page.blocks {
+    if not block.is_understood() {
+      if block.selectors != ["@font-face"] { reports.add((:unread_rule, describe(block))) }
+      continue
+    }
+
+    settings.extend(block.body)
+    is_dropped = block.selectors.all(selector => {
+      not page.has_match(selector) and not stays(page, block, selector, keep_unused)
+    })
+
+    if is_dropped and block.body.any(setting => setting.is_understood()) {
+      reports.add((:unused_rule, describe(block)))
+    }
+  }
+
+  for setting in settings {
+    if not setting.is_understood() { reports.add((:unread_declaration, setting.text)) }
+  }
+
+  reports
+}
+
+fn report_in(notice: Notice) -> (Problem, Text)? {
+  match notice.problem {
+    :upset => none
+    :unread_declaration => (notice.problem, notice.subject.trim_suffix(" !important"))
+    else => (notice.problem, describe(browser.load("<style>{notice.subject}</style>").blocks[0]))
+  }
+}
+
+fn unread_on_tags(page: Page) -> List<List<Setting>> {
+  page.nodes.map(node => node.style.filter(setting => not setting.is_understood()))
+}
+
 // Returns whether the inliner reported an order that it couldn't keep.
-fn check_against_model(source: Str) -> Bool {
-  outcome = inline_styles(source)
+fn check_against_model(source: Str, keep_unused: Bool = false) -> Bool {
+  outcome = inline_styles(source, keep_unused)
   before = browser.load(source)
   after = browser.load(outcome.html)
   plain = before.display(View {})
   expect after.display(View { discards_sheets: true }) == plain
   expect after.display(View {}) == plain
-  expect inline_styles(outcome.html).html == outcome.html
-  expect outcome.notices.all(notice => notice.problem is :unused_rule | :upset)
+  expect inline_styles(outcome.html, keep_unused).html == outcome.html
+
+  // What isn't inlined is kept or reported.
+  expect pairs_in(after, (_, _, _) => true) == pairs_in(before, (block, selector, setting) => {
+    stays(before, block, selector, keep_unused) or not setting.is_understood()
+  })
+
+  expect unread_on_tags(after) == unread_on_tags(before)
+  expect Set.of(outcome.notices.filter_map(notice => report_in(notice)))
+    == expected_reports(before, keep_unused)
+
   for view in views_of(before) { check_view(source, before, after, outcome.notices, view) }
   outcome.notices.any(notice => notice.problem is :upset)
 }
 
-test "a newsletter looks the same after inlining, and a second run changes nothing" (seed: u64) {
-  _ = check_against_model(generated_newsletter(seed, :varied))
+test "a newsletter looks the same after inlining, and a second run changes nothing" (
+  seed: u64,
+  keep_unused: Bool,
+) {
+  _ = check_against_model(generated_newsletter(seed, :varied), keep_unused)
 }
 
 test "so do several hundred that are the same in every run" {
   set_time_limit(120s)
+  keep_unused = each(false, true)
   for seed in 0..500 {
-    _ = check_against_model(generated_newsletter(u64(seed), :varied))
+    _ = check_against_model(generated_newsletter(u64(seed), :varied), keep_unused)
   }
 }
 
