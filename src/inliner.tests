@@ -180,14 +180,50 @@ const css_scraps = `p * . # : hover , > ; { } ( ) [ ] /**/ /* ' \ \31 é - ! imp
   + `calc( @media @x <!-- --> </sty le> &quot; margin: border: border-top: top: 0 1px solid #fff `
   + `p{ p:hover{`
 
-test "mangled CSS is safe in a sheet, a rule or an attribute" (picks: List<u8>) {
+fn mangled_css(picks: [u8]) -> Text {
   choices = css_scraps.words().list() + [" ", "\n"]
-  css = picks.map(pick => choices[Int(pick) % choices.size]).join("")
+  picks.map(pick => choices[Int(pick) % choices.size]).join("")
+}
+
+// A rule that's left open takes in the line break at the end of a rewritten sheet.
+fn unread_in(outcome: Outcome) -> Set<(Problem, Text)> {
+  unread = outcome.notices.filter(notice => notice.problem is :unread_rule | :unread_declaration)
+  Set.of(unread.map(notice => (notice.problem, Text(notice.subject.trim_end()))))
+}
+
+test "mangled CSS is safe in a sheet, a rule or an attribute" (picks: List<u8>, keep_unused: Bool) {
+  css = mangled_css(picks)
   for source in [
     "<style>{css}</style><p>a",
+    "<style>p\{left:0}{css}</style><p>a",
     "<style>p\{{css}} p\{margin-top:0;border-left-width:0}</style><p>a",
+    "<style>p\{left:0} @media x\{{css}} p:hover\{left:1}</style><p>a",
     "<style>p\{margin-top:0!important}</style><p style=\"{css}\">a",
   ] {
     check_content(source)
+
+    // What wasn't understood is still there to be reported, and has swallowed nothing more.
+    outcome = inline_styles(source, keep_unused)
+    expect unread_in(inline_styles(outcome.html, keep_unused)) == unread_in(outcome)
+  }
+}
+
+// Each 0 becomes a declaration with a number of its own. The newsletter has no body, so only the
+// first rule is inlined, which has the sheet written afresh.
+test "each declaration in mangled CSS is kept or reported" (picks: List<u8>, keep_unused: Bool) {
+  var css = ""
+  parts = mangled_css(picks).split('0').list()
+  for number, part in parts { css.add("{part}k{number}k:1") }
+
+  for sheet in [css, "p\{{css}}", "p:hover\{{css}}", "@media x\{{css}}"] {
+    outcome = inline_styles("<style>html\{left:1}{sheet}</style>", keep_unused)
+    dropped = outcome.notices.filter(notice => notice.problem is :unused_rule)
+    expect dropped.is_empty() or not keep_unused
+
+    without_comments = tokens.compact(tokens.tokenize(sheet.cut_text("</style").0))
+    accounted = outcome.html + dropped.map(notice => notice.subject).join(" ")
+    for number in 0..parts.size {
+      expect accounted.contains("k{number}k") or not without_comments.contains("k{number}k")
+    }
   }
 }

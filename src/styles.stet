@@ -292,7 +292,12 @@ fn by_property(parts: [(Text, Text)]) -> Map<Text, List<Text>> {
 }
 
 pub fn attribute_text(style: [Ranked]) -> Text {
-  css = style.map(each => each.entry.css()).join("; ")
+  style.map(each => text_on_tag(each.entry)).join("; ")
+}
+
+fn text_on_tag(entry: Entry) -> Text {
+  css = entry.css()
+  if entry is :unread(_) { return css }
   tokens.tokenize(css).map(token => with_single_quotes(token)).join("")
 }
 

@@ -26,6 +26,7 @@ test "the tag's own text that isn't understood is kept, and swallows nothing new
 test "strings get single quotes where that's safe" {
   expect style(`font-family: "A B", "O'Neil", "a\"b", 'c"d"'`)
     == `font-family: 'A B', "O'Neil", "a\"b", 'c"d"'`
+  expect style("top: 0", own: `filter: progid:a(b="c")`) == `top: 0; filter: progid:a(b="c")`
 }
 
 test "a margin or a border is expanded only where it loses some of its sides" {
