@@ -2,12 +2,12 @@
 // everything else stays exactly as it was written.
 import html
 import ./content
-import ./declarations { Entry }
+import ./declarations { Entry, is_marked, says_the_same }
 import ./document { StyleElement }
 import ./elements { Edit }
 import ./importance { Promotions }
 import ./notices { Notice }
-import ./placement { is_conditional }
+import ./placement { always_holds, is_conditional }
 import ./selectors { Selector }
 import ./sheets { Item, Rule }
 import ./styles
@@ -71,16 +71,40 @@ fn move_styles(source: Str, keep_unused: Bool) -> Outcome {
   Outcome { html: elements.apply(source, edits), notices: found }
 }
 
+// Whether the items still give this entry of the rule to this selector. It may have gained
+// `!important`, but can't have lost it.
+spec fn is_kept(items: [Item], rule: Rule, selector: Selector, entry: Entry) -> Bool {
+  any item in items {
+    item is :rule(kept)
+      and kept.condition == rule.condition
+      and kept.selectors.has(selector)
+      and any each in kept.entries {
+        says_the_same(each, entry) and (is_marked(each) or not is_marked(entry))
+      }
+  }
+}
+
 // Returns what stays in the sheet. A rule such as `a, a:hover` is split between the tags and the
 // sheet, and so is one that has a declaration that isn't understood.
 fn remainder(item: Item, used: Set<Text>, keep_unused: Bool, promotions: Promotions) -> List<Item> {
+  claim if item is :rule(whole) {
+    every selector in whole.selectors {
+      every entry in whole.entries {
+        if not always_holds(whole, selector)
+            or entry is :unread(_)
+            or (keep_unused and not used.has(selector.text)) {
+          is_kept(result, whole, selector, entry)
+        }
+      }
+    }
+  } else {
+    result == [item]
+  }
+
   :rule(rule) = item else return [item]
 
-  var staying = List<Selector>(), leaving = List<Selector>()
-  for selector in rule.selectors {
-    stays = is_conditional(rule, selector) or (keep_unused and not used.has(selector.text))
-    if stays { staying.push(selector) } else { leaving.push(selector) }
-  }
+  staying = rule.selectors.filter(selector => stays(rule, selector, used, keep_unused))
+  leaving = rule.selectors.filter(selector => not stays(rule, selector, used, keep_unused))
 
   var items = List<Item>()
   if not staying.is_empty() {
@@ -92,6 +116,12 @@ fn remainder(item: Item, used: Set<Text>, keep_unused: Bool, promotions: Promoti
     items.push(:rule(Rule { ..rule, selectors: staying, entries }))
   }
 
+  prove every selector in rule.selectors {
+    every entry in rule.entries {
+      if stays(rule, selector, used, keep_unused) { is_kept(items, rule, selector, entry) }
+    }
+  }
+
   unread = rule.entries.filter(entry => entry is :unread(_))
   if not leaving.is_empty() and not unread.is_empty() {
     items.push(:rule(Rule { ..rule, selectors: leaving, entries: unread }))
@@ -100,7 +130,18 @@ fn remainder(item: Item, used: Set<Text>, keep_unused: Bool, promotions: Promoti
   items
 }
 
+fn stays(rule: Rule, selector: Selector, used: Set<Text>, keep_unused: Bool) -> Bool {
+  is_conditional(rule, selector) or (keep_unused and not used.has(selector.text))
+}
+
 fn notice_if_unused(rule: Rule, used: Set<Text>) -> Notice? {
+  // A rule that's dropped whole is reported, unless it has nothing to lose.
+  claim (result is some(notice) and notice.problem is :unused_rule and notice.at == rule.at)
+    == ((any entry in rule.entries { entry is :understood(_) })
+      and every selector in rule.selectors {
+        always_holds(rule, selector) and not used.has(selector.text)
+      })
+
   if rule.entries.all(entry => entry is :unread(_)) { return none }
   if rule.selectors.any(each => is_conditional(rule, each) or used.has(each.text)) { return none }
 

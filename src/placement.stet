@@ -66,10 +66,24 @@ spec fn is_style_of(
   }
 }
 
+spec fn chooses_any(selector: Selector, tree: [Element]) -> Bool {
+  any position in 0..tree.size { matching.chooses(selector, tree, position) }
+}
+
+// A rule is dropped without a report if it's used, so nothing may count as used by mistake.
+spec fn are_all_used(used: Set<Text>, rules: [Rule], tree: [Element]) -> Bool {
+  every text in used {
+    any rule in rules {
+      any selector in rule.selectors { selector.text == text and chooses_any(selector, tree) }
+    }
+  }
+}
+
 // `own` has the entries of each element's style attribute.
 pub fn place(rules: [Rule], tree: [Element], own: [List<Entry>]) -> Placement {
   require own.size == tree.size
 
+  claim are_all_used(result.used, rules, tree)
   claim result.styles.size == tree.size
   claim every position, style in result.styles {
     is_style_of(style, rules, tree, position, own[position]) and styles.last_one_counts(style)
@@ -182,6 +196,7 @@ spec fn is_recorded(
 }
 
 fn find_matches(rules: [Rule], tree: [Element]) -> Matches {
+  claim are_all_used(result.used, rules, tree)
   claim result.by_element.size == tree.size
   claim every position, matches in result.by_element {
     every found in matches { is_match(found, rules, tree, position) }
@@ -197,6 +212,7 @@ fn find_matches(rules: [Rule], tree: [Element]) -> Matches {
 
   var by_element = List.filled(tree.size, List<Match>()), used = Set<Text>()
   for index, rule in rules {
+    invariant are_all_used(used, rules, tree)
     invariant by_element.size == tree.size
     invariant every position, matches in by_element {
       every found in matches { is_match(found, rules, tree, position) }
@@ -211,6 +227,7 @@ fn find_matches(rules: [Rule], tree: [Element]) -> Matches {
     }
 
     for at, selector in rule.selectors {
+      invariant are_all_used(used, rules, tree)
       invariant by_element.size == tree.size
       invariant every position, matches in by_element {
         every found in matches { is_match(found, rules, tree, position) }
