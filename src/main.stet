@@ -21,7 +21,16 @@ type Failure = content_changed | bad_input(Text) | write_failed(Text)
 
 const max_excerpt_chars = 60
 
+// Only `save` writes a file, so its test for the original can't be bypassed.
+claim never uses files except [files.read, save]
+
 fn run(options: Options) {
+  // What's saved has been through the check on content, and `save` knows which file was read.
+  claim before save(_, _, protected) {
+    inliner.inline_styles returned _
+      and any read_input(_) returned input { identical(input.1, protected) }
+  }
+
   out = options.out?.path()
   (bytes, original) = read_input(options.file?.path()) catch e { fail Failure.bad_input("{e}") }
   (source, charset) = encoding.decode(bytes)
