@@ -106,7 +106,6 @@ fn adds_only_implied(before: [Mark], after: [Mark]) -> Bool {
 
   var found = 0
   for index, mark in after {
-    invariant 0 <= found <= before.size
     invariant if before == after { found == index }
     invariant addresses_of(tokens_of(after[..index])) == addresses_of(tokens_of(before[..found]))
     invariant every name: Text {

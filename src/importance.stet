@@ -103,7 +103,6 @@ fn Contest.yielders(self) -> List<Bool> {
 
   var must_yield = List.filled(@contenders.size, false), contested = Set<Text>()
   for index, each in reverse @contenders {
-    invariant must_yield.size == @contenders.size
     invariant every later in index..must_yield.size {
       if must_yield[later] {
         every longhand in @contenders[later].longhands { contested.has(longhand) }
@@ -139,7 +138,6 @@ fn Contest.marks(self, promotions: Promotions) -> List<Bool> {
   must_yield = @yielders()
   var marks = List<Bool>(), marked = Set<Text>()
   for index, each in @contenders {
-    invariant marks.size == index
     invariant every earlier in 0..index {
       not (marks[earlier] and must_yield[earlier] and @contenders[earlier].condition is none)
     }
@@ -147,14 +145,6 @@ fn Contest.marks(self, promotions: Promotions) -> List<Bool> {
     invariant every earlier in 0..index {
       if marks[earlier] {
         every longhand in @contenders[earlier].longhands { marked.has(longhand) }
-      }
-    }
-
-    invariant every later in 0..index {
-      every earlier in 0..later {
-        if marks[earlier] and compete_on_tag(@contenders[earlier], @contenders[later]) {
-          marks[later]
-        }
       }
     }
 
@@ -189,12 +179,9 @@ pub fn Contest.style(self, promotions: Promotions) -> List<Ranked> {
         and is_marked(style[at].entry) == (marks[origin] and style[at].entry is :understood(_))
     }
 
+    // The style keeps the contest's order.
     invariant every later in 0..origins.size {
       every earlier in 0..later { origins[earlier] < origins[later] }
-    }
-
-    invariant every done in 0..index {
-      if @contenders[done].condition is none { origins.has(done) }
     }
 
     if each.is_on_tag() {

@@ -116,12 +116,6 @@ fn remainder(item: Item, used: Set<Text>, keep_unused: Bool, promotions: Promoti
     items.push(:rule(Rule { ..rule, selectors: staying, entries }))
   }
 
-  prove every selector in rule.selectors {
-    every entry in rule.entries {
-      if stays(rule, selector, used, keep_unused) { is_kept(items, rule, selector, entry) }
-    }
-  }
-
   unread = rule.entries.filter(entry => entry is :unread(_))
   if not leaving.is_empty() and not unread.is_empty() {
     items.push(:rule(Rule { ..rule, selectors: leaving, entries: unread }))

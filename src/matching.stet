@@ -50,6 +50,8 @@ pub fn chosen_by(selector: Selector, tree: [Element]) -> List<Bool> {
   var chosen = tree.map(element => fits(element, selector.steps[0]))
   for count in 1..selector.steps.size {
     invariant chosen.size == tree.size
+
+    // What's chosen so far is what the first `count` steps select.
     invariant every position in 0..tree.size {
       chosen[position] == selects(tree, selector.steps, count, position)
     }

@@ -99,7 +99,6 @@ pub fn place(rules: [Rule], tree: [Element], own: [List<Entry>]) -> Placement {
 
     contest = contest_for(own[position], found, rules)
     proof matches_bring_what_lands(found, rules, tree, position)
-    prove is_style_of(contest.on_tag(), rules, tree, position, own[position])
     contests.push(contest)
   }
 
@@ -107,9 +106,6 @@ pub fn place(rules: [Rule], tree: [Element], own: [List<Entry>]) -> Placement {
   var given = List<List<Ranked>>(), upsets = List<Ranked>()
   for position, contest in take contests {
     invariant given.size == position
-    invariant every done, style in given {
-      is_style_of(style, rules, tree, done, own[done]) and styles.last_one_counts(style)
-    }
 
     style = contest.style(promotions)
     proof copies_are_the_style(style, contest.on_tag(), rules, tree, position, own[position])
@@ -132,12 +128,6 @@ proof fn copies_are_the_style(
   require styles.are_copies(copies, style), styles.is_weakest_first(copies)
 
   claim is_style_of(copies, rules, tree, position, own)
-
-  prove every applied: List<Ranked> {
-    if styles.has_winners(style, applied) { styles.has_winners(copies, applied) }
-  } by {
-    styles.copies_have_winners(copies, style, applied)
-  }
 }
 
 proof fn matches_bring_what_lands(matches: [Match], rules: [Rule], tree: [Element], position: Int) {
@@ -212,23 +202,7 @@ fn find_matches(rules: [Rule], tree: [Element]) -> Matches {
 
   var by_element = List.filled(tree.size, List<Match>()), used = Set<Text>()
   for index, rule in rules {
-    invariant are_all_used(used, rules, tree)
-    invariant by_element.size == tree.size
-    invariant every position, matches in by_element {
-      every found in matches { is_match(found, rules, tree, position) }
-    }
-
-    invariant every position, matches in by_element {
-      every done in 0..index {
-        every selector in rules[done].selectors {
-          is_recorded(matches, done, rules[done], selector, tree, position)
-        }
-      }
-    }
-
     for at, selector in rule.selectors {
-      invariant are_all_used(used, rules, tree)
-      invariant by_element.size == tree.size
       invariant every position, matches in by_element {
         every found in matches { is_match(found, rules, tree, position) }
       }

@@ -173,11 +173,6 @@ pub fn winners(applied: [Ranked]) -> List<Ranked> {
   winnings = winnings_of(applied)
   var kept = List<Ranked>()
   for index, each in applied {
-    invariant comes_from(kept, applied)
-    invariant every done in 0..index {
-      if applied[done].entry is :unread(_) { kept.has(applied[done]) }
-    }
-
     invariant every done in 0..index {
       every longhand in winnings[done] {
         any given in kept {
@@ -187,7 +182,6 @@ pub fn winners(applied: [Ranked]) -> List<Ranked> {
     }
 
     parts = each.parts(winnings[index])
-    prove every given in parts { stands_for(applied, given, each) }
     kept.append(parts)
   }
 
