@@ -52,3 +52,9 @@ test "there's no report if the right winner always comes along" {
   expect reported(`a{top:1} a:hover{top:2} #b{top:3} #b:hover{top:4}`, "<a><a id=b>").is_empty()
   expect reported(`p{top:1} .b{top:2} @media m{p{top:3} .b{top:4}}`, "<p><p class=b>").is_empty()
 }
+
+test "hovering over an ancestor doesn't bring along a rule for hovering over something else" {
+  stronger = each("#b:hover", "p:hover #b")
+  css = "a\{top:1} div:hover a\{top:2} #b\{top:3} {stronger}\{top:4}"
+  expect reported(css, "<div><p><a></a><a id=b>") == ["top: 2"]
+}
