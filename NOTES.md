@@ -25,6 +25,7 @@
 - If one selector in a list isn't understood, the whole rule is kept. If one declaration isn't, only
   that declaration is kept, and the rule's others are inlined.
 - A selector that matches nothing is dropped without a report if another in its list matches or stays.
+  An empty rule that doesn't stay is dropped without one too.
 - The values of margins, padding and borders are checked, apart from the names of colors and units.
   Other values are only checked for their punctuation, so a misspelled one can win.
 - Other shorthands, such as `font`, and any that use `var()`, are written whole, before whatever

@@ -26,24 +26,50 @@ Reports go to standard error. The exit code is 0 if the result was written, with
 1 if the check on text and links failed, 2 for a bad option or input, and 3 if the output couldn't be
 written. `-o` refuses to overwrite the newsletter itself.
 
-## What's proved
-- Given the elements and their nesting, a selector that has been read chooses exactly the elements
-  that CSS says it does, with states such as `:hover` taken to hold.
-- Of the declarations that apply to an element, the one that ranks highest wins each property, and
-  no property is left without a winner. The ranking is the one above.
-- Given the declarations' ranks before and after inlining, the search for a changed winner misses
-  none, whichever screen and hover conditions hold together. Working out those ranks and conditions,
-  and printing the report, are only tested.
-
 ## What's checked on every run
-The result is read again and compared with the original. If any text, link, comment or attribute
-other than `style` differs, nothing is written. It's proved that the inliner can't return a result
-that hasn't passed this check. Decoding the file before it, and encoding the result after it, are
-only tested.
+The result is read again and compared with the original. If any text, link, comment, tag or attribute
+differs, apart from the styles, nothing is written. All that may be added is a tag that HTML can imply
+at that place, such as `<tbody>` just ahead of a row.
+
+## What's proved, and where each proof stops
+The numbers are those of the rules in [NOTES.md](NOTES.md). The proofs start from HTML and CSS that have
+been read, and from the list of shorthands in src/properties.stet. They don't rule out a crash.
+
+1. **Text and links.** The inliner can't return a result that hasn't passed the check above. One that
+   passes has the same text, the same link addresses in the same order, and no fewer tags of any kind
+   but `<style>`. The rest of the check is only tested, as are decoding the file before it and encoding
+   the result after it.
+2. **The winner.** The style that's worked out for an element sets every property that its own style
+   or an inlined rule declares for it. A mail program that reads that style takes each property from
+   the declaration that ranks highest, even after `!important` has been added or taken away. Writing the
+   style onto the tag, or leaving alone a tag that gains nothing, is only tested.
+3. **Where a rule lands.** Given the elements and their nesting, a selector chooses exactly those that
+   CSS says it does, with states such as `:hover` taken to hold. An element's style comes only from its
+   own, and from rules that choose it and wait for no screen or state.
+4. **Shorthands.** A margin, padding or border that can be split is written as parts that set every side
+   that it wins, and no other. Which ones can be split, and the value that each side gets, are only
+   tested. Any other declaration that's written keeps its value.
+5. **Screen width and hovering.** Such a rule keeps each of its declarations in the sheet, and none loses
+   `!important`. Given the ranks before and after inlining, the search for a changed winner misses none,
+   whichever conditions hold together. Choosing what gains `!important`, working out those ranks and
+   conditions, and printing the report are only tested.
+6. **Keeping and reporting.** A rule or a declaration in a sheet that wasn't understood is among what
+   stays, and so is an unused rule under `--keep-unused`. A report is made for a rule that would be
+   dropped whole for matching nothing, unless it has nothing to lose. Gathering the reports, making those
+   on what isn't understood, and writing the sheet are only tested.
+7. **The original.** Only one function writes files, and it's always told which file was read. That it
+   then refuses to overwrite that file is only tested.
 
 ## What's only tested
-Reading HTML and CSS, nesting the elements, counting specificity, knowing and expanding shorthands,
-placing `!important`, writing the attributes and the remaining sheet, keeping and reporting what isn't
-understood, and protecting the original file. Generated newsletters are compared before and after in
-a plain model of a mail program, wide and narrow, hovered and not, and with the sheet discarded. No
-real mail program was used.
+Besides the above: reading HTML and CSS, nesting the elements, and the list of shorthands. No real mail
+program was used.
+
+- Generated newsletters are compared before and after in a plain model of a mail program: at four widths,
+  light and dark, with the pointer over each element in turn, with the focus in various places, and with
+  the sheet discarded. A property may differ only where the declaration that now wins it was reported.
+  The remaining sheet and the other reports have to be just the expected ones, with and without
+  `--keep-unused`.
+- Each shorthand for a margin, padding or border is split for every set of sides that it could win, and
+  compared in the same model.
+- Mangled HTML has to keep its content and its nesting. Mangled CSS that isn't inlined has to be kept
+  or reported.

@@ -25,7 +25,7 @@ const max_excerpt_chars = 60
 claim never uses files except [files.read, save]
 
 fn run(options: Options) {
-  // What's saved has been through the check on content, and `save` knows which file was read.
+  // Nothing is saved unless the check on content passed, and `save` knows which file was read.
   claim before save(_, _, protected) {
     inliner.inline_styles returned _
       and any read_input(_) returned input { identical(input.1, protected) }
