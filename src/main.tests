@@ -51,6 +51,20 @@ test "an older encoding is kept, and UTF-16 is refused" with scenarios {
   })
 }
 
+test "an encoding whose text can pass for tags, or whose tags for text, is refused" with scenarios {
+  with_tool(() => {
+    // In ISO-2022-JP, `<j` is the character for "hand".
+    japanese = "<style>*\{top:0}</style><p>\u{1b}$B<j\u{1b}(B</p>"
+    expect run_command("", input: japanese) == CommandResult {
+      exit_code: 2,
+      stderr: "inline-styles: the newsletter is in UTF-16, UTF-32 or ISO-2022; save it as UTF-8\n",
+    }
+
+    write_file("in", ['\n', 0, '<', 0, 'p', 0, '>', 0])
+    expect run_command("in").exit_code == 2
+  })
+}
+
 test "the original is never overwritten" with scenarios {
   with_tool(() => {
     expect run_command("in -o ./in") == CommandResult {
