@@ -1,0 +1,50 @@
+import ./inliner
+
+type Form = utf8 | shift_jis | iso_2022_jp | utf16_le | utf16_be | utf32_le | utf32_be
+
+fn Form.markup(self, ascii: Str) -> List<u8> {
+  ascii.bytes.flat_map(byte => {
+    unit: List<u8> = match self {
+      :utf8 | :shift_jis | :iso_2022_jp => [byte]
+      :utf16_le => [byte, 0]
+      :utf16_be => [0, byte]
+      :utf32_le => [byte, 0, 0, 0]
+      :utf32_be => [0, 0, 0, byte]
+    }
+
+    unit
+  })
+}
+
+// Returns a kanji. Where the form allows it, one of its bytes is that of `<`.
+fn Form.kanji(self, pick: u8) -> List<u8> {
+  match self {
+    :utf8 => [0xe6, 0x89, 0x80 + pick % 64]
+    :shift_jis => [0x8e, 0x40 + pick % 63]
+    :iso_2022_jp => concat(["\u{1b}$B<", [0x21 + pick % 94], "\u{1b}(B"])
+    :utf16_le => ['<', 0x4e + pick % 80]
+    :utf16_be => [0x4e + pick % 80, '<']
+    :utf32_le => ['<', 0x4e + pick % 80, 0, 0]
+    :utf32_be => [0, 0, 0x4e + pick % 80, '<']
+  }
+}
+
+fn inlined(bytes: [u8]) -> List<u8>? {
+  (source, encoding) = try decode(bytes)
+  encoding.encode(inliner.inline_styles(source).html)
+}
+
+test "text comes through if it can't be taken for tags, and is refused otherwise" (
+  form: Form,
+  pick: u8,
+  opening: List<u8>,
+) {
+  start = opening.flat_map(each => form.kanji(each))
+  end = form.kanji(pick) + form.markup("</b>")
+  output = inlined(start + form.markup(" <style>body *\{top:0}</style><b>") + end)
+  if form is :utf8 | :shift_jis {
+    expect output == start + form.markup(` <b style="top: 0">`) + end
+  } else {
+    expect output is none
+  }
+}
