@@ -49,4 +49,4 @@
 - A tag that gains nothing, and a sheet in which nothing changes, stay byte for byte. A sheet that
   changes is laid out afresh without its comments. An emptied one is removed, unless that could change
   the text around it.
-- The output has the input's encoding. UTF-16 is refused.
+- The output has the input's encoding. UTF-16, UTF-32 and ISO-2022 (as in Japanese mail) are refused.

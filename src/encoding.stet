@@ -9,9 +9,16 @@ pub table Encoding | max_code: Int {
   utf8             | 0x10ffff
 }
 
-// Returns none for UTF-16, in which markup isn't ASCII.
+// In UTF-16 and UTF-32, markup isn't ASCII. In ISO-2022, an escape begins a run of text that's made
+// of ASCII's bytes, including `<`.
+fn hides_markup(bytes: [u8]) -> Bool {
+  bytes is [0xff, 0xfe, ..] | [0xfe, 0xff, ..]
+    or ["<\u{0}", "\u{1b}$", "\u{1b}("].any(sign => bytes.contains(sign))
+}
+
+// Returns none if the tags can't be told from the text.
 pub fn decode(bytes: [u8]) -> (Text, Encoding)? {
-  if bytes is [0xff, 0xfe, ..] | [0xfe, 0xff, ..] | [0, '<', ..] | ['<', 0, ..] { return none }
+  if hides_markup(bytes) { return none }
   if bytes.utf8() is some(text) {
     return (Text(text), if bytes.is_ascii() { :ascii } else { :utf8 })
   }
@@ -37,7 +44,11 @@ pub fn Encoding.encode(self, text: Str) -> List<u8> {
 
 test "any bytes are written back as they were read" (bytes: List<u8>) {
   source = concat(["<p>", bytes])
-  (text, encoding) = decode(source) else panic("this isn't UTF-16")
+  (text, encoding) = decode(source) else {
+    expect source.contains("<\u{0}") or source.contains("\u{1b}$") or source.contains("\u{1b}(")
+    return
+  }
+
   expect encoding.encode(text) == source
 }
 

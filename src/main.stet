@@ -34,7 +34,7 @@ fn run(options: Options) {
   out = options.out?.path()
   (bytes, original) = read_input(options.file?.path()) catch e { fail Failure.bad_input("{e}") }
   (source, charset) = encoding.decode(bytes)
-    else fail Failure.bad_input("the newsletter is in UTF-16; save it as UTF-8")
+    else fail Failure.bad_input("the newsletter is in UTF-16, UTF-32 or ISO-2022; save it as UTF-8")
 
   outcome = inliner.inline_styles(source, options.keep_unused) catch _ {
     fail Failure.content_changed

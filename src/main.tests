@@ -46,7 +46,7 @@ test "an older encoding is kept, and UTF-16 is refused" with scenarios {
     write_file("in", [0xff, 0xfe, '<', 0])
     expect run_command("in") == CommandResult {
       exit_code: 2,
-      stderr: "inline-styles: the newsletter is in UTF-16; save it as UTF-8\n",
+      stderr: "inline-styles: the newsletter is in UTF-16, UTF-32 or ISO-2022; save it as UTF-8\n",
     }
   })
 }
