@@ -48,3 +48,9 @@ test "text comes through if it can't be taken for tags, and is refused otherwise
     expect output is none
   }
 }
+
+test "a reference in a style doesn't become some other alphabet's letter" {
+  head = "<meta charset=windows-1251>"
+  expect inlined(concat([head, `<style>p{top:0}</style><p style="mask:url(caf&eacute;)">`, [0xe9]]))
+    == concat([head, `<p style="top: 0; mask: url(caf&#233;)">`, [0xe9]])
+}
