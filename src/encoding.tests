@@ -54,3 +54,25 @@ test "a reference in a style doesn't become some other alphabet's letter" {
   expect inlined(concat([head, `<style>p{top:0}</style><p style="mask:url(caf&eacute;)">`, [0xe9]]))
     == concat([head, `<p style="top: 0; mask: url(caf&#233;)">`, [0xe9]])
 }
+
+type HighByte = u8 where it >= 0xa0
+
+test "outside Western encodings, a byte stays a byte and a reference a reference" (
+  byte: HighByte,
+  code: HighByte,
+) {
+  head = each(
+    "<meta charset=koi8-r>",
+    "<meta charset='utf-8'>",
+    `<meta http-equiv=Content-Type content="text/html; CHARSET=ISO-8859-15">`,
+  )
+  font = concat(["font-family: ", [byte], "&#{code};&#{byte};"])
+  expect inlined(concat([head, `<style>p{top:0}</style><p style="`, font, `">`]))
+    == concat([head, `<p style="top: 0; `, font, `">`])
+}
+
+test "in a Western one, a byte matches the reference for it" {
+  head = each("", "<meta charset=ISO-8859-1>", `<meta charset="windows-1252"/>`)
+  expect inlined(concat([head, "<style>.", [0xe9], `{top:0}</style><p class="&eacute;">`]))
+    == concat([head, `<p class="&eacute;" style="top: 0">`])
+}
