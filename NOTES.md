@@ -50,3 +50,5 @@
   changes is laid out afresh without its comments. An emptied one is removed, unless that could change
   the text around it.
 - The output has the input's encoding. UTF-16, UTF-32 and ISO-2022 (as in Japanese mail) are refused.
+- Unless a newsletter is in UTF-8 or a Western encoding, a class that's spelled with a reference, such as
+  `&eacute;`, doesn't match one that's spelled without.
