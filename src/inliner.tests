@@ -59,6 +59,21 @@ test "what isn't understood is kept and reported, and the rest is inlined" {
   expect problems(css, "<p style=oops>") == [:unread_rule, :unread_declaration, :unread_declaration]
 }
 
+test "a misspelled value is kept and reported, and the good one still wins" {
+  (good, bad) = each(
+    ("color: gold", "color: glod"),
+    ("margin: 1px", "margin: 10pz"),
+    ("border: 1px solid", "border: 1px soild"),
+    ("font-size: 9px", "font-size: 14 px"),
+    ("text-align: right", "text-align: centre"),
+  )
+  css = "p\{{good}} .a\{{bad}}"
+  expect inlined(css, "<p class=a>")
+    == "<style>\n.a \{ {bad} }\n</style><p style=\"{good}\" class=a>"
+  expect problems(css, "<p class=a>") == [:unread_declaration]
+  expect inlined("p\{{good}}", "<p style='{bad}'>") == "<p style=\"{good}; {bad}\">"
+}
+
 test "a rule that matches nothing is dropped and reported, or else kept on request" {
   source = `<style>#outlook a, p {top:1} .old {top:2}</style><p>`
   expect inline_styles(source).html == `<p style="top: 1">`
