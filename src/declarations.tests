@@ -40,3 +40,55 @@ test "a bracket that isn't closed takes in the rest" {
   expect entries("top: (!important; left: 0") == ["?top: (!important; left: 0"]
   expect entries("top: (!important") == ["?top: (!important"]
 }
+
+// These are all valid CSS.
+const samples: List<(Text, Text)> = [
+  ("color", "gold | #dA0 | #ddaa0080 | transparent | currentColor | windowtext | inherit"),
+  ("background-color", "rgb(1, 2, 3) | rgba(0,0,0,.5) | hsl(40deg 50% 50% / 1) | RGB(0,0,0,0)"),
+  ("border", "1px solid gold | thin dotted | .5pt solid windowtext | none"),
+  ("margin", "0 auto | -1.5em 2rem 3vw 4mm | +1e1PX"),
+  ("padding", "1ch 5% | 2dvh"),
+  ("width", "600px | 100% | auto | 0 | fit-content"),
+  ("height", "2in | auto"),
+  ("min-width", "1cm | min-content"),
+  ("min-height", "100vh"),
+  ("max-width", "none | 40em"),
+  ("max-height", "0 | none"),
+  ("font-size", "11.0pt | 0 | 120% | x-large | smaller"),
+  ("font-weight", "bold | 400 | lighter"),
+  ("font-style", "italic | normal | oblique"),
+  ("line-height", "1.5 | 150% | 20px | normal"),
+  ("letter-spacing", "-.5px | normal"),
+  ("text-align", "center | justify | start"),
+  ("text-transform", "uppercase | none"),
+  ("vertical-align", "top | middle | -2px"),
+  ("display", "none | inline-block | table-cell | inline flex"),
+]
+
+test "a value is understood, unless a slip in any place has spoiled it" {
+  for (property, choices) in samples {
+    for value in choices.split_text(" | ") {
+      expect entries("{property}: {value}") == ["{property}: {value}"]
+      for at in 0..=value.size {
+        slipped = "{property}: {value[..at]}j{value[at..]}"
+        expect entries(slipped) == ["?{slipped}"]
+      }
+    }
+  }
+}
+
+test "a value that only a mail program can judge is taken on trust" {
+  css = each(
+    "color: var(--gold)",
+    "color: color-mix(in srgb, gold, white)",
+    "color: rgb(from gold r g b / 50%)",
+    "color: rgb(calc(1 + 1) 0 0)",
+    "width: calc(100% - 2px)",
+    "width: -webkit-calc(100% - 2px)",
+    "width: fit-content(9em)",
+    "text-align: -webkit-center",
+    "font-style: oblique 10deg",
+    "mso-line-height-rule: exactly",
+  )
+  expect entries(css) == [css]
+}
