@@ -26,8 +26,10 @@
   that declaration is kept, and the rule's others are inlined.
 - A selector that matches nothing is dropped without a report if another in its list matches or stays.
   An empty rule that doesn't stay is dropped without one too.
-- The values of margins, padding and borders are checked, apart from the names of colors and units.
-  Other values are only checked for their punctuation, so a misspelled one can win.
+- A misspelled value isn't understood in a margin, padding, border, `color`, `background-color`, width,
+  height, `font-size`, `font-weight`, `font-style`, `line-height`, `letter-spacing`, `text-align`,
+  `text-transform`, `vertical-align` or `display`. Nor is a length with no unit, such as `width: 600`.
+  What's inside `calc()` and the like is taken on trust.
 - Other shorthands, such as `font`, and any that use `var()`, are written whole, before whatever
   overrides a part of them. A shorthand that src/properties.stet doesn't list, such as `grid`, isn't
   known to compete with its parts when `!important` is placed.

@@ -1,6 +1,7 @@
 // Reads the values of margins, padding and borders, and splits their shorthands into sides.
 import ./properties { border_aspects, sides }
-import ./tokens { Token }
+import ./tokens
+import ./values { has_variable, is_color, is_global_keyword, is_length, is_size, split_words }
 
 // What one word of a value stands for.
 type Component = margin | padding | width | style | color
@@ -106,9 +107,7 @@ fn read_value(property: Str, value: Str) -> Reading {
   if not longhands.all(longhand => components.has(longhand)) { return :opaque }
 
   css = tokens.tokenize(value)
-  if css.any(token => token.kind is :word and token.text.lower_ascii() is "var" | "env") {
-    return :opaque
-  }
+  if has_variable(css) { return :opaque }
 
   if is_global_keyword(value) {
     return :sides(Map.of(longhands, longhand => (longhand, Text(value))))
@@ -132,22 +131,6 @@ fn list_components() -> Map<Text, Component> {
   }
 
   all
-}
-
-// A minifier leaves out the space before a `#` and after a bracket, as in `1px solid#ccc`.
-fn split_words(css: [Token]) -> List<Text> {
-  var words = List<Text>(), at = 0, is_in_word = false
-  while css.get(at) is some(token) {
-    if not token.is_blank() {
-      if not is_in_word or token.is_symbol("#") { words.push("") }
-      words[words.size - 1].add(tokens.verbatim(css[at..at + token.extent]))
-    }
-
-    is_in_word = not token.is_blank() and token.kind is not :open
-    at += token.extent
-  }
-
-  words
 }
 
 // Reads a value for each side, clockwise from the top. A side that's left out copies its opposite.
@@ -199,39 +182,13 @@ fn read_border(longhands: [Text], words: [Text]) -> Reading {
 
 fn Component.accepts(self, text: Str) -> Bool {
   word = text.lower_ascii()
-  is_negative = word.starts_with("-")
   match self {
     :margin => word == "auto" or is_length(word)
-    :padding => is_length(word) and not is_negative
-    :width =>
-      is_named_width(word) or (is_length(word) and not is_negative and not word.ends_with("%"))
+    :padding => is_size(word)
+    :width => is_named_width(word) or (is_size(word) and not word.ends_with("%"))
     :style => is_line_style(word)
     :color => is_color(word)
   }
-}
-
-const letters = ascii_set_where(byte => byte.is_letter())
-
-// Only zero may go without a unit.
-fn is_length(word: Str) -> Bool {
-  if word.cut('(') is ("calc" | "min" | "max" | "clamp", some(_)) { return true }
-
-  number = word.strip_suffix("%") else word.trim_end_chars(letters)
-  number.to_float() is some(amount) and (amount == 0.0 or number.size < word.size)
-}
-
-// The names of colors aren't checked.
-fn is_color(word: Str) -> Bool {
-  if word.strip_prefix("#") is some(digits) {
-    return digits.size is 3 | 4 | 6 | 8 and digits.parse_digits(16) is not none
-  }
-
-  word[0].is_letter()
-    and not (is_length(word)
-      or is_named_width(word)
-      or is_line_style(word)
-      or is_global_keyword(word))
-    and (word.ends_with(")") or word.bytes.all(byte => byte.is_letter()))
 }
 
 fn is_named_width(word: Str) -> Bool { word is "thin" | "medium" | "thick" }
@@ -239,7 +196,3 @@ fn is_named_width(word: Str) -> Bool { word is "thin" | "medium" | "thick" }
 const line_styles = "none hidden dotted dashed solid double groove ridge inset outset"
 
 fn is_line_style(word: Str) -> Bool { line_styles.words().has(word) }
-
-fn is_global_keyword(word: Str) -> Bool {
-  word.lower_ascii() is "inherit" | "initial" | "unset" | "revert" | "revert-layer"
-}

@@ -1,6 +1,7 @@
 // Reads the declarations in a rule's braces, or in a tag's style attribute.
 import ./boxes
 import ./tokens { Token }
+import ./values
 
 // `values` has more than one item if the property is repeated straight away, as in
 // `color: gray; color: rgba(0, 0, 0, .5)`. The earlier ones are fallbacks for older mail programs,
@@ -51,7 +52,7 @@ fn parse_declaration(css: [Token]) -> Declaration? {
   // Only custom properties are case-sensitive.
   property = if name.text.starts_with("--") { Text(name.text) } else { name.text.lower_ascii() }
   text = tokens.compact(value)
-  if boxes.is_malformed(property, text) { return none }
+  if boxes.is_malformed(property, text) or values.is_malformed(property, text) { return none }
 
   Declaration { property, values: [text], is_important, at: name.at }
 }

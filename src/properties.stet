@@ -17,6 +17,13 @@ pub fn longhands(property: Str) -> List<Text> {
   shorthands.get(property) else [property]
 }
 
+const vendors: List<Text> = ["-webkit-", "-moz-", "-ms-", "-o-"]
+
+pub fn without_vendor(name: Str) -> Str {
+  vendor = vendors.first_where(prefix => name.starts_with(prefix)) else return name
+  name.trim_prefix(vendor)
+}
+
 const shorthands = list_shorthands()
 
 fn list_shorthands() -> Map<Text, List<Text>> {
