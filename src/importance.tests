@@ -36,6 +36,11 @@ test "an important style that has to yield to the sheet loses its mark" {
   ) == `a:hover { font-size: 3px !important } <a style="font: 1px a; font-size: 2px">`
 }
 
+test "a rule for a narrow screen still overrides a margin that goes by another name" {
+  expect inlined(`p{margin-inline:auto} @media m{p{margin-left:0}}`, "<p>")
+    == `@media m { p { margin-left: 0 !important } } <p style="margin-inline: auto">`
+}
+
 fn reported(css: Str, body: Str) -> List<Text> {
   outcome = inliner.inline_styles("<style>{css}</style>{body}")
   outcome.notices.filter(notice => notice.problem is :upset).map(notice => notice.subject)
