@@ -41,6 +41,49 @@ test "a rule for a narrow screen still overrides a margin that goes by another n
     == `@media m { p { margin-left: 0 !important } } <p style="margin-inline: auto">`
 }
 
+// In CSS, the two properties of each pair can set the same thing.
+const rivals = """
+  all/color all/margin margin/margin-block-end margin-inline/margin-right margin-top/margin-block
+  padding-inline-start/padding-left padding-inline/padding-inline-end inset-block/bottom
+  border-inline/border-left-color border-block-start-width/border border-block-color/border-top
+  border/border-image-source border-image/border-image-slice border-radius/border-start-end-radius
+  width/inline-size max-height/max-block-size grid/grid-auto-flow grid/grid-template
+  grid-template/grid-template-columns grid-area/grid-row grid-column/grid-column-end grid-gap/row-gap
+  place-items/align-items place-content/justify-content place-self/align-self columns/column-count
+  column-rule/column-rule-color font/font-kerning font/font-variant-caps
+  font-variant/font-variant-numeric white-space/text-wrap page-break-after/break-after
+  mask/mask-image text-emphasis/text-emphasis-color -webkit-text-stroke/-webkit-text-stroke-width
+  -webkit-transform/transform -webkit-border-radius/border-top-left-radius
+  -moz-columns/column-width -webkit-transition/transition-delay
+  """
+
+// And these can't.
+const strangers = """
+  all/--gold all/direction margin-inline/margin-top padding-block-start/padding-bottom
+  grid/grid-area grid-row/grid-column columns/column-gap border/border-radius border-top/border-image
+  width/block-size -webkit-transform/transform-origin
+  """
+
+test "a staying declaration overrides whatever sets the same thing, by any name" {
+  (pairs, mark) = each((rivals, " !important"), (strangers, ""))
+  for pair in pairs.words() {
+    names = pair.split('/').list()
+    for (plain, hover) in [(names[0], names[1]), (names[1], names[0])] {
+      expect inlined("a\{{plain}:unset} a:hover\{{hover}:inherit}", "<a>")
+        == "a:hover \{ {hover}: inherit{mark} } <a style=\"{plain}: unset\">"
+    }
+  }
+}
+
+test "both names are written, since a mail program may know only one" {
+  for pair in rivals.words() {
+    names = pair.split('/').list()
+    for style in ["{names[0]}: unset; {names[1]}: unset", "{names[1]}: unset; {names[0]}: unset"] {
+      expect inlined("a\{{style}}", "<a>") == "<a style=\"{style}\">"
+    }
+  }
+}
+
 fn reported(css: Str, body: Str) -> List<Text> {
   outcome = inliner.inline_styles("<style>{css}</style>{body}")
   outcome.notices.filter(notice => notice.problem is :upset).map(notice => notice.subject)
