@@ -31,8 +31,12 @@
   `text-transform`, `vertical-align` or `display`. Nor is a length with no unit, such as `width: 600`.
   What's inside `calc()` and the like is taken on trust.
 - Other shorthands, such as `font`, and any that use `var()`, are written whole, before whatever
-  overrides a part of them. A shorthand that src/properties.stet doesn't list, such as `grid`, isn't
-  known to compete with its parts when `!important` is placed.
+  overrides a part of them.
+- A newer or prefixed name, such as `margin-inline`, `grid` or `-webkit-transform`, is written beside
+  what it overrides, since a mail program may know only one of them. They compete when `!important` is
+  placed, with text taken to run from left to right. A shorthand that neither src/properties.stet nor
+  src/overlaps.stet lists, such as `scroll-margin`, doesn't.
+- A `border` that's split no longer cancels a `border-image`.
 - `!important` stays on an inlined declaration unless a rule in the sheet has to beat it. A tag's own
   declaration may gain it, to stay ahead of a rule that gained it.
 - The report of a changed winner treats differently worded media queries as unrelated, so it may name

@@ -92,6 +92,11 @@ pub fn Entry.css(self) -> Text {
   }
 }
 
+pub fn Entry.property(self) -> Str? {
+  :understood(declaration) = self else return none
+  declaration.property
+}
+
 pub spec fn is_marked(entry: Entry) -> Bool {
   entry is :understood(declaration) and declaration.is_important
 }

@@ -5,12 +5,14 @@
 // declaration on a tag has it if it has to beat an important one, and loses it if it has to yield.
 import ./cascade { Rank, beats }
 import ./declarations { is_marked }
+import ./overlaps
 import ./selectors { Specificity }
 import ./styles { Ranked }
 import ./upsets { Standing }
 
 // A declaration that's on an element, or that stays in the sheet and may apply to it. `condition`
-// is none for the first kind. Two with the same condition always apply together.
+// is none for the first kind. Two with the same condition always apply together. `longhands` has
+// all that it can override.
 pub data Contender { ranked: Ranked, longhands: List<Text>, condition: Text? }
 
 // An element's contenders, with the weakest first.
@@ -22,7 +24,7 @@ pub type Contest { pub readonly contenders: List<Contender> }
   }
   claim every each in @contenders {
     every longhand: Text {
-      each.longhands.has(longhand) == styles.sets(each.ranked.entry, longhand)
+      if styles.sets(each.ranked.entry, longhand) { each.longhands.has(longhand) }
     }
   }
 
@@ -37,14 +39,18 @@ pub fn Contest.new(on_tag: [Ranked], staying: [(Ranked, Text)]) -> Contest {
   claim every ranked: Ranked { result.on_tag().has(ranked) == on_tag.has(ranked) }
   claim styles.is_weakest_first(result.on_tag())
 
-  var contenders = staying.map(((ranked, condition)) => contender(ranked, condition))
-  contenders.append(on_tag.map(ranked => contender(ranked, none)))
+  rivals = on_tag.filter_map(ranked => ranked.entry.property())
+    + staying.filter_map(((ranked, _)) => ranked.entry.property())
+
+  var contenders = staying.map(((ranked, condition)) => contender(ranked, condition, rivals))
+  contenders.append(on_tag.map(ranked => contender(ranked, none, rivals)))
   contenders.sort_by(each => each.ranked.rank.key())
   Contest { contenders }
 }
 
-fn contender(ranked: Ranked, condition: Str?) -> Contender {
-  Contender { ranked, longhands: ranked.candidate().longhands, condition }
+fn contender(ranked: Ranked, condition: Str?, rivals: [Str]) -> Contender {
+  property = ranked.entry.property() else return Contender { ranked, longhands: [], condition }
+  Contender { ranked, longhands: overlaps.overridden_by(property, rivals), condition }
 }
 
 fn Contender.is_on_tag(self) -> Bool { @condition is none }

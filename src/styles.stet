@@ -40,7 +40,7 @@ pub spec fn sets(entry: Entry, longhand: Str) -> Bool {
   entry is :understood(declaration) and properties.sets(declaration.property, longhand)
 }
 
-pub fn Ranked.candidate(self) -> Candidate {
+fn Ranked.candidate(self) -> Candidate {
   claim result.rank == @rank
   claim every longhand: Text { result.longhands.has(longhand) == sets(@entry, longhand) }
 
