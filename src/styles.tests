@@ -23,6 +23,11 @@ test "the tag's own text that isn't understood is kept, and swallows nothing new
     == "top: 0 !important; left: 0 !important; font: 'A"
 }
 
+test "the tag's own important declaration wins, even if it isn't understood" {
+  expect style("font-family: a !important", own: `font-family: \5FAE !important`)
+    == `font-family: a !important; font-family: \5FAE !important`
+}
+
 test "strings get single quotes where that's safe" {
   expect style(`font-family: "A B", "O'Neil", "a\"b", 'c"d"'`)
     == `font-family: 'A B', "O'Neil", "a\"b", 'c"d"'`
