@@ -28,6 +28,26 @@ test "the tag's own important declaration wins, even if it isn't understood" {
     == `font-family: a !important; font-family: \5FAE !important`
 }
 
+data Written { is_understood: Bool, is_important: Bool }
+
+test "each of the tag's own declarations follows the rules that it outranks" (own: List<Written>) {
+  var texts = List<Text>()
+  for index, each in own {
+    value = if each.is_understood { "a" } else { `{{a}}` }
+    texts.push("x{index}: {value}{if each.is_important { " !important" } else { "" }}")
+  }
+
+  written = style("top: 0; left: 0 !important", own: texts.join(";")).split_text("; ").list()
+  for index, each in own {
+    rule = written.find(if each.is_important { "left: 0 !important" } else { "top: 0" })
+    expect rule is some(at) and written[at..].has(texts[index])
+  }
+
+  // These could be the parts of a template, which mustn't change places.
+  expect written.filter(text => text.has('{')).join(";")
+    == texts.filter(text => text.has('{')).join(";")
+}
+
 test "strings get single quotes where that's safe" {
   expect style(`font-family: "A B", "O'Neil", "a\"b", 'c"d"'`)
     == `font-family: 'A B', "O'Neil", "a\"b", 'c"d"'`
