@@ -9,20 +9,25 @@ import ./values
 pub data Declaration { property: Text, values: List<Text>, is_important: Bool = false, at: Size }
   where values.size > 0
 
-// Text that isn't understood, as it was written. If it's open-ended, as with a missing quote or
-// bracket, it may swallow whatever is written after it.
-pub data Unread { text: Text, at: Size, is_open_ended: Bool }
+// Text that isn't understood, as it was written. It ranks as important if it's marked so, or if a
+// missing quote or bracket may swallow whatever is written after it. Any later text that isn't
+// understood then does too, so that it keeps its order.
+pub data Unread { text: Text, at: Size, is_important: Bool }
 
 pub type Entry = understood(Declaration) | unread(Unread)
 
 pub fn parse(css: [Token]) -> List<Entry> {
-  var entries = List<Entry>()
+  var entries = List<Entry>(), is_unread_important = false
   for part in tokens.split(css, token => token.is_symbol(";")) {
     if part.is_empty() { continue }
 
     declaration = parse_declaration(part) else {
       is_open_ended = part.any(token => token.kind is :broken)
-      entries.push(:unread(Unread { text: tokens.verbatim(part), at: part[0].at, is_open_ended }))
+      (_, has_mark) = strip_important(part)
+      if is_open_ended or has_mark { is_unread_important = true }
+
+      text = tokens.verbatim(part)
+      entries.push(:unread(Unread { text, at: part[0].at, is_important: is_unread_important }))
       continue
     }
 

@@ -18,8 +18,7 @@ pub fn from_rule(entry: Entry, specificity: Specificity) -> Ranked? {
   }
 }
 
-// Ranks an entry of the element's own style. Text that isn't understood keeps its place among the
-// rest. But if it's open-ended, it has to stay behind the important declarations as well.
+// Ranks an entry of the element's own style, even if it isn't understood.
 pub fn from_attribute(entry: Entry) -> Ranked {
   claim result.entry == entry
     and result.rank.is_inline
@@ -30,7 +29,7 @@ pub fn from_attribute(entry: Entry) -> Ranked {
 
   (is_important, order) = match entry {
     :understood(declaration) => (declaration.is_important, declaration.at)
-    :unread(unread) => (unread.is_open_ended, unread.at)
+    :unread(unread) => (unread.is_important, unread.at)
   }
 
   Ranked { entry, rank: Rank { is_important, is_inline: true, specificity: Specificity {}, order } }
