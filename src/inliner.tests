@@ -52,6 +52,17 @@ test "rules for screen width and hovering stay in the sheet" {
   expect inline_styles(for_print).html == for_print
 }
 
+test "a sheet that's for every screen is inlined, however its media are listed" {
+  for media in ["screen, print", "print,SCREEN", "screen, projection", "only screen", "all", " "] {
+    expect inline_styles("<style media='{media}'>p\{top:1}</style><p>").html == `<p style="top: 1">`
+  }
+
+  for media in ["print", "not screen", "screen and (max-width: 9px)", "(hover)", "scren", "tv"] {
+    source = "<style media='{media}'>p\{top:1}</style><p>"
+    expect inline_styles(source).html == source
+  }
+}
+
 test "what isn't understood is kept and reported, and the rest is inlined" {
   css = `p + p{top:1} p{left:1; color red}`
   expect inlined(css, "<p>")
