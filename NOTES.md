@@ -43,7 +43,8 @@
   two that never hold together.
 - `@supports` and `@container` stay as `@media` does. Fonts, animations, `@page` and `@charset` stay
   without a report.
-- A `<style>` whose `media` is other than `all` or `screen` stays, as if it were an `@media`.
+- A `<style>` is inlined if its `media` holds on every screen, and its styles then apply in print too.
+  Otherwise it stays, as if it were an `@media`.
 - Linked and imported sheets aren't read, and are reported. So is a `<style>` that's inside an SVG,
   isn't closed or isn't CSS.
 - Comments, including Outlook's conditional ones, and `<template>` contents are neither read nor

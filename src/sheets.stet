@@ -1,4 +1,5 @@
 // Reads a style sheet into rules, and writes what remains of one.
+import html/css_syntax
 import ./declarations { Entry }
 import ./notices { Notice, Problem }
 import ./selectors { Selector }
@@ -28,7 +29,7 @@ table treatment_of(at_rule: Str) -> Treatment {
 
 // `offset` is where `css` begins in the newsletter, and `media` is its element's media attribute.
 pub fn parse(css: Str, offset: Size, media: Str) -> Sheet {
-  always_applies = media.trim().lower_ascii() is "" | "all" | "screen"
+  always_applies = media.is_blank() or css_syntax.evaluate_media(media, (_, _) => none) == true
   var conditions: List<Text> = if always_applies { [] } else { ["@media {media}"] }
   var sheet = Sheet {}, at = 0
   all = tokens.tokenize(css, offset)
