@@ -22,6 +22,12 @@ test "html and body are there, with or without their tags" {
   expect parse("").elements.is_empty()
 }
 
+test "a space doesn't begin the body, however it's written" {
+  space = each("&#32;", "</>\n")
+  source = "{space}<!doctype html><p>"
+  expect parse(source).elements[body].site == :missing_tag(source.size - 3)
+}
+
 test "a late body tag gives its attributes to the body" {
   expect parse("hi<body class=a><body class=b style=c>").elements[body]
     == Element { name: "body", classes: ["a"], parent: root, style: "c", site: :attribute(30, 37) }
