@@ -56,9 +56,7 @@ pub fn parse(source: Str) -> Document {
       }
       :end(_) if is_in_metadata => is_in_metadata = false
       :end(name) => builder.end_tag(name, span.lo)
-      :text(_) => if not is_in_metadata and not source[span.lo..span.hi].is_blank() {
-        builder.begin_body(span.lo)
-      }
+      :text(run) => if not is_in_metadata and not run.is_blank() { builder.begin_body(span.lo) }
       :comment(_) => {}
     }
   }
