@@ -37,6 +37,7 @@ test "end tags may be left out" {
   expect outline("<p>a<br><p>b<div><img></div>") == "p(br) p div(img)"
   expect outline("<ul><li><p>a<li><ul><li>b</ul><li></ul><hr>") == "ul(li(p) li(ul(li)) li) hr"
   expect outline("<dl><dt>a<dd>b<dt>c</dl><h1>a<h2>b</h1><a>a<a>b") == "dl(dt dd dt) h1 h2 a a"
+  expect outline("<ruby>a<rp>(<rt>b<rp>)</ruby>") == "ruby(rp rt rp)"
 }
 
 test "a table has its implied parts" {
