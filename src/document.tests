@@ -40,6 +40,24 @@ test "end tags may be left out" {
   expect outline("<ruby>a<rp>(<rt>b<rp>)</ruby>") == "ruby(rp rt rp)"
 }
 
+test "each end tag that HTML makes optional can be left out, with any of the others" {
+  // These have every such element in a body. A `?` marks the tags that are optional.
+  parts = each(
+    "<select><optgroup><option>?</option><option>?</option>?</optgroup><optgroup>?</optgroup></select>",
+    "<select><option>?</option><hr><optgroup><option>?</option>?</optgroup><hr></select>",
+    "<ruby><rp>?</rp><rt>?</rt><rt>?</rt><rp>?</rp></ruby>",
+    "<ul><li><p>?</p><p>?</p>?</li><li>?</li></ul><dl><dt>?</dt><dd>?</dd><dt>?</dt><dd>?</dd></dl>",
+    "<table><caption>?</caption><colgroup><col>?</colgroup><thead>?</thead><tbody>?</tbody></table>",
+    "<table><tbody><tr><th>?</th><td>?</td>?</tr><tr>?</tr>?</tbody><tfoot>?</tfoot></table>",
+  )
+    .split('?')
+    .list()
+
+  var shortened = Text(parts[0])
+  for part in parts[1..] { shortened.add(each(part, part[part.find_or_end('>') + 1..])) }
+  expect outline("{shortened}<b>") == outline("{parts.join("")}<b>")
+}
+
 test "a table has its implied parts" {
   expect outline("<table><col><td>a<td><b>b<tr><th><table><tr><td></table><i></table><p>")
     == "table(+colgroup(col) +tbody(+tr(td td(b)) tr(th(table(+tbody(tr(td))) i)))) p"
