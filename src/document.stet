@@ -211,6 +211,11 @@ fn Builder.close_before(edit self, name: Str) {
     "li" => _ = @close(each => each == "li", each => holds_items(each))
     "dd" | "dt" => _ = @close(each => each is "dd" | "dt", each => holds_items(each))
     "a" | "button" | "option" => _ = @close(each => each == name, each => tags.scopes.has(each))
+    "optgroup" | "hr" => {
+      _ = @close(each => each == "option", each => tags.special.has(each))
+      _ = @close(each => each == "optgroup", each => tags.special.has(each))
+    }
+    "rp" | "rt" => if @current().name is "rb" | "rp" | "rt" { _ = @open.pop() }
     "table" => _ = @close(each => each == "table", each => tags.scopes.has(each))
     else => {}
   }
