@@ -31,12 +31,18 @@ awk 'BEGIN {
 expect_count 9998 '<div style="top: 0">'
 expect_count 10000 '@media print {'
 
-# 1,000 staying rules compete for one property of each of 200 links. This takes about a second.
-awk 'BEGIN {
-  print "<style>a { top: 0 }"
-  for (i = 0; i < 500; i++) print "a.b:hover { top: 1px } a:hover { top: 2px !important }"
-  print "</style>"
-  for (i = 0; i < 200; i++) print "<a class=b></a>"
-}' > crowded
-timeout 30 "$PROGRAM" crowded 2> out > /dev/null
-expect_count 500 'may win where it used to lose: top: 1px'
+# 1,000 staying rules compete for one property of each of 200 links, under one media query, a few or
+# many. Each run takes a second or two.
+for queries in 1 20 500; do
+  awk -v queries=$queries 'BEGIN {
+    print "<style>a { top: 0 }"
+    for (i = 0; i < 500; i++) {
+      printf "@media (max-width: %dpx) {\n", i % queries
+      print "a.b:hover { top: 1px } a:hover { top: 2px !important } }"
+    }
+    print "</style>"
+    for (i = 0; i < 200; i++) print "<a class=b></a>"
+  }' > crowded
+  timeout 30 "$PROGRAM" crowded 2> out > /dev/null
+  expect_count 500 'may win where it used to lose: top: 1px'
+done
