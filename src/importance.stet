@@ -203,26 +203,21 @@ pub fn Contest.style(self, promotions: Promotions) -> List<Ranked> {
 pub fn Contest.upsets(self, promotions: Promotions) -> List<Ranked> {
   if @contenders.all(each => each.is_on_tag()) { return [] }
 
-  var by_longhand = Map<Text, List<Standing>>(), standings = List<Standing>()
-  for index, is_important in @marks(promotions) {
-    standing = @contenders[index].standing(is_important, index)
-    for longhand in @contenders[index].longhands {
-      by_longhand.get_or_insert(longhand, []).push(standing)
-    }
-
-    standings.push(standing)
-  }
-
-  var found = List<Ranked>()
+  var by_longhand = Map<Text, List<Size>>()
   for index, each in @contenders {
-    if each.longhands.any(
-      longhand => upsets.can_wrongly_win(standings[index], by_longhand[longhand])
-    ) {
-      found.push(each.ranked)
+    for longhand in each.longhands { by_longhand.get_or_insert(longhand, []).push(index) }
+  }
+
+  marks = @marks(promotions)
+  var found = Set<Size>()
+  for _, positions in by_longhand {
+    standings = positions.map(index => @contenders[index].standing(marks[index], index))
+    for at, can_win in upsets.wrong_winners(standings) {
+      if can_win { found.add(positions[at]) }
     }
   }
 
-  found
+  found.map(index => @contenders[index].ranked)
 }
 
 // `position` is the contender's place in its contest, which is also its order on the tag.

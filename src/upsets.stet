@@ -22,33 +22,60 @@ spec fn is_upset(all: [Standing], holding: [Text?], winner: Standing, rival: Sta
     and beats(rival.after, winner.after)
 }
 
-pub fn can_wrongly_win(rival: Standing, all: [Standing]) -> Bool {
+// Returns whether each can now win where it used to lose.
+pub fn wrong_winners(all: [Standing]) -> List<Bool> {
+  claim result.size == all.size
+
   // No upset is missed, whichever conditions hold together.
-  claim if not result {
-    every holding: List<Text?> {
-      every winner in all { not is_upset(all, holding, winner, rival) }
+  claim every index, rival in all {
+    if not result[index] {
+      every holding: List<Text?> {
+        every winner in all { not is_upset(all, holding, winner, rival) }
+      }
     }
   }
 
   // There's no false alarm, provided that the two conditions can hold with no others.
-  claim if result {
-    any winner in all {
-      is_upset(all, [winner.condition, rival.condition], winner, rival)
+  claim every index, rival in all {
+    if result[index] {
+      any winner in all {
+        is_upset(all, [winner.condition, rival.condition], winner, rival)
+      }
     }
   }
 
-  all.any(winner => {
-    rival.after.outranks(winner.after)
-      and winner.before.outranks(rival.before)
-      and not all.any(other => {
-        comes_along(other, winner, rival) and other.before.outranks(winner.before)
-      })
+  // Only the strongest under each condition could ever win.
+  best = best_ranks(all)
+  winners = all.filter(each => {
+    not each.lost_to(best.get(none)) and not each.lost_to(best.get(each.condition))
+  })
+
+  all.map(rival => {
+    alongside = best.get(rival.condition)
+    winners.any(winner => {
+      rival.after.outranks(winner.after)
+        and winner.before.outranks(rival.before)
+        and not winner.lost_to(alongside)
+    })
   })
 }
 
-// Whether `other` is sure to apply when both `first` and `second` do.
-fn comes_along(other: Standing, first: Standing, second: Standing) -> Bool {
-  other.condition is none
-    or other.condition == first.condition
-    or other.condition == second.condition
+fn Standing.lost_to(self, rank: Rank?) -> Bool { rank is some(other) and other.outranks(@before) }
+
+// Returns the highest rank that there was under each condition.
+fn best_ranks(all: [Standing]) -> Map<Text?, Rank> {
+  claim every each in all {
+    result.get(each.condition) is some(top) and not beats(each.before, top)
+  }
+
+  claim every condition, top in result {
+    any each in all { each.before == top and each.condition == condition }
+  }
+
+  var best = Map<Text?, Rank>()
+  for each in all {
+    if not each.lost_to(best.get(each.condition)) { best[each.condition] = each.before }
+  }
+
+  best
 }
