@@ -40,6 +40,11 @@ test "an unfinished rule is kept with all that it swallows" {
   expect rewritten(`@media x { p } b {top:0}`) == "\n@media x \{\n  p\n}\nb \{ top: 0 }\n"
 }
 
+test "a rule that's commented out as HTML inside a media query doesn't come to life" {
+  expect rewritten(`@media x { <!-- p {top:0} --> }`)
+    == "\n@media x \{\n  <!-- p \{top:0}\n  -->\n}\n"
+}
+
 test "fonts and animations are kept without a report" {
   css = each(`@font-face { src: url(a) }`, `@keyframes a { to { top: 0 } }`)
   expect rewritten(css) == "\n{css}\n" and subjects(css).is_empty()
