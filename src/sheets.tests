@@ -45,6 +45,13 @@ test "a rule that's commented out as HTML inside a media query doesn't come to l
     == "\n@media x \{\n  <!-- p \{top:0}\n  -->\n}\n"
 }
 
+test "a media query loses nothing but its spaces and semicolons" (picks: List<u8>) {
+  scraps = `p . , > : ; ! <!-- --> @x @media {} {top:0} {p{top:0}} (a) [a] 'a'`.words().list()
+  css = "@media x\{{picks.map(pick => scraps[Int(pick) % scraps.size]).join(" ")}}"
+  expect rewritten(css).replace(";", "").words().list().join("")
+    == css.replace(";", "").replace(" ", "")
+}
+
 test "fonts and animations are kept without a report" {
   css = each(`@font-face { src: url(a) }`, `@keyframes a { to { top: 0 } }`)
   expect rewritten(css) == "\n{css}\n" and subjects(css).is_empty()
