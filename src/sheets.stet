@@ -31,10 +31,12 @@ table treatment_of(at_rule: Str) -> Treatment {
 pub fn parse(css: Str, offset: Size, media: Str) -> Sheet {
   always_applies = media.is_blank() or css_syntax.evaluate_media(media, (_, _) => none) == true
   var conditions: List<Text> = if always_applies { [] } else { ["@media {media}"] }
+  top_level = conditions.size
+
   var sheet = Sheet {}, at = 0
   all = tokens.tokenize(css, offset)
   while all.get(at) is some(token) {
-    if token.is_blank() or token.kind is :html_marker {
+    if token.is_blank() or (token.kind is :html_marker and conditions.size == top_level) {
       at += 1
     } else if token.kind is :close {
       sheet.items.push(:group_end)
