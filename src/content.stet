@@ -21,7 +21,8 @@ spec fn text_of(tokens: [Token]) -> [u8] {
   text_of(earlier)
 }
 
-spec fn is_link(token: Token) -> Bool { token is :start(tag) and tag.name is "a" | "area" }
+// A `<base>` is part of every relative address.
+spec fn is_link(token: Token) -> Bool { token is :start(tag) and tag.name is "a" | "area" | "base" }
 
 spec fn address_of(token: Token) -> [(Text, Text)] {
   :start(tag) = token else return []

@@ -19,6 +19,17 @@ test "nothing else may" {
   expect not is_same("<a href=ring>Gold</a><!--c-->", after)
 }
 
+test "an address can't change, wherever it's written" {
+  before = each(
+    "<base href=shop>",
+    "<form action=shop>",
+    "<img src=shop>",
+    "<svg><a xlink:href=shop>",
+    "<!--[if mso]><v:roundrect href=shop><![endif]-->",
+  )
+  expect not is_same(before, before.replace("shop", "ship"))
+}
+
 test "a tag that HTML could imply still mustn't be lost or moved" {
   name = each("p", "tr", "tbody", "colgroup", "body", "html")
   before = "<{name}>Gold<{name}>rings"
