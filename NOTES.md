@@ -8,6 +8,20 @@
   remaining sheet small. Rules such as `#outlook a` are aimed at tags that a mail program adds, so
   `--keep-unused` keeps them.
 - **Is a reported rule a failure?** For now it isn't. The output is complete, and the exit code is 0.
+- **Should a rule that isn't understood keep winning?** For now it's kept as it is, so inlined styles
+  beat it. Text that `.m { display: none }` hides and `div[class=m] { display: block }` shows is then
+  always hidden. Such rules could gain `!important`, but might then win where they used to lose.
+- **Should a sheet between `<!--[if !mso]><!-->` and `<!--<![endif]-->` be inlined?** For now it is,
+  without a report, so Outlook gets its styles too, even `display: none`. And tags inside
+  `<!--[if mso]>` lose the rules that were inlined. Such rules could stay in the sheet, or be reported.
+- **Should `a:link` and `@media screen` be inlined?** They depend on neither width nor hovering. For now
+  they stay without a report, and are lost with the sheet. Some writers use `@media screen` to hide a
+  rule from Outlook, which inlining would undo.
+- **Should a losing declaration be written as a fallback?** For now it's dropped. So nothing is left if
+  a mail program can't use the winner, such as a gradient `background` after a `background-color`, or a
+  typo in a value that isn't checked, such as `background: glod`. Writing losers would make mail larger.
+- **Should an animated property ever gain `!important`?** For now it can, to stay ahead of a hover or
+  width rule, and its animation then stops without a report. The other choice is to let that rule win.
 
 ## Rules that must always hold
 1. My visible text and my link addresses never change.
@@ -18,7 +32,7 @@
 5. My rules for screen width and hovering stay in the sheet, and win and lose where they did before.
    If that can't be arranged, I'm told.
 6. A rule that can't be understood is kept, and I'm told about it.
-7. My original newsletter is never overwritten.
+7. `-o` never overwrites the file that my newsletter is read from.
 
 ## Other rules
 - A property that one rule repeats straight away is taken as a fallback, and both values are written.
@@ -36,7 +50,7 @@
   what it overrides, since a mail program may know only one of them. They compete when `!important` is
   placed, with text taken to run from left to right. A shorthand that neither src/properties.stet nor
   src/overlaps.stet lists, such as `scroll-margin`, doesn't.
-- A `border` that's split no longer cancels a `border-image`.
+- A `border` that's split doesn't cancel a `border-image`.
 - `!important` stays on an inlined declaration unless a rule in the sheet has to beat it. A tag's own
   declaration may gain it, to stay ahead of a rule that gained it.
 - The report of a changed winner treats differently worded media queries as unrelated, so it may name
@@ -46,12 +60,14 @@
 - A `<style>` is inlined if its `media` holds on every screen, and its styles then apply in print too.
   Otherwise it stays, as if it were an `@media`.
 - Linked and imported sheets aren't read, and are reported. So is a `<style>` that's inside an SVG,
-  isn't closed or isn't CSS.
+  isn't closed or isn't CSS. An `@import` that came too late to count can count once the rules ahead of
+  it are inlined.
 - Comments, including Outlook's conditional ones, and `<template>` contents are neither read nor
   styled. Nothing in the head is styled.
 - Elements nest as in a browser in standards mode. So classes are case-sensitive, `table > tr` matches
   nothing, and a cell outside any table is ignored. Overlapping tags, as in `<b><p></b></p>`, are
-  reported, since a browser may nest what follows them differently.
+  reported, since a browser may nest what follows them differently. Some rarer repairs aren't imitated
+  or reported: `</br>` gets no style, and a nested `<form>` or a `<frameset>` is an ordinary element.
 - An implied element, such as a `<tbody>` that was left out, gets a tag if a rule styles it.
 - A tag that gains nothing, and a sheet in which nothing changes, stay byte for byte. A sheet that
   changes is laid out afresh without its comments. An emptied one is removed, unless that could change

@@ -24,7 +24,8 @@ first says:
 
 Reports go to standard error. The exit code is 0 if the result was written, with or without reports,
 1 if the check on text and links failed, 2 for a bad option or input, and 3 if the output couldn't be
-written. `-o` refuses to overwrite the newsletter itself.
+written. `-o` refuses to overwrite the newsletter itself. It can't tell if the newsletter comes through
+a pipe, and nothing protects it from the shell's `>` or `>>`.
 
 ## What's checked on every run
 The result is read again and compared with the original. If any text, link, comment, tag or attribute
@@ -36,13 +37,15 @@ The numbers are those of the rules in [NOTES.md](NOTES.md). The proofs start fro
 been read, and from the list of shorthands in src/properties.stet. They don't rule out a crash.
 
 1. **Text and links.** The inliner can't return a result that hasn't passed the check above. One that
-   passes has the same text, the same link addresses in the same order, and no fewer tags of any kind
-   but `<style>`. The rest of the check is only tested, as are decoding the file before it and encoding
-   the result after it.
+   passes has the same text, the same `href` on each `<a>`, `<area>` and `<base>` in the same order, and
+   no fewer tags of any kind but `<style>`. The rest of the check is only tested, as are decoding the
+   file before it, encoding the result after it, and that the inliner's results do pass. The check
+   doesn't ask whether a style hides any text.
 2. **The winner.** The style that's worked out for an element sets every property that its own style
    or an inlined rule declares for it. A mail program that reads that style takes each property from
    the declaration that ranks highest, even after `!important` has been added or taken away. Writing the
-   style onto the tag, or leaving alone a tag that gains nothing, is only tested.
+   style onto the tag, or leaving alone a tag that gains nothing, is only tested. So are keeping and
+   ranking the tag's own declarations that aren't understood.
 3. **Where a rule lands.** Given the elements and their nesting, a selector chooses exactly those that
    CSS says it does, with states such as `:hover` taken to hold. An element's style comes only from its
    own, and from rules that choose it and wait for no screen or state.
@@ -52,17 +55,17 @@ been read, and from the list of shorthands in src/properties.stet. They don't ru
 5. **Screen width and hovering.** Such a rule keeps each of its declarations in the sheet, and none loses
    `!important`. Given the ranks before and after inlining, the search for a changed winner misses none,
    whichever conditions hold together. Choosing what gains `!important`, working out those ranks and
-   conditions, and printing the report are only tested.
+   conditions, knowing which properties override each other, and printing the report are only tested.
 6. **Keeping and reporting.** A rule or a declaration in a sheet that wasn't understood is among what
    stays, and so is an unused rule under `--keep-unused`. A report is made for a rule that would be
    dropped whole for matching nothing, unless it has nothing to lose. Gathering the reports, making those
    on what isn't understood, and writing the sheet are only tested.
-7. **The original.** Only one function writes files, and it's always told which file was read. That it
-   then refuses to overwrite that file is only tested.
+7. **The original.** Only one function writes files, and it's always given the reader's answer as to which
+   file was read. That the answer is right, and that it refuses to overwrite that file, are only tested.
 
 ## What's only tested
-Besides the above: reading HTML and CSS, nesting the elements, and the list of shorthands. No real mail
-program was used.
+Besides the above: reading HTML and CSS, telling a misspelled value, nesting the elements, and the lists
+of shorthands. No real mail program was used.
 
 - Generated newsletters are compared before and after in a plain model of a mail program: at four widths,
   light and dark, with the pointer over each element in turn, with the focus in various places, and with
