@@ -1,27 +1,12 @@
 # Notes
 
 ## Open questions
-- **May a rule that stays in the sheet be changed?** A style on a tag beats any ordinary rule in a
-  sheet, so `a:hover` would stop working once `a` was inlined. For now such a declaration gains
-  `!important`, but only where it needs it.
-- **What becomes of a rule that matches nothing?** For now it's dropped and reported, to keep the
-  remaining sheet small. Rules such as `#outlook a` are aimed at tags that a mail program adds, so
-  `--keep-unused` keeps them.
-- **Is a reported rule a failure?** For now it isn't. The output is complete, and the exit code is 0.
-- **Should a rule that isn't understood keep winning?** For now it's kept as it is, so inlined styles
-  beat it. Text that `.m { display: none }` hides and `div[class=m] { display: block }` shows is then
-  always hidden. Such rules could gain `!important`, but might then win where they used to lose.
 - **Should a sheet between `<!--[if !mso]><!-->` and `<!--<![endif]-->` be inlined?** For now it is,
   without a report, so Outlook gets its styles too, even `display: none`. And tags inside
   `<!--[if mso]>` lose the rules that were inlined. Such rules could stay in the sheet, or be reported.
-- **Should `a:link` and `@media screen` be inlined?** They depend on neither width nor hovering. For now
-  they stay without a report, and are lost with the sheet. Some writers use `@media screen` to hide a
-  rule from Outlook, which inlining would undo.
 - **Should a losing declaration be written as a fallback?** For now it's dropped. So nothing is left if
   a mail program can't use the winner, such as a gradient `background` after a `background-color`, or a
   typo in a value that isn't checked, such as `background: glod`. Writing losers would make mail larger.
-- **Should an animated property ever gain `!important`?** For now it can, to stay ahead of a hover or
-  width rule, and its animation then stops without a report. The other choice is to let that rule win.
 
 ## Rules that must always hold
 1. My visible text and my link addresses never change.
@@ -35,6 +20,12 @@
 7. `-o` never overwrites the file that my newsletter is read from.
 
 ## Other rules
+- A staying rule may gain `!important` where it needs it, even on an animated property, whose animation
+  then stops without a report.
+- A rule that matches nothing is dropped and reported, unless `--keep-unused` is given.
+- Reports leave the exit code at 0.
+- A rule that isn't understood is kept as it is, and gains nothing, so inlined styles beat it.
+- `@media screen` and `a:link` stay in the sheet, without a report.
 - A property that one rule repeats straight away is taken as a fallback, and both values are written.
 - If one selector in a list isn't understood, the whole rule is kept. If one declaration isn't, only
   that declaration is kept, and the rule's others are inlined.
