@@ -107,10 +107,14 @@ fn Writer.sheet(edit self, tag: Str, max_rules: Int) -> Text {
   source + "</style>"
 }
 
-fn generated_newsletter(seed: u64, variety: Variety) -> Text {
+fn Writer.new(seed: u64, variety: Variety) -> Writer {
   var rng = random.new(seed)
   templates = families[rng.below(families.size)] + families[rng.below(families.size)]
-  var writer = Writer { rng, variety, templates }
+  Writer { rng, variety, templates }
+}
+
+fn generated_newsletter(seed: u64, variety: Variety) -> Text {
+  var writer = Writer(seed, variety)
   source = writer.sheet("<style>", 8) + writer.element(0) + writer.element(1)
   if writer.rng.below(4) > 0 { return source }
 
@@ -270,4 +274,16 @@ test "most crowded newsletters need no report about their order" {
   }
 
   expect 0 < reported < 250
+}
+
+test "sheets under a condition fare just as sheets for print do" (seed: u64, keep_unused: Bool) {
+  var writer = Writer(seed, :varied)
+  source = "<![if !mso]>{writer.sheet("<style >", 3)}<![endif]>{writer.sheet("<style>", 8)}"
+    + "<!--[if !mso]><!-->{writer.sheet("<style >", 3)}{writer.element(0)}"
+
+  outcome = inline_styles(source, keep_unused)
+  for_print = inline_styles(source.replace("<style >", "<style media=print>"), keep_unused)
+  expect outcome.html == for_print.html.replace("<style media=print>", "<style >")
+  expect outcome.notices.map(notice => (notice.problem, notice.subject))
+    == for_print.notices.map(notice => (notice.problem, notice.subject))
 }

@@ -14,3 +14,30 @@ test "such a sheet gains !important where it needs it, and the tags beside it ar
       + `<i style="color: gold">new</i><![endif]>`
       + `<p style="color: red"><b style="color: gold">x</b></p>`
 }
+
+// The pieces of a newsletter, by what they do to a condition. Each W becomes a condition's wording,
+// and each kN a property that no other sheet has.
+table Piece | spellings: Str {
+  opening   | "<!--[if W]><!-->,<!--[if W]><!-- -->,<![if W]>,</><![IF W]>,<template><![if W]></template>"
+  ending    | "<!--<![endif]-->,<![endif]>,<![endif]-->,<!--[if W]><td><![endif]-->,<![ENDIF]>"
+  bystander | "<!--[if W]-->,<!-- [if W]><!-->,<!--[endif]-->,<br title='<![if W]>'>,[if W]>,<div>"
+  sheet     | "<style>p\{kN:1}</style>,<style media=screen>p\{kN:1}</style>"
+}
+
+test "a sheet's rules land on a tag just when it's under no condition" (pieces: List<(Piece, u8)>) {
+  wordings = ["!mso", "mso", "true", "(gte mso 9)|(IE)", "!mso\r\n& !IE"]
+  var source = "<p></p>", expected = "", landing = List<Text>(), is_open = false
+  for number, (piece, pick) in pieces {
+    spellings = piece.spellings.split(',').list()
+    text = spellings[Int(pick) % spellings.size]
+      .replace("kN", "k{number}")
+      .replace("W", wordings[number % wordings.size])
+
+    if piece is :opening | :ending { is_open = piece is :opening }
+    if piece is :sheet and not is_open { landing.push("k{number}: 1") } else { expected.add(text) }
+    source.add(text)
+  }
+
+  style = if landing.is_empty() { "" } else { " style=\"{landing.join("; ")}\"" }
+  expect inline_styles(source) == inliner.Outcome { html: "<p{style}></p>{expected}", notices: [] }
+}
