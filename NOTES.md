@@ -1,9 +1,8 @@
 # Notes
 
 ## Open questions
-- **Should a sheet between `<!--[if !mso]><!-->` and `<!--<![endif]-->` be inlined?** For now it is,
-  without a report, so Outlook gets its styles too, even `display: none`. And tags inside
-  `<!--[if mso]>` lose the rules that were inlined. Such rules could stay in the sheet, or be reported.
+- **Should other spellings open a condition?** Some writers use `<!--[if !mso]>-->`. For now only the
+  three spellings below count, so a sheet after that one is inlined, and reaches Outlook.
 - **Should a losing declaration be written as a fallback?** For now it's dropped. So nothing is left if
   a mail program can't use the winner, such as a gradient `background` after a `background-color`, or a
   typo in a value that isn't checked, such as `background: glod`. Writing losers would make mail larger.
@@ -18,6 +17,7 @@
    If that can't be arranged, I'm told.
 6. A rule that can't be understood is kept, and I'm told about it.
 7. `-o` never overwrites the file that my newsletter is read from.
+8. A rule in a sheet that's under a condition never lands on a tag.
 
 ## Other rules
 - A staying rule may gain `!important` where it needs it, even on an animated property, whose animation
@@ -50,6 +50,10 @@
   without a report.
 - A `<style>` is inlined if its `media` holds on every screen, and its styles then apply in print too.
   Otherwise it stays, as if it were an `@media`.
+- A condition opens with `<!--[if …]><!-->`, `<!--[if …]><!-- -->` or `<![if …]>`, in either case and
+  with any spaces after the `]`. It ends at the next `<![endif]`, even one that was meant for a nested
+  condition, or else with the newsletter. Whatever it says, a sheet inside it stays as one for print
+  does, and ordinary tags inside it are styled.
 - Linked and imported sheets aren't read, and are reported. So is a `<style>` that's inside an SVG,
   isn't closed or isn't CSS. An `@import` that came too late to count can count once the rules ahead of
   it are inlined.

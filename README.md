@@ -21,6 +21,7 @@ first says:
   it, unless you mark it `!important`.
 - A rule that matches nothing is dropped and reported. `--keep-unused` keeps it, which suits rules
   such as `#outlook a`.
+- A sheet under a condition, such as `<!--[if !mso]><!-->`, stays as if it were under `@media`.
 
 Reports go to standard error. The exit code is 0 if the result was written, with or without reports,
 1 if the check on text and links failed, 2 for a bad option or input, and 3 if the output couldn't be
@@ -62,6 +63,8 @@ been read, and from the list of shorthands in src/properties.stet. They don't ru
    on what isn't understood, and writing the sheet are only tested.
 7. **The original.** Only one function writes files, and it's always given the reader's answer as to which
    file was read. That the answer is right, and that it refuses to overwrite that file, are only tested.
+8. **Sheets under a condition.** Every rule that's read from such a sheet waits for that condition, and by
+   3 a rule that waits lands on no tag. Finding which sheets are under one is only tested.
 
 ## What's only tested
 Besides the above: reading HTML and CSS, telling a misspelled value, nesting the elements, and the lists

@@ -4,16 +4,19 @@ import html
 import html/editing { Span }
 import ./elements { Element }
 import ./notices { Notice, Problem }
+import ./outlook
 import ./tags
 
 // A `<style>` element, which is at `start..end`. Its text is at `css_start..css_end`.
-// It's removable if the text on either side of it would mean the same without it.
+// It's removable if the text on either side of it would mean the same without it. `condition` is
+// the one of Outlook's that it's under, if any.
 pub data StyleElement {
   start: Size,
   css_start: Size,
   css_end: Size,
   end: Size,
   media: Text,
+  condition: Text? = none,
   is_removable: Bool,
 }
 
@@ -31,6 +34,7 @@ type Builder {
   document: Document = Document {},
   open: List<OpenElement> = [],
   has_body: Bool = false,
+  condition: Text? = none,
 }
 
 // The html and body elements come first, since the head's elements aren't listed.
@@ -41,6 +45,8 @@ pub fn parse(source: Str) -> Document {
   var builder = Builder { source }, template_depth = 0, is_in_metadata = false
   spans = find_spans(source)
   for index, span in spans {
+    builder.condition = outlook.condition_after(source, span, builder.condition)
+
     // A template's contents aren't part of the document.
     if span.is_start_tag("template") { template_depth += 1 }
     if template_depth > 0 {
@@ -64,12 +70,14 @@ pub fn parse(source: Str) -> Document {
   builder.document
 }
 
-// The tokenizer ignores `</>`, and counts it as part of whatever follows. A start tag's span has to
-// begin with the tag itself, since its attributes are found from there.
+// The tokenizer ignores `</>`, and counts it as part of whatever follows. The span of a start tag
+// or a comment has to begin with the thing itself, since it's read again from there.
 fn find_spans(source: Str) -> List<Span> {
   var spans = editing.spans_of(source)
   for edit span in spans {
-    while span.token is :start(_) and source[span.lo..].starts_with("</>") { span.lo += 3 }
+    while span.token is :start(_) | :comment(_) and source[span.lo..].starts_with("</>") {
+      span.lo += 3
+    }
   }
 
   spans
@@ -96,6 +104,7 @@ fn Builder.look_for_sheet(edit self, tag: html.Tag, spans: [Span]) {
       css_end: last.lo,
       end: last.hi,
       media,
+      condition: @condition,
       is_removable: @is_removable(start, last.hi),
     })
   } else {

@@ -33,7 +33,8 @@ pub fn inline_styles(source: Str, keep_unused: Bool = false) -> Outcome {
 fn move_styles(source: Str, keep_unused: Bool) -> Outcome {
   page = document.parse(source)
   all_sheets = page.sheets.map(place => {
-    sheets.parse(source[place.css_start..place.css_end], place.css_start, place.media)
+    css = source[place.css_start..place.css_end]
+    sheets.parse(css, place.css_start, place.media, place.condition)
   })
 
   rules = all_sheets.flat_map(sheet => sheet.rules())

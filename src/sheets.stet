@@ -18,6 +18,12 @@ pub fn Sheet.rules(self) -> List<Rule> {
   @items.filter_map(item => if item is :rule(rule) { rule } else { none })
 }
 
+spec fn all_have_conditions(items: [Item]) -> Bool {
+  every item in items {
+    if item is :rule(rule) { not rule.condition.is_empty() }
+  }
+}
+
 type Treatment = group | keep | link | unknown
 
 table treatment_of(at_rule: Str) -> Treatment {
@@ -28,7 +34,11 @@ table treatment_of(at_rule: Str) -> Treatment {
 }
 
 // `offset` is where `css` begins in the newsletter, and `media` is its element's media attribute.
-pub fn parse(css: Str, offset: Size, media: Str) -> Sheet {
+// `outer` is the condition that the element itself is under, if any.
+pub fn parse(css: Str, offset: Size, media: Str, outer: Str? = none) -> Sheet {
+  // Only a rule with no condition can land on a tag.
+  claim if outer is not none { all_have_conditions(result.items) }
+
   always_applies = media.is_blank() or css_syntax.evaluate_media(media, (_, _) => none) == true
   var conditions: List<Text> = if always_applies { [] } else { ["@media {media}"] }
   top_level = conditions.size
@@ -36,6 +46,8 @@ pub fn parse(css: Str, offset: Size, media: Str) -> Sheet {
   var sheet = Sheet {}, at = 0
   all = tokens.tokenize(css, offset)
   while all.get(at) is some(token) {
+    invariant if outer is not none { all_have_conditions(sheet.items) }
+
     if token.is_blank() or (token.kind is :html_marker and conditions.size == top_level) {
       at += 1
     } else if token.kind is :close {
@@ -43,7 +55,7 @@ pub fn parse(css: Str, offset: Size, media: Str) -> Sheet {
       _ = conditions.pop()
       at += 1
     } else {
-      at += sheet.read_item(all[at..], edit conditions)
+      at += sheet.read_item(all[at..], outer, edit conditions)
     }
   }
 
@@ -51,7 +63,9 @@ pub fn parse(css: Str, offset: Size, media: Str) -> Sheet {
 }
 
 // Reads the item that `css` begins with, and returns how many tokens that took.
-fn Sheet.read_item(edit self, css: [Token], edit conditions: List<Text>) -> Size {
+fn Sheet.read_item(edit self, css: [Token], outer: Str?, edit conditions: List<Text>) -> Size {
+  claim if outer is not none and all_have_conditions(old @items) { all_have_conditions(@items) }
+
   at_rule = if css[0].is_symbol("@") { css.get(1)?.name()?.lower_ascii() } else { none }
   stop = tokens.find_outside(css, token => {
     token.is_block() or token.kind is :close or (at_rule is not none and token.is_symbol(";"))
@@ -78,12 +92,9 @@ fn Sheet.read_item(edit self, css: [Token], edit conditions: List<Text>) -> Size
   } else if selectors.parse_list(prelude) is some(list) {
     entries = declarations.parse(css[stop + 1..end - 1])
     @notices.append(notices.about_unread(entries))
-    @items.push(:rule(Rule {
-      selectors: list,
-      entries,
-      condition: conditions.join(" "),
-      at: css[0].at,
-    }))
+    inner = conditions.join(" ")
+    condition = if outer is some(wording) { "{wording} {inner}" } else { inner }
+    @items.push(:rule(Rule { selectors: list, entries, condition, at: css[0].at }))
   } else {
     @keep(whole, :unread_rule)
   }
