@@ -41,3 +41,20 @@ test "a sheet's rules land on a tag just when it's under no condition" (pieces: 
   style = if landing.is_empty() { "" } else { " style=\"{landing.join("; ")}\"" }
   expect inline_styles(source) == inliner.Outcome { html: "<p{style}></p>{expected}", notices: [] }
 }
+
+test "a rule for a tag in an Outlook comment stays in the sheet, and is still inlined" {
+  body = `<!--[if mso]><p class="b">Hi</p><![endif]--><!-- <i>old</i> -->`
+  outcome =
+    inline_styles(`<style>.b{color:red} i{color:blue}</style>` + body + `<p class="b">x</p>`)
+  expect outcome.html
+    == "<style>\n.b \{ color: red }\n</style>{body}<p class=\"b\" style=\"color: red\">x</p>"
+  expect outcome.notices.map(notice => (notice.problem, notice.subject))
+    == [(:unused_rule, `i { color: blue }`)]
+}
+
+test "just the last part of a selector has to fit, and the others in its list go" {
+  (open, close) =
+    ("<!--[if mso]><table><tr><td><![endif]-->", "<!--[if mso]></td></tr></table><![endif]-->")
+  expect inline_styles("<style>.card td, p\{padding:4px}</style>{open}<p>x</p>{close}").html
+    == "<style>\n.card td \{ padding: 4px }\n</style>{open}<p style=\"padding: 4px\">x</p>{close}"
+}
