@@ -20,7 +20,8 @@ pub data Setting { text: Text, is_important: Bool }
 // A rule, and the at-rules that it's inside.
 pub data Block { inside: List<Text>, selectors: List<Text>, body: List<Setting> }
 
-pub data Page { nodes: List<Node> = [], blocks: List<Block> = [] }
+// `hidden` has the marks of each tag in a comment for Outlook.
+pub data Page { nodes: List<Node> = [], blocks: List<Block> = [], hidden: List<List<Text>> = [] }
 
 // A declaration that applies to an element. `selector` is none if it's on the tag.
 pub data Origin { selector: Text?, setting: Setting }
@@ -43,6 +44,8 @@ pub fn load(source: Str) -> Page {
         page.nodes.push(Node { marks, style: read_settings(tag.get("style") else ""), path })
       }
       :end(name) if name != "style" => _ = path.pop()
+      :comment(text) if text.starts_with("[if") =>
+        page.hidden.append(load(text).nodes.map(node => node.marks))
       else => {}
     }
   }
@@ -86,6 +89,19 @@ pub fn Setting.is_understood(self) -> Bool {
 // Whether the selector chooses anything, as long as the reader does nothing.
 pub fn Page.has_match(self, selector: Str) -> Bool {
   @nodes.any(node => @selects(selector.words().list(), node.path, View {}))
+}
+
+// Whether the selector's last part fits a tag in a comment for Outlook.
+pub fn Page.fits_hidden(self, selector: Str) -> Bool {
+  words = selector.words().list()
+  @hidden.any(marks => marks_of(words[words.size - 1]).all(mark => marks.has(mark)))
+}
+
+// Whether the selector chooses an element that has this class, as long as the reader does nothing.
+pub fn Page.has_match_in(self, selector: Str, class: Str) -> Bool {
+  @nodes.any(node => {
+    node.marks.has(".{class}") and @selects(selector.words().list(), node.path, View {})
+  })
 }
 
 fn View.meets(self, at_rule: Str) -> Bool {

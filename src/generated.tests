@@ -47,14 +47,15 @@ const families: List<List<Text>> = [
   ],
 ]
 
-// A basic newsletter has one media query and one state, and all of it is understood.
-type Variety = basic | varied
+// A basic newsletter has one media query and one state, and all of it is understood. In one for
+// Outlook, some tags are in comments, and more declarations are important.
+type Variety = basic | varied | for_outlook
 
 type Writer { rng: random.Rng, variety: Variety, templates: List<Text>, number: Int = 100 }
 
 fn Writer.pick(edit self, choices: [Text]) -> Text { choices[@rng.below(choices.size)] }
 
-fn Writer.adds_oddity(edit self) -> Bool { @variety is :varied and @rng.below(16) == 0 }
+fn Writer.adds_oddity(edit self) -> Bool { @variety is not :basic and @rng.below(16) == 0 }
 
 fn Writer.declarations(edit self, count: Int) -> Text {
   var list = List<Text>()
@@ -63,7 +64,8 @@ fn Writer.declarations(edit self, count: Int) -> Text {
     side = @pick(["top", "right", "bottom", "left"])
     template = if @adds_oddity() { @pick(unread_declarations) } else { @pick(@templates) }
     declaration = template.replace("N", "{@number}").replace("SIDE", side)
-    list.push(declaration + @pick(["", "", "", "", " !important"]))
+    is_important = if @variety is :for_outlook { @rng.below(2) == 0 } else { @rng.below(5) == 4 }
+    list.push(if is_important { "{declaration} !important" } else { declaration })
   }
 
   list.join("; ")
@@ -97,7 +99,12 @@ fn Writer.element(edit self, depth: Int) -> Text {
   count = @rng.below(3)
   var source = "<{name} {@pick(attributes)} style='{@declarations(count)}'>"
   for _ in 0..@rng.below(4 - depth) { source.add(@element(depth + 1)) }
-  source + "</{name}>"
+  source.add("</{name}>")
+  if @variety is not :for_outlook or @rng.below(3) > 0 { return source }
+
+  classes = @pick(["", "a", "b", "a b", "unused"])
+  start = "<{@pick(["div", "span", "div id=x"])} class='ghost {classes}'>"
+  "<!--[if mso]>{start}<![endif]-->{source}<!--[if mso]></div><![endif]-->"
 }
 
 // Each rule has a line of its own, so that a report's line says which rule it's about.
@@ -168,6 +175,7 @@ fn stays(page: Page, block: Block, selector: Str, keep_unused: Bool) -> Bool {
     or not block.inside.is_empty()
     or selector.has(':')
     or (keep_unused and not page.has_match(selector))
+    or page.fits_hidden(selector)
 }
 
 // Lists each selector and declaration of the sheets that `is_wanted` accepts.
@@ -286,4 +294,31 @@ test "sheets under a condition fare just as sheets for print do" (seed: u64, kee
   expect outcome.html == for_print.html.replace("<style media=print>", "<style >")
   expect outcome.notices.map(notice => (notice.problem, notice.subject))
     == for_print.notices.map(notice => (notice.problem, notice.subject))
+}
+
+fn as_outlook_reads(source: Str) -> Page {
+  browser.load(source.replace("<!--[if mso]>", "").replace("<![endif]-->", ""))
+}
+
+// Ordinary tags look as they did, and Outlook's own still have every rule that selected them.
+fn check_for_outlook(seed: u64, keep_unused: Bool) {
+  source = generated_newsletter(seed, :for_outlook)
+  before = as_outlook_reads(source)
+  after = as_outlook_reads(inline_styles(source, keep_unused).html)
+  expect pairs_in(after, (_, _, _) => true)
+    .has_all(pairs_in(before, (_, selector, _) => before.has_match_in(selector, "ghost")))
+
+  _ = check_against_model(source, keep_unused)
+}
+
+test "Outlook's tags keep their rules, which change no winner elsewhere" (
+  seed: u64,
+  keep_unused: Bool,
+) {
+  check_for_outlook(seed, keep_unused)
+}
+
+test "so do those of several hundred newsletters for Outlook that are the same in every run" {
+  set_time_limit(120s)
+  for seed in 0..500 { check_for_outlook(u64(seed), keep_unused: seed % 4 == 0) }
 }
