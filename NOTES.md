@@ -18,6 +18,7 @@
 6. A rule that can't be understood is kept, and I'm told about it.
 7. `-o` never overwrites the file that my newsletter is read from.
 8. A rule in a sheet that's under a condition never lands on a tag.
+9. A rule that selected a tag in my Outlook comments is still in the sheet.
 
 ## Other rules
 - A staying rule may gain `!important` where it needs it, even on an animated property, whose animation
@@ -57,8 +58,11 @@
 - Linked and imported sheets aren't read, and are reported. So is a `<style>` that's inside an SVG,
   isn't closed or isn't CSS. An `@import` that came too late to count can count once the rules ahead of
   it are inlined.
-- Comments, including Outlook's conditional ones, and `<template>` contents are neither read nor
-  styled. Nothing in the head is styled.
+- A selector that stays for a tag in an Outlook comment changes no winner on ordinary tags. So it doesn't
+  gain `!important` with the rest of its list. And it loses `!important` if it would otherwise overrule
+  a stronger style that had to give up its own, which can change a winner on Outlook's tags.
+- Comments never change, and only those that begin `<!--[if`, in either case, are looked into. Nothing
+  in a `<template>` or in the head is styled, and a sheet in a `<template>` isn't read.
 - Elements nest as in a browser in standards mode. So classes are case-sensitive, `table > tr` matches
   nothing, and a cell outside any table is ignored. Overlapping tags, as in `<b><p></b></p>`, are
   reported, since a browser may nest what follows them differently. Some rarer repairs aren't imitated

@@ -22,6 +22,10 @@ first says:
 - A rule that matches nothing is dropped and reported. `--keep-unused` keeps it, which suits rules
   such as `#outlook a`.
 - A sheet under a condition, such as `<!--[if !mso]><!-->`, stays as if it were under `@media`.
+- A selector is inlined and also stays in the sheet if its last part fits a start tag in a comment that
+  begins `<!--[if`. Such tags' nesting can't be known, so ancestry isn't looked at. `.card td` stays for
+  any `<td>` there. But `.card p` doesn't stay for a `.card` there that surrounds an ordinary `<p>`, nor
+  `tbody` for one that's only implied.
 
 Reports go to standard error. The exit code is 0 if the result was written, with or without reports,
 1 if the check on text and links failed, 2 for a bad option or input, and 3 if the output couldn't be
@@ -65,6 +69,9 @@ been read, and from the list of shorthands in src/properties.stet. They don't ru
    file was read. That the answer is right, and that it refuses to overwrite that file, are only tested.
 8. **Sheets under a condition.** Every rule that's read from such a sheet waits for that condition, and by
    3 a rule that waits lands on no tag. Finding which sheets are under one is only tested.
+9. **Outlook's tags.** A selector that would choose one of them, however it was nested, keeps each of its
+   declarations in the sheet, though not always their `!important`, and its rule isn't reported as
+   matching nothing. Finding those tags, and that what stays changes no winner elsewhere, are only tested.
 
 ## What's only tested
 Besides the above: reading HTML and CSS, telling a misspelled value, nesting the elements, and the lists

@@ -20,8 +20,11 @@ pub data StyleElement {
   is_removable: Bool,
 }
 
+// `hidden` has the start tags in Outlook's comments. Their nesting can't be known, so they have no
+// parents, and they're never written on.
 pub data Document {
   elements: List<Element> = [],
+  hidden: List<Element> = [],
   sheets: List<StyleElement> = [],
   notices: List<Notice> = [],
 }
@@ -46,6 +49,7 @@ pub fn parse(source: Str) -> Document {
   spans = find_spans(source)
   for index, span in spans {
     builder.condition = outlook.condition_after(source, span, builder.condition)
+    if outlook.is_conditional_comment(source, span) { builder.look_inside(span) }
 
     // A template's contents aren't part of the document.
     if span.is_start_tag("template") { template_depth += 1 }
@@ -81,6 +85,14 @@ fn find_spans(source: Str) -> List<Span> {
   }
 
   spans
+}
+
+fn Builder.look_inside(edit self, comment: Span) {
+  start = comment.lo + "<!--".size
+  for span in find_spans(@source[start..comment.hi]) {
+    :start(tag) = span.token else continue
+    @document.hidden.push(elements.from_tag(@source, start + span.lo, tag))
+  }
 }
 
 // `spans` begins with `tag`.

@@ -236,6 +236,14 @@ fn unread_on_tags(page: Page) -> List<List<Setting>> {
   page.nodes.map(node => node.style.filter(setting => not setting.is_understood()))
 }
 
+fn has_important_echo(page: Page) -> Bool {
+  page.blocks.any(block => {
+    block.inside.is_empty()
+      and block.selectors.any(selector => page.fits_hidden(selector))
+      and block.body.any(setting => setting.is_important)
+  })
+}
+
 // Returns whether the inliner reported an order that it couldn't keep.
 fn check_against_model(source: Str, keep_unused: Bool = false) -> Bool {
   outcome = inline_styles(source, keep_unused)
@@ -244,7 +252,15 @@ fn check_against_model(source: Str, keep_unused: Bool = false) -> Bool {
   plain = before.display(View {})
   expect after.display(View { discards_sheets: true }) == plain
   expect after.display(View {}) == plain
-  expect inline_styles(outcome.html, keep_unused).html == outcome.html
+
+  // An important rule that stays for Outlook is inlined afresh, which can reorder a tag's style.
+  again = inline_styles(outcome.html, keep_unused).html
+  if has_important_echo(after) {
+    expect browser.load(again).blocks == after.blocks
+    expect browser.load(again).display(View { discards_sheets: true }) == plain
+  } else {
+    expect again == outcome.html
+  }
 
   // What isn't inlined is kept or reported.
   expect pairs_in(after, (_, _, _) => true) == pairs_in(before, (block, selector, setting) => {

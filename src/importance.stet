@@ -35,6 +35,9 @@ pub spec fn Contest.on_tag(self) -> [Ranked] {
 // The offsets of the staying declarations that gain `!important`.
 pub type Promotions = Set<Int>
 
+// The offsets of the declarations that lose `!important` where they stay just for Outlook's tags.
+pub type Demotions = Set<Int>
+
 pub fn Contest.new(on_tag: [Ranked], staying: [(Ranked, Text)]) -> Contest {
   claim every ranked: Ranked { result.on_tag().has(ranked) == on_tag.has(ranked) }
   claim styles.is_weakest_first(result.on_tag())
@@ -86,6 +89,19 @@ fn Contest.promote(self, edit promotions: Promotions) {
       out_of_reach.extend(each.longhands)
     }
   }
+}
+
+// A declaration that's inlined and also stays is `echo` in the sheet. Returns whether it would
+// overrule a stronger one in this style, as it can if that has lost `!important` to yield.
+pub fn would_overrule(echo: Ranked, style: [Ranked]) -> Bool {
+  echo.rank.is_important and style.any(given => {
+    given.entry is :understood(stronger)
+      and not stronger.is_important
+      and given.rank.outranks(echo.rank)
+      and echo.entry is :understood(weaker)
+      and weaker.at != stronger.at
+      and overlaps.compete(weaker.property, stronger.property)
+  })
 }
 
 // Whether both are on the tag, and set the same longhand.

@@ -4,8 +4,9 @@ import html
 import ./content
 import ./declarations { Entry, is_marked, says_the_same }
 import ./document { StyleElement }
-import ./elements { Edit }
-import ./importance { Promotions }
+import ./elements { Edit, Element }
+import ./importance { Demotions, Promotions }
+import ./matching
 import ./notices { Notice }
 import ./placement { always_holds, is_conditional }
 import ./selectors { Selector }
@@ -56,14 +57,15 @@ fn move_styles(source: Str, keep_unused: Bool) -> Outcome {
     found.push(Notice { at: upset.rank.order, problem: :upset, subject: upset.entry.css() })
   }
 
+  needs = Needs { used: placed.used, keep_unused, hidden: page.hidden }
+  demotions = placement.choose_demotions(rules, page.hidden, page.elements, placed.styles)
   for index, sheet in all_sheets {
-    remaining =
-      sheet.items.flat_map(item => remainder(item, placed.used, keep_unused, placed.promotions))
+    remaining = sheet.items.flat_map(item => remainder(item, needs, placed.promotions, demotions))
     if remaining != sheet.items { edits.push(rewrite(source, page.sheets[index], remaining)) }
   }
 
   if not keep_unused {
-    found.append(rules.filter_map(rule => notice_if_unused(rule, placed.used)))
+    found.append(rules.filter_map(rule => notice_if_unused(rule, placed.used, page.hidden)))
   }
 
   // A declaration that's upset on many elements is reported once.
@@ -73,28 +75,37 @@ fn move_styles(source: Str, keep_unused: Bool) -> Outcome {
 }
 
 // Whether the items still give this entry of the rule to this selector. It may have gained
-// `!important`, but can't have lost it.
-spec fn is_kept(items: [Item], rule: Rule, selector: Selector, entry: Entry) -> Bool {
+// `!important`, but can't have lost it unless `may_weaken` is true.
+spec fn is_kept(
+  items: [Item],
+  rule: Rule,
+  selector: Selector,
+  entry: Entry,
+  may_weaken: Bool,
+) -> Bool {
   any item in items {
     item is :rule(kept)
       and kept.condition == rule.condition
       and kept.selectors.has(selector)
       and any each in kept.entries {
-        says_the_same(each, entry) and (is_marked(each) or not is_marked(entry))
+        says_the_same(each, entry) and (is_marked(each) or not is_marked(entry) or may_weaken)
       }
   }
 }
 
+// What decides which selectors stay in the sheet. `hidden` has the tags in Outlook's comments.
+data Needs { used: Set<Text>, keep_unused: Bool, hidden: List<Element> }
+
 // Returns what stays in the sheet. A rule such as `a, a:hover` is split between the tags and the
 // sheet, and so is one that has a declaration that isn't understood.
-fn remainder(item: Item, used: Set<Text>, keep_unused: Bool, promotions: Promotions) -> List<Item> {
+fn remainder(item: Item, needs: Needs, promotions: Promotions, demotions: Demotions) -> List<Item> {
   claim if item is :rule(whole) {
     every selector in whole.selectors {
       every entry in whole.entries {
         if not always_holds(whole, selector)
             or entry is :unread(_)
-            or (keep_unused and not used.has(selector.text)) {
-          is_kept(result, whole, selector, entry)
+            or (needs.keep_unused and not needs.used.has(selector.text)) {
+          is_kept(result, whole, selector, entry, may_weaken: false)
         }
       }
     }
@@ -102,43 +113,73 @@ fn remainder(item: Item, used: Set<Text>, keep_unused: Bool, promotions: Promoti
     result == [item]
   }
 
+  // Outlook's tags lose no declaration.
+  claim if item is :rule(whole) {
+    every selector in whole.selectors {
+      every entry in whole.entries {
+        if matching.could_choose(selector, needs.hidden) {
+          is_kept(result, whole, selector, entry, may_weaken: true)
+        }
+      }
+    }
+  }
+
   :rule(rule) = item else return [item]
 
-  staying = rule.selectors.filter(selector => stays(rule, selector, used, keep_unused))
-  leaving = rule.selectors.filter(selector => not stays(rule, selector, used, keep_unused))
+  staying = rule.selectors.filter(selector => needs.fate_of(rule, selector) is :stays)
+  echoing = rule.selectors.filter(selector => needs.fate_of(rule, selector) is :echoes)
+  leaving = rule.selectors.filter(selector => needs.fate_of(rule, selector) is :leaves)
 
-  var items = List<Item>()
-  if not staying.is_empty() {
-    entries = rule.entries.map(entry => {
-      is_promoted = entry is :understood(declaration) and promotions.has(declaration.at)
-      if is_promoted { entry.with_importance(true) } else { entry }
-    })
-
-    items.push(:rule(Rule { ..rule, selectors: staying, entries }))
+  // An echo mustn't share in a promotion, or it would beat the styles on ordinary tags.
+  promoted = with_importance_at(promotions, rule.entries, true)
+  demoted = with_importance_at(demotions, rule.entries, false)
+  var items = if promoted == demoted {
+    kept = rule.selectors.filter(selector => needs.fate_of(rule, selector) is not :leaves)
+    part_of(rule, kept, promoted)
+  } else {
+    part_of(rule, echoing, demoted) + part_of(rule, staying, promoted)
   }
 
   unread = rule.entries.filter(entry => entry is :unread(_))
-  if not leaving.is_empty() and not unread.is_empty() {
-    items.push(:rule(Rule { ..rule, selectors: leaving, entries: unread }))
-  }
-
+  if not unread.is_empty() { items.append(part_of(rule, leaving, unread)) }
   items
 }
 
-fn stays(rule: Rule, selector: Selector, used: Set<Text>, keep_unused: Bool) -> Bool {
-  is_conditional(rule, selector) or (keep_unused and not used.has(selector.text))
+// A selector that `echoes` is inlined, and also stays for the tags in Outlook's comments.
+type Fate = stays | echoes | leaves
+
+fn Needs.fate_of(self, rule: Rule, selector: Selector) -> Fate {
+  if is_conditional(rule, selector) or (@keep_unused and not @used.has(selector.text)) {
+    return :stays
+  }
+
+  if matching.last_part_fits(selector, @hidden) { :echoes } else { :leaves }
 }
 
-fn notice_if_unused(rule: Rule, used: Set<Text>) -> Notice? {
+fn with_importance_at(offsets: Set<Int>, entries: [Entry], is_important: Bool) -> List<Entry> {
+  entries.map(entry => {
+    is_chosen = entry is :understood(declaration) and offsets.has(declaration.at)
+    if is_chosen { entry.with_importance(is_important) } else { entry }
+  })
+}
+
+fn part_of(rule: Rule, selectors: [Selector], entries: [Entry]) -> List<Item> {
+  if selectors.is_empty() { [] } else { [:rule(Rule { ..rule, selectors, entries })] }
+}
+
+fn notice_if_unused(rule: Rule, used: Set<Text>, hidden: [Element]) -> Notice? {
   // A rule that's dropped whole is reported, unless it has nothing to lose.
   claim (result is some(notice) and notice.problem is :unused_rule and notice.at == rule.at)
     == ((any entry in rule.entries { entry is :understood(_) })
       and every selector in rule.selectors {
-        always_holds(rule, selector) and not used.has(selector.text)
+        always_holds(rule, selector)
+          and not used.has(selector.text)
+          and not matching.could_choose(selector, hidden)
       })
 
   if rule.entries.all(entry => entry is :unread(_)) { return none }
   if rule.selectors.any(each => is_conditional(rule, each) or used.has(each.text)) { return none }
+  if rule.selectors.any(each => matching.last_part_fits(each, hidden)) { return none }
 
   Notice { at: rule.at, problem: :unused_rule, subject: rule.css() }
 }

@@ -68,6 +68,32 @@ pub fn chosen_by(selector: Selector, tree: [Element]) -> List<Bool> {
   chosen
 }
 
+// Whether the selector could choose a tag like one of these, wherever it was nested.
+pub spec fn could_choose(selector: Selector, tags: [Element]) -> Bool {
+  any tag in tags { meets(tag, selector.steps[selector.steps.size - 1]) }
+}
+
+// Ignoring ancestry misses nothing: however the tag turns out to be nested, a selector that chooses
+// it is one that could.
+pub proof fn any_nesting_is_covered(
+  selector: Selector,
+  tags: [Element],
+  tag: Element,
+  tree: [Element],
+  position: Size,
+) {
+  require tags.has(tag), position < tree.size, chooses(selector, tree, position)
+  require tree[position] == Element { ..tag, parent: tree[position].parent }
+
+  claim could_choose(selector, tags)
+}
+
+pub fn last_part_fits(selector: Selector, tags: [Element]) -> Bool {
+  claim result == could_choose(selector, tags)
+
+  tags.any(tag => fits(tag, selector.steps[selector.steps.size - 1]))
+}
+
 fn fits(element: Element, step: Step) -> Bool {
   claim result == meets(element, step)
 

@@ -1,6 +1,11 @@
 // Reads Outlook's conditions, which show a part of a newsletter to some mail programs only.
 import html/editing { Span }
 
+// Only Outlook reads what's inside such a comment.
+pub fn is_conditional_comment(source: Str, span: Span) -> Bool {
+  span.token is :comment(_) and source[span.lo..].starts_with_no_case_ascii("<!--[if")
+}
+
 const condition_end = "<![endif]"
 
 // Returns the condition that holds after this span, given the one that held before it. Its wording

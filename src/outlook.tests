@@ -58,3 +58,41 @@ test "just the last part of a selector has to fit, and the others in its list go
   expect inline_styles("<style>.card td, p\{padding:4px}</style>{open}<p>x</p>{close}").html
     == "<style>\n.card td \{ padding: 4px }\n</style>{open}<p style=\"padding: 4px\">x</p>{close}"
 }
+
+// Returns the remaining sheet and the body on one line, where Outlook has a link of its own.
+fn with_hidden_link(css: Str, body: Str) -> Text {
+  comment = "<!--[if mso]><a><![endif]-->"
+  output = inline_styles("<style>{css}</style>{comment}{body}").html
+  output.replace("<style>", "").replace("</style>{comment}", "").words().list().join(" ")
+}
+
+test "a selector that stays for Outlook doesn't gain !important with the rest of its list" {
+  expect with_hidden_link(`a, a:hover{top:1} .b{top:2}`, "<a class='b'>")
+    == `a { top: 1 } a:hover { top: 1 !important } <a class='b' style="top: 2">`
+  expect with_hidden_link(`a:focus, a, a:hover{top:1}`, "<p>") == `a:focus, a, a:hover{top:1}<p>`
+}
+
+test "it loses !important only where it would overrule a stronger style that has lost it" {
+  css = `a{top:1!important;left:1!important} .b{top:2!important} a:hover{top:3!important}`
+  expect with_hidden_link(css, "<a>")
+    == `a { top: 1 !important; left: 1 !important } a:hover { top: 3 !important } `
+      + `<a style="top: 1; left: 1 !important">`
+  expect with_hidden_link(css, "<a class='b'>")
+    == `a { top: 1; left: 1 !important } a:hover { top: 3 !important } `
+      + `<a class='b' style="left: 1 !important; top: 2">`
+}
+
+test "a tag counts in any comment that begins as a condition does, and in no other" {
+  (comment, is_kept) = each(
+    ("<!--[if gte mso 9]><v:rect CLASS='a b'><![endif]-->", true),
+    ("</><!--[IF mso]></><p class=b>", true),
+    ("<template><!--[if mso]><p class=b><![endif]--></template>", true),
+    ("<!-- [if mso]><p class=b><![endif]-->", false),
+    ("<!--[if mso]></p class=b><p class=B title='<p class=b>'><![endif]-->", false),
+    ("<script><!--[if mso]><p class=b><![endif]--></script>", false),
+  )
+  sheet = `<style>.b{top:1}</style>`
+  outcome = inline_styles(sheet + comment)
+  expect outcome.html == if is_kept { sheet + comment } else { Text(comment) }
+  expect outcome.notices.is_empty() == is_kept
+}

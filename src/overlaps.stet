@@ -15,6 +15,11 @@ pub fn overridden_by(property: Str, rivals: [Str]) -> List<Text> {
   own + others.filter(longhand => not own.has(longhand))
 }
 
+pub fn compete(first: Str, second: Str) -> Bool {
+  longhands = overridden_by(first, [second])
+  overridden_by(second, [first]).any(longhand => longhands.has(longhand))
+}
+
 fn reset_by_all(rivals: [Str]) -> List<Text> {
   var longhands = Set<Text>()
   for rival in rivals {

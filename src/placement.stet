@@ -1,7 +1,7 @@
 // Decides what each element's tag is given, from the rules and the element's own style.
 import ./declarations { Entry }
 import ./elements { Element }
-import ./importance { Contest, Promotions }
+import ./importance { Contest, Demotions, Promotions }
 import ./matching
 import ./selectors { Selector, Specificity }
 import ./sheets { Rule }
@@ -114,6 +114,34 @@ pub fn place(rules: [Rule], tree: [Element], own: [List<Entry>]) -> Placement {
   }
 
   Placement { styles: given, used: matches.used, promotions, upsets }
+}
+
+// A selector that stays for the `hidden` tags still applies to ordinary ones, and mustn't change a
+// winner there. `given` has each element's style.
+pub fn choose_demotions(
+  rules: [Rule],
+  hidden: [Element],
+  tree: [Element],
+  given: [List<Ranked>],
+) -> Demotions {
+  var demotions = Demotions()
+  for rule in rules {
+    for selector in rule.selectors {
+      if is_conditional(rule, selector) or not matching.last_part_fits(selector, hidden) {
+        continue
+      }
+
+      echoes = ranked_entries(rule, selector.specificity())
+      for position, is_chosen in matching.chosen_by(selector, tree) {
+        if not is_chosen { continue }
+        for echo in echoes {
+          if importance.would_overrule(echo, given[position]) { demotions.add(echo.rank.order) }
+        }
+      }
+    }
+  }
+
+  demotions
 }
 
 proof fn copies_are_the_style(
