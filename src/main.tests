@@ -37,6 +37,18 @@ test "each notice is one line, which says where to look" with scenarios {
   })
 }
 
+test "a sheet for Outlook is reported at the first line of its comment" with scenarios {
+  with_tool(() => {
+    comment = "\n<!--[if mso]>\n<style>p\{font-family:Arial}</style><![endif]-->"
+    expect run_command("", input: "<style>p\{font-family:Lora}</style>{comment}<p>x</p>")
+      == CommandResult {
+        stdout: "{comment}<p style=\"font-family: Lora\">x</p>",
+        stderr: "-:2: this sheet for Outlook isn't read, and styles on tags beat it unless it's "
+          + "marked !important: <!--[if mso]> <style>p\{font-family:Arial}</style><![endif]--...\n",
+      }
+  })
+}
+
 test "an older encoding is kept, and UTF-16 is refused" with scenarios {
   with_tool(() => {
     write_file("in", concat([newsletter, [0xa3, 0x80]]))
