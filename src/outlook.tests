@@ -96,3 +96,30 @@ test "a tag counts in any comment that begins as a condition does, and in no oth
   expect outcome.html == if is_kept { sheet + comment } else { Text(comment) }
   expect outcome.notices.is_empty() == is_kept
 }
+
+data Comment { is_for_outlook: Bool, parts: List<Part> }
+
+table Part  | text: Str                           | is_sheet: Bool {
+  sheet     | "<style>p\{top:0}</style>"          | true
+  capitals  | "<STYLE media=print></STYLE>"       | true
+  line      | "\r\n"                              | false
+  tag       | "<p style='top:0' title='<style>'>" | false
+  lookalike | "<styles></style>"                  | false
+}
+
+test "each comment for Outlook that holds a sheet is reported once" (comments: List<Comment>) {
+  var source = "", expected = List<Size>()
+  for comment in comments {
+    if comment.is_for_outlook and comment.parts.any(part => part.is_sheet) {
+      expected.push(source.size)
+    }
+
+    start = if comment.is_for_outlook { "<!--[if mso]>" } else { "<!-- if mso" }
+    source.add("{start}{comment.parts.map(part => part.text).join("")}<![endif]-->\n")
+  }
+
+  outcome = inline_styles(source)
+  expect outcome.html == source
+  expect outcome.notices.map(notice => notice.at) == expected
+  expect outcome.notices.all(notice => notice.problem.message.contains("Outlook"))
+}
