@@ -26,6 +26,8 @@ first says:
   begins `<!--[if`. Such tags' nesting can't be known, so ancestry isn't looked at. `.card td` stays for
   any `<td>` there. But `.card p` doesn't stay for a `.card` there that surrounds an ordinary `<p>`, nor
   `tbody` for one that's only implied.
+- Such a comment is reported if it holds a `<style>`. That sheet isn't read, and the styles on the tags
+  beat it unless you mark it `!important`.
 
 Reports go to standard error. The exit code is 0 if the result was written, with or without reports,
 1 if the check on text and links failed, 2 for a bad option or input, and 3 if the output couldn't be

@@ -89,9 +89,15 @@ fn find_spans(source: Str) -> List<Span> {
 
 fn Builder.look_inside(edit self, comment: Span) {
   start = comment.lo + "<!--".size
+  var has_sheet = false
   for span in find_spans(@source[start..comment.hi]) {
     :start(tag) = span.token else continue
     @document.hidden.push(elements.from_tag(@source, start + span.lo, tag))
+    if tag.name == "style" { has_sheet = true }
+  }
+
+  if has_sheet {
+    @report(comment.lo, :outlook_sheet, @source[comment.lo..comment.hi])
   }
 }
 

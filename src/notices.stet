@@ -9,6 +9,7 @@ pub table Problem    | message: Str {
   misnested          | "this tag isn't closed where it should be, so rules may miss what follows it"
   linked_sheet       | "a sheet in another file isn't inlined"
   skipped_sheet      | "this sheet isn't inlined, and is kept as it is"
+  outlook_sheet      | "this sheet for Outlook isn't read, and styles on tags beat it unless it's marked !important"
 }
 
 // `at` is an offset in the newsletter, and `subject` is the text that the notice is about.
