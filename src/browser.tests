@@ -9,6 +9,7 @@ pub data View {
   hovered: List<Int> = [],
   focused: Int? = none,
   discards_sheets: Bool = false,
+  knows_gradients: Bool = true,
 }
 
 // `path` has the positions of the element's ancestors, and then its own.
@@ -148,6 +149,7 @@ fn Page.cascade(self, node: Node, view: View) -> List<Origin> {
   all.sort_by(origin => origin.selector.map(selector => weight(selector)) else 0)
   all.append(node.style.map(setting => Origin { selector: none, setting }))
   all.sort_by(origin => origin.setting.is_important)
+  all.retain(origin => view.knows_gradients or not origin.setting.text.contains("gradient("))
   all
 }
 
@@ -213,6 +215,10 @@ pub fn set(edit shown: Map<Text, Text>, name: Str, words: [Str]) {
       shown["{name}-width"] = words.first_where(word => word.ends_with("px")) else "medium"
       shown["{name}-style"] = words.first_where(word => line_styles.has(word)) else "none"
       shown["{name}-color"] = words.first_where(word => word.starts_with("#")) else "currentcolor"
+    }
+    ["background"] => {
+      shown["background-color"] = words.first_where(word => word.starts_with("#")) else "transparent"
+      shown["background-image"] = words.first_where(word => word.has('(')) else "none"
     }
     ["font"] => {
       shown["font-size"] = words[0]

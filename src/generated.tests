@@ -47,6 +47,15 @@ const families: List<List<Text>> = [
   ],
 ]
 
+const backgrounds: List<Text> = [
+  "background: linear-gradient(#N,red)",
+  "background: #N -webkit-radial-gradient(#N1,red)",
+  "background: #N",
+  "background: url(N) #N",
+  "background-color: #N",
+  "background-image: url(N)",
+]
+
 // A basic newsletter has one media query and one state, and all of it is understood. In one for
 // Outlook, some tags are in comments, and more declarations are important.
 type Variety = basic | varied | for_outlook
@@ -337,4 +346,30 @@ test "Outlook's tags keep their rules, which change no winner elsewhere" (
 test "so do those of several hundred newsletters for Outlook that are the same in every run" {
   set_time_limit(120s)
   for seed in 0..500 { check_for_outlook(u64(seed), keep_unused: seed % 4 == 0) }
+}
+
+fn background_colors(source: Str, view: View) -> List<Text> {
+  browser.load(source).display(view).map(shown => shown.get("background-color") else "transparent")
+}
+
+// A mail program without gradients shows the colors that it did. The model checks that one with
+// them shows all that it did.
+fn check_backgrounds(seed: u64, variety: Variety) {
+  var writer = Writer { rng: random.new(seed), variety, templates: backgrounds }
+  source = writer.sheet("<style>", 8) + writer.element(0) + writer.element(1)
+  output = inline_styles(source).html
+  expect background_colors(output, View { knows_gradients: false, discards_sheets: true })
+    == background_colors(source, View { knows_gradients: false })
+
+  _ = check_against_model(source)
+}
+
+test "a background has the right color with gradients and without" (seed: u64, variety: Variety) {
+  check_backgrounds(seed, variety)
+}
+
+test "so do several hundred backgrounds that are the same in every run" {
+  set_time_limit(120s)
+  variety = each(Variety.varied, :for_outlook)
+  for seed in 0..250 { check_backgrounds(u64(seed), variety) }
 }
