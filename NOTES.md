@@ -3,9 +3,6 @@
 ## Open questions
 - **Should other spellings open a condition?** Some writers use `<!--[if !mso]>-->`. For now only the
   three spellings below count, so a sheet after that one is inlined, and reaches Outlook.
-- **Should a losing declaration be written as a fallback?** For now it's dropped. So nothing is left if
-  a mail program can't use the winner, such as a gradient `background` after a `background-color`, or a
-  typo in a value that isn't checked, such as `background: glod`. Writing losers would make mail larger.
 
 ## Rules that must always hold
 1. My visible text and my link addresses never change.
@@ -19,6 +16,7 @@
 7. `-o` never overwrites the file that my newsletter is read from.
 8. A rule in a sheet that's under a condition never lands on a tag.
 9. A rule that selected a tag in my Outlook comments is still in the sheet.
+10. A fallback never changes what's shown by a mail program that knows gradients.
 
 ## Other rules
 - A staying rule may gain `!important` where it needs it, even on an animated property, whose animation
@@ -28,6 +26,9 @@
 - A rule that isn't understood is kept as it is, and gains nothing, so inlined styles beat it.
 - `@media screen` and `a:link` stay in the sheet, without a report.
 - A property that one rule repeats straight away is taken as a fallback, and both values are written.
+- A gradient's fallback is chosen among the declarations that are understood, and keeps each of its
+  repeated values that has no gradient. A `background` whose own repeated values include a plain one
+  gets no other fallback, and nor does a `background-image`.
 - If one selector in a list isn't understood, the whole rule is kept. If one declaration isn't, only
   that declaration is kept, and the rule's others are inlined.
 - A selector that matches nothing is dropped without a report if another in its list matches or stays.

@@ -15,6 +15,9 @@ first says:
 - Rules are matched by tag, `.class`, `#identifier`, `*` and ancestry (`a b` and `a > b`).
 - The winner is chosen by `!important`, then the tag's own `style`, then specificity, then order.
 - A `margin`, `padding` or `border` that loses some of its sides is written as the sides that it wins.
+- A `background` with a gradient gets a fallback. The strongest `background` or `background-color` that
+  it beats and that has no gradient is written just ahead of it, without `!important`. Other losers are
+  dropped.
 - Rules under `@media`, or with a state such as `:hover`, stay in the sheet. `!important` is added or
   taken away where that keeps the same winners. Where it can't, that's reported.
 - Any other rule or declaration is kept as it is, and reported. The styles on the tags will now beat
@@ -74,6 +77,9 @@ been read, and from the list of shorthands in src/properties.stet. They don't ru
 9. **Outlook's tags.** A selector that would choose one of them, however it was nested, keeps each of its
    declarations in the sheet, though not always their `!important`, and its rule isn't reported as
    matching nothing. Finding those tags, and that what stays changes no winner elsewhere, are only tested.
+10. **Fallbacks.** One is added after the style in 2 is worked out. A mail program that knows every value
+    takes each property from the same declaration with it as without it. Telling a gradient, and choosing
+    its fallback, are only tested.
 
 ## What's only tested
 Besides the above: reading HTML and CSS, telling a misspelled value, nesting the elements, and the lists
@@ -83,7 +89,8 @@ of shorthands. No real mail program was used.
   light and dark, with the pointer over each element in turn, with the focus in various places, and with
   the sheet discarded. A property may differ only where the declaration that now wins it was reported.
   The remaining sheet and the other reports have to be just the expected ones, with and without
-  `--keep-unused`.
+  `--keep-unused`. Some have tags in Outlook's comments, and are also read as Outlook reads them. Some
+  have gradients, and have to keep their background colors in a program without them.
 - Each shorthand for a margin, padding or border is split for every set of sides that it could win, and
   compared in the same model.
 - Mangled HTML has to keep its content and its nesting. Mangled CSS that isn't inlined has to be kept

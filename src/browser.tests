@@ -217,7 +217,8 @@ pub fn set(edit shown: Map<Text, Text>, name: Str, words: [Str]) {
       shown["{name}-color"] = words.first_where(word => word.starts_with("#")) else "currentcolor"
     }
     ["background"] => {
-      shown["background-color"] = words.first_where(word => word.starts_with("#")) else "transparent"
+      shown["background-color"] =
+        words.first_where(word => word.starts_with("#")) else "transparent"
       shown["background-image"] = words.first_where(word => word.has('(')) else "none"
     }
     ["font"] => {

@@ -26,3 +26,56 @@ test "a repeated property is fallback enough, and a plain background needs none"
     == `<p class="h" style="background: #222; background: linear-gradient(red,blue)">x</p>`
       + `<p class="k" style="background: #333">y</p>`
 }
+
+// Returns the style of a paragraph that has `own`, and is chosen by a rule with these declarations.
+fn style(rule: Str, own: Str) -> Text {
+  output = inlined("p\{{rule}}", "<p style=\"{own}\">")
+  output.trim_prefix(`<p style="`).trim_suffix(`">`)
+}
+
+test "any kind of gradient counts, and nothing that's only named like one" {
+  for value in [
+    "REPEATING-Conic-Gradient(red,blue)",
+    "-webkit-gradient(linear,0 0,0 100%)",
+    "url(a.png), #fff -moz-linear-gradient(red,blue)",
+    "var(--gold, radial-gradient(red,blue))",
+  ] {
+    expect style("background: red", own: "background: {value}")
+      == "background: red; background: {value}"
+  }
+
+  for value in [
+    "url(linear-gradient.png)", "url('linear-gradient(1).png')", "var(--gold-gradient)",
+  ] {
+    expect style("background: red", own: "background: {value}") == "background: {value}"
+  }
+}
+
+const gradient = "background: linear-gradient(red,blue)"
+
+test "a loser's gradients are passed over, and its other repeated values are kept together" {
+  old_gradient = "background: -webkit-linear-gradient(red,blue)"
+  expect style("background: red; {old_gradient}", own: gradient) == "background: red; {gradient}"
+  expect style("background-color: red; top: 0; {old_gradient}", own: "{old_gradient}; {gradient}")
+    == "top: 0; background-color: red; {old_gradient}; {gradient}"
+  expect style("background-color: red; background-color: rgba(0,0,0,.5)", own: gradient)
+    == "background-color: red; background-color: rgba(0,0,0,.5); {gradient}"
+}
+
+test "a fallback comes from what the gradient beats, and from no other property" {
+  expect style("background-color: red !important", own: gradient)
+    == "{gradient}; background-color: red !important"
+  expect style("background-image: url(a); background-color: red; background-size: 0", own: gradient)
+    == "background-color: red; {gradient}"
+}
+
+test "a tag whose fallback is its own gains nothing, and is left as it was" {
+  own = "BACKGROUND-COLOR:#123!important;top:0;{gradient}!important"
+  expect style("background: red", own) == own
+}
+
+test "a fallback doesn't gain !important with its gradient" {
+  css = "p\{background: red} p:hover\{background: blue} #a\{{gradient}}"
+  expect inlined(css, "<p></p><p id='a'>")
+    .ends_with("<p id='a' style=\"background: red; {gradient} !important\">")
+}

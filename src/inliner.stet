@@ -5,6 +5,7 @@ import ./content
 import ./declarations { Entry, is_marked, says_the_same }
 import ./document { StyleElement }
 import ./elements { Edit, Element }
+import ./gradients
 import ./importance { Demotions, Promotions }
 import ./matching
 import ./notices { Notice }
@@ -48,8 +49,10 @@ fn move_styles(source: Str, keep_unused: Bool) -> Outcome {
     found.append(unread.map(notice => Notice { ..notice, at: element.at() }))
 
     style = placed.styles[position]
-    if not style.all(each => each.is_as_written()) {
-      edits.push(element.restyle(styles.attribute_text(style)))
+    fallback = placed.fallbacks[position]
+    gains_fallback = fallback is some(chosen) and not chosen.ranked.rank.is_inline
+    if gains_fallback or not style.all(each => each.is_as_written()) {
+      edits.push(element.restyle(styles.attribute_text(gradients.with_fallback(style, fallback))))
     }
   }
 

@@ -1,16 +1,19 @@
 // Decides what each element's tag is given, from the rules and the element's own style.
 import ./declarations { Entry }
 import ./elements { Element }
+import ./gradients { Fallback }
 import ./importance { Contest, Demotions, Promotions }
 import ./matching
 import ./selectors { Selector, Specificity }
 import ./sheets { Rule }
 import ./styles { Ranked }
 
-// `styles` has each element's style, and `used` has the selectors that choose any element. `upsets`
-// has the declarations that can now win where they used to lose.
+// `styles` has each element's style, and `fallbacks` has what goes behind its gradient. `used` has
+// the selectors that choose any element. `upsets` has the declarations that can now win where they
+// used to lose.
 pub data Placement {
   styles: List<List<Ranked>>,
+  fallbacks: List<Fallback?>,
   used: Set<Text>,
   promotions: Promotions,
   upsets: List<Ranked>,
@@ -90,16 +93,17 @@ pub fn place(rules: [Rule], tree: [Element], own: [List<Entry>]) -> Placement {
   }
 
   matches = find_matches(rules, tree)
-  var contests = List<Contest>()
+  var contests = List<Contest>(), fallbacks = List<Fallback?>()
   for position, found in matches.by_element {
     invariant contests.size == position
     invariant every done, contest in contests {
       is_style_of(contest.on_tag(), rules, tree, done, own[done])
     }
 
-    contest = contest_for(own[position], found, rules)
+    (contest, fallback) = contest_for(own[position], found, rules)
     proof matches_bring_what_lands(found, rules, tree, position)
     contests.push(contest)
+    fallbacks.push(fallback)
   }
 
   promotions = importance.choose_promotions(contests)
@@ -113,7 +117,7 @@ pub fn place(rules: [Rule], tree: [Element], own: [List<Entry>]) -> Placement {
     upsets.append(contest.upsets(promotions))
   }
 
-  Placement { styles: given, used: matches.used, promotions, upsets }
+  Placement { styles: given, fallbacks, used: matches.used, promotions, upsets }
 }
 
 // A selector that stays for the `hidden` tags still applies to ordinary ones, and mustn't change a
@@ -295,9 +299,10 @@ spec fn brings(matches: [Match], rules: [Rule], source: Ranked) -> Bool {
   }
 }
 
-fn contest_for(own: [Entry], matches: [Match], rules: [Rule]) -> Contest {
+// A fallback takes no part in the contest, since it never wins.
+fn contest_for(own: [Entry], matches: [Match], rules: [Rule]) -> (Contest, Fallback?) {
   claim any applied: List<Ranked> {
-    styles.has_winners(result.on_tag(), applied) and every source: Ranked {
+    styles.has_winners(result.0.on_tag(), applied) and every source: Ranked {
       applied.has(source) == (is_own(own, source) or brings(matches, rules, source))
     }
   }
@@ -319,7 +324,7 @@ fn contest_for(own: [Entry], matches: [Match], rules: [Rule]) -> Contest {
   winners = styles.winners(certain)
   contest = Contest(winners, staying)
   proof styles.copies_have_winners(contest.on_tag(), winners, certain)
-  contest
+  (contest, gradients.fallback_for(winners, certain))
 }
 
 fn ranked_entries(rule: Rule, specificity: Specificity) -> List<Ranked> {

@@ -131,6 +131,10 @@ spec fn is_shown(style: [Ranked], index: Int, longhand: Str) -> Bool {
   }
 }
 
+pub spec fn shows(style: [Ranked], given: Ranked, longhand: Str) -> Bool {
+  any index in 0..style.size { style[index] == given and is_shown(style, index, longhand) }
+}
+
 // The reader never sees a value that lost, even from a shorthand that's written whole.
 pub proof fn only_a_winner_is_shown(
   style: [Ranked],
