@@ -5,9 +5,9 @@ import ./tokens
 
 // A declaration that lost to a gradient, and is written all the same.
 pub type Fallback { pub readonly ranked: Ranked }
-  claim is_behind_gradient(@ranked.entry) and not is_marked(@ranked.entry)
+  claim is_background_or_color(@ranked.entry) and not is_marked(@ranked.entry)
 
-spec fn is_behind_gradient(entry: Entry) -> Bool {
+spec fn is_background_or_color(entry: Entry) -> Bool {
   entry is :understood(declaration) and declaration.property is "background" | "background-color"
 }
 
