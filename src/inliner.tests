@@ -129,6 +129,9 @@ const scraps: List<Text> = [
   "</>",
   "<!--",
   "-->",
+  "<!--[if mso]>",
+  "<![if !mso]>",
+  "<![endif]",
   "&am",
   "p;",
   "\r",

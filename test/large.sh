@@ -46,3 +46,24 @@ for queries in 1 20 500; do
   timeout 30 "$PROGRAM" crowded 2> out > /dev/null
   expect_count 500 'may win where it used to lose: top: 1px'
 done
+
+# 1,000 rules, and 20,000 rows that each have a gradient, a cell for Outlook and a condition that's
+# never ended. Every twentieth has a sheet for Outlook, and another under the conditions.
+awk 'BEGIN {
+  print "<style>p { background-color: #123 }"
+  for (i = 0; i < 500; i++) {
+    printf ".c%d { background: linear-gradient(red, blue) } .unused%d { top: 0 }\n", i, i
+  }
+  print "</style>"
+  for (i = 0; i < 20000; i++) {
+    printf "<![if row%d]><!--[if mso]><td class=c%d>--><p class=c%d>Ring</p>\n", i, i % 500, i % 500
+    if (i % 20 == 0) print "<style>i { top: 0 }</style><!--[if mso]><style></style>-->"
+  }
+}' > outlook
+timeout 60 "$PROGRAM" outlook -o saved 2> out
+expect_count 1000 "this sheet for Outlook isn't read"
+expect_count 500 'matches nothing'
+mv saved out
+expect_count 20000 'style="background-color: #123; background: linear-gradient(red, blue)"'
+expect_count 500 '{ background: linear-gradient(red, blue) }'
+expect_count 1000 '<style>i { top: 0 }</style>'
