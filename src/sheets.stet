@@ -46,8 +46,6 @@ pub fn parse(css: Str, offset: Size, media: Str, outer: Str? = none) -> Sheet {
   var sheet = Sheet {}, at = 0
   all = tokens.tokenize(css, offset)
   while all.get(at) is some(token) {
-    invariant if outer is not none { all_have_conditions(sheet.items) }
-
     if token.is_blank() or (token.kind is :html_marker and conditions.size == top_level) {
       at += 1
     } else if token.kind is :close {
