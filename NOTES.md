@@ -1,14 +1,15 @@
 # Notes
 
 ## Open questions
-- **Should other spellings open a condition?** Some writers use `<!--[if !mso]>-->`. For now only the
-  three spellings below count, so a sheet after that one is inlined, and reaches Outlook.
+- **Should a rule that isn't understood hold an emptied sheet in place too?** For now it doesn't, even if
+  it uses a position, as `p:first-child::before` does. So it may select other tags once a `<style>` has
+  left the body. It's reported as not understood.
 
 ## Rules that must always hold
 1. My visible text and my link addresses never change.
 2. Each tag gets the declaration that wins: by importance, then the tag's own style, then
    specificity, then order.
-3. A rule lands on the tags that it selects, and on no others.
+3. A rule lands on the tags that it selects, and on no others, whichever forms it uses.
 4. A shorthand margin or border keeps just the sides that it wins.
 5. My rules for screen width and hovering stay in the sheet, and win and lose where they did before.
    If that can't be arranged, I'm told.
@@ -17,11 +18,16 @@
 8. A rule in a sheet that's under a condition never lands on a tag.
 9. A rule that selected a tag in my Outlook comments is still in the sheet.
 10. A fallback never changes what's shown by a mail program that knows gradients.
+11. A rule that's understood and stays in the sheet selects the same tags in the result as it did in my
+    newsletter.
+12. In a rule that uses a position, a neighbor, an attribute or `:not()`, a selector is never dropped for
+    matching nothing.
 
 ## Other rules
 - A staying rule may gain `!important` where it needs it, even on an animated property, whose animation
   then stops without a report.
-- A rule that matches nothing is dropped and reported, unless `--keep-unused` is given.
+- A rule that matches nothing is dropped and reported, unless `--keep-unused` is given or rule 12 keeps
+  it. What rule 12 keeps isn't reported.
 - Reports leave the exit code at 0.
 - A rule that isn't understood is kept as it is, and gains nothing, so inlined styles beat it.
 - `@media screen` and `a:link` stay in the sheet, without a report.
@@ -52,10 +58,10 @@
   without a report.
 - A `<style>` is inlined if its `media` holds on every screen, and its styles then apply in print too.
   Otherwise it stays, as if it were an `@media`.
-- A condition opens with `<!--[if …]><!-->`, `<!--[if …]><!-- -->` or `<![if …]>`, in either case and
-  with any spaces after the `]`. It ends at the next `<![endif]`, even one that was meant for a nested
-  condition, or else with the newsletter. Whatever it says, a sheet inside it stays as one for print
-  does, and ordinary tags inside it are styled.
+- A condition opens with `<![if …]>`, or with any comment that begins `<!--[if` and has no `<![endif]` in
+  it, in either case. It ends at the next `<![endif]`, even one that was meant for a nested condition, or
+  else with the newsletter. Whatever it says, a sheet inside it stays as one for print does, and ordinary
+  tags inside it are styled.
 - Linked and imported sheets aren't read, and are reported. So is a `<style>` that's inside an SVG,
   isn't closed or isn't CSS. An `@import` that came too late to count can count once the rules ahead of
   it are inlined.
@@ -68,10 +74,20 @@
   nothing, and a cell outside any table is ignored. Overlapping tags, as in `<b><p></b></p>`, are
   reported, since a browser may nest what follows them differently. Some rarer repairs aren't imitated
   or reported: `</br>` gets no style, and a nested `<form>` or a `<frameset>` is an ordinary element.
+- Siblings are the elements that a browser sees in the newsletter as it was written. So the head, a
+  `<style>`, `<script>`, `<meta>` or `<template>` in the body, a `</br>` and an implied element all count.
+  Text, comments and the tags in Outlook's comments don't. A tag that's astray in a table comes just ahead
+  of the table, unless it's a `<style>`, `<script>`, `<template>`, `<form>` or hidden `<input>`.
+- A selector that selects only what's never styled, such as a `<style>`, is taken to match nothing.
+- A position or an attribute is as specific as a class, and `:not()` as what's inside it.
+- An attribute's references are decoded before it's compared, and its name's case never matters. Its
+  value's does, except with `i`, or where HTML ignores it, as for `align` and `type` outside an SVG.
+- An `An+B` isn't understood if it has an escape, or a number that doesn't fit in 64 bits.
 - An implied element, such as a `<tbody>` that was left out, gets a tag if a rule styles it.
 - A tag that gains nothing, and a sheet in which nothing changes, stay byte for byte. A sheet that
   changes is laid out afresh without its comments. An emptied one is removed, unless that could change
-  the text around it.
+  the text around it, or it's in the body and an understood rule that stays uses a position, `+` or `~`.
+  Then it holds just a line break.
 - The output has the input's encoding. UTF-16, UTF-32 and ISO-2022 (as in Japanese mail) are refused.
-- Unless a newsletter is in UTF-8 or a Western encoding, a class that's spelled with a reference, such as
-  `&eacute;`, doesn't match one that's spelled without.
+- Unless a newsletter is in UTF-8 or a Western encoding, a class or another attribute that's spelled with
+  a reference, such as `&eacute;`, doesn't match one that's spelled without.
