@@ -16,11 +16,15 @@ pub fn condition_after(source: Str, span: Span, take before: Text?) -> Text? {
   still_open = if behind is none { before } else { none }
   if span.token is not :comment(_) { return still_open }
 
-  wording = opened_by(behind else ahead) else return still_open
+  unended = if behind is none { wording_of(text) } else { none }
+  wording = opened_by(behind else ahead) else unended else return still_open
 
   // A condition inside another can fail where the same wording holds elsewhere.
   if still_open is none { "[if{wording}]" } else { "[if{wording}] at {span.lo}" }
 }
+
+// Returns the wording of the condition that this comment begins with.
+fn wording_of(comment: Str) -> Str? { (try comment.strip_prefix("<!--[if")).cut(']').0 }
 
 // Returns the wording of the condition that this comment leaves open for the tags after it.
 fn opened_by(comment: Str) -> Str? {

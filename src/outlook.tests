@@ -1,3 +1,4 @@
+import ./document
 import ./inliner { inline_styles }
 
 test "a sheet that's hidden from Outlook stays as it is, without a report" {
@@ -15,12 +16,19 @@ test "such a sheet gains !important where it needs it, and the tags beside it ar
       + `<p style="color: red"><b style="color: gold">x</b></p>`
 }
 
+test "a condition is the same one however it's opened" {
+  opening = each("<!--[if !mso]>-->", "<!--[if !mso]><!-->", "<!--[IF !mso]><p>[1]-->")
+  sheet = document.parse("{opening}<style></style>").sheets[0]
+  expect sheet.condition == "[if !mso]"
+}
+
 // The pieces of a newsletter, by what they do to a condition. Each W becomes a condition's wording,
 // and each kN a property that no other sheet has.
 table Piece | spellings: Str {
   opening   | "<!--[if W]><!-->,<!--[if W]><!-- -->,<![if W]>,</><![IF W]>,<template><![if W]></template>"
+  unended   | "<!--[if W]>-->,<!--[if W]-->,</><!--[IF W]><td>-->,<!--[if W-->,<!--[if W]>[endif]-->"
   ending    | "<!--<![endif]-->,<![endif]>,<![endif]-->,<!--[if W]><td><![endif]-->,<![ENDIF]>"
-  bystander | "<!--[if W]-->,<!-- [if W]><!-->,<!--[endif]-->,<br title='<![if W]>'>,[if W]>,<div>"
+  bystander | "<!-- [if W]>-->,<!-- [if W]><!-->,<!--[endif]-->,<br title='<![if W]>'>,[if W]>,<div>"
   sheet     | "<style>p\{kN:1}</style>,<style media=screen>p\{kN:1}</style>"
 }
 
@@ -33,7 +41,7 @@ test "a sheet's rules land on a tag just when it's under no condition" (pieces: 
       .replace("kN", "k{number}")
       .replace("W", wordings[number % wordings.size])
 
-    if piece is :opening | :ending { is_open = piece is :opening }
+    if piece is :opening | :unended | :ending { is_open = piece is not :ending }
     if piece is :sheet and not is_open { landing.push("k{number}: 1") } else { expected.add(text) }
     source.add(text)
   }
