@@ -1,5 +1,5 @@
 // Finds a newsletter's elements and style sheets. Elements are nested as a browser nests them, with
-// the tags that HTML lets a writer leave out, because that's the ancestry that a selector sees.
+// the tags that HTML lets a writer leave out, because that's the tree that a selector sees.
 import html
 import html/editing { Span }
 import ./elements { Element }
@@ -32,17 +32,22 @@ pub data Document {
 // `position` is the element's place in the document's list.
 data OpenElement { position: Size, name: Text, is_foreign: Bool = false }
 
+// `strays` has the positions of the elements that are moved out in front of a table. `head` and
+// `early` wait for the body to begin, and `early` has what a browser has already put inside it.
 type Builder {
   source: Str,
   document: Document = Document {},
   open: List<OpenElement> = [],
+  strays: Set<Size> = Set(),
+  head: Element? = none,
+  early: List<Element> = [],
   has_body: Bool = false,
   condition: Text? = none,
 }
 
-// The html and body elements come first, since the head's elements aren't listed.
+// The html, head and body elements come first, since the head's elements aren't listed.
 const root = 0
-const body = 1
+const body = 2
 
 pub fn parse(source: Str) -> Document {
   var builder = Builder { source }, template_depth = 0, is_in_metadata = false
@@ -52,7 +57,14 @@ pub fn parse(source: Str) -> Document {
     if outlook.is_conditional_comment(source, span) { builder.look_inside(span) }
 
     // A template's contents aren't part of the document.
-    if span.is_start_tag("template") { template_depth += 1 }
+    if span.is_start_tag("template") and span.token is :start(tag) {
+      if template_depth == 0 {
+        builder.add_unstyled(elements.from_tag(source, span.lo, tag))
+      }
+
+      template_depth += 1
+    }
+
     if template_depth > 0 {
       if span.is_end_tag("template") { template_depth -= 1 }
       continue
@@ -71,7 +83,32 @@ pub fn parse(source: Str) -> Document {
     }
   }
 
-  builder.document
+  var document = take builder.document
+  if not builder.strays.is_empty() {
+    document.elements = with_strays_moved(document.elements, builder.strays)
+  }
+
+  document
+}
+
+// Lists the elements again, with each stray ahead of the table that it was written in.
+fn with_strays_moved(tree: [Element], strays: Set<Size>) -> List<Element> {
+  var children = List.filled(tree.size, List<Size>())
+  for position, element in tree {
+    parent = element.parent else continue
+
+    // While a table is open, it's its parent's last child.
+    edit siblings = children[parent]
+    siblings.insert(if strays.has(position) { siblings.size - 1 } else { siblings.size }, position)
+  }
+
+  var ordered = List<Element>(), waiting: List<(Size, Size?)> = [(root, none)]
+  while waiting.pop() is some((position, parent)) {
+    for child in reverse children[position] { waiting.push((child, ordered.size)) }
+    ordered.push(Element { ..tree[position], parent })
+  }
+
+  ordered
 }
 
 // The tokenizer ignores `</>`, and counts it as part of whatever follows. The span of a start tag
@@ -152,8 +189,10 @@ fn Builder.begin_root(edit self, at: Size) {
 fn Builder.begin_body(edit self, at: Size) {
   if @has_body { return }
   @begin_root(at)
-  @add_implied("body", at)
   @has_body = true
+  @add_unstyled(@head.take() else Element { name: "head", site: :nowhere(at) })
+  @add_implied("body", at)
+  for element in take replace(edit @early, []) { @add_unstyled(element) }
 }
 
 fn Builder.start_tag(edit self, tag: html.Tag, at: Size) {
@@ -161,7 +200,13 @@ fn Builder.start_tag(edit self, tag: html.Tag, at: Size) {
   @begin_root(at)
   if not tag.foreign {
     if tag.name == "html" { return @merge(root, element) }
-    if tags.metadata.has(tag.name) or (tag.name == "noscript" and not @has_body) { return }
+    if tag.name == "head" {
+      if @head is none { @head = element }
+      return
+    }
+
+    if tags.metadata.has(tag.name) { return @add_unstyled(element) }
+    if tag.name == "noscript" and not @has_body { return }
 
     @begin_body(at)
     if tag.name == "body" { return @merge(body, element) }
@@ -177,8 +222,13 @@ fn Builder.start_tag(edit self, tag: html.Tag, at: Size) {
   }
 
   is_foreign = tag.foreign or tag.name is "svg" | "math"
+  is_empty = if is_foreign {
+    tag.is_self_closing
+  } else {
+    html.is_void(tag.name) or (tag.name == "form" and tags.table_frame.has(@current().name))
+  }
+
   @add(element, is_foreign)
-  is_empty = if is_foreign { tag.is_self_closing } else { html.is_void(tag.name) }
   if is_empty { _ = @open.pop() }
 }
 
@@ -192,6 +242,9 @@ fn Builder.merge(edit self, position: Size, from_tag: Element) {
   edit element = @document.elements[position]
   if element.id is none { element.id = from_tag.id }
   if element.classes.is_empty() { element.classes = from_tag.classes }
+  element.attributes.append(
+    from_tag.attributes.filter(((name, _)) => element.attribute(name) is none)
+  )
   if element.site is :missing_tag(_) or (element.style is none and from_tag.style is not none) {
     element.style = from_tag.style
     element.site = from_tag.site
@@ -204,21 +257,43 @@ fn Builder.add_implied(edit self, name: Str, at: Size) {
   @add(Element { name, site: :missing_tag(at) }, is_foreign: false)
 }
 
+// Adds an element that only counts as a sibling, unless it's in the head. A `</br>` ends the head.
+fn Builder.add_unstyled(edit self, element: Element) {
+  if @has_body {
+    @leave_foreign()
+    @add(element.never_styled(), is_foreign: false)
+    _ = @open.pop()
+  } else if element.name == "br" or not @early.is_empty() {
+    @early.push(element)
+  }
+}
+
 fn Builder.add(edit self, take element: Element, is_foreign: Bool) {
-  element.parent = @parent_for(element.name)
+  // A group of columns can't hold a `<style>`, say, so its table does.
+  element.parent = @open.last_where(each => {
+    each.name != "colgroup" or each.is_foreign or element.name is "col" | "template"
+  })?.position
+
+  if @table_left_by(element) is some(table) {
+    element.parent = @document.elements[table].parent
+    @strays.add(@document.elements.size)
+  }
+
   @open.push(OpenElement { position: @document.elements.size, name: element.name, is_foreign })
   @document.elements.push(element)
 }
 
-fn Builder.parent_for(self, name: Str) -> Size? {
+// Returns the position of the table that this element is moved out of, if it can't be where it is.
+fn Builder.table_left_by(self, element: Element) -> Size? {
   current = try @open.last()
-  if tags.table_frame.has(current.name)
-      and tags.table_parents(name).is_empty()
-      and @open.last_where(each => each.name == "table") is some(table) {
-    return @document.elements[table.position].parent
-  }
+  if not tags.table_frame.has(current.name) or can_be_in_frame(element) { return none }
+  @open.last_where(each => each.name == "table")?.position
+}
 
-  current.position
+fn can_be_in_frame(element: Element) -> Bool {
+  not tags.table_parents(element.name).is_empty()
+    or tags.table_guests.has(element.name)
+    or (element.name == "input" and element.attribute("type")?.lower_ascii() == "hidden")
 }
 
 // Closes or implies elements until the current one can hold this part of a table.
@@ -260,6 +335,8 @@ fn Builder.close_paragraph(edit self) -> Bool {
 }
 
 fn Builder.end_tag(edit self, name: Str, at: Size) {
+  // A browser takes this for `<br>`.
+  if name == "br" { return @add_unstyled(Element { name, site: :nowhere(at) }) }
   if not @has_body or name is "html" | "body" { return }
 
   if name == "p" {

@@ -1,9 +1,15 @@
-// Shows the elements inside one, as in `p(b i)`. An element that has no tag begins with a plus.
+// Shows the elements inside one, as in `p(b i)`. An element that has no tag begins with a plus, and
+// one that's never styled with a minus.
 fn children(document: Document, parent: Size?) -> Text {
   var shown = List<Text>()
   for position, element in document.elements {
     if element.parent != parent { continue }
-    mark = if element.site is :missing_tag(_) { "+" } else { "" }
+    mark = match element.site {
+      :missing_tag(_) => "+"
+      :nowhere(_) => "-"
+      :attribute(_, _) | :inside_tag(_) => ""
+    }
+
     inside = children(document, position)
     shown.push(mark + element.name + if inside.is_empty() { "" } else { "({inside})" })
   }
@@ -16,8 +22,8 @@ fn problems(source: Str) -> List<Problem> { parse(source).notices.map(notice => 
 
 test "html and body are there, with or without their tags" {
   expect children(parse("<!doctype html><html><head><title>a</title></head><body><p>"), none)
-    == "html(body(p))"
-  expect children(parse("<style>a</style> <p>"), none) == "+html(+body(p))"
+    == "html(-head body(p))"
+  expect children(parse("<style>a</style> <p>"), none) == "+html(-head +body(p))"
   expect parse("<title>a</title><meta>b").elements[body].site == :missing_tag(22)
   expect parse("").elements.is_empty()
 }
@@ -29,8 +35,14 @@ test "a space doesn't begin the body, however it's written" {
 }
 
 test "a late body tag gives its attributes to the body" {
-  expect parse("hi<body class=a><body class=b style=c>").elements[body]
-    == Element { name: "body", classes: ["a"], parent: root, style: "c", site: :attribute(30, 37) }
+  expect parse("hi<body class=a><body class=b style=c>").elements[body] == Element {
+    name: "body",
+    classes: ["a"],
+    attributes: [("class", "a"), ("style", "c")],
+    parent: root,
+    style: "c",
+    site: :attribute(30, 37),
+  }
 }
 
 test "end tags may be left out" {
@@ -66,7 +78,7 @@ test "a table has its implied parts" {
 
 test "stray tags are treated as a browser treats them" {
   expect outline("<div><table><td></div><b></b></table></div>") == "div(table(+tbody(+tr(td(b)))))"
-  expect outline("<table><div><b></b></div><tr></table>") == "table(+tbody(tr)) div(b)"
+  expect outline("<table><div><b></b></div><tr></table>") == "div(b) table(+tbody(tr))"
   expect outline("<p><div></div></p><td><span/><i>") == "p div +p span(i)"
   expect outline("<span><div></span><b>") == "span(div(b))"
 }
@@ -78,13 +90,29 @@ test "comments, scripts and templates hold no elements, and SVG closes its own t
     == "svg(path g(path)) svg svg(g) p"
 }
 
+test "what's never styled is still a sibling, unless it's in the head" {
+  expect outline("<meta><style></style><p></p><style></style><link><head><title>a</title></br>")
+    == "p -style -link -title -br"
+  expect outline("<script></script><p><script></script><template><template></template></template>")
+    == "p(-script -template)"
+  expect outline("</head><style></style><body></body></html><style></style>") == "-style"
+  expect outline("<link></br><style></style><p>") == "-br -style p"
+}
+
+test "what's astray in a table goes just ahead of it, but for a few tags that stay" {
+  expect outline("<hr><table><b></b><tr><td><table><u></u></table></td><i><s></s></i></p><meta>")
+    == "hr b i(s) +p -meta table(+tbody(tr(td(u table))))"
+  expect outline("<table><col><style></style><form><tr><input type=Hidden><input><td></form>")
+    == "input table(+colgroup(col) -style form +tbody(tr(input td)))"
+}
+
 test "a stray end tag of a paragraph ends SVG or MathML" {
   expect outline("<math></p>") == "math +p"
   expect outline("<svg><g></p><a>") == "svg(g) +p a"
 }
 
 test "a sheet's end tag doesn't close an SVG element of the same name" {
-  expect outline("<svg><style><desc><style>a</style><b>") == "svg(style(desc(b)))"
+  expect outline("<svg><style><desc><style>a</style><b>") == "svg(style(desc(-style b)))"
 }
 
 test "overlapping formatting is reported" {

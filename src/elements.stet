@@ -6,13 +6,15 @@ pub type Site =
   | attribute(start: Size, end: Size)  // in place of the style attribute that's there
   | inside_tag(at: Size)               // in a new attribute
   | missing_tag(at: Size)              // in a new tag, where HTML implies one such as `<tbody>`
+  | nowhere(at: Size)                  // it only counts as a sibling, as a `<style>` does
 
-// `parent` is a position in the list of all elements, where a parent comes before its children.
-// `style` is the value of the element's own style attribute.
+// `parent` is a position in the list of all elements, where a parent comes before its children and
+// siblings are in order. `style` is the value of the element's own style attribute.
 pub data Element {
   name: Text,
   id: Text? = none,
   classes: List<Text> = [],
+  attributes: List<(Text, Text)> = [],
   parent: Size? = none,
   style: Text? = none,
   site: Site,
@@ -30,6 +32,7 @@ pub fn from_tag(source: Str, at: Size, tag: html.Tag) -> Element {
     name: tag.name,
     id: tag.get("id"),
     classes: classes.map(class => Text(class)),
+    attributes: tag.attributes,
     style: tag.get("style"),
     site: find_site(source.bytes, at),
   }
@@ -57,8 +60,19 @@ fn find_site(source: [u8], at: Size) -> Site {
 
 pub fn Element.at(self) -> Size {
   match @site {
-    :attribute(at, _) | :inside_tag(at) | :missing_tag(at) => at
+    :attribute(at, _) | :inside_tag(at) | :missing_tag(at) | :nowhere(at) => at
   }
+}
+
+// `name` is in lower case.
+pub fn Element.attribute(self, name: Str) -> Str? {
+  (try @attributes.first_where(attribute => attribute.0 == name)).1
+}
+
+pub fn Element.can_be_styled(self) -> Bool { @site is not :nowhere(_) }
+
+pub fn Element.never_styled(self) -> Element {
+  Element { ..self, style: none, site: :nowhere(@at()) }
 }
 
 // Returns the edit that gives the element this style in place of its own.
@@ -68,6 +82,7 @@ pub fn Element.restyle(self, style: Str) -> Edit {
     :attribute(start, end) => Edit { start, end, text: attribute }
     :inside_tag(at) => Edit { start: at, end: at, text: " {attribute}" }
     :missing_tag(at) => Edit { start: at, end: at, text: "<{@name} {attribute}>" }
+    :nowhere(_) => panic("no selector chooses such an element")
   }
 }
 

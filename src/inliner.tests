@@ -36,6 +36,12 @@ test "an element with no tag gets one, and the head gets no styles" {
     == `<html style="top: 1"><title>a</title><body style="top: 1">b`
 }
 
+test "a sheet or a script in the body gets no style, and doesn't count as a match" {
+  body = "<p><script style=oops></script></br></p>"
+  expect inlined(`p > *{top:1} head{top:2}`, body) == body
+  expect problems(`p > *{top:1} head{top:2}`, body) == [:unused_rule, :unused_rule]
+}
+
 test "rules for screen width and hovering stay in the sheet" {
   css = `a, a:hover {top:1} @media (max-width:600px) { a, .none {left:1} }`
   expect inlined(css, "<a>") == """
@@ -169,9 +175,18 @@ const scraps: List<Text> = [
   "<math>",
 ]
 
-// Leaves out the root, which isn't listed in a newsletter that has no tags.
-fn nesting(source: Str) -> List<(Text, Size)> {
-  document.parse(source).elements.filter_map(element => (element.name, try element.parent))
+// Lists the elements in order, with their depths. It leaves out the sheets, and the root, which
+// isn't listed in a newsletter that has no tags.
+fn nesting(source: Str) -> List<(Text, Int)> {
+  var depths = List<Int>(), listed = List<(Text, Int)>()
+  for element in document.parse(source).elements {
+    depth = if element.parent is some(parent) { depths[parent] + 1 } else { 0 }
+    depths.push(depth)
+    is_sheet = element.name == "style" and not element.can_be_styled()
+    if depth > 0 and not is_sheet { listed.push((element.name, depth)) }
+  }
+
+  listed
 }
 
 // A tag that's added has to be that of an element which was there already.

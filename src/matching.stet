@@ -38,7 +38,7 @@ spec fn selects(tree: [Element], steps: [Step], count: Int, position: Int) -> Bo
 pub spec fn chooses(selector: Selector, tree: [Element], position: Int) -> Bool {
   opaque
 
-  selects(tree, selector.steps, selector.steps.size, position)
+  selects(tree, selector.steps, selector.steps.size, position) and tree[position].can_be_styled()
 }
 
 // Returns whether each element is chosen. It takes one pass for each step, and never backtracks, so
@@ -65,7 +65,7 @@ pub fn chosen_by(selector: Selector, tree: [Element]) -> List<Bool> {
     chosen = List.filled_by(tree.size, position => related[position] and fits(tree[position], step))
   }
 
-  chosen
+  List.filled_by(tree.size, position => chosen[position] and tree[position].can_be_styled())
 }
 
 // Whether the selector could choose a tag like one of these, wherever it was nested.

@@ -25,6 +25,9 @@ pub const special =
 // These hold nothing but the parts of a table. Anything else is moved out in front of the table.
 pub const table_frame = names("table colgroup tbody tfoot thead tr")
 
+// These can be directly inside a table's frame too, as can a hidden `<input>`.
+pub const table_guests = names("form script style template")
+
 pub fn is_heading(name: Str) -> Bool { headings.has(name) }
 
 // Returns what a part of a table may be directly inside. The first is implied if none is open.
