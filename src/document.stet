@@ -221,14 +221,13 @@ fn Builder.start_tag(edit self, tag: html.Tag, at: Size) {
     }
   }
 
-  is_foreign = tag.foreign or tag.name is "svg" | "math"
-  is_empty = if is_foreign {
+  is_empty = if element.is_foreign {
     tag.is_self_closing
   } else {
     html.is_void(tag.name) or (tag.name == "form" and tags.table_frame.has(@current().name))
   }
 
-  @add(element, is_foreign)
+  @add(element)
   if is_empty { _ = @open.pop() }
 }
 
@@ -254,21 +253,21 @@ fn Builder.merge(edit self, position: Size, from_tag: Element) {
 fn Builder.current(self) -> read OpenElement { @open[@open.size - 1] }
 
 fn Builder.add_implied(edit self, name: Str, at: Size) {
-  @add(Element { name, site: :missing_tag(at) }, is_foreign: false)
+  @add(Element { name, site: :missing_tag(at) })
 }
 
 // Adds an element that only counts as a sibling, unless it's in the head. A `</br>` ends the head.
 fn Builder.add_unstyled(edit self, element: Element) {
   if @has_body {
     @leave_foreign()
-    @add(element.never_styled(), is_foreign: false)
+    @add(element.never_styled())
     _ = @open.pop()
   } else if element.name == "br" or not @early.is_empty() {
     @early.push(element)
   }
 }
 
-fn Builder.add(edit self, take element: Element, is_foreign: Bool) {
+fn Builder.add(edit self, take element: Element) {
   // A group of columns can't hold a `<style>`, say, so its table does.
   element.parent = @open.last_where(each => {
     each.name != "colgroup" or each.is_foreign or element.name is "col" | "template"
@@ -279,7 +278,12 @@ fn Builder.add(edit self, take element: Element, is_foreign: Bool) {
     @strays.add(@document.elements.size)
   }
 
-  @open.push(OpenElement { position: @document.elements.size, name: element.name, is_foreign })
+  @open.push(OpenElement {
+    position: @document.elements.size,
+    name: element.name,
+    is_foreign: element.is_foreign,
+  })
+
   @document.elements.push(element)
 }
 

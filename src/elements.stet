@@ -10,8 +10,10 @@ pub type Site =
 
 // `parent` is a position in the list of all elements, where a parent comes before its children and
 // siblings are in order. `style` is the value of the element's own style attribute.
+// An element of SVG or MathML is foreign.
 pub data Element {
   name: Text,
+  is_foreign: Bool = false,
   id: Text? = none,
   classes: List<Text> = [],
   attributes: List<(Text, Text)> = [],
@@ -30,6 +32,7 @@ pub fn from_tag(source: Str, at: Size, tag: html.Tag) -> Element {
   classes = (tag.get("class") else "").split_in(html_spaces).filter(class => not class.is_empty())
   Element {
     name: tag.name,
+    is_foreign: tag.foreign or tag.name is "svg" | "math",
     id: tag.get("id"),
     classes: classes.map(class => Text(class)),
     attributes: tag.attributes,

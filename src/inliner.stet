@@ -107,7 +107,7 @@ fn remainder(item: Item, needs: Needs, promotions: Promotions, demotions: Demoti
       every entry in whole.entries {
         if not always_holds(whole, selector)
             or entry is :unread(_)
-            or (needs.keep_unused and not needs.used.has(selector.text)) {
+            or ((needs.keep_unused or whole.may_be_hook()) and not needs.used.has(selector.text)) {
           is_kept(result, whole, selector, entry, may_weaken: false)
         }
       }
@@ -129,15 +129,19 @@ fn remainder(item: Item, needs: Needs, promotions: Promotions, demotions: Demoti
 
   :rule(rule) = item else return [item]
 
-  staying = rule.selectors.filter(selector => needs.fate_of(rule, selector) is :stays)
-  echoing = rule.selectors.filter(selector => needs.fate_of(rule, selector) is :echoes)
-  leaving = rule.selectors.filter(selector => needs.fate_of(rule, selector) is :leaves)
+  keeps_unused = needs.keep_unused or rule.may_be_hook()
+  staying = rule.selectors.filter(selector => needs.fate_of(rule, selector, keeps_unused) is :stays)
+  echoing =
+    rule.selectors.filter(selector => needs.fate_of(rule, selector, keeps_unused) is :echoes)
+  leaving =
+    rule.selectors.filter(selector => needs.fate_of(rule, selector, keeps_unused) is :leaves)
 
   // An echo mustn't share in a promotion, or it would beat the styles on ordinary tags.
   promoted = with_importance_at(promotions, rule.entries, true)
   demoted = with_importance_at(demotions, rule.entries, false)
   var items = if promoted == demoted {
-    kept = rule.selectors.filter(selector => needs.fate_of(rule, selector) is not :leaves)
+    kept =
+      rule.selectors.filter(selector => needs.fate_of(rule, selector, keeps_unused) is not :leaves)
     part_of(rule, kept, promoted)
   } else {
     part_of(rule, echoing, demoted) + part_of(rule, staying, promoted)
@@ -151,8 +155,8 @@ fn remainder(item: Item, needs: Needs, promotions: Promotions, demotions: Demoti
 // A selector that `echoes` is inlined, and also stays for the tags in Outlook's comments.
 type Fate = stays | echoes | leaves
 
-fn Needs.fate_of(self, rule: Rule, selector: Selector) -> Fate {
-  if is_conditional(rule, selector) or (@keep_unused and not @used.has(selector.text)) {
+fn Needs.fate_of(self, rule: Rule, selector: Selector, keeps_unused: Bool) -> Fate {
+  if is_conditional(rule, selector) or (keeps_unused and not @used.has(selector.text)) {
     return :stays
   }
 
@@ -174,13 +178,14 @@ fn notice_if_unused(rule: Rule, used: Set<Text>, hidden: [Element]) -> Notice? {
   // A rule that's dropped whole is reported, unless it has nothing to lose.
   claim (result is some(notice) and notice.problem is :unused_rule and notice.at == rule.at)
     == ((any entry in rule.entries { entry is :understood(_) })
+      and not rule.may_be_hook()
       and every selector in rule.selectors {
         always_holds(rule, selector)
           and not used.has(selector.text)
           and not matching.could_choose(selector, hidden)
       })
 
-  if rule.entries.all(entry => entry is :unread(_)) { return none }
+  if rule.entries.all(entry => entry is :unread(_)) or rule.may_be_hook() { return none }
   if rule.selectors.any(each => is_conditional(rule, each) or used.has(each.text)) { return none }
   if rule.selectors.any(each => matching.last_part_fits(each, hidden)) { return none }
 

@@ -7,6 +7,7 @@ spec fn meets(element: Element, step: Step) -> Bool {
   (step.tag is none or step.tag == element.name)
     and (every id in step.ids { element.id == id })
     and (every class in step.classes { element.classes.has(class) })
+    and (every wanted in step.attributes { wanted.passes(element) })
 }
 
 spec fn is_ancestor(tree: [Element], ancestor: Int, position: Int) -> Bool {
@@ -98,7 +99,9 @@ fn fits(element: Element, step: Step) -> Bool {
   claim result == meets(element, step)
 
   if step.tag is some(tag) and tag != element.name { return false }
-  step.ids.all(id => element.id == id) and step.classes.all(class => element.classes.has(class))
+  step.ids.all(id => element.id == id)
+    and step.classes.all(class => element.classes.has(class))
+    and step.attributes.all(wanted => wanted.passes(element))
 }
 
 fn children_of(chosen: [Bool], tree: [Element]) -> List<Bool> {

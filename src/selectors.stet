@@ -1,4 +1,5 @@
-// Reads selectors, which choose elements by tag, class, identifier and ancestry.
+// Reads selectors, which choose elements by tag, class, identifier, attribute and ancestry.
+import ./attributes { AttributeTest }
 import ./tokens { Token }
 
 // How a step's element is related to the one that the previous step chose.
@@ -10,6 +11,7 @@ pub data Step {
   tag: Text? = none,
   ids: List<Text> = [],
   classes: List<Text> = [],
+  attributes: List<AttributeTest> = [],
   states: List<Text> = [],
 }
 
@@ -33,49 +35,81 @@ pub fn parse_list(css: [Token]) -> List<Selector>? {
 }
 
 fn parse(css: [Token]) -> Selector? {
-  if css.any(token => token.kind is :open | :broken) { return none }
+  if css.any(token => token.kind is :broken) { return none }
 
-  // A comment isn't a space: `a/**/.b` means `a.b`.
-  significant = css.filter(token => token.kind is not :comment)
-  var steps = List<Step>()
-  for index, run in tokens.split(significant, token => token.is_symbol(">")) {
-    var relation: Relation = if index == 0 { :descendant } else { :child }
-    for part in tokens.split(run, token => token.kind is :space) {
-      // Spaces are next to each other where there was a comment between them.
-      if part.is_empty() and not run.is_empty() { continue }
-      steps.push(try parse_step(part, relation))
-      relation = :descendant
-    }
+  var steps = List<Step>(), relation: Relation = :descendant, rest = css
+  loop {
+    end = tokens.find_outside(
+      rest,
+      token => token.kind is :space or relation_for(token) is not none,
+    ) else rest.size
+    steps.push(try parse_step(try pieces_of(rest[..end]), relation))
+    if end == rest.size { return Selector { text: tokens.verbatim(css), steps } }
+
+    rest = after_blanks(rest[end..])
+    written = relation_for(try rest.first())
+    if written is not none { rest = after_blanks(rest[1..]) }
+    relation = written else :descendant
   }
-
-  Selector { text: tokens.verbatim(css), steps }
 }
 
-fn parse_step(css: [Token], relation: Relation) -> Step? {
-  first = try css.first()
-  var step = Step { relation, tag: first.name()?.lower_ascii() }
-  has_tag = step.tag is not none or first.is_symbol("*")
-  for pair in css[if has_tag { 1 } else { 0 }..].chunks(2) {
-    [mark, word] = pair else return none
-    name = try word.name()
-    match mark.text {
-      "#" => step.ids.push(name)
-      "." => step.classes.push(name)
-      ":" if known_states.has(name.lower_ascii()) => step.states.push(name.lower_ascii())
+fn relation_for(token: Token) -> Relation? {
+  if token.is_symbol(">") { :child } else { none }
+}
+
+fn after_blanks(css: [Token]) -> [Token] {
+  css[css.find_where(token => not token.is_blank()) else css.size..]
+}
+
+// What a step is written with. Brackets hold the tokens that are between them.
+type Piece = name(Text) | symbol(Str) | brackets([Token])
+
+fn pieces_of(css: [Token]) -> List<Piece>? {
+  var pieces = List<Piece>(), rest = css
+  while rest.first() is some(token) {
+    match token.kind {
+      :comment => {}  // A comment isn't a space: `a/**/.b` means `a.b`.
+      :word => pieces.push(:name(try token.name()))
+      :symbol => pieces.push(:symbol(token.text))
+      :open if token.text == "[" => pieces.push(:brackets(rest[1..token.extent - 1]))
       else => return none
     }
+
+    rest = rest[token.extent..]
+  }
+
+  pieces
+}
+
+fn parse_step(pieces: [Piece], relation: Relation) -> Step? {
+  first = try pieces.first()
+  var step = Step { relation, tag: if first is :name(tag) { tag.lower_ascii() } else { none } }
+  var rest = if first is :name(_) | :symbol("*") { pieces[1..] } else { pieces }
+  while not rest.is_empty() {
+    match rest {
+      [:brackets(inside), ..] => step.attributes.push(try attributes.parse(inside))
+      [:symbol("#"), :name(name), ..] => step.ids.push(name)
+      [:symbol("."), :name(name), ..] => step.classes.push(name)
+      [:symbol(":"), :name(name), ..] if known_states.has(name.lower_ascii()) =>
+        step.states.push(name.lower_ascii())
+      else => return none
+    }
+
+    rest = rest[if rest[0] is :brackets(_) { 1 } else { 2 }..]
   }
 
   step
 }
 
-// A state counts as a class, and `*` counts for nothing.
+// A state or an attribute counts as a class, and `*` counts for nothing.
 pub spec fn Selector.has_specificity(self, counts: Specificity) -> Bool {
   opaque
 
   counts.ids == @steps.sum(step => step.ids.size)
     and counts.classes
-      == @steps.sum(step => step.classes.size) + @steps.sum(step => step.states.size)
+      == @steps.sum(step => step.classes.size)
+        + @steps.sum(step => step.states.size)
+        + @steps.sum(step => step.attributes.size)
     and counts.tags == @steps.count(step => step.tag is not none)
 }
 
@@ -84,9 +118,12 @@ pub fn Selector.specificity(self) -> Specificity {
 
   Specificity {
     ids: @steps.sum(step => step.ids.size),
-    classes: @steps.sum(step => step.classes.size + step.states.size),
+    classes: @steps.sum(step => step.classes.size + step.states.size + step.attributes.size),
     tags: @steps.count(step => step.tag is not none),
   }
 }
 
 pub fn Selector.has_state(self) -> Bool { @steps.any(step => not step.states.is_empty()) }
+
+// Whether it asks about nothing but tags, classes, identifiers, ancestry and states.
+pub fn Selector.is_basic(self) -> Bool { @steps.all(step => step.attributes.is_empty()) }

@@ -15,6 +15,8 @@ test "specificity counts identifiers, then classes and states, then tags" {
   expect read_one("*").specificity() == Specificity {}
   expect read_one("#a td.b.b > * a:hover").specificity()
     == Specificity { ids: 1, classes: 3, tags: 2 }
+  expect read_one("[id=a][ b /**/ = '>, ' ] > p[c]").specificity()
+    == Specificity { classes: 3, tags: 1 }
 }
 
 test "one selector that isn't understood spoils its list" {
@@ -25,7 +27,10 @@ test "one selector that isn't understood spoils its list" {
     "a > > b",
     "a + b",
     "a ~ b",
-    "a[href]",
+    "a[style]",
+    "a[href",
+    "[href]a",
+    "a[href]*",
     "li:first-child",
     "a::before",
     "a:not(.b)",

@@ -190,21 +190,29 @@ pub fn compact(tokens: [Token]) -> Text {
 // Returns the name that a word stands for, or none if it begins like a number.
 pub fn Token.name(self) -> Text? {
   if @kind is not :word or @text == "-" or @text.trim_prefix("-")[0].is_digit() { return none }
+  unescape(@text)
+}
 
-  var name = List<u8>(), rest = @text.bytes
+pub fn Token.name_or_string(self) -> Text? {
+  if @kind is :string { unescape(@text[1..@text.size - 1]) } else { @name() }
+}
+
+// An escaped line break, which only a string can have, stands for nothing.
+fn unescape(css: Str) -> Text? {
+  var text = List<u8>(), rest = css.bytes
   while rest.find('\\') is some(backslash) {
     end = escape_end(rest, backslash)
     escaped = rest[backslash + 1..end]
-    name.extend(rest[..backslash])
+    text.extend(rest[..backslash])
     if escaped.trim().parse_digits(16) is some(code) {
-      name.extend("{try Char.of(u32(code))}")
-    } else {
-      name.extend(escaped)
+      text.extend("{try Char.of(u32(code))}")
+    } else if escaped.find_in(line_breaks) is none {
+      text.extend(escaped)
     }
 
     rest = rest[end..]
   }
 
-  name.extend(rest)
-  name.into_text()
+  text.extend(rest)
+  text.into_text()
 }
