@@ -7,10 +7,10 @@ Build it with `stet release -o out/inline-styles`, and then run:
     out/inline-styles examples/spring.html -o ready.html
     out/inline-styles < examples/spring.html
 
-Both give [examples/spring.inlined.html](examples/spring.inlined.html), and report one rule. The
-first says:
+Both give [examples/spring.inlined.html](examples/spring.inlined.html), and have nothing to report. A
+report looks like this:
 
-    examples/spring.html:16: this rule isn't understood, and is kept in the sheet: h1 + p { font-style: italic }
+    news.html:16: this rule isn't understood, and is kept in the sheet: p:empty { margin: 0 }
 
 - Rules are matched by tag, `.class`, `#identifier`, `*` and ancestry (`a b` and `a > b`).
 - The winner is chosen by `!important`, then the tag's own `style`, then specificity, then order.

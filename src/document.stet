@@ -18,6 +18,7 @@ pub data StyleElement {
   media: Text,
   condition: Text? = none,
   is_removable: Bool,
+  is_in_body: Bool,
 }
 
 // `hidden` has the start tags in Outlook's comments. Their nesting can't be known, so they have no
@@ -161,6 +162,7 @@ fn Builder.look_for_sheet(edit self, tag: html.Tag, spans: [Span]) {
       media,
       condition: @condition,
       is_removable: @is_removable(start, last.hi),
+      is_in_body: @is_in_body(),
     })
   } else {
     @report(start, :skipped_sheet, @source[start..css_start])
@@ -181,6 +183,8 @@ fn Builder.is_removable(self, start: Size, end: Size) -> Bool {
 fn Builder.report(edit self, at: Size, problem: Problem, subject: Str) {
   @document.notices.push(Notice { at, problem, subject })
 }
+
+fn Builder.is_in_body(self) -> Bool { @has_body or not @early.is_empty() }
 
 fn Builder.begin_root(edit self, at: Size) {
   if @open.is_empty() { @add_implied("html", at) }
@@ -262,7 +266,7 @@ fn Builder.add_unstyled(edit self, element: Element) {
     @leave_foreign()
     @add(element.never_styled())
     _ = @open.pop()
-  } else if element.name == "br" or not @early.is_empty() {
+  } else if element.name == "br" or @is_in_body() {
     @early.push(element)
   }
 }

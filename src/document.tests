@@ -129,6 +129,7 @@ test "sheets are found, and the ones that can't be inlined are reported" {
       end: 31,
       media: "print",
       is_removable: true,
+      is_in_body: true,
     },
   ]
   expect problems("<link rel=Stylesheet href=a.css><link rel=icon>") == [:linked_sheet]

@@ -31,3 +31,49 @@ test "in a rule that may be a hook, each selector that matches nothing stays wit
   expect outcome_of(`<style>p[y], .aBn{top:1}</style><p y>`)
     == ("<style>\n.aBn \{ top: 1 }\n</style><p style=\"top: 1\" y>", [])
 }
+
+test "under a screen or a state, the new forms stay and gain !important" {
+  source = `<style>td{width:50%} .menu{display:none} `
+    + `@media (max-width:600px){td[class="col"]{width:100%}} `
+    + `input:checked ~ .menu{display:block}</style><table><tr><td class="col">a</td></tr>`
+    + `</table><input type="checkbox"><div class="menu">m</div>`
+  expected = "<style>\n"
+    + "@media (max-width:600px) \{\n"
+    + "  td[class=\"col\"] \{ width: 100% !important }\n"
+    + "}\n"
+    + "input:checked ~ .menu \{ display: block !important }\n"
+    + `</style><table><tr><td class="col" style="width: 50%">a</td></tr></table>`
+    + `<input type="checkbox"><div class="menu" style="display: none">m</div>`
+  expect outcome_of(source) == (expected, [])
+}
+
+test "hooks stay, and a test of the style attribute isn't understood" {
+  source = `<style>a[x-apple-data-detectors], .aBn{color:inherit !important} `
+    + `u + .body a{color:inherit} div[style*="margin: 16px 0"]{margin:0} a{color:gold} `
+    + `.gone{color:red}</style><a href="/r">x</a>`
+  expected = "<style>\n"
+    + "a[x-apple-data-detectors], .aBn \{ color: inherit !important }\n"
+    + "u + .body a \{ color: inherit }\n"
+    + "div[style*=\"margin: 16px 0\"]\{margin:0}\n"
+    + `</style><a href="/r" style="color: gold">x</a>`
+  expect outcome_of(source) == (expected, [:unread_rule, :unused_rule])
+}
+
+test "an emptied sheet is left in the body just when a rule that stays depends on siblings" {
+  (css, is_left) = each(
+    (`b:hover + i{top:1}`, true),
+    (`@media print{b ~ i{top:1}}`, true),
+    (`u + .body{top:1}`, true),
+    (`b ~ s{top:1}`, true),  // It stays for Outlook's tag.
+    (`b ~ i{top 1}`, true),
+    (`b ~ i{top:1}`, false),
+    (`b ~ i, b:hover{top:1}`, false),
+    (`b[x]{top:1}`, false),
+    (`b ~ i::before{top:1}`, false),
+  )
+  body = "<b></b><style>b\{left:0}\r\n</style><i></i><s></s><!--[if mso]><s><![endif]-->"
+  output = inline_styles("<style>i\{left:0}</style>{body}<style>{css}</style>").html
+  expect output.starts_with(
+    `<b style="left: 0"></b>` + if is_left { "<style>\r\n</style><i" } else { "<i" }
+  )
+}

@@ -62,9 +62,15 @@ fn move_styles(source: Str, keep_unused: Bool) -> Outcome {
 
   needs = Needs { used: placed.used, keep_unused, hidden: page.hidden }
   demotions = placement.choose_demotions(rules, page.hidden, page.elements, placed.styles)
-  for index, sheet in all_sheets {
-    remaining = sheet.items.flat_map(item => remainder(item, needs, placed.promotions, demotions))
-    if remaining != sheet.items { edits.push(rewrite(source, page.sheets[index], remaining)) }
+  remainders = all_sheets.map(sheet => {
+    sheet.items.flat_map(item => remainder(item, needs, placed.promotions, demotions))
+  })
+
+  keeps_siblings = remainders.any(items => items.any(item => depends_on_siblings(item)))
+  for index, remaining in remainders {
+    if remaining != all_sheets[index].items {
+      edits.push(rewrite(source, page.sheets[index], remaining, keeps_siblings))
+    }
   }
 
   if not keep_unused {
@@ -192,8 +198,12 @@ fn notice_if_unused(rule: Rule, used: Set<Text>, hidden: [Element]) -> Notice? {
   Notice { at: rule.at, problem: :unused_rule, subject: rule.css() }
 }
 
-fn rewrite(source: Str, place: StyleElement, remaining: [Item]) -> Edit {
-  if remaining.is_empty() and place.is_removable {
+fn depends_on_siblings(item: Item) -> Bool {
+  item is :rule(rule) and rule.selectors.any(selector => selector.depends_on_siblings())
+}
+
+fn rewrite(source: Str, place: StyleElement, remaining: [Item], keeps_siblings: Bool) -> Edit {
+  if remaining.is_empty() and place.is_removable and not (keeps_siblings and place.is_in_body) {
     return Edit { start: place.start, end: place.end, text: "" }
   }
 

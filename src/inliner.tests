@@ -70,9 +70,9 @@ test "a sheet that's for every screen is inlined, however its media are listed" 
 }
 
 test "what isn't understood is kept and reported, and the rest is inlined" {
-  css = `p + p{top:1} p{left:1; color red}`
+  css = `p:empty{top:1} p{left:1; color red}`
   expect inlined(css, "<p>")
-    == "<style>\np + p\{top:1}\np \{ color red }\n</style><p style=\"left: 1\">"
+    == "<style>\np:empty\{top:1}\np \{ color red }\n</style><p style=\"left: 1\">"
   expect problems(css, "<p style=oops>") == [:unread_rule, :unread_declaration, :unread_declaration]
 }
 

@@ -26,12 +26,12 @@ test "it reads a file or standard input, and prints or saves" with scenarios {
 
 test "each notice is one line, which says where to look" with scenarios {
   with_tool(() => {
-    write_file("in", "<style>\n.a \{ top: 0 }\np + p \{\n  top: \u{1b}{"0".repeat(60)}\n}</style>")
+    write_file("in", "<style>\n.a \{ top: 0 }\np:has \{\n  top: \u{1b}{"0".repeat(60)}\n}</style>")
     result = run_command("in")
     expect result.exit_code == 0
     expect result.stderr.lines() == [
       "in:2: this rule matches nothing, and is dropped: .a \{ top: 0 }",
-      "in:3: this rule isn't understood, and is kept in the sheet: p + p \{ top: \u{fffd}{"0".repeat(46)}...",
+      "in:3: this rule isn't understood, and is kept in the sheet: p:has \{ top: \u{fffd}{"0".repeat(46)}...",
     ]
     expect run_command("in --keep-unused").stdout.contains(".a \{ top: 0 }")
   })
@@ -111,10 +111,7 @@ const example_inlined: [u8] = embed "../examples/spring.inlined.html"
 test "the example newsletter" with scenarios {
   with_tool(() => {
     write_file("in", example)
-    expect run_command("in -o out") == CommandResult {
-      stderr: "in:16: this rule isn't understood, and is kept in the sheet: h1 + p \{ font-style: italic }\n",
-    }
-
+    expect run_command("in -o out") == CommandResult {}
     expect read_file_bytes("out") == example_inlined
   })
 }

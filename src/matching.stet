@@ -2,6 +2,7 @@
 // selector that has one, these are the elements that it may choose.
 import ./elements { Element }
 import ./selectors { Selector, Step }
+import ./siblings { Place, are_places, is_earlier_sibling, is_just_ahead }
 
 spec fn meets(element: Element, step: Step) -> Bool {
   (step.tag is none or step.tag == element.name)
@@ -33,6 +34,12 @@ spec fn selects(tree: [Element], steps: [Step], count: Int, position: Int) -> Bo
     :descendant => any other in 0..position {
       is_ancestor(tree, other, position) and selects(tree, steps, count - 1, other)
     }
+    :next_sibling => any other in 0..position {
+      is_just_ahead(tree, other, position) and selects(tree, steps, count - 1, other)
+    }
+    :later_sibling => any other in 0..position {
+      is_earlier_sibling(tree, other, position) and selects(tree, steps, count - 1, other)
+    }
   }
 }
 
@@ -44,7 +51,9 @@ pub spec fn chooses(selector: Selector, tree: [Element], position: Int) -> Bool 
 
 // Returns whether each element is chosen. It takes one pass for each step, and never backtracks, so
 // deep nesting can't make it slow.
-pub fn chosen_by(selector: Selector, tree: [Element]) -> List<Bool> {
+pub fn chosen_by(selector: Selector, tree: [Element], places: [Place]) -> List<Bool> {
+  proved require are_places(places, tree)
+
   claim result.size == tree.size
   claim every position in 0..tree.size { result[position] == chooses(selector, tree, position) }
 
@@ -61,6 +70,8 @@ pub fn chosen_by(selector: Selector, tree: [Element]) -> List<Bool> {
     related = match step.relation {
       :child => children_of(chosen, tree)
       :descendant => descendants_of(chosen, tree)
+      :next_sibling => places.map(place => place.previous is some(other) and chosen[other])
+      :later_sibling => later_siblings_of(chosen, places)
     }
 
     chosen = List.filled_by(tree.size, position => related[position] and fits(tree[position], step))
@@ -130,4 +141,13 @@ fn descendants_of(chosen: [Bool], tree: [Element]) -> List<Bool> {
   }
 
   inside
+}
+
+fn later_siblings_of(chosen: [Bool], places: [Place]) -> List<Bool> {
+  var follows = List<Bool>()
+  for place in places {
+    follows.push(place.previous is some(other) and (follows[other] or chosen[other]))
+  }
+
+  follows
 }

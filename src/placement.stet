@@ -6,6 +6,7 @@ import ./importance { Contest, Demotions, Promotions }
 import ./matching
 import ./selectors { Selector, Specificity }
 import ./sheets { Rule }
+import ./siblings
 import ./styles { Ranked }
 
 // `styles` has each element's style, and `fallbacks` has what goes behind its gradient. `used` has
@@ -128,6 +129,7 @@ pub fn choose_demotions(
   tree: [Element],
   given: [List<Ranked>],
 ) -> Demotions {
+  places = siblings.places_in(tree)
   var demotions = Demotions()
   for rule in rules {
     for selector in rule.selectors {
@@ -136,7 +138,7 @@ pub fn choose_demotions(
       }
 
       echoes = ranked_entries(rule, selector.specificity())
-      for position, is_chosen in matching.chosen_by(selector, tree) {
+      for position, is_chosen in matching.chosen_by(selector, tree, places) {
         if not is_chosen { continue }
         for echo in echoes {
           if importance.would_overrule(echo, given[position]) { demotions.add(echo.rank.order) }
@@ -180,11 +182,11 @@ fn condition_of(rule: Rule, selector: Selector) -> Text? {
 
   if rule.condition.is_empty() and not selector.has_state() { return none }
 
-  // On any one element, `a:hover` and `.menu a:hover` wait for the same thing. An ancestor's state
-  // could be that of a different ancestor for each selector.
+  // On any one element, `a:hover` and `.menu a:hover` wait for the same thing. The state of an
+  // ancestor or a sibling could be that of a different one for each selector.
   last = selector.steps.size - 1
-  is_about_ancestor = selector.steps[..last].any(step => not step.states.is_empty())
-  state = if is_about_ancestor { selector.text } else { selector.steps[last].states.join(":") }
+  is_about_another = selector.steps[..last].any(step => not step.states.is_empty())
+  state = if is_about_another { selector.text } else { selector.steps[last].states.join(":") }
   "{rule.condition} \{ {state}"
 }
 
@@ -232,6 +234,7 @@ fn find_matches(rules: [Rule], tree: [Element]) -> Matches {
     }
   }
 
+  places = siblings.places_in(tree)
   var by_element = List.filled(tree.size, List<Match>()), used = Set<Text>()
   for index, rule in rules {
     for at, selector in rule.selectors {
@@ -259,7 +262,7 @@ fn find_matches(rules: [Rule], tree: [Element]) -> Matches {
         condition: condition_of(rule, selector),
       }
 
-      chosen = matching.chosen_by(selector, tree)
+      chosen = matching.chosen_by(selector, tree, places)
       if chosen.has(true) { used.add(selector.text) }
       record(edit by_element, found, chosen)
     }

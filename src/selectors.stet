@@ -1,9 +1,15 @@
-// Reads selectors, which choose elements by tag, class, identifier, attribute and ancestry.
+// Reads selectors, which choose elements by tag, class, identifier, attribute, ancestry and
+// neighbor.
 import ./attributes { AttributeTest }
 import ./tokens { Token }
 
 // How a step's element is related to the one that the previous step chose.
-pub type Relation = descendant | child
+pub table Relation | sign: Str | is_sibling: Bool {
+  descendant       | " "       | false
+  child            | ">"       | false
+  next_sibling     | "+"       | true
+  later_sibling    | "~"       | true
+}
 
 // What one element has to be, as in `td.price`. `states` has any pseudo-classes, such as "hover".
 pub data Step {
@@ -15,7 +21,7 @@ pub data Step {
   states: List<Text> = [],
 }
 
-// The steps run from the outermost ancestor to the element that's styled.
+// The steps run from left to right, and end with the element that's styled.
 pub data Selector { text: Text, steps: List<Step> } where steps.size > 0
 
 pub data Specificity { ids: Int = 0, classes: Int = 0, tags: Int = 0 }
@@ -54,7 +60,7 @@ fn parse(css: [Token]) -> Selector? {
 }
 
 fn relation_for(token: Token) -> Relation? {
-  if token.is_symbol(">") { :child } else { none }
+  Relation.all.first_where(relation => token.is_symbol(relation.sign))
 }
 
 fn after_blanks(css: [Token]) -> [Token] {
@@ -125,5 +131,10 @@ pub fn Selector.specificity(self) -> Specificity {
 
 pub fn Selector.has_state(self) -> Bool { @steps.any(step => not step.states.is_empty()) }
 
+// Whether what it selects can change when an element is taken out from among its siblings.
+pub fn Selector.depends_on_siblings(self) -> Bool { @steps.any(step => step.relation.is_sibling) }
+
 // Whether it asks about nothing but tags, classes, identifiers, ancestry and states.
-pub fn Selector.is_basic(self) -> Bool { @steps.all(step => step.attributes.is_empty()) }
+pub fn Selector.is_basic(self) -> Bool {
+  not @depends_on_siblings() and @steps.all(step => step.attributes.is_empty())
+}

@@ -11,6 +11,11 @@ test "a selector is read into steps" {
   ]
 }
 
+test "a combinator needs no spaces" {
+  expect read_one(each("a+b~c", "a /**/+/**/ b ~ c")).steps.map(step => step.relation)
+    == [:descendant, :next_sibling, :later_sibling]
+}
+
 test "specificity counts identifiers, then classes and states, then tags" {
   expect read_one("*").specificity() == Specificity {}
   expect read_one("#a td.b.b > * a:hover").specificity()
@@ -25,8 +30,10 @@ test "one selector that isn't understood spoils its list" {
     "> a",
     "a >",
     "a > > b",
-    "a + b",
-    "a ~ b",
+    "a + > b",
+    "a ~~ b",
+    "+ a",
+    "a ~",
     "a[style]",
     "a[href",
     "[href]a",
