@@ -80,7 +80,7 @@ fn read_settings(body: Str) -> List<Setting> {
 // The model ignores what the inliner isn't meant to understand.
 pub fn Block.is_understood(self) -> Bool {
   @inside.all(at_rule => at_rule.starts_with("@media"))
-    and not ["+", "[", ":first-child", "@"].any(sign => @selectors.join(",").contains(sign))
+    and not ["+", "[", ":empty", "@"].any(sign => @selectors.join(",").contains(sign))
 }
 
 pub fn Setting.is_understood(self) -> Bool {

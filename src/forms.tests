@@ -66,6 +66,8 @@ test "an emptied sheet is left in the body just when a rule that stays depends o
     (`u + .body{top:1}`, true),
     (`b ~ s{top:1}`, true),  // It stays for Outlook's tag.
     (`b ~ i{top 1}`, true),
+    (`u:only-of-type b{top:1}`, true),
+    (`i:nth-child(3){top:1}`, false),
     (`b ~ i{top:1}`, false),
     (`b ~ i, b:hover{top:1}`, false),
     (`b[x]{top:1}`, false),
@@ -76,4 +78,46 @@ test "an emptied sheet is left in the body just when a rule that stays depends o
   expect output.starts_with(
     `<b style="left: 0"></b>` + if is_left { "<style>\r\n</style><i" } else { "<i" }
   )
+}
+
+test "a last paragraph loses its margin, and text and comments aren't siblings" {
+  source = `<style>p{margin:0 0 16px} p:last-child{margin-bottom:0} h1 + p{font-style:italic} `
+    + `h1 ~ p{color:gray}</style><div><p>a</p><h1>T</h1> text <!-- note --><p>b</p>`
+    + `<p>c</p> end</div>`
+  expected = `<div><p style="margin: 0 0 16px">a</p><h1>T</h1> text <!-- note -->`
+    + `<p style="margin: 0 0 16px; font-style: italic; color: gray">b</p>`
+    + `<p style="margin-top: 0; margin-right: 0; margin-left: 0; color: gray; margin-bottom: 0">c</p> end</div>`
+  expect outcome_of(source) == (expected, [])
+}
+
+test "rows are striped, and an implied element is a sibling" {
+  source = `<style>tr:nth-child(even) td{background:#eee} `
+    + `td:nth-last-child(-n + 1){text-align:right} td:first-of-type{font-weight:bold} `
+    + `caption + tbody{color:gray}</style><table><caption>Rings</caption><tr><th>1</th>`
+    + `<td>a</td><td>b</td></tr><tr><td>c</td></tr></table>`
+  expected = `<table><caption>Rings</caption><tbody style="color: gray"><tr><th>1</th>`
+    + `<td style="font-weight: bold">a</td><td style="text-align: right">b</td></tr><tr>`
+    + `<td style="text-align: right; font-weight: bold; background: #eee">c</td></tr>`
+    + `</table>`
+  expect outcome_of(source) == (expected, [])
+}
+
+test "a sheet in the body counts, and goes on counting for a rule that stays" {
+  source = `<style>@media (max-width:600px){p:first-child{color:red}}</style><div>`
+    + `<style>p{margin:0} p:nth-child(2){padding:4px}</style><p>x</p></div>`
+  expected = "<style>@media (max-width:600px)\{p:first-child\{color:red}}</style><div><style>\n"
+    + `</style><p style="margin: 0; padding: 4px">x</p></div>`
+  expect outcome_of(source) == (expected, [])
+}
+
+test "for Outlook's tags, attributes are checked and positions are taken to hold" {
+  source = `<!--[if !mso]>--><style>i{display:none}</style><!--<![endif]-->`
+    + `<style>p[align]:first-child{color:red} p[lang]:first-child{padding:4px}</style><div>`
+    + `<!--[if mso]><i>o</i><p align="left">Hi</p><![endif]-->`
+    + `<p align="left" lang="en">x</p><i>y</i></div>`
+  expected = "<!--[if !mso]>--><style>i\{display:none}</style><!--<![endif]--><style>\n"
+    + "p[align]:first-child \{ color: red }\n"
+    + `</style><div><!--[if mso]><i>o</i><p align="left">Hi</p><![endif]-->`
+    + `<p align="left" lang="en" style="color: red; padding: 4px">x</p><i>y</i></div>`
+  expect outcome_of(source) == (expected, [])
 }

@@ -17,7 +17,7 @@ const queries: List<Text> = [
   "(prefers-color-scheme: dark)",
 ]
 
-const unread_selectors: List<Text> = ["div + > span", ".a[style]", "span:first-child"]
+const unread_selectors: List<Text> = ["div + > span", ".a[style]", "span:empty"]
 const unread_declarations: List<Text> = ["color #N", "*zoom: N", "margin-top: N px"]
 
 const families: List<List<Text>> = [

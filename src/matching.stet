@@ -2,13 +2,22 @@
 // selector that has one, these are the elements that it may choose.
 import ./elements { Element }
 import ./selectors { Selector, Step }
-import ./siblings { Place, are_places, is_earlier_sibling, is_just_ahead }
+import ./siblings { Place, are_places, count_siblings, is_earlier_sibling, is_just_ahead }
 
 spec fn meets(element: Element, step: Step) -> Bool {
   (step.tag is none or step.tag == element.name)
     and (every id in step.ids { element.id == id })
     and (every class in step.classes { element.classes.has(class) })
     and (every wanted in step.attributes { wanted.passes(element) })
+}
+
+spec fn is_in_position(tree: [Element], position: Int, step: Step) -> Bool {
+  0 <= position < tree.size and every wanted in step.positions {
+    wanted.holds(
+      count_siblings(tree[..position], tree[position], wanted.of_type),
+      count_siblings(tree[position + 1..], tree[position], wanted.of_type),
+    )
+  }
 }
 
 spec fn is_ancestor(tree: [Element], ancestor: Int, position: Int) -> Bool {
@@ -27,6 +36,7 @@ spec fn selects(tree: [Element], steps: [Step], count: Int, position: Int) -> Bo
 
   if not (0 <= position < tree.size and 1 <= count <= steps.size) { return false }
   if not meets(tree[position], steps[count - 1]) { return false }
+  if not is_in_position(tree, position, steps[count - 1]) { return false }
   if count == 1 { return true }
 
   match steps[count - 1].relation {
@@ -57,7 +67,8 @@ pub fn chosen_by(selector: Selector, tree: [Element], places: [Place]) -> List<B
   claim result.size == tree.size
   claim every position in 0..tree.size { result[position] == chooses(selector, tree, position) }
 
-  var chosen = tree.map(element => fits(element, selector.steps[0]))
+  var chosen =
+    List.filled_by(tree.size, position => fits_at(tree, places, position, selector.steps[0]))
   for count in 1..selector.steps.size {
     invariant chosen.size == tree.size
 
@@ -74,19 +85,22 @@ pub fn chosen_by(selector: Selector, tree: [Element], places: [Place]) -> List<B
       :later_sibling => later_siblings_of(chosen, places)
     }
 
-    chosen = List.filled_by(tree.size, position => related[position] and fits(tree[position], step))
+    chosen = List.filled_by(
+      tree.size,
+      position => related[position] and fits_at(tree, places, position, step),
+    )
   }
 
   List.filled_by(tree.size, position => chosen[position] and tree[position].can_be_styled())
 }
 
-// Whether the selector could choose a tag like one of these, wherever it was nested.
+// Whether the selector could choose a tag like one of these, wherever it was put.
 pub spec fn could_choose(selector: Selector, tags: [Element]) -> Bool {
   any tag in tags { meets(tag, selector.steps[selector.steps.size - 1]) }
 }
 
-// Ignoring ancestry misses nothing: however the tag turns out to be nested, a selector that chooses
-// it is one that could.
+// Ignoring ancestry and siblings misses nothing: however the tag turns out to be nested, a selector
+// that chooses it is one that could.
 pub proof fn any_nesting_is_covered(
   selector: Selector,
   tags: [Element],
@@ -104,6 +118,14 @@ pub fn last_part_fits(selector: Selector, tags: [Element]) -> Bool {
   claim result == could_choose(selector, tags)
 
   tags.any(tag => fits(tag, selector.steps[selector.steps.size - 1]))
+}
+
+fn fits_at(tree: [Element], places: [Place], position: Size, step: Step) -> Bool {
+  proved require are_places(places, tree), position < tree.size
+
+  claim result == (meets(tree[position], step) and is_in_position(tree, position, step))
+
+  fits(tree[position], step) and step.positions.all(wanted => wanted.passes(places[position]))
 }
 
 fn fits(element: Element, step: Step) -> Bool {

@@ -49,6 +49,33 @@ test "by neighbor" {
   expect ids("b + i", "<b></b><!--[if mso]><u></u><![endif]--><i id=a>") == "a"
 }
 
+test "by position" {
+  row = "<div>text<b id=a></b><i id=b></i><!-- --><b id=c><s id=d></s></b><u id=e></u><b id=f></b>."
+  (css, expected) = each(
+    (":first-child", "ad"),
+    (":last-child", "df"),
+    (":only-child", "d"),
+    (":nth-child(even)", "be"),
+    (":nth-last-child(-n + 2)", "def"),
+    (":first-of-type", "abde"),
+    (":last-of-type", "bdef"),
+    (":only-of-type", "bde"),
+    (":nth-of-type(3)", "f"),
+    (":nth-last-of-type(2n + 2)", "c"),
+    ("b:nth-child(n + 2):nth-last-child(n + 2)", "c"),
+    (":nth-child(3) > :first-child", "d"),
+  )
+  expect ids(css, row) == expected
+}
+
+test "a position counts a sheet, the head and an implied element, but not Outlook's tags" {
+  expect ids(":nth-child(3)", "<div><style></style></p><b id=a></b><b id=b>") == "a"
+  expect ids(":last-child", "<div><b id=a></b><style></style></div>") == ""
+  expect ids(":nth-child(2)", "<html id=a><body id=b>") == "b"
+  expect ids(":only-child", "<div><!--[if mso]><i></i><![endif]--><b id=a></b>") == "a"
+  expect ids("tr:first-child", "<table><thead><tr id=a></thead><tr id=b><tr id=c>") == "ab"
+}
+
 test "a long selector that nearly matches a deep page is quick" {
   expect ids("p " + "div ".repeat(40), "<div id=a>".repeat(200)) == ""
 }

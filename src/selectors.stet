@@ -1,6 +1,7 @@
-// Reads selectors, which choose elements by tag, class, identifier, attribute, ancestry and
-// neighbor.
+// Reads selectors, which choose elements by tag, class, identifier, attribute, position, ancestry
+// and neighbor.
 import ./attributes { AttributeTest }
+import ./positions { PositionTest }
 import ./tokens { Token }
 
 // How a step's element is related to the one that the previous step chose.
@@ -18,6 +19,7 @@ pub data Step {
   ids: List<Text> = [],
   classes: List<Text> = [],
   attributes: List<AttributeTest> = [],
+  positions: List<PositionTest> = [],
   states: List<Text> = [],
 }
 
@@ -67,21 +69,26 @@ fn after_blanks(css: [Token]) -> [Token] {
   css[css.find_where(token => not token.is_blank()) else css.size..]
 }
 
-// What a step is written with. Brackets hold the tokens that are between them.
-type Piece = name(Text) | symbol(Str) | brackets([Token])
+// What a step is written with. Brackets hold the tokens that are between them, and so does a call
+// such as `nth-child(2)`, whose name is in lower case.
+type Piece = name(Text) | symbol(Str) | brackets([Token]) | call(Text, [Token])
 
 fn pieces_of(css: [Token]) -> List<Piece>? {
   var pieces = List<Piece>(), rest = css
   while rest.first() is some(token) {
     match token.kind {
       :comment => {}  // A comment isn't a space: `a/**/.b` means `a.b`.
+      :word if rest.get(1)?.text == "(" => {
+        rest = rest[1..]
+        pieces.push(:call((try token.name()).lower_ascii(), rest[1..rest[0].extent - 1]))
+      }
       :word => pieces.push(:name(try token.name()))
       :symbol => pieces.push(:symbol(token.text))
       :open if token.text == "[" => pieces.push(:brackets(rest[1..token.extent - 1]))
       else => return none
     }
 
-    rest = rest[token.extent..]
+    rest = rest[rest[0].extent..]
   }
 
   pieces
@@ -98,6 +105,10 @@ fn parse_step(pieces: [Piece], relation: Relation) -> Step? {
       [:symbol("."), :name(name), ..] => step.classes.push(name)
       [:symbol(":"), :name(name), ..] if known_states.has(name.lower_ascii()) =>
         step.states.push(name.lower_ascii())
+      [:symbol(":"), :name(name), ..] =>
+        step.positions.push(try positions.parse(name.lower_ascii(), none))
+      [:symbol(":"), :call(name, inside), ..] =>
+        step.positions.push(try positions.parse(name, inside))
       else => return none
     }
 
@@ -107,7 +118,7 @@ fn parse_step(pieces: [Piece], relation: Relation) -> Step? {
   step
 }
 
-// A state or an attribute counts as a class, and `*` counts for nothing.
+// A state, an attribute or a position counts as a class, and `*` counts for nothing.
 pub spec fn Selector.has_specificity(self, counts: Specificity) -> Bool {
   opaque
 
@@ -116,6 +127,7 @@ pub spec fn Selector.has_specificity(self, counts: Specificity) -> Bool {
       == @steps.sum(step => step.classes.size)
         + @steps.sum(step => step.states.size)
         + @steps.sum(step => step.attributes.size)
+        + @steps.sum(step => step.positions.size)
     and counts.tags == @steps.count(step => step.tag is not none)
 }
 
@@ -124,7 +136,9 @@ pub fn Selector.specificity(self) -> Specificity {
 
   Specificity {
     ids: @steps.sum(step => step.ids.size),
-    classes: @steps.sum(step => step.classes.size + step.states.size + step.attributes.size),
+    classes: @steps.sum(
+      step => step.classes.size + step.states.size + step.attributes.size + step.positions.size
+    ),
     tags: @steps.count(step => step.tag is not none),
   }
 }
@@ -132,7 +146,9 @@ pub fn Selector.specificity(self) -> Specificity {
 pub fn Selector.has_state(self) -> Bool { @steps.any(step => not step.states.is_empty()) }
 
 // Whether what it selects can change when an element is taken out from among its siblings.
-pub fn Selector.depends_on_siblings(self) -> Bool { @steps.any(step => step.relation.is_sibling) }
+pub fn Selector.depends_on_siblings(self) -> Bool {
+  @steps.any(step => step.relation.is_sibling or not step.positions.is_empty())
+}
 
 // Whether it asks about nothing but tags, classes, identifiers, ancestry and states.
 pub fn Selector.is_basic(self) -> Bool {

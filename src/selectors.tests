@@ -22,6 +22,7 @@ test "specificity counts identifiers, then classes and states, then tags" {
     == Specificity { ids: 1, classes: 3, tags: 2 }
   expect read_one("[id=a][ b /**/ = '>, ' ] > p[c]").specificity()
     == Specificity { classes: 3, tags: 1 }
+  expect read_one(":only-child + :NTH-of-type(n + 1)").specificity() == Specificity { classes: 2 }
 }
 
 test "one selector that isn't understood spoils its list" {
@@ -38,7 +39,19 @@ test "one selector that isn't understood spoils its list" {
     "a[href",
     "[href]a",
     "a[href]*",
-    "li:first-child",
+    ":root",
+    "p:empty",
+    ":is(a)",
+    "a:has(b)",
+    "li:first-child()",
+    "li:nth-child",
+    "li:nth-child (2)",
+    "li:nth-child/**/(2)",
+    "li:nth-child(2n+)",
+    "li:nth-child(2 of .a)",
+    "li::first-child",
+    "a:hover(b)",
+    "a.b(c)",
     "a::before",
     "a:not(.b)",
     ".2col",

@@ -21,7 +21,7 @@ test "a rule knows the conditions that it's under" {
 
 test "a rule that isn't understood is kept as it was written, and reported" {
   bad = each(
-    `li:first-child  {top:0}`,
+    `li:empty  {top:0}`,
     `@layer a { p {top:0} }`,
     `@media x;`,
     `} p {top:0}`,
