@@ -70,6 +70,8 @@ test "an emptied sheet is left in the body just when a rule that stays depends o
     (`i:nth-child(3){top:1}`, false),
     (`b ~ i{top:1}`, false),
     (`b ~ i, b:hover{top:1}`, false),
+    (`u:not(:last-child){top:1}`, true),
+    (`u:not(.a){top:1}`, false),
     (`b[x]{top:1}`, false),
     (`b ~ i::before{top:1}`, false),
   )
@@ -120,4 +122,26 @@ test "for Outlook's tags, attributes are checked and positions are taken to hold
     + `</style><div><!--[if mso]><i>o</i><p align="left">Hi</p><![endif]-->`
     + `<p align="left" lang="en" style="color: red; padding: 4px">x</p><i>y</i></div>`
   expect outcome_of(source) == (expected, [])
+}
+
+test "an attribute is as specific as a class, and :not() as what's inside it" {
+  source = `<style>p:not(#x){color:red} p.a.b{color:blue} p[class]{font-size:12px} `
+    + `p.a{font-size:14px} div p{font-size:16px} p:not(:last-child){padding:4px}</style>`
+    + `<div><p class="a b">1</p><p class="a b" id="x">2</p><p class="c">3</p></div>`
+  expected = `<div><p class="a b" style="font-size: 14px; padding: 4px; color: red">1</p>`
+    + `<p class="a b" id="x" style="font-size: 14px; padding: 4px; color: blue">2</p>`
+    + `<p class="c" style="font-size: 12px; color: red">3</p></div>`
+  expect outcome_of(source) == (expected, [])
+}
+
+test ":not() is taken to hold for Outlook's tags, and can make a hook" {
+  comment = "<!--[if mso]><p class=a><![endif]-->"
+  expect outcome_of(
+    "<style>p:not(.a)\{top:1} u:not(.a)\{top:2} i:not(.a)\{top:3}</style>{comment}<p><i>"
+  )
+    == (
+      "<style>\np:not(.a) \{ top: 1 }\nu:not(.a) \{ top: 2 }\n</style>{comment}"
+        + `<p style="top: 1"><i style="top: 3">`,
+      [],
+    )
 }

@@ -1,23 +1,29 @@
 // Finds the elements that a selector chooses. A state such as `:hover` is taken to hold, so for a
 // selector that has one, these are the elements that it may choose.
 import ./elements { Element }
-import ./selectors { Selector, Step }
+import ./selectors { Part, Selector, Step }
 import ./siblings { Place, are_places, count_siblings, is_earlier_sibling, is_just_ahead }
 
-spec fn meets(element: Element, step: Step) -> Bool {
-  (step.tag is none or step.tag == element.name)
-    and (every id in step.ids { element.id == id })
-    and (every class in step.classes { element.classes.has(class) })
-    and (every wanted in step.attributes { wanted.passes(element) })
+// Whether the element is what the part asks for, wherever it is.
+spec fn meets(element: Element, part: Part) -> Bool {
+  (part.tag is none or part.tag == element.name)
+    and (every id in part.ids { element.id == id })
+    and (every class in part.classes { element.classes.has(class) })
+    and (every wanted in part.attributes { wanted.passes(element) })
 }
 
-spec fn is_in_position(tree: [Element], position: Int, step: Step) -> Bool {
-  0 <= position < tree.size and every wanted in step.positions {
+spec fn meets_at(tree: [Element], position: Int, part: Part) -> Bool {
+  0 <= position < tree.size and meets(tree[position], part) and every wanted in part.positions {
     wanted.holds(
       count_siblings(tree[..position], tree[position], wanted.of_type),
       count_siblings(tree[position + 1..], tree[position], wanted.of_type),
     )
   }
+}
+
+spec fn meets_step(tree: [Element], position: Int, step: Step) -> Bool {
+  meets_at(tree, position, step.required)
+    and every part in step.excluded { not meets_at(tree, position, part) }
 }
 
 spec fn is_ancestor(tree: [Element], ancestor: Int, position: Int) -> Bool {
@@ -35,8 +41,7 @@ spec fn selects(tree: [Element], steps: [Step], count: Int, position: Int) -> Bo
   decreases count
 
   if not (0 <= position < tree.size and 1 <= count <= steps.size) { return false }
-  if not meets(tree[position], steps[count - 1]) { return false }
-  if not is_in_position(tree, position, steps[count - 1]) { return false }
+  if not meets_step(tree, position, steps[count - 1]) { return false }
   if count == 1 { return true }
 
   match steps[count - 1].relation {
@@ -68,7 +73,7 @@ pub fn chosen_by(selector: Selector, tree: [Element], places: [Place]) -> List<B
   claim every position in 0..tree.size { result[position] == chooses(selector, tree, position) }
 
   var chosen =
-    List.filled_by(tree.size, position => fits_at(tree, places, position, selector.steps[0]))
+    List.filled_by(tree.size, position => fits_step(tree, places, position, selector.steps[0]))
   for count in 1..selector.steps.size {
     invariant chosen.size == tree.size
 
@@ -87,16 +92,17 @@ pub fn chosen_by(selector: Selector, tree: [Element], places: [Place]) -> List<B
 
     chosen = List.filled_by(
       tree.size,
-      position => related[position] and fits_at(tree, places, position, step),
+      position => related[position] and fits_step(tree, places, position, step),
     )
   }
 
   List.filled_by(tree.size, position => chosen[position] and tree[position].can_be_styled())
 }
 
-// Whether the selector could choose a tag like one of these, wherever it was put.
+// Whether the selector could choose a tag like one of these, wherever it was put. Positions and
+// `:not()` are taken to hold.
 pub spec fn could_choose(selector: Selector, tags: [Element]) -> Bool {
-  any tag in tags { meets(tag, selector.steps[selector.steps.size - 1]) }
+  any tag in tags { meets(tag, selector.steps[selector.steps.size - 1].required) }
 }
 
 // Ignoring ancestry and siblings misses nothing: however the tag turns out to be nested, a selector
@@ -117,24 +123,29 @@ pub proof fn any_nesting_is_covered(
 pub fn last_part_fits(selector: Selector, tags: [Element]) -> Bool {
   claim result == could_choose(selector, tags)
 
-  tags.any(tag => fits(tag, selector.steps[selector.steps.size - 1]))
+  tags.any(tag => fits(tag, selector.steps[selector.steps.size - 1].required))
 }
 
-fn fits_at(tree: [Element], places: [Place], position: Size, step: Step) -> Bool {
+fn fits_step(tree: [Element], places: [Place], position: Size, step: Step) -> Bool {
   proved require are_places(places, tree), position < tree.size
 
-  claim result == (meets(tree[position], step) and is_in_position(tree, position, step))
+  claim result == meets_step(tree, position, step)
 
-  fits(tree[position], step) and step.positions.all(wanted => wanted.passes(places[position]))
+  fits_at(tree[position], places[position], step.required)
+    and not step.excluded.any(part => fits_at(tree[position], places[position], part))
 }
 
-fn fits(element: Element, step: Step) -> Bool {
-  claim result == meets(element, step)
+fn fits_at(element: Element, place: Place, part: Part) -> Bool {
+  fits(element, part) and part.positions.all(wanted => wanted.passes(place))
+}
 
-  if step.tag is some(tag) and tag != element.name { return false }
-  step.ids.all(id => element.id == id)
-    and step.classes.all(class => element.classes.has(class))
-    and step.attributes.all(wanted => wanted.passes(element))
+fn fits(element: Element, part: Part) -> Bool {
+  claim result == meets(element, part)
+
+  if part.tag is some(tag) and tag != element.name { return false }
+  part.ids.all(id => element.id == id)
+    and part.classes.all(class => element.classes.has(class))
+    and part.attributes.all(wanted => wanted.passes(element))
 }
 
 fn children_of(chosen: [Bool], tree: [Element]) -> List<Bool> {

@@ -76,6 +76,13 @@ test "a position counts a sheet, the head and an implied element, but not Outloo
   expect ids("tr:first-child", "<table><thead><tr id=a></thead><tr id=b><tr id=c>") == "ab"
 }
 
+test "by what an element isn't" {
+  expect ids(":not(b)", page) == "abde"
+  expect ids(":not(b.gold)", page) == "abcdeg" and ids(":not(b):not(.gold)", page) == "bde"
+  expect ids("div:not(#a) :not([class])", page) == "e"
+  expect ids(":not(:only-child)", page) == "abdg" and ids(":not(*)", page) == ""
+}
+
 test "a long selector that nearly matches a deep page is quick" {
   expect ids("p " + "div ".repeat(40), "<div id=a>".repeat(200)) == ""
 }

@@ -12,14 +12,20 @@ pub table Relation | sign: Str | is_sibling: Bool {
   later_sibling    | "~"       | true
 }
 
-// What one element has to be, as in `td.price`. `states` has any pseudo-classes, such as "hover".
-pub data Step {
-  relation: Relation = :descendant,
+// What one element has to be, as in `td.price`, or else mustn't be, inside `:not()`.
+pub data Part {
   tag: Text? = none,
   ids: List<Text> = [],
   classes: List<Text> = [],
   attributes: List<AttributeTest> = [],
   positions: List<PositionTest> = [],
+}
+
+// `excluded` has what's inside each `:not()`, and `states` has the likes of "hover".
+pub data Step {
+  relation: Relation = :descendant,
+  required: Part = Part {},
+  excluded: List<Part> = [],
   states: List<Text> = [],
 }
 
@@ -95,62 +101,116 @@ fn pieces_of(css: [Token]) -> List<Piece>? {
 }
 
 fn parse_step(pieces: [Piece], relation: Relation) -> Step? {
-  first = try pieces.first()
-  var step = Step { relation, tag: if first is :name(tag) { tag.lower_ascii() } else { none } }
-  var rest = if first is :name(_) | :symbol("*") { pieces[1..] } else { pieces }
+  (required, after_tag) = try begin_part(pieces)
+  var step = Step { relation, required }, rest = after_tag
   while not rest.is_empty() {
     match rest {
-      [:brackets(inside), ..] => step.attributes.push(try attributes.parse(inside))
-      [:symbol("#"), :name(name), ..] => step.ids.push(name)
-      [:symbol("."), :name(name), ..] => step.classes.push(name)
       [:symbol(":"), :name(name), ..] if known_states.has(name.lower_ascii()) =>
         step.states.push(name.lower_ascii())
-      [:symbol(":"), :name(name), ..] =>
-        step.positions.push(try positions.parse(name.lower_ascii(), none))
-      [:symbol(":"), :call(name, inside), ..] =>
-        step.positions.push(try positions.parse(name, inside))
-      else => return none
+      [:symbol(":"), :call("not", inside), ..] => step.excluded.push(try parse_part(inside))
+      else => step.required = try step.required.with_test(rest)
     }
 
-    rest = rest[if rest[0] is :brackets(_) { 1 } else { 2 }..]
+    rest = after_test(rest)
   }
 
   step
 }
 
-// A state, an attribute or a position counts as a class, and `*` counts for nothing.
+fn parse_part(css: [Token]) -> Part? {
+  pieces = try pieces_of(tokens.trim(css))
+  (begun, after_tag) = try begin_part(pieces)
+  var part = begun, rest = after_tag
+  while not rest.is_empty() {
+    part = try part.with_test(rest)
+    rest = after_test(rest)
+  }
+
+  part
+}
+
+// Reads the tag, if there is one, and also returns the pieces that follow it.
+fn begin_part(pieces: [Piece]) -> (Part, [Piece])? {
+  match try pieces.first() {
+    :name(tag) => (Part { tag: tag.lower_ascii() }, pieces[1..])
+    :symbol("*") => (Part {}, pieces[1..])
+    else => (Part {}, pieces)
+  }
+}
+
+// Adds the test that the pieces begin with, such as `.price` or `[href]`.
+fn Part.with_test(take self, pieces: [Piece]) -> Part? {
+  match pieces {
+    [:brackets(inside), ..] => @attributes.push(try attributes.parse(inside))
+    [:symbol("#"), :name(name), ..] => @ids.push(name)
+    [:symbol("."), :name(name), ..] => @classes.push(name)
+    [:symbol(":"), :name(name), ..] =>
+      @positions.push(try positions.parse(name.lower_ascii(), none))
+    [:symbol(":"), :call(name, inside), ..] => @positions.push(try positions.parse(name, inside))
+    else => return none
+  }
+
+  self
+}
+
+fn after_test(pieces: [Piece]) -> [Piece] {
+  pieces[if pieces[0] is :brackets(_) { 1 } else { 2 }..]
+}
+
+// A state, an attribute or a position counts as a class, `:not()` counts as what's inside it, and
+// `*` counts for nothing.
 pub spec fn Selector.has_specificity(self, counts: Specificity) -> Bool {
   opaque
 
-  counts.ids == @steps.sum(step => step.ids.size)
-    and counts.classes
-      == @steps.sum(step => step.classes.size)
-        + @steps.sum(step => step.states.size)
-        + @steps.sum(step => step.attributes.size)
-        + @steps.sum(step => step.positions.size)
-    and counts.tags == @steps.count(step => step.tag is not none)
+  counts.ids
+      == @steps.sum(step => step.required.ids.size + step.excluded.sum(part => part.ids.size))
+    and counts.classes == @steps.sum(step => {
+      step.states.size + class_count(step.required) + step.excluded.sum(part => class_count(part))
+    })
+    and counts.tags
+      == @steps.sum(step => tag_count(step.required) + step.excluded.sum(part => tag_count(part)))
+}
+
+spec fn class_count(part: Part) -> Int {
+  part.classes.size + part.attributes.size + part.positions.size
+}
+
+spec fn tag_count(part: Part) -> Int {
+  if part.tag is none { 0 } else { 1 }
 }
 
 pub fn Selector.specificity(self) -> Specificity {
   claim every counts: Specificity { @has_specificity(counts) == (counts == result) }
 
-  Specificity {
-    ids: @steps.sum(step => step.ids.size),
-    classes: @steps.sum(
-      step => step.classes.size + step.states.size + step.attributes.size + step.positions.size
-    ),
-    tags: @steps.count(step => step.tag is not none),
+  var total = Specificity {}
+  for step in @steps {
+    total.classes += step.states.size
+    total.add(step.required)
+    for part in step.excluded { total.add(part) }
   }
+
+  total
+}
+
+fn Specificity.add(edit self, part: Part) {
+  @ids += part.ids.size
+  @classes += part.classes.size + part.attributes.size + part.positions.size
+  if part.tag is not none { @tags += 1 }
 }
 
 pub fn Selector.has_state(self) -> Bool { @steps.any(step => not step.states.is_empty()) }
 
 // Whether what it selects can change when an element is taken out from among its siblings.
 pub fn Selector.depends_on_siblings(self) -> Bool {
-  @steps.any(step => step.relation.is_sibling or not step.positions.is_empty())
+  @steps.any(step => {
+    step.relation.is_sibling
+      or not step.required.positions.is_empty()
+      or step.excluded.any(part => not part.positions.is_empty())
+  })
 }
 
 // Whether it asks about nothing but tags, classes, identifiers, ancestry and states.
 pub fn Selector.is_basic(self) -> Bool {
-  not @depends_on_siblings() and @steps.all(step => step.attributes.is_empty())
+  not @depends_on_siblings()
+    and @steps.all(step => step.required.attributes.is_empty() and step.excluded.is_empty())
 }

@@ -4,10 +4,10 @@ fn read_one(css: Str) -> Selector {
 
 test "a selector is read into steps" {
   expect read_one("TD.a/**/.B#c /**/ * > a:Hover>b").steps == [
-    Step { tag: "td", ids: ["c"], classes: ["a", "B"] },
+    Step { required: Part { tag: "td", ids: ["c"], classes: ["a", "B"] } },
     Step {},
-    Step { relation: :child, tag: "a", states: ["hover"] },
-    Step { relation: :child, tag: "b" },
+    Step { relation: :child, required: Part { tag: "a" }, states: ["hover"] },
+    Step { relation: :child, required: Part { tag: "b" } },
   ]
 }
 
@@ -23,6 +23,8 @@ test "specificity counts identifiers, then classes and states, then tags" {
   expect read_one("[id=a][ b /**/ = '>, ' ] > p[c]").specificity()
     == Specificity { classes: 3, tags: 1 }
   expect read_one(":only-child + :NTH-of-type(n + 1)").specificity() == Specificity { classes: 2 }
+  expect read_one(":not(*):NOT( p#a:last-child ):not([b].c)").specificity()
+    == Specificity { ids: 1, classes: 3, tags: 1 }
 }
 
 test "one selector that isn't understood spoils its list" {
@@ -53,7 +55,15 @@ test "one selector that isn't understood spoils its list" {
     "a:hover(b)",
     "a.b(c)",
     "a::before",
-    "a:not(.b)",
+    "a:not()",
+    "a:not",
+    "a:not(:hover)",
+    "a:not(.b, .c)",
+    "a:not(b c)",
+    "a:not(b>c)",
+    "a:not(:not(b))",
+    "a:not([style])",
+    "a:not(.b)c",
     ".2col",
     "#1",
     "a.",
