@@ -13,7 +13,7 @@ pub data View {
 }
 
 // `path` has the positions of the element's ancestors, and then its own.
-pub data Node { marks: List<Text>, style: List<Setting>, path: List<Int> }
+pub data Node { tag: html.Tag, marks: List<Text>, style: List<Setting>, path: List<Int> }
 
 // A declaration. `text` is without its `!important`.
 pub data Setting { text: Text, is_important: Bool }
@@ -21,8 +21,14 @@ pub data Setting { text: Text, is_important: Bool }
 // A rule, and the at-rules that it's inside.
 pub data Block { inside: List<Text>, selectors: List<Text>, body: List<Setting> }
 
-// `hidden` has the marks of each tag in a comment for Outlook.
-pub data Page { nodes: List<Node> = [], blocks: List<Block> = [], hidden: List<List<Text>> = [] }
+// `hidden` has the tags in the comments for Outlook. `children` has the positions of the elements
+// that are directly inside each path, with none for a sheet.
+pub data Page {
+  nodes: List<Node> = [],
+  blocks: List<Block> = [],
+  hidden: List<Node> = [],
+  children: Map<List<Int>, List<Int?>> = Map(),
+}
 
 // A declaration that applies to an element. `selector` is none if it's on the tag.
 pub data Origin { selector: Text?, setting: Setting }
@@ -32,21 +38,21 @@ pub fn load(source: Str) -> Page {
   var page = Page {}, path = List<Int>(), sheet_media = List<Text>()
   for token in html.tokens(source) {
     match token {
-      :start(tag) if tag.name == "style" => sheet_media = if tag.get("media") is some(query) {
-        ["@media {query}"]
-      } else {
-        []
+      :start(tag) if tag.name == "style" => {
+        sheet_media = if tag.get("media") is some(query) { ["@media {query}"] } else { [] }
+        is_in_body = not page.nodes.is_empty()
+        if is_in_body { page.children.get_or_insert(path, []).push(none) }
       }
       :text(css) => page.blocks.append(read_blocks(css, sheet_media))
       :start(tag) => {
         var marks = (tag.get("class") else "").words().map(class => ".{class}")
         marks.append([tag.name, "#{tag.get("id") else ""}"])
+        page.children.get_or_insert(path, []).push(page.nodes.size)
         path.push(page.nodes.size)
-        page.nodes.push(Node { marks, style: read_settings(tag.get("style") else ""), path })
+        page.nodes.push(Node { tag, marks, style: read_settings(tag.get("style") else ""), path })
       }
       :end(name) if name != "style" => _ = path.pop()
-      :comment(text) if text.starts_with("[if") =>
-        page.hidden.append(load(text).nodes.map(node => node.marks))
+      :comment(text) if text.starts_with("[if") => page.hidden.append(load(text).nodes)
       else => {}
     }
   }
@@ -80,7 +86,11 @@ fn read_settings(body: Str) -> List<Setting> {
 // The model ignores what the inliner isn't meant to understand.
 pub fn Block.is_understood(self) -> Bool {
   @inside.all(at_rule => at_rule.starts_with("@media"))
-    and not ["+", "[", ":empty", "@"].any(sign => @selectors.join(",").contains(sign))
+    and not ["+ >", "[style", ":empty", "@"].any(sign => @selectors.join(",").contains(sign))
+}
+
+pub fn Block.has_new_form(self) -> Bool {
+  ["+", "~", "[", "-child", "-of-type", ":not"].any(sign => @selectors.join(",").contains(sign))
 }
 
 pub fn Setting.is_understood(self) -> Bool {
@@ -92,10 +102,19 @@ pub fn Page.has_match(self, selector: Str) -> Bool {
   @nodes.any(node => @selects(selector.words().list(), node.path, View {}))
 }
 
+// Returns whether the selector chooses each element, if all its states hold.
+pub fn Page.selected_by(self, selector: Str) -> List<Bool> {
+  stateless = selector.replace(":hover", "").replace(":focus", "")
+  @nodes.map(node => @selects(stateless.words().list(), node.path, View {}))
+}
+
 // Whether the selector's last part fits a tag in a comment for Outlook.
 pub fn Page.fits_hidden(self, selector: Str) -> Bool {
   words = selector.words().list()
-  @hidden.any(marks => marks_of(words[words.size - 1]).all(mark => marks.has(mark)))
+  @hidden.any(
+    node => marks_of(words[words.size - 1])
+      .all(mark => (mark[0] == ':' and mark is not ":hover" | ":focus") or node.has_mark(mark))
+  )
 }
 
 // Whether the selector chooses an element that has this class, as long as the reader does nothing.
@@ -159,14 +178,22 @@ fn Setting.apply(self, edit shown: Map<Text, Text>) {
 }
 
 fn marks_of(compound: Str) -> List<Text> {
-  spaced = compound.replace("#", " #").replace(".", " .").replace(":", " :").replace(">", "")
+  var spaced = "", depth = 0
+  for char in compound.chars {
+    if depth == 0 and char is '#' | '.' | ':' | '[' { spaced.add(" ") }
+    if char is '(' | '[' { depth += 1 }
+    if depth > 0 or char is not '>' | '+' | '~' { spaced.push_char(char) }
+    if char is ')' | ']' { depth -= 1 }
+  }
+
   spaced.words().map(mark => Text(mark))
 }
 
 fn weight(selector: Str) -> Int {
   marks_of(selector).sum(mark => match mark[0] {
     '#' => 10_000
-    '.' | ':' => 100
+    ':' if mark.starts_with(":not(") => weight(mark[5..mark.size - 1])
+    '.' | ':' | '[' => 100
     else => 1
   })
 }
@@ -175,8 +202,58 @@ fn Page.has_mark(self, position: Int, mark: Str, view: View) -> Bool {
   match mark {
     ":hover" => view.hovered.has(position)
     ":focus" => view.focused == position
-    else => @nodes[position].marks.has(mark)
+    _ if mark.starts_with(":not(") =>
+      not marks_of(mark[5..mark.size - 1]).all(inner => @has_mark(position, inner, view))
+    _ if mark[0] == ':' => @is_in_position(position, mark)
+    else => @nodes[position].has_mark(mark)
   }
+}
+
+// A value in a test of an attribute is never empty or quoted.
+fn Node.has_mark(self, mark: Str) -> Bool {
+  if mark[0] != '[' { return @marks.has(mark) }
+
+  (left, right) = mark.trim_chars(ascii_set("[]")).cut('=')
+  value = @tag.get(left.trim_chars(ascii_set("~|^$*"))) else return false
+  wanted = right else return true
+  match left[left.size - 1] {
+    '~' => " {value} ".contains(" {wanted} ")
+    '|' => "{value}-".starts_with("{wanted}-")
+    '^' => "<{value}".contains("<{wanted}")
+    '$' => "{value}>".contains("{wanted}>")
+    '*' => value.replace(wanted, "") != value
+    else => value == wanted
+  }
+}
+
+fn Page.siblings(self, position: Int) -> List<Int?> {
+  path = @nodes[position].path
+  @children[path[..path.size - 1]]
+}
+
+// The numbers that each formula gives, as far as any element has siblings.
+table numbers_of(formula: Str) -> List<Int> {
+  "odd"  => [1, 3, 5, 7, 9]
+  "even" => [2, 4, 6, 8]
+  "2"    => [2]
+  "-n+2" => [2, 1]
+  "3n-1" => [2, 5, 8]
+  "n+3"  => [3, 4, 5, 6, 7, 8, 9]
+  else   => [1]
+}
+
+fn Page.is_in_position(self, position: Int, mark: Str) -> Bool {
+  var counted = @siblings(position)
+  if mark.contains("of-type") {
+    counted.retain(
+      each => each is some(other) and @nodes[other].tag.name == @nodes[position].tag.name
+    )
+  }
+
+  if mark.contains("only") { return counted.size == 1 }
+  if mark.contains("last") { counted.reverse() }
+  numbers_of(mark.trim_suffix(")").cut('(').1 else "1")
+    .any(number => { number <= counted.size and counted[number - 1] == position })
 }
 
 fn Page.selects(self, words: [Str], path: [Int], view: View) -> Bool {
@@ -188,6 +265,16 @@ fn Page.selects(self, words: [Str], path: [Int], view: View) -> Bool {
   if words.size == 1 { return true }
   if words[words.size - 2] == ">" {
     return @selects(words[..words.size - 2], path[..path.size - 1], view)
+  }
+
+  if words[words.size - 2] is "+" | "~" {
+    siblings = @siblings(position)
+    earlier = siblings[..siblings.find(position) else panic("an element is its parent's child")]
+    return (if words[words.size - 2] == "+" { earlier.last_items(1) } else { earlier }).any(
+      each => {
+        each is some(other) and @selects(words[..words.size - 2], @nodes[other].path, view)
+      }
+    )
   }
 
   for depth in 1..path.size {

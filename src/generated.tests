@@ -10,6 +10,15 @@ import ./notices { Notice, Problem }
 const compounds: List<Text> = ["div", "div", "span", ".a", ".a.b", "#x", "div:hover", ".b:hover"]
 const attributes: List<Text> = ["", "class=a", "class=b", "class='a b'", "id=x", "id=x class='b a'"]
 
+// Each F becomes a formula.
+const new_forms: List<Text> = [
+  ":first-child", ":last-child", ":only-child", ":nth-child(F)", ":nth-last-child(F)",
+  ":first-of-type", ":last-of-type", ":only-of-type", ":nth-of-type(F)", ":nth-last-of-type(F)",
+  "[id]", "[class=a]", "[class~=b]", "[class|=a]", "[class^=b]", "[class$=b]", "[class*=a]",
+]
+
+const formulas: List<Text> = ["odd", "even", "2", "-n+2", "3n-1", "n+3"]
+
 const queries: List<Text> = [
   "(max-width: 600px)",
   "(max-width: 480px)",
@@ -60,7 +69,13 @@ const backgrounds: List<Text> = [
 // Outlook, some tags are in comments, and more declarations are important.
 type Variety = basic | varied | for_outlook
 
-type Writer { rng: random.Rng, variety: Variety, templates: List<Text>, number: Int = 100 }
+type Writer {
+  rng: random.Rng,
+  variety: Variety,
+  templates: List<Text>,
+  number: Int = 100,
+  uses_new_forms: Bool = false,
+}
 
 fn Writer.pick(edit self, choices: [Text]) -> Text { choices[@rng.below(choices.size)] }
 
@@ -85,7 +100,19 @@ fn Writer.selector(edit self) -> Text {
   if @adds_oddity() { return ".unused" }
 
   first = @pick(if @variety is :basic { compounds } else { compounds + [".a:focus"] })
+  if @uses_new_forms and @rng.below(2) == 0 { return first + @new_form() }
   if @rng.below(3) > 0 { first } else { first + @pick([" ", " > ", ", "]) + @selector() }
+}
+
+// Returns the rest of a selector.
+fn Writer.new_form(edit self) -> Text {
+  form = @pick(new_forms).replace("F", @pick(formulas))
+  match @rng.below(8) {
+    0 => ":not({@pick([".a", "#x", "div.b", "span{form}", form])})"
+    1 | 2 => @pick([" + ", " ~ "]) + @selector()
+    3 => form + @pick([" ", " > ", ", ", " + ", " ~ "]) + @selector()
+    else => form
+  }
 }
 
 fn Writer.query(edit self) -> Text {
@@ -107,7 +134,11 @@ fn Writer.element(edit self, depth: Int) -> Text {
   name = @pick(["div", "div", "span"])
   count = @rng.below(3)
   var source = "<{name} {@pick(attributes)} style='{@declarations(count)}'>"
-  for _ in 0..@rng.below(4 - depth) { source.add(@element(depth + 1)) }
+  for _ in 0..@rng.below(4 - depth) {
+    if @uses_new_forms and @rng.below(6) == 0 { source.add(@sheet("<style>", 2)) }
+    source.add(@element(depth + 1))
+  }
+
   source.add("</{name}>")
   if @variety is not :for_outlook or @rng.below(3) > 0 { return source }
 
@@ -129,8 +160,8 @@ fn Writer.new(seed: u64, variety: Variety) -> Writer {
   Writer { rng, variety, templates }
 }
 
-fn generated_newsletter(seed: u64, variety: Variety) -> Text {
-  var writer = Writer(seed, variety)
+fn generated_newsletter(seed: u64, variety: Variety, uses_new_forms: Bool = false) -> Text {
+  var writer = Writer { ..Writer(seed, variety), uses_new_forms }
   source = writer.sheet("<style>", 8) + writer.element(0) + writer.element(1)
   if writer.rng.below(4) > 0 { return source }
 
@@ -182,8 +213,9 @@ fn check_view(source: Str, before: Page, after: Page, found: [Notice], view: Vie
 fn stays(page: Page, block: Block, selector: Str, keep_unused: Bool) -> Bool {
   not block.is_understood()
     or not block.inside.is_empty()
-    or selector.has(':')
-    or (keep_unused and not page.has_match(selector))
+    or selector.contains(":hover")
+    or selector.contains(":focus")
+    or ((keep_unused or block.has_new_form()) and not page.has_match(selector))
     or page.fits_hidden(selector)
 }
 
@@ -253,6 +285,14 @@ fn has_important_echo(page: Page) -> Bool {
   })
 }
 
+// Whether a selector is left that only stayed for the new form in another of its list.
+fn has_stranded_selector(page: Page, keep_unused: Bool) -> Bool {
+  page.blocks.any(block => {
+    block.body.any(setting => setting.is_understood())
+      and block.selectors.any(selector => not stays(page, block, selector, keep_unused))
+  })
+}
+
 // Returns whether the inliner reported an order that it couldn't keep.
 fn check_against_model(source: Str, keep_unused: Bool = false) -> Bool {
   outcome = inline_styles(source, keep_unused)
@@ -264,7 +304,10 @@ fn check_against_model(source: Str, keep_unused: Bool = false) -> Bool {
 
   // An important rule that stays for Outlook is inlined afresh, which can reorder a tag's style.
   again = inline_styles(outcome.html, keep_unused).html
-  if has_important_echo(after) {
+  if before.blocks.any(block => block.has_new_form() and block.selectors.size > 1)
+      and has_stranded_selector(after, keep_unused) {
+    expect browser.load(again).display(View { discards_sheets: true }) == plain
+  } else if has_important_echo(after) {
     expect browser.load(again).blocks == after.blocks
     expect browser.load(again).display(View { discards_sheets: true }) == plain
   } else {
@@ -275,6 +318,13 @@ fn check_against_model(source: Str, keep_unused: Bool = false) -> Bool {
   expect pairs_in(after, (_, _, _) => true) == pairs_in(before, (block, selector, setting) => {
     stays(before, block, selector, keep_unused) or not setting.is_understood()
   })
+
+  // What stays selects the tags that it did.
+  for block in after.blocks.filter(block => block.is_understood()) {
+    for selector in block.selectors {
+      expect after.selected_by(selector) == before.selected_by(selector)
+    }
+  }
 
   expect unread_on_tags(after) == unread_on_tags(before)
   expect Set.of(outcome.notices.filter_map(notice => report_in(notice)))
@@ -326,8 +376,8 @@ fn as_outlook_reads(source: Str) -> Page {
 }
 
 // Ordinary tags look as they did, and Outlook's own still have every rule that selected them.
-fn check_for_outlook(seed: u64, keep_unused: Bool) {
-  source = generated_newsletter(seed, :for_outlook)
+fn check_for_outlook(seed: u64, keep_unused: Bool, uses_new_forms: Bool = false) {
+  source = generated_newsletter(seed, :for_outlook, uses_new_forms)
   before = as_outlook_reads(source)
   after = as_outlook_reads(inline_styles(source, keep_unused).html)
   expect pairs_in(after, (_, _, _) => true)
@@ -346,6 +396,23 @@ test "Outlook's tags keep their rules, which change no winner elsewhere" (
 test "so do those of several hundred newsletters for Outlook that are the same in every run" {
   set_time_limit(120s)
   for seed in 0..500 { check_for_outlook(u64(seed), keep_unused: seed % 4 == 0) }
+}
+
+fn check_new_forms(seed: u64, keep_unused: Bool) {
+  _ = check_against_model(generated_newsletter(seed, :varied, uses_new_forms: true), keep_unused)
+  check_for_outlook(seed, keep_unused, uses_new_forms: true)
+}
+
+test "positions, neighbors and attributes select the same tags, inlined or not" (
+  seed: u64,
+  keep_unused: Bool,
+) {
+  check_new_forms(seed, keep_unused)
+}
+
+test "so do those of a few hundred newsletters that are the same in every run" {
+  set_time_limit(120s)
+  for seed in 0..200 { check_new_forms(u64(seed), keep_unused: seed % 4 == 0) }
 }
 
 fn background_colors(source: Str, view: View) -> List<Text> {

@@ -222,7 +222,7 @@ test "a sheet can be anywhere around any two scraps" {
 
 const css_scraps = `p * . # : hover , > ; { } ( ) [ ] /**/ /* ' \ \31 é - ! important url( var( `
   + `calc( @media @x <!-- --> </sty le> &quot; margin: border: border-top: top: 0 1px solid #fff `
-  + `p{ p:hover{`
+  + `p{ p:hover{ + ~ = p[a :not( :nth-child( :last-child 2n i`
 
 fn mangled_css(picks: [u8]) -> Text {
   choices = css_scraps.words().list() + [" ", "\n"]
