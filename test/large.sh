@@ -67,3 +67,19 @@ mv saved out
 expect_count 20000 'style="background-color: #123; background: linear-gradient(red, blue)"'
 expect_count 500 '{ background: linear-gradient(red, blue) }'
 expect_count 1000 '<style>i { top: 0 }</style>'
+
+# 20,000 striped rows, with 500 rules that count them, and a stray tag between each two.
+awk 'BEGIN {
+  print "<style>tr:nth-child(even) td { background: #eee } .top ~ tr + tr { top: 0 }"
+  print "tr:not(:last-of-type) [href^=\"mailto:\"] { color: red } br + table { left: 0 }"
+  for (i = 1; i <= 500; i++) printf "tr:nth-last-of-type(%d) > td:only-child { width: %dpx }\n", i, i
+  print "</style><table><tr class=top><th>Rings"
+  for (i = 0; i < 20000; i++) print "<tr><td><a href=\"mailto:a@b.example\">Ring</a></tr><br>"
+}' > striped
+timeout 30 "$PROGRAM" striped > out
+expect_count 10000 '<td style="background: #eee'
+expect_count 19999 '<tr style="top: 0">'
+expect_count 19999 'style="color: red"'
+expect_count 500 'width: '
+expect_count 1 '<td style="width: 1px"><a href="mailto:a@b.example">'
+expect_count 1 '<table style="left: 0">'
