@@ -245,13 +245,12 @@ fn Builder.merge(edit self, position: Size, from_tag: Element) {
   edit element = @document.elements[position]
   if element.id is none { element.id = from_tag.id }
   if element.classes.is_empty() { element.classes = from_tag.classes }
-  element.attributes.append(
-    from_tag.attributes.filter(((name, _)) => element.attribute(name) is none)
-  )
-  if element.site is :missing_tag(_) or (element.style is none and from_tag.style is not none) {
-    element.style = from_tag.style
+  if element.site is :missing_tag(_) or (element.style() is none and from_tag.style() is not none) {
     element.site = from_tag.site
   }
+
+  lacking = from_tag.attributes.filter(((name, _)) => element.attribute(name) is none)
+  element.attributes.append(lacking)
 }
 
 fn Builder.current(self) -> read OpenElement { @open[@open.size - 1] }

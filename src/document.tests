@@ -40,7 +40,6 @@ test "a late body tag gives its attributes to the body" {
     classes: ["a"],
     attributes: [("class", "a"), ("style", "c")],
     parent: root,
-    style: "c",
     site: :attribute(30, 37),
   }
 }

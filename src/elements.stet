@@ -9,8 +9,7 @@ pub type Site =
   | nowhere(at: Size)                  // it only counts as a sibling, as a `<style>` does
 
 // `parent` is a position in the list of all elements, where a parent comes before its children and
-// siblings are in order. `style` is the value of the element's own style attribute.
-// An element of SVG or MathML is foreign.
+// siblings are in order. An element of SVG or MathML is foreign.
 pub data Element {
   name: Text,
   is_foreign: Bool = false,
@@ -18,7 +17,6 @@ pub data Element {
   classes: List<Text> = [],
   attributes: List<(Text, Text)> = [],
   parent: Size? = none,
-  style: Text? = none,
   site: Site,
 }
 
@@ -36,7 +34,6 @@ pub fn from_tag(source: Str, at: Size, tag: html.Tag) -> Element {
     id: tag.get("id"),
     classes: classes.map(class => Text(class)),
     attributes: tag.attributes,
-    style: tag.get("style"),
     site: find_site(source.bytes, at),
   }
 }
@@ -72,11 +69,14 @@ pub fn Element.attribute(self, name: Str) -> Str? {
   (try @attributes.first_where(attribute => attribute.0 == name)).1
 }
 
+// Returns the value of the element's own style attribute, unless it's to be left alone.
+pub fn Element.style(self) -> Str? {
+  if @can_be_styled() { @attribute("style") } else { none }
+}
+
 pub fn Element.can_be_styled(self) -> Bool { @site is not :nowhere(_) }
 
-pub fn Element.never_styled(self) -> Element {
-  Element { ..self, style: none, site: :nowhere(@at()) }
-}
+pub fn Element.never_styled(self) -> Element { Element { ..self, site: :nowhere(@at()) } }
 
 // Returns the edit that gives the element this style in place of its own.
 pub fn Element.restyle(self, style: Str) -> Edit {

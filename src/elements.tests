@@ -11,7 +11,7 @@ test "a tag's attributes are decoded" {
   element = element_of("<TD ID=Top class=' a\tb&amp;c ' style='font: &quot;A&quot;'>")
   expect element.name == "td" and element.id == "Top"
   expect element.classes == ["a", "b&c"]
-  expect element.style == `font: "A"`
+  expect element.style() == `font: "A"`
 }
 
 test "a new style attribute disturbs no other" {
@@ -30,5 +30,5 @@ test "a style attribute is replaced, however it's written" {
 
 test "a style can't break out of its attribute" (style: Text) {
   if style.has('\r') or style.has(0) { return }  // HTML itself replaces these two.
-  expect element_of(restyled("<p>", "\">&amp;{style}")).style == "\">&amp;{style}"
+  expect element_of(restyled("<p>", "\">&amp;{style}")).style() == "\">&amp;{style}"
 }

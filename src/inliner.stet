@@ -40,7 +40,7 @@ fn move_styles(source: Str, keep_unused: Bool) -> Outcome {
   })
 
   rules = all_sheets.flat_map(sheet => sheet.rules())
-  own = page.elements.map(element => declarations.parse(tokens.tokenize(element.style else "")))
+  own = page.elements.map(element => declarations.parse(tokens.tokenize(element.style() else "")))
   placed = placement.place(rules, page.elements, own)
 
   var edits = List<Edit>(), found = page.notices + all_sheets.flat_map(sheet => sheet.notices)
@@ -139,8 +139,6 @@ fn remainder(item: Item, needs: Needs, promotions: Promotions, demotions: Demoti
   staying = rule.selectors.filter(selector => needs.fate_of(rule, selector, keeps_unused) is :stays)
   echoing =
     rule.selectors.filter(selector => needs.fate_of(rule, selector, keeps_unused) is :echoes)
-  leaving =
-    rule.selectors.filter(selector => needs.fate_of(rule, selector, keeps_unused) is :leaves)
 
   // An echo mustn't share in a promotion, or it would beat the styles on ordinary tags.
   promoted = with_importance_at(promotions, rule.entries, true)
@@ -154,7 +152,11 @@ fn remainder(item: Item, needs: Needs, promotions: Promotions, demotions: Demoti
   }
 
   unread = rule.entries.filter(entry => entry is :unread(_))
-  if not unread.is_empty() { items.append(part_of(rule, leaving, unread)) }
+  if unread.is_empty() { return items }
+
+  leaving =
+    rule.selectors.filter(selector => needs.fate_of(rule, selector, keeps_unused) is :leaves)
+  items.append(part_of(rule, leaving, unread))
   items
 }
 

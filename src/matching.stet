@@ -96,7 +96,11 @@ pub fn chosen_by(selector: Selector, tree: [Element], places: [Place]) -> List<B
     )
   }
 
-  List.filled_by(tree.size, position => chosen[position] and tree[position].can_be_styled())
+  for position, edit is_chosen in chosen {
+    if is_chosen and not tree[position].can_be_styled() { is_chosen = false }
+  }
+
+  chosen
 }
 
 // Whether the selector could choose a tag like one of these, wherever it was put. Positions and
@@ -126,7 +130,7 @@ pub fn last_part_fits(selector: Selector, tags: [Element]) -> Bool {
   tags.any(tag => fits(tag, selector.steps[selector.steps.size - 1].required))
 }
 
-fn fits_step(tree: [Element], places: [Place], position: Size, step: Step) -> Bool {
+inline fn fits_step(tree: [Element], places: [Place], position: Size, step: Step) -> Bool {
   proved require are_places(places, tree), position < tree.size
 
   claim result == meets_step(tree, position, step)
@@ -135,11 +139,11 @@ fn fits_step(tree: [Element], places: [Place], position: Size, step: Step) -> Bo
     and not step.excluded.any(part => fits_at(tree[position], places[position], part))
 }
 
-fn fits_at(element: Element, place: Place, part: Part) -> Bool {
+inline fn fits_at(element: Element, place: Place, part: Part) -> Bool {
   fits(element, part) and part.positions.all(wanted => wanted.passes(place))
 }
 
-fn fits(element: Element, part: Part) -> Bool {
+inline fn fits(element: Element, part: Part) -> Bool {
   claim result == meets(element, part)
 
   if part.tag is some(tag) and tag != element.name { return false }
