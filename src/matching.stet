@@ -87,7 +87,7 @@ pub fn chosen_by(selector: Selector, tree: [Element], places: [Place]) -> List<B
       :child => children_of(chosen, tree)
       :descendant => descendants_of(chosen, tree)
       :next_sibling => places.map(place => place.previous is some(other) and chosen[other])
-      :later_sibling => later_siblings_of(chosen, places)
+      :later_sibling => later_siblings_of(chosen, tree, places)
     }
 
     chosen = List.filled_by(
@@ -180,9 +180,25 @@ fn descendants_of(chosen: [Bool], tree: [Element]) -> List<Bool> {
   inside
 }
 
-fn later_siblings_of(chosen: [Bool], places: [Place]) -> List<Bool> {
+fn later_siblings_of(chosen: [Bool], tree: [Element], places: [Place]) -> List<Bool> {
+  proved require are_places(places, tree), chosen.size == tree.size
+
+  claim result.size == tree.size
+  claim every position in 0..tree.size {
+    result[position]
+      == any other in 0..position { is_earlier_sibling(tree, other, position) and chosen[other] }
+  }
+
   var follows = List<Bool>()
-  for place in places {
+  for position, place in places {
+    // An element's earlier siblings are the previous one and those that are earlier than that.
+    prove if place.previous is some(previous) {
+      every other in 0..position {
+        is_earlier_sibling(tree, other, position)
+          == (other == previous or is_earlier_sibling(tree, other, previous))
+      }
+    }
+
     follows.push(place.previous is some(other) and (follows[other] or chosen[other]))
   }
 

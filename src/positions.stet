@@ -45,7 +45,7 @@ fn parse_formula(css: [Token]) -> Formula? {
 spec fn yields(formula: Formula, number: Int) -> Bool {
   opaque
 
-  any n: Int { n >= 0 and formula.step * n + formula.start == number }
+  any n: i128 { n >= 0 and formula.step * n + formula.start == number }
 }
 
 // What the test means, as CSS defines it, for an element that has this many siblings on each side.
@@ -72,5 +72,6 @@ fn Formula.has(self, number: Int) -> Bool {
   claim result == yields(self, number)
 
   distance = i128(number) - @start
+  prove if @step != 0 and distance % @step == 0 { @step * (distance / @step) + @start == number }
   if @step == 0 { distance == 0 } else { distance % @step == 0 and distance / @step >= 0 }
 }

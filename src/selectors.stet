@@ -209,8 +209,18 @@ pub fn Selector.depends_on_siblings(self) -> Bool {
   })
 }
 
+// Whether it has a `+`, a `~`, a position, an attribute or a `:not()`.
+pub spec fn Selector.goes_beyond_basics(self) -> Bool {
+  any step in @steps {
+    step.relation is :next_sibling | :later_sibling
+      or step.required.positions.size + step.required.attributes.size + step.excluded.size > 0
+  }
+}
+
 // Whether it asks about nothing but tags, classes, identifiers, ancestry and states.
 pub fn Selector.is_basic(self) -> Bool {
+  claim result == not @goes_beyond_basics()
+
   not @depends_on_siblings()
     and @steps.all(step => step.required.attributes.is_empty() and step.excluded.is_empty())
 }

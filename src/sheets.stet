@@ -129,7 +129,11 @@ pub fn render(items: [Item], line_break: Str) -> Text {
 }
 
 // A rule such as `a[x-apple-data-detectors], .aBn` may aim at markup that a mail program adds.
-pub fn Rule.may_be_hook(self) -> Bool { @selectors.any(selector => not selector.is_basic()) }
+pub fn Rule.may_be_hook(self) -> Bool {
+  claim result == any selector in @selectors { selector.goes_beyond_basics() }
+
+  @selectors.any(selector => not selector.is_basic())
+}
 
 pub fn Rule.css(self) -> Text {
   prelude = @selectors.map(selector => selector.text).join(", ")

@@ -56,6 +56,19 @@ pub fn places_in(tree: [Element]) -> List<Place> {
   of_type = count_each(tree, of_type: true)
   var places = List<Place>(), last_child = Map<Size?, Size>()
   for position, element in tree {
+    invariant places.size == position
+    invariant every done, place in places {
+      is_previous(place.previous, tree, done)
+        and place.all == all[done]
+        and place.of_type == of_type[done]
+    }
+
+    invariant every other in 0..position {
+      last_child.get(tree[other].parent) is some(last) and other <= last
+    }
+
+    invariant every parent, last in last_child { last < position and tree[last].parent == parent }
+
     places.push(Place {
       previous: last_child.get(element.parent),
       all: all[position],
@@ -75,7 +88,16 @@ fn count_each(tree: [Element], of_type: Bool) -> List<Counts> {
   // The elements that are counted together have the same key.
   keys = tree.map(element => (element.parent, if of_type { element.name } else { "" }))
   var seen = Map<(Size?, Text), Int>(), before = List<Size>()
-  for key in keys {
+  for position, key in keys {
+    invariant before.size == position
+    invariant every done, count in before {
+      count == keys[..done].count(each => each == keys[done])
+    }
+
+    invariant every other: (Size?, Text) {
+      (seen.get(other) else 0) == keys[..position].count(each => each == other)
+    }
+
     edit count = seen.get_or_insert(key, 0)
     before.push(count)
     count += 1
