@@ -173,17 +173,19 @@ const scraps: List<Text> = [
   "<noscript>",
   "<select>",
   "<math>",
+  "</br>",
+  "<form>",
 ]
 
-// Lists the elements in order, with their depths. It leaves out the sheets, and the root, which
-// isn't listed in a newsletter that has no tags.
-fn nesting(source: Str) -> List<(Text, Int)> {
+// Lists the elements in order, with their depths. It can leave out the sheets. It leaves out the
+// root, which isn't listed in a newsletter that has no tags.
+fn nesting(source: Str, with_sheets: Bool = false) -> List<(Text, Int)> {
   var depths = List<Int>(), listed = List<(Text, Int)>()
   for element in document.parse(source).elements {
     depth = if element.parent is some(parent) { depths[parent] + 1 } else { 0 }
     depths.push(depth)
     is_sheet = element.name == "style" and not element.can_be_styled()
-    if depth > 0 and not is_sheet { listed.push((element.name, depth)) }
+    if depth > 0 and (with_sheets or not is_sheet) { listed.push((element.name, depth)) }
   }
 
   listed
@@ -194,6 +196,11 @@ fn check_content(source: Str) {
   output = inline_styles(source).html
   expect content.is_same(source, output)
   expect nesting(output) == nesting(source)
+
+  // While a rule that counts siblings stays, no element comes, goes or moves.
+  counting = "<style>:nth-child(2):hover\{top:0}</style>{source}"
+  expect nesting(inline_styles(counting).html, with_sheets: true)
+    == nesting(counting, with_sheets: true)
 }
 
 test "however mangled a newsletter is, its content comes through" (
