@@ -27,7 +27,8 @@
 - A staying rule may gain `!important` where it needs it, even on an animated property, whose animation
   then stops without a report.
 - A rule that matches nothing is dropped and reported, unless `--keep-unused` is given or rule 12 keeps
-  it. What rule 12 keeps isn't reported.
+  it. What rule 12 keeps isn't reported. If `.aBn` is all that stays of `a[href], .aBn`, a second run on
+  the result drops and reports it.
 - Reports leave the exit code at 0.
 - A rule that isn't understood is kept as it is, and gains nothing, so inlined styles beat it.
 - `@media screen` and `a:link` stay in the sheet, without a report.

@@ -12,7 +12,19 @@ report looks like this:
 
     news.html:16: this rule isn't understood, and is kept in the sheet: p:empty { margin: 0 }
 
-- Rules are matched by tag, `.class`, `#identifier`, `*` and ancestry (`a b` and `a > b`).
+- Rules are matched by tag, `.class`, `#identifier`, `*` and ancestry (`a b` and `a > b`), and by these
+  further forms:
+  - Neighbors: `a + b` and `a ~ b`.
+  - Positions: `:first-child`, `:last-child`, `:only-child`, `:nth-child()`, `:nth-last-child()`, and their
+    five `-of-type` forms. The parentheses take `odd`, `even` or any `An+B`.
+  - Attributes: `[name]`, and `[name=value]` with `=`, `~=`, `|=`, `^=`, `$=` or `*=`. The value may be
+    quoted, and may be followed by `i`.
+  - `:not()` around one part, such as `:not(p:last-child)`, with no state, comma, combinator or other
+    `:not()` inside.
+- A test of the `style` attribute isn't understood, since inlining changes it. Nor are `:root`, `:empty`,
+  `:is()`, `:has()`, `:nth-child(… of …)` and pseudo-elements.
+- Siblings are counted as a browser sees them in the original. A `<style>` in the body counts, so an
+  emptied one is left there if an understood rule that stays uses a position or a neighbor.
 - The winner is chosen by `!important`, then the tag's own `style`, then specificity, then order.
 - A `margin`, `padding` or `border` that loses some of its sides is written as the sides that it wins.
 - A `background` with a gradient gets a fallback. The strongest `background` or `background-color` that
@@ -23,12 +35,13 @@ report looks like this:
 - Any other rule or declaration is kept as it is, and reported. The styles on the tags will now beat
   it, unless you mark it `!important`.
 - A rule that matches nothing is dropped and reported. `--keep-unused` keeps it, which suits rules
-  such as `#outlook a`.
+  such as `#outlook a`. A rule that uses any of the further forms is always treated that way, without a
+  report, since it may aim at markup that a mail program adds, as `u + .body a` does.
 - A sheet under a condition, such as `<!--[if !mso]><!-->`, stays as if it were under `@media`.
 - A selector is inlined and also stays in the sheet if its last part fits a start tag in a comment that
-  begins `<!--[if`. Such tags' nesting can't be known, so ancestry isn't looked at. `.card td` stays for
-  any `<td>` there. But `.card p` doesn't stay for a `.card` there that surrounds an ordinary `<p>`, nor
-  `tbody` for one that's only implied.
+  begins `<!--[if`. Such tags' nesting can't be known, so ancestry and neighbors aren't looked at, and
+  positions and `:not()` are taken to hold. `.card td` stays for any `<td>` there. But `.card p` doesn't
+  stay for a `.card` there that surrounds an ordinary `<p>`, nor `tbody` for one that's only implied.
 - Such a comment is reported if it holds a `<style>`. That sheet isn't read, and the styles on the tags
   beat it unless you mark it `!important`.
 
@@ -56,9 +69,11 @@ been read, and from the list of shorthands in src/properties.stet. They don't ru
    the declaration that ranks highest, even after `!important` has been added or taken away. Writing the
    style onto the tag, or leaving alone a tag that gains nothing, is only tested. So are keeping and
    ranking the tag's own declarations that aren't understood.
-3. **Where a rule lands.** Given the elements and their nesting, a selector chooses exactly those that
-   CSS says it does, with states such as `:hover` taken to hold. An element's style comes only from its
-   own, and from rules that choose it and wait for no screen or state.
+3. **Where a rule lands.** Given the elements, their nesting and their order, a selector chooses exactly
+   those that CSS says it does, of the ones that can be styled, with states such as `:hover` taken to
+   hold. That covers neighbors, counting siblings, `An+B` and `:not()`. Whether an attribute passes its
+   test is only tested. An element's style comes only from its own, and from rules that choose it and wait
+   for no screen or state.
 4. **Shorthands.** A margin, padding or border that can be split is written as parts that set every side
    that it wins, and no other. Which ones can be split, and the value that each side gets, are only
    tested. Any other declaration that's written keeps its value.
@@ -80,18 +95,24 @@ been read, and from the list of shorthands in src/properties.stet. They don't ru
 10. **Fallbacks.** One is added after the style in 2 is worked out. A mail program that knows every value
     takes each property from the same declaration with it as without it. Telling a gradient, and choosing
     its fallback, are only tested.
+11. **What a staying rule selects.** A test of the `style` attribute is never read as understood. The rest
+    is only tested, including which emptied sheets are left.
+12. **Hooks.** In a rule that uses any of the further forms, a selector that matches nothing keeps each of
+    its declarations among what stays, and the rule isn't reported as matching nothing.
 
 ## What's only tested
-Besides the above: reading HTML and CSS, telling a misspelled value, nesting the elements, and the lists
-of shorthands. No real mail program was used.
+Besides the above: reading HTML and CSS, telling a misspelled value, nesting and ordering the elements,
+and the lists of shorthands. No real mail program was used.
 
 - Generated newsletters are compared before and after in a plain model of a mail program: at four widths,
   light and dark, with the pointer over each element in turn, with the focus in various places, and with
   the sheet discarded. A property may differ only where the declaration that now wins it was reported.
   The remaining sheet and the other reports have to be just the expected ones, with and without
   `--keep-unused`. Some have tags in Outlook's comments, and are also read as Outlook reads them. Some
-  have gradients, and have to keep their background colors in a program without them.
+  have gradients, and have to keep their background colors in a program without them. Some use the
+  further forms, and have sheets in the body. Each understood selector that stays has to select the tags
+  that it did.
 - Each shorthand for a margin, padding or border is split for every set of sides that it could win, and
   compared in the same model.
-- Mangled HTML has to keep its content and its nesting. Mangled CSS that isn't inlined has to be kept
-  or reported.
+- Mangled HTML has to keep its content and its nesting, and every sibling while a rule that counts them
+  stays. Mangled CSS that isn't inlined has to be kept or reported.
