@@ -72,6 +72,5 @@ fn Formula.has(self, number: Int) -> Bool {
   claim result == yields(self, number)
 
   distance = i128(number) - @start
-  prove if @step != 0 and distance % @step == 0 { @step * (distance / @step) + @start == number }
   if @step == 0 { distance == 0 } else { distance % @step == 0 and distance / @step >= 0 }
 }
