@@ -1,9 +1,9 @@
 # Notes
 
 ## Open questions
-- **Should a rule that isn't understood hold an emptied sheet in place too?** For now it doesn't, even if
-  it uses a position, as `p:first-child::before` does. So it may select other tags once a `<style>` has
-  left the body. It's reported as not understood.
+- **Should a `width` attribute be added even where a staying rule tests for one?** For now it isn't, since
+  rule 11 outranks it. With `img[width]` or `img:not([width])` left in the sheet, the attribute would change
+  what that selects. Such a tag is reported, with `no width attribute`.
 
 ## Rules that must always hold
 1. My visible text and my link addresses never change.
@@ -22,6 +22,9 @@
     newsletter.
 12. In a rule that uses a position, a neighbor, an attribute or `:not()`, a selector is never dropped for
     matching nothing.
+13. A `width` attribute that's added says the same width as the tag's style.
+14. An attribute that I wrote, other than `style`, is never changed or removed.
+15. Without `--width-attributes`, no such attribute is added, and none is reported as missing.
 
 ## Other rules
 - A staying rule may gain `!important` where it needs it, even on an animated property, whose animation
@@ -88,7 +91,15 @@
 - A tag that gains nothing, and a sheet in which nothing changes, stay byte for byte. A sheet that
   changes is laid out afresh without its comments. An emptied one is removed, unless that could change
   the text around it, or it's in the body and an understood rule that stays uses a position, `+` or `~`.
-  Then it holds just a line break.
+  Then it holds just a line break. A rule that isn't understood never holds one there.
+- Of a repeated `width`, the last value is the one for the attribute. A misspelled one, such as `width: 600`,
+  doesn't displace a good one, and by itself is reported as giving no attribute. A width gives none either
+  if `inline-size`, `all` or a width that's written with an escape, such as `w\idth`, overrides it.
+- A tag in an Outlook comment or a `<template>`, a cell outside any table and a `<td>` of SVG or MathML get
+  no `width` attribute, and no report about it.
+- Whether a `width` attribute would change what a staying rule selects is judged as a browser sees the tags.
+  If it takes several to change that, as for `td[width] + td[width]`, none of them is added. If the rule waits
+  for a state of another tag, as `td[width]:hover ~ td` does, any new or lost way to match counts as a change.
 - The output has the input's encoding. UTF-16, UTF-32 and ISO-2022 (as in Japanese mail) are refused.
 - Unless a newsletter is in UTF-8 or a Western encoding, a class or another attribute that's spelled with
   a reference, such as `&eacute;`, doesn't match one that's spelled without.
