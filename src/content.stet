@@ -1,5 +1,5 @@
-// Checks that two newsletters differ only in their styles. It reads both afresh, and takes nothing
-// on trust from the code that made the edits.
+// Checks that two newsletters differ only in their styles, and in any `width` attributes that were
+// asked for. It reads both afresh, and takes nothing on trust from the code that made the edits.
 import html { Tag, Token }
 
 // A tag without its style, or a comment. `at` is how much text comes before it.
@@ -48,14 +48,14 @@ pub spec fn reads_the_same(before: [Token], after: [Token]) -> Bool {
 }
 
 // Whether `after` has the text, comments, tags and attributes of `before`, which include every
-// link. All that it may add is a tag that HTML implies.
-pub fn is_same(before: Str, after: Str) -> Bool {
+// link. All that it may add is a tag that HTML implies, and a `width` if `may_add_widths` is true.
+pub fn is_same(before: Str, after: Str, may_add_widths: Bool = false) -> Bool {
   claim if result { reads_the_same(html.tokens(before), html.tokens(after)) }
   claim if before == after { result }
 
   original = without_styles(html.tokens(before))
   changed = without_styles(html.tokens(after))
-  original.text == changed.text and adds_only_implied(original.marks, changed.marks)
+  original.text == changed.text and adds_only_implied(original.marks, changed.marks, may_add_widths)
 }
 
 spec fn tokens_of(marks: [Mark]) -> [Token] { marks.map(mark => mark.token) }
@@ -92,7 +92,7 @@ fn without_styles(tokens: [Token]) -> Content {
   Content { text, marks }
 }
 
-fn adds_only_implied(before: [Mark], after: [Mark]) -> Bool {
+fn adds_only_implied(before: [Mark], after: [Mark], may_add_widths: Bool) -> Bool {
   claim if result {
     addresses_of(tokens_of(after)) == addresses_of(tokens_of(before))
   }
@@ -113,7 +113,8 @@ fn adds_only_implied(before: [Mark], after: [Mark]) -> Bool {
       count_tags(tokens_of(after[..index]), name) >= count_tags(tokens_of(before[..found]), name)
     }
 
-    if found < before.size and before[found] == mark {
+    if found < before.size
+        and (before[found] == mark or (may_add_widths and mark.adds_width_to(before[found]))) {
       found += 1
     } else if not mark.may_be_implied(before[found..]) {
       return false
@@ -121,6 +122,14 @@ fn adds_only_implied(before: [Mark], after: [Mark]) -> Bool {
   }
 
   found == before.size
+}
+
+// Whether this is the `original` image, table or cell, which had no `width`, with one added.
+fn Mark.adds_width_to(self, original: Mark) -> Bool {
+  :start(tag) = @token else return false
+  attributes = tag.attributes.filter(((name, _)) => name != "width")
+  tag.name is "img" | "table" | "td" | "th"
+    and original == Mark { at: @at, token: :start(Tag { ..tag, attributes }) }
 }
 
 // Whether HTML can imply this tag just ahead of the `rest` of the marks. Such a tag is written out

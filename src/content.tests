@@ -58,3 +58,28 @@ test "and nowhere else" {
   )
   expect not is_same("<p>Gold rings</p><td>", after)
 }
+
+test "an image, a table or a cell may gain a width, but only on request" {
+  name = each("img", "table", "td", "th")
+  before = "<{name} id=a style=b title=c>"
+  after = "<{name} id=a width=1 style=b title=c>"
+  expect is_same(before, after, may_add_widths: true)
+  expect not is_same(before, after)
+}
+
+test "even then, no attribute may be changed or lost, and no other may be added" {
+  (before, after) = each(
+    ("<img width=1>", "<img width=2>"),
+    ("<img width>", "<img width=2>"),
+    ("<img width=1>", "<img>"),
+    ("<img width=1><img>", "<img><img width=1>"),
+    ("<img src=a>", "<img src=b width=1>"),
+    ("<img src=a>", "<img width=1>"),
+    ("<img>", "<img width=1 height=1>"),
+    ("<div>", "<div width=1>"),
+    ("<td>", "<th width=1>"),
+    ("<img>a", "a<img width=1>"),
+    ("<!--[if mso]><td><![endif]-->", "<!--[if mso]><td width=1><![endif]-->"),
+  )
+  expect not is_same(before, after, may_add_widths: true)
+}
