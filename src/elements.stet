@@ -89,6 +89,16 @@ pub fn Element.restyle(self, style: Str) -> Edit {
   }
 }
 
+// Returns the edit that puts a `width` just ahead of the style. It has to be made before
+// `restyle`'s.
+pub fn Element.add_width(self, width: Str) -> Edit {
+  match @site {
+    :attribute(at, _) => Edit { start: at, end: at, text: "width=\"{width}\" " }
+    :inside_tag(at) => Edit { start: at, end: at, text: " width=\"{width}\"" }
+    :missing_tag(_) | :nowhere(_) => panic("an image, a table or a cell has a tag of its own")
+  }
+}
+
 // The edits mustn't overlap. Insertions at the same place are made in the order that they're given.
 pub fn apply(source: Str, edits: [Edit]) -> Text {
   var output = "", done = 0

@@ -14,6 +14,7 @@ import ./selectors { Selector }
 import ./sheets { Item, Rule }
 import ./styles
 import ./tokens
+import ./widths
 
 // The notices are in the order of the source.
 pub data Outcome { html: Text, notices: List<Notice> }
@@ -21,18 +22,22 @@ pub data Outcome { html: Text, notices: List<Notice> }
 // Only a bug can cause this. It's better to write nothing than to send customers a wrong link.
 pub type ContentChanged {}
 
-pub fn inline_styles(source: Str, keep_unused: Bool = false) -> Outcome {
-  claim if succeeds { content.is_same(source, result.html) }
+pub fn inline_styles(
+  source: Str,
+  keep_unused: Bool = false,
+  width_attributes: Bool = false,
+) -> Outcome {
+  claim if succeeds { content.is_same(source, result.html, width_attributes) }
   claim if succeeds {
     content.reads_the_same(html.tokens(source), html.tokens(result.html))
   }
 
-  outcome = move_styles(source, keep_unused)
-  if not content.is_same(source, outcome.html) { fail ContentChanged {} }
+  outcome = move_styles(source, keep_unused, width_attributes)
+  if not content.is_same(source, outcome.html, width_attributes) { fail ContentChanged {} }
   outcome
 }
 
-fn move_styles(source: Str, keep_unused: Bool) -> Outcome {
+fn move_styles(source: Str, keep_unused: Bool, width_attributes: Bool) -> Outcome {
   page = document.parse(source)
   all_sheets = page.sheets.map(place => {
     css = source[place.css_start..place.css_end]
@@ -75,6 +80,12 @@ fn move_styles(source: Str, keep_unused: Bool) -> Outcome {
 
   if not keep_unused {
     found.append(rules.filter_map(rule => notice_if_unused(rule, placed.used, page.hidden)))
+  }
+
+  if width_attributes {
+    chosen = widths.choose(page.elements, placed.styles)
+    edits =
+      chosen.attributes.map((position, width) => page.elements[position].add_width(width)) + edits
   }
 
   // A declaration that's upset on many elements is reported once.

@@ -1,4 +1,4 @@
-// inline-styles [FILE] [-o OUT] [--keep-unused]
+// inline-styles [FILE] [-o OUT] [--keep-unused] [--width-attributes]
 import cli
 import io
 import printf
@@ -11,8 +11,9 @@ import ./notices { Notice }
 // Moves a newsletter's style sheet onto its HTML tags. Reads standard input if there's no FILE.
 data Options {
   file: cli.FileOrDash?,
-  out: cli.FileOrDash?,  // save the result here, and don't print it
-  keep_unused: Bool,     // keep the rules that match nothing
+  out: cli.FileOrDash?,    // save the result here, and don't print it
+  keep_unused: Bool,       // keep the rules that match nothing
+  width_attributes: Bool,  // copy the widths of images, tables and cells to attributes, for Outlook
 }
 
 Options is cli.Cli { file as "FILE", out as "-o --out OUT" }
@@ -36,7 +37,7 @@ fn run(options: Options) {
   (source, charset) = encoding.decode(bytes)
     else fail Failure.bad_input("the newsletter is in UTF-16, UTF-32 or ISO-2022; save it as UTF-8")
 
-  outcome = inliner.inline_styles(source, options.keep_unused) catch _ {
+  outcome = inliner.inline_styles(source, options.keep_unused, options.width_attributes) catch _ {
     fail Failure.content_changed
   }
 

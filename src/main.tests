@@ -49,6 +49,16 @@ test "a sheet for Outlook is reported at the first line of its comment" with sce
   })
 }
 
+test "widths are copied to attributes on request" with scenarios {
+  with_tool(() => {
+    write_file("in", "<img style=width:48px>")
+    expect run_command("in --width-attributes")
+      == CommandResult { stdout: `<img width="48" style=width:48px>` }
+    expect run_command("in") == CommandResult { stdout: "<img style=width:48px>" }
+    expect run_command("--help").stdout.contains("--width-attributes")
+  })
+}
+
 test "an older encoding is kept, and UTF-16 is refused" with scenarios {
   with_tool(() => {
     write_file("in", concat([newsletter, [0xa3, 0x80]]))

@@ -1,0 +1,77 @@
+// Copies the width of an image, a table or a cell from its style to an attribute, since that's what
+// Outlook goes by.
+import ./declarations { Entry }
+import ./elements { Element }
+import ./overlaps
+import ./styles { Ranked }
+import ./tokens
+
+// `attributes` has the value of each one that's added, by its element's position.
+pub data Widths { attributes: Map<Size, Text> = Map() }
+
+// `given` has each element's finished style.
+pub fn choose(tree: [Element], given: [List<Ranked>]) -> Widths {
+  var widths = Widths {}
+  for position, element in tree {
+    if not lacks_width(element) { continue }
+
+    if attribute_for(element.name, given[position]) is some(value) {
+      widths.attributes[position] = value
+    }
+  }
+
+  widths
+}
+
+fn lacks_width(element: Element) -> Bool {
+  element.name is "img" | "table" | "td" | "th"
+    and not element.is_foreign
+    and element.attribute("width") is none
+}
+
+const unit_chars = ascii_set("pxPX%")
+
+// The style has its weakest declaration first.
+fn attribute_for(name: Str, style: [Ranked]) -> Text? {
+  winner = try style.last_where(each => may_set_width(each.entry))
+  :understood(declaration) = winner.entry else return none
+  if declaration.property != "width" { return none }
+
+  value = declaration.values[declaration.values.size - 1]
+  number = value.trim_end_chars(unit_chars)
+  if not is_plain_and_positive(number) { return none }
+
+  match value[number.size..].lower_ascii() {
+    "px" => number
+    "%" if name != "img" => value  // There Outlook takes a percentage of the picture's own size.
+    else => none
+  }
+}
+
+// `inline-size` and `all` set it too. A browser ignores a misspelled width, but may be able to read
+// one that has an escape, as `w\idth` does.
+fn may_set_width(entry: Entry) -> Bool {
+  match entry {
+    :understood(declaration) => overlaps.overridden_by(declaration.property, ["width"]).has("width")
+    :unread(unread) => unread.text.has('\\') and is_named_width(entry)
+  }
+}
+
+fn is_named_width(entry: Entry) -> Bool {
+  match entry {
+    :understood(declaration) => declaration.property == "width"
+    :unread(unread) => tokens.tokenize(unread.text)[0].name()?.lower_ascii() == "width"
+  }
+}
+
+// Whether it's above zero, in digits with perhaps a point between them.
+fn is_plain_and_positive(number: Str) -> Bool {
+  (whole, fraction) = number.cut('.')
+  is_digits(whole)
+    and (if fraction is some(digits) { is_digits(digits) } else { true })
+    and number.bytes.any(byte => byte is '1'..='9')
+}
+
+fn is_digits(text: Str) -> Bool {
+  not text.is_empty() and text.bytes.all(byte => byte.is_digit())
+}

@@ -1,0 +1,120 @@
+// Whole newsletters that are given `width` attributes.
+import html
+import ./inliner { inline_styles }
+
+fn widened(source: Str) -> Text { inline_styles(source, width_attributes: true).html }
+
+// Returns the attribute of the last tag.
+fn width_in(source: Str) -> Text? {
+  tags =
+    html.tokens(widened(source)).filter_map(token => if token is :start(tag) { tag } else { none })
+  Text(try tags[tags.size - 1].get("width"))
+}
+
+test "a table, its cells and an image get their widths, but only on request" {
+  source = `<style>.page { width: 600px } td { width: 50%; padding: 8px } `
+    + `img { width: 280px; height: auto }</style><table class="page"><tr><td>`
+    + `<img src="ring.png" alt="Ring"></td><td>Gold ring</td></tr></table>`
+  expect widened(source)
+    == `<table class="page" width="600" style="width: 600px"><tr>`
+      + `<td width="50%" style="width: 50%; padding: 8px">`
+      + `<img src="ring.png" alt="Ring" width="280" style="width: 280px; height: auto"></td>`
+      + `<td width="50%" style="width: 50%; padding: 8px">Gold ring</td></tr></table>`
+  expect inline_styles(source).html
+    == `<table class="page" style="width: 600px"><tr><td style="width: 50%; padding: 8px">`
+      + `<img src="ring.png" alt="Ring" style="width: 280px; height: auto"></td>`
+      + `<td style="width: 50%; padding: 8px">Gold ring</td></tr></table>`
+}
+
+test "an attribute that's there is left alone, and other tags get none" {
+  source = `<style>img, div { width: 280px }</style><div><img src="a.png" WIDTH="100">`
+    + `<img src="b.png" width=""><img src="c.png"></div>`
+  expect widened(source)
+    == `<div style="width: 280px"><img src="a.png" WIDTH="100" style="width: 280px">`
+      + `<img src="b.png" width="" style="width: 280px">`
+      + `<img src="c.png" width="280" style="width: 280px"></div>`
+}
+
+test "a tag's own width is copied, and nothing else in the tag changes" {
+  source = `<table style='WIDTH:100%;' role=presentation><tr><th style="width:33.33%">Ring</th>`
+    + `<td style="color:red;width:120PX">Gold</td><td style="max-width:90px">40</td></tr></table>`
+  expect widened(source)
+    == `<table width="100%" style='WIDTH:100%;' role=presentation><tr>`
+      + `<th width="33.33%" style="width:33.33%">Ring</th>`
+      + `<td width="120" style="color:red;width:120PX">Gold</td>`
+      + `<td style="max-width:90px">40</td></tr></table>`
+}
+
+test "the attribute goes just ahead of the style, however the tag is written" {
+  (before, after) = each(
+    ("<img src=a/>", `<img width="1" style="width: 1px" src=a/>`),
+    ("<img/>", `<img width="1" style="width: 1px"/>`),
+    ("<img alt style>", `<img alt width="1" style="width: 1px">`),
+    ("<img alt='a'STYLE=width:2px>", `<img alt='a'width="2" STYLE=width:2px>`),
+    (
+      "<img\nstyle=width:2px style=width:3px>",
+      "<img\nwidth=\"2\" style=width:2px style=width:3px>",
+    ),
+  )
+  expect widened("<style>img\{width:1px}</style>{before}") == after
+}
+
+test "the width is the one that wins, and a rule for small screens still beats it" {
+  source = `<style>img { width: 300px } .logo { width: 120px !important } `
+    + `@media (max-width: 480px) { .photo { width: 100% } }</style>`
+    + `<img class="logo" src="a.png" style="width: 90px"><img class="photo" src="b.png">`
+  expect widened(source)
+    == "<style>\n@media (max-width: 480px) \{\n  .photo \{ width: 100% !important }\n}\n</style>"
+      + `<img class="logo" src="a.png" width="120" style="width: 120px !important">`
+      + `<img class="photo" src="b.png" width="300" style="width: 300px">`
+}
+
+test "repeats, misspellings and other names don't mislead it" {
+  (own, expected) = each<(Str, Str?)>(
+    ("width: 2px; width: 3px", "3"),
+    ("width: 2px; width: 3px; width: 2px", "2"),
+    ("width: 2px !important; top: 0; width: 3px", "2"),
+    ("width: 2px; width: calc(100% - 2px)", none),
+    ("width: auto", none),
+    ("max-width: 2px; min-width: 3px", "1"),
+    ("width: 600", "1"),
+    ("inline-size: 2px", none),
+    ("inline-size: 2px; width: 3px", "3"),
+    ("all: unset", none),
+    (`w\idth: 2px`, none),
+    (`w\idth: 2px; width: 3px`, "3"),
+    (`color: red\9`, "1"),
+  )
+  expect width_in("<style>img\{width:1px}</style><img style='{own}'>") == expected
+}
+
+test "a number is copied as it's written" {
+  number = each("1", "280", "007", "0.5", "33.330", "0.001", "9".repeat(30))
+  expect width_in("<img style='width: {number}{each("px", "PX", "Px", "pX")}'>") == number
+  expect width_in("<table style='width: {number}%'>") == "{number}%"
+  expect width_in("<img style='width: {number}%'>") is none
+}
+
+test "any other value gives no attribute" {
+  values = "0 0px 00.0px 0% .5px .5% 5.px 1.2.3px +5px -5px 1e2px 1e2% 600 px % 5/**/px 5%px 40em "
+    + "9pt calc(5px) var(--a) inherit -moz-5px 5é"
+  for value in values.words() { expect width_in("<table style='width: {value}'>") is none }
+}
+
+test "tags in Outlook's comments get none" {
+  start = `<!--[if mso]><table style="width:600px"><tr><td><![endif]-->`
+  end = `<!--[if mso]></td></tr></table><![endif]-->`
+  expect widened(start + `<img src="a.png" style="width:48px">` + end)
+    == start + `<img src="a.png" width="48" style="width:48px">` + end
+}
+
+test "nor does what isn't shown as an image, a table or a cell" {
+  source = each(
+    "<template><img style=width:1px></template>",
+    "<svg><td style=width:1px>",
+    "<td style=width:1px>",
+    "<table><col style=width:1px><tr style=width:1px>",
+  )
+  expect inline_styles(source, width_attributes: true)
+    == inliner.Outcome { html: source, notices: [] }
+}
