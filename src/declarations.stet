@@ -85,6 +85,9 @@ fn is_plausible_value(value: [Token]) -> Bool {
     })
 }
 
+// The one that counts in a mail program that knows them all.
+pub fn Declaration.last_value(self) -> Str { @values[@values.size - 1] }
+
 pub fn Declaration.css(self) -> Text {
   suffix = if @is_important { " !important" } else { "" }
   @values.map(value => "{@property}: {value}{suffix}").join("; ")

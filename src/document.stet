@@ -194,7 +194,7 @@ fn Builder.begin_body(edit self, at: Size) {
   if @has_body { return }
   @begin_root(at)
   @has_body = true
-  @add_unstyled(@head.take() else Element { name: "head", site: :nowhere(at) })
+  @add_unstyled(@head.take() else Element { name: "head", start: at, site: :nowhere(at) })
   @add_implied("body", at)
   for element in take replace(edit @early, []) { @add_unstyled(element) }
 }
@@ -256,7 +256,7 @@ fn Builder.merge(edit self, position: Size, from_tag: Element) {
 fn Builder.current(self) -> read OpenElement { @open[@open.size - 1] }
 
 fn Builder.add_implied(edit self, name: Str, at: Size) {
-  @add(Element { name, site: :missing_tag(at) })
+  @add(Element { name, start: at, site: :missing_tag(at) })
 }
 
 // Adds an element that only counts as a sibling, unless it's in the head. A `</br>` ends the head.
@@ -343,7 +343,10 @@ fn Builder.close_paragraph(edit self) -> Bool {
 
 fn Builder.end_tag(edit self, name: Str, at: Size) {
   // A browser takes this for `<br>`.
-  if name == "br" { return @add_unstyled(Element { name, site: :nowhere(at) }) }
+  if name == "br" {
+    return @add_unstyled(Element { name, start: at, site: :nowhere(at) })
+  }
+
   if not @has_body or name is "html" | "body" { return }
 
   if name == "p" {

@@ -40,6 +40,7 @@ test "a late body tag gives its attributes to the body" {
     classes: ["a"],
     attributes: [("class", "a"), ("style", "c")],
     parent: root,
+    start: 0,
     site: :attribute(30, 37),
   }
 }

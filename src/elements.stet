@@ -9,7 +9,8 @@ pub type Site =
   | nowhere(at: Size)                  // it only counts as a sibling, as a `<style>` does
 
 // `parent` is a position in the list of all elements, where a parent comes before its children and
-// siblings are in order. An element of SVG or MathML is foreign.
+// siblings are in order. An element of SVG or MathML is foreign. `start` is where its tag begins,
+// or would if it had one.
 pub data Element {
   name: Text,
   is_foreign: Bool = false,
@@ -17,6 +18,7 @@ pub data Element {
   classes: List<Text> = [],
   attributes: List<(Text, Text)> = [],
   parent: Size? = none,
+  start: Size,
   site: Site,
 }
 
@@ -34,6 +36,7 @@ pub fn from_tag(source: Str, at: Size, tag: html.Tag) -> Element {
     id: tag.get("id"),
     classes: classes.map(class => Text(class)),
     attributes: tag.attributes,
+    start: at,
     site: find_site(source.bytes, at),
   }
 }

@@ -86,6 +86,7 @@ fn move_styles(source: Str, keep_unused: Bool, width_attributes: Bool) -> Outcom
     chosen = widths.choose(page.elements, placed.styles)
     edits =
       chosen.attributes.map((position, width) => page.elements[position].add_width(width)) + edits
+    found.append(chosen.notices)
   }
 
   // A declaration that's upset on many elements is reported once.

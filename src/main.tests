@@ -59,6 +59,19 @@ test "widths are copied to attributes on request" with scenarios {
   })
 }
 
+test "a tag that's left without its width attribute is reported at its first line" with scenarios {
+  with_tool(() => {
+    source = "<style>table \{ width: 40em } td \{ width: auto } img \{ width: 100% }</style>\n"
+      + "<table><tr><td>\n<img\nsrc=\"a.png\"\n></td></tr></table>"
+    message = "this tag gets no width attribute, since its style has no width that Outlook can use"
+    expect run_command("--width-attributes", input: source) == CommandResult {
+      stdout: "\n<table style=\"width: 40em\"><tr><td style=\"width: auto\">\n"
+        + "<img\nsrc=\"a.png\" style=\"width: 100%\"\n></td></tr></table>",
+      stderr: "-:2: {message}: <table> width: 40em\n-:3: {message}: <img> width: 100%\n",
+    }
+  })
+}
+
 test "an older encoding is kept, and UTF-16 is refused" with scenarios {
   with_tool(() => {
     write_file("in", concat([newsletter, [0xa3, 0x80]]))

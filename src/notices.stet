@@ -10,6 +10,7 @@ pub table Problem    | message: Str {
   linked_sheet       | "a sheet in another file isn't inlined"
   skipped_sheet      | "this sheet isn't inlined, and is kept as it is"
   outlook_sheet      | "this sheet for Outlook isn't read, and styles on tags beat it unless it's marked !important"
+  uncopied_width     | "this tag gets no width attribute, since its style has no width that Outlook can use"
 }
 
 // `at` is an offset in the newsletter, and `subject` is the text that the notice is about.

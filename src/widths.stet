@@ -2,12 +2,13 @@
 // Outlook goes by.
 import ./declarations { Entry }
 import ./elements { Element }
+import ./notices { Notice }
 import ./overlaps
 import ./styles { Ranked }
 import ./tokens
 
 // `attributes` has the value of each one that's added, by its element's position.
-pub data Widths { attributes: Map<Size, Text> = Map() }
+pub data Widths { attributes: Map<Size, Text> = Map(), notices: List<Notice> = [] }
 
 // `given` has each element's finished style.
 pub fn choose(tree: [Element], given: [List<Ranked>]) -> Widths {
@@ -15,8 +16,12 @@ pub fn choose(tree: [Element], given: [List<Ranked>]) -> Widths {
   for position, element in tree {
     if not lacks_width(element) { continue }
 
-    if attribute_for(element.name, given[position]) is some(value) {
+    style = given[position]
+    if attribute_for(element.name, style) is some(value) {
       widths.attributes[position] = value
+    } else if width_in(style) is some(width) and not is_auto(width) {
+      subject = "<{element.name}> {width.css()}"
+      widths.notices.push(Notice { at: element.start, problem: :uncopied_width, subject })
     }
   }
 
@@ -37,7 +42,7 @@ fn attribute_for(name: Str, style: [Ranked]) -> Text? {
   :understood(declaration) = winner.entry else return none
   if declaration.property != "width" { return none }
 
-  value = declaration.values[declaration.values.size - 1]
+  value = declaration.last_value()
   number = value.trim_end_chars(unit_chars)
   if not is_plain_and_positive(number) { return none }
 
@@ -46,6 +51,16 @@ fn attribute_for(name: Str, style: [Ranked]) -> Text? {
     "%" if name != "img" => value  // There Outlook takes a percentage of the picture's own size.
     else => none
   }
+}
+
+// Returns the strongest `width`. A misspelled one only counts if there's no other.
+fn width_in(style: [Ranked]) -> Entry? {
+  named = style.map(each => each.entry).filter(entry => is_named_width(entry))
+  copy (named.last_where(entry => may_set_width(entry)) else named.last())
+}
+
+fn is_auto(width: Entry) -> Bool {
+  width is :understood(declaration) and declaration.last_value().equals_no_case_ascii("auto")
 }
 
 // `inline-size` and `all` set it too. A browser ignores a misspelled width, but may be able to read

@@ -1,14 +1,19 @@
 // Whole newsletters that are given `width` attributes.
 import html
 import ./inliner { inline_styles }
+import ./notices { Problem }
 
 fn widened(source: Str) -> Text { inline_styles(source, width_attributes: true).html }
 
 // Returns the attribute of the last tag.
-fn width_in(source: Str) -> Text? {
+fn attribute_in(source: Str) -> Text? {
   tags =
     html.tokens(widened(source)).filter_map(token => if token is :start(tag) { tag } else { none })
   Text(try tags[tags.size - 1].get("width"))
+}
+
+fn problems(source: Str) -> List<Problem> {
+  inline_styles(source, width_attributes: true).notices.map(notice => notice.problem)
 }
 
 test "a table, its cells and an image get their widths, but only on request" {
@@ -85,20 +90,23 @@ test "repeats, misspellings and other names don't mislead it" {
     (`w\idth: 2px; width: 3px`, "3"),
     (`color: red\9`, "1"),
   )
-  expect width_in("<style>img\{width:1px}</style><img style='{own}'>") == expected
+  expect attribute_in("<style>img\{width:1px}</style><img style='{own}'>") == expected
 }
 
 test "a number is copied as it's written" {
   number = each("1", "280", "007", "0.5", "33.330", "0.001", "9".repeat(30))
-  expect width_in("<img style='width: {number}{each("px", "PX", "Px", "pX")}'>") == number
-  expect width_in("<table style='width: {number}%'>") == "{number}%"
-  expect width_in("<img style='width: {number}%'>") is none
+  expect attribute_in("<img style='width: {number}{each("px", "PX", "Px", "pX")}'>") == number
+  expect attribute_in("<table style='width: {number}%'>") == "{number}%"
+  expect attribute_in("<img style='width: {number}%'>") is none
 }
 
-test "any other value gives no attribute" {
+test "any other value gives no attribute, and is reported" {
   values = "0 0px 00.0px 0% .5px .5% 5.px 1.2.3px +5px -5px 1e2px 1e2% 600 px % 5/**/px 5%px 40em "
     + "9pt calc(5px) var(--a) inherit -moz-5px 5é"
-  for value in values.words() { expect width_in("<table style='width: {value}'>") is none }
+  for value in values.words() {
+    expect attribute_in("<table style='width: {value}'>") is none
+    expect problems("<table style='width: {value}'>").has(:uncopied_width)
+  }
 }
 
 test "tags in Outlook's comments get none" {
@@ -106,6 +114,7 @@ test "tags in Outlook's comments get none" {
   end = `<!--[if mso]></td></tr></table><![endif]-->`
   expect widened(start + `<img src="a.png" style="width:48px">` + end)
     == start + `<img src="a.png" width="48" style="width:48px">` + end
+  expect problems(start + end).is_empty()
 }
 
 test "nor does what isn't shown as an image, a table or a cell" {
@@ -117,4 +126,25 @@ test "nor does what isn't shown as an image, a table or a cell" {
   )
   expect inline_styles(source, width_attributes: true)
     == inliner.Outcome { html: source, notices: [] }
+}
+
+test "a width is reported just when it's not auto and the tag is left without an attribute" {
+  (tag, expected) = each<(Str, List<Problem>)>(
+    ("<img>", []),
+    ("<img style='width: 1px'>", []),
+    ("<img style='width: AUTO'>", []),
+    ("<img style='width: 1em; width: auto'>", []),
+    ("<img style='max-width: 1em; inline-size: 1em'>", []),
+    ("<img style='width: 1em' width>", []),
+    ("<div style='width: 1em'>", []),
+    ("<img style='width: 100%'>", [:uncopied_width]),
+    ("<img style='width: auto; width: 1em'>", [:uncopied_width]),
+    ("<img style='width: 1px; inline-size: 2px'>", [:uncopied_width]),
+    ("<img style='WIDTH: 600'>", [:uncopied_width, :unread_declaration]),
+    ("<img style='width: 1px; width: 600'>", [:unread_declaration]),
+    ("<img style='width: auto; width: 600'>", [:unread_declaration]),
+    (`<img style='width: auto; w\idth: 1px'>`, [:uncopied_width, :unread_declaration]),
+  )
+  expect problems(tag) == expected
+  expect inline_styles(tag).notices.all(notice => notice.problem is :unread_declaration)
 }
