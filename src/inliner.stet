@@ -83,7 +83,8 @@ fn move_styles(source: Str, keep_unused: Bool, width_attributes: Bool) -> Outcom
   }
 
   if width_attributes {
-    chosen = widths.choose(page.elements, placed.styles)
+    staying = remainders.flat_map(items => items.flat_map(item => selectors_of(item)))
+    chosen = widths.choose(page.elements, placed.styles, staying)
     edits =
       chosen.attributes.map((position, width) => page.elements[position].add_width(width)) + edits
     found.append(chosen.notices)
@@ -210,6 +211,10 @@ fn notice_if_unused(rule: Rule, used: Set<Text>, hidden: [Element]) -> Notice? {
   if rule.selectors.any(each => matching.last_part_fits(each, hidden)) { return none }
 
   Notice { at: rule.at, problem: :unused_rule, subject: rule.css() }
+}
+
+fn selectors_of(item: Item) -> List<Selector> {
+  if item is :rule(rule) { rule.selectors } else { [] }
 }
 
 fn depends_on_siblings(item: Item) -> Bool {

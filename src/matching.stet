@@ -1,7 +1,7 @@
 // Finds the elements that a selector chooses. A state such as `:hover` is taken to hold, so for a
 // selector that has one, these are the elements that it may choose.
 import ./elements { Element }
-import ./selectors { Part, Selector, Step }
+import ./selectors { Part, Relation, Selector, Step }
 import ./siblings { Place, are_places, count_siblings, is_earlier_sibling, is_just_ahead }
 
 // Whether the element is what the part asks for, wherever it is.
@@ -101,6 +101,53 @@ pub fn chosen_by(selector: Selector, tree: [Element], places: [Place]) -> List<B
   }
 
   chosen
+}
+
+// The two trees differ only in attributes. Returns the elements whose attributes in `after` let the
+// selector choose something that it didn't in `before`. It follows each such match back, a step at
+// a time.
+pub fn causes_of_new_matches(
+  selector: Selector,
+  before: [Element],
+  after: [Element],
+) -> List<Size> {
+  require before.size == after.size
+
+  old_places = siblings.places_in(before)
+  places = siblings.places_in(after)
+  was_chosen = chosen_by(selector, before, old_places)
+
+  // If it waits for the state of another element, a new match may hold when the old one doesn't.
+  var leads_on = was_chosen.map(is_old => not is_old or selector.waits_for_another())
+  var causes = List<Size>()
+  for index, step in reverse selector.steps {
+    reached = chosen_by(Selector { ..selector, steps: copy selector.steps[..index + 1] }, after, places)
+    for position, edit is_on_way in leads_on {
+      is_on_way = is_on_way and fits_step(after, places, position, step)
+      if is_on_way and reached[position] and not fits_step(before, old_places, position, step) {
+        causes.push(position)
+      }
+    }
+
+    leads_on = leading_to(leads_on, step.relation, after, places)
+  }
+
+  causes
+}
+
+// Returns whether each element is the parent, an ancestor or an earlier sibling of a chosen one,
+// whichever the relation asks for.
+fn leading_to(chosen: [Bool], relation: Relation, tree: [Element], places: [Place]) -> List<Bool> {
+  var leads = List.filled(tree.size, false)
+  for position, element in reverse tree {
+    link =
+      (if relation.is_sibling { places[position].previous } else { element.parent }) else continue
+    if chosen[position] or (leads[position] and relation is :descendant | :later_sibling) {
+      leads[link] = true
+    }
+  }
+
+  leads
 }
 
 // Whether the selector could choose a tag like one of these, wherever it was put. Positions and

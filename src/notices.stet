@@ -11,6 +11,7 @@ pub table Problem    | message: Str {
   skipped_sheet      | "this sheet isn't inlined, and is kept as it is"
   outlook_sheet      | "this sheet for Outlook isn't read, and styles on tags beat it unless it's marked !important"
   uncopied_width     | "this tag gets no width attribute, since its style has no width that Outlook can use"
+  withheld_width     | "this tag gets no width attribute, since a rule in the sheet would then select other tags"
 }
 
 // `at` is an offset in the newsletter, and `subject` is the text that the notice is about.

@@ -185,8 +185,12 @@ fn condition_of(rule: Rule, selector: Selector) -> Text? {
   // On any one element, `a:hover` and `.menu a:hover` wait for the same thing. The state of an
   // ancestor or a sibling could be that of a different one for each selector.
   last = selector.steps.size - 1
-  is_about_another = selector.steps[..last].any(step => not step.states.is_empty())
-  state = if is_about_another { selector.text } else { selector.steps[last].states.join(":") }
+  state = if selector.waits_for_another() {
+    selector.text
+  } else {
+    selector.steps[last].states.join(":")
+  }
+
   "{rule.condition} \{ {state}"
 }
 

@@ -209,6 +209,20 @@ pub fn Selector.depends_on_siblings(self) -> Bool {
   })
 }
 
+// `name` is in lower case.
+pub fn Selector.tests_attribute(self, name: Str) -> Bool {
+  @steps.any(step => {
+    step.required.tests_attribute(name) or step.excluded.any(part => part.tests_attribute(name))
+  })
+}
+
+fn Part.tests_attribute(self, name: Str) -> Bool { @attributes.any(each => each.name == name) }
+
+// Whether it depends on the state of an ancestor or a sibling.
+pub fn Selector.waits_for_another(self) -> Bool {
+  @steps[..@steps.size - 1].any(step => not step.states.is_empty())
+}
+
 // Whether it has a `+`, a `~`, a position, an attribute or a `:not()`.
 pub spec fn Selector.goes_beyond_basics(self) -> Bool {
   any step in @steps {

@@ -2,30 +2,62 @@
 // Outlook goes by.
 import ./declarations { Entry }
 import ./elements { Element }
+import ./matching
 import ./notices { Notice }
 import ./overlaps
+import ./selectors { Selector }
 import ./styles { Ranked }
 import ./tokens
 
 // `attributes` has the value of each one that's added, by its element's position.
-pub data Widths { attributes: Map<Size, Text> = Map(), notices: List<Notice> = [] }
+pub data Widths { attributes: Map<Size, Text>, notices: List<Notice> }
 
-// `given` has each element's finished style.
-pub fn choose(tree: [Element], given: [List<Ranked>]) -> Widths {
-  var widths = Widths {}
+// `given` has each element's finished style, and `staying` has the selectors that stay in a sheet.
+pub fn choose(tree: [Element], given: [List<Ranked>], staying: [Selector]) -> Widths {
+  var wanted = Map<Size, Text>()
   for position, element in tree {
-    if not lacks_width(element) { continue }
-
-    style = given[position]
-    if attribute_for(element.name, style) is some(value) {
-      widths.attributes[position] = value
-    } else if width_in(style) is some(width) and not is_auto(width) {
-      subject = "<{element.name}> {width.css()}"
-      widths.notices.push(Notice { at: element.start, problem: :uncopied_width, subject })
+    if lacks_width(element) and attribute_for(element.name, given[position]) is some(value) {
+      wanted[position] = value
     }
   }
 
-  widths
+  attributes = without_clashes(wanted, tree, staying.filter(each => each.tests_attribute("width")))
+  var found = List<Notice>()
+  for position, element in tree {
+    if not lacks_width(element) or attributes.has(position) { continue }
+
+    if width_in(given[position]) is some(width) and not is_auto(width) {
+      found.push(Notice {
+        at: element.start,
+        problem: if wanted.has(position) { :withheld_width } else { :uncopied_width },
+        subject: "<{element.name}> {width.css()}",
+      })
+    }
+  }
+
+  Widths { attributes, notices: found }
+}
+
+// Leaves out the attributes that would change what the selectors choose. Leaving one out can call
+// for more, as with `td[width] + td:not([width])`, so this repeats until none does.
+fn without_clashes(
+  take attributes: Map<Size, Text>,
+  tree: [Element],
+  selectors: [Selector],
+) -> Map<Size, Text> {
+  if selectors.is_empty() { return attributes }
+
+  loop {
+    var widened = copy tree, clashes = Set<Size>()
+    for position, value in attributes { widened[position].attributes.push(("width", value)) }
+    for selector in selectors {
+      clashes.extend(matching.causes_of_new_matches(selector, tree, widened))
+      clashes.extend(matching.causes_of_new_matches(selector, widened, tree))
+    }
+
+    if clashes.is_empty() { return attributes }
+    attributes.retain((position, _) => not clashes.has(position))
+  }
 }
 
 fn lacks_width(element: Element) -> Bool {

@@ -148,3 +148,54 @@ test "a width is reported just when it's not auto and the tag is left without an
   expect problems(tag) == expected
   expect inline_styles(tag).notices.all(notice => notice.problem is :unread_declaration)
 }
+
+test "an attribute is withheld just where it would change what a staying rule selects" {
+  (selector, withheld) = each(
+    ("img[width]", "d e"),
+    ("img:not([WIDTH])", "d e"),
+    ("img[width='4']", "d"),
+    ("img[width='9']", ""),
+    ("img[height]", ""),
+    ("#c [width]", "e"),
+    ("td[width] > br", "c"),
+    ("table[width] img", "a"),
+    ("table[width] p", ""),
+    ("td[width] + td", "b"),
+    ("img[width] + script + br", "e"),
+    ("[width] ~ br", "e"),
+    ("td[width] + td[width]", "b c"),
+    ("td[width] + td:not([width])", ""),
+    ("td[width] + td:not([width]), #c[width]", "b c"),
+    ("div[width] img, [width] img", ""),
+  )
+  outer = if selector.starts_with("div") { "<div width>" } else { "" }
+  outcome = inline_styles(
+    "<style>@media print \{ {selector} \{ top: 0 } }</style>{outer}<table id=a style=width:1px>"
+      + "<td id=b style=width:2px><img id=d style=width:4px><td id=c style=width:3px>"
+      + "<img id=e style=width:5px><script></script><br></table>",
+    width_attributes: true,
+  )
+  expect "a b c d e".words().filter(id => outcome.html.contains("id={id} style")).join(" ")
+    == withheld
+  expect outcome.notices.map(notice => notice.problem)
+    == withheld.words().map(_ => Problem.withheld_width)
+}
+
+test "a rule holds an attribute back whatever it stays for, and not once it's inlined" {
+  (css, expected) = each<(Str, Str?)>(
+    (`img[width]:hover { top: 0 }`, none),
+    (`img[width] { top: 0 }`, none),          // It may be a hook.
+    (`[alt]:not([width]) { top: 0 }`, none),  // It stays for Outlook's tag.
+    (`img:not([width]) { top 0 }`, none),
+    (`img:not([width]) { top: 0 }`, "1"),
+    (`img[width]::before { top: 0 }`, "1"),
+  )
+  source = "<style>{css}</style><!--[if mso]><td alt><![endif]--><img alt style=width:1px>"
+  expect attribute_in(source) == expected
+}
+
+test "a second way to match counts if it waits for the state of another tag" {
+  row = "<table><td width><td style=width:1px><td>"
+  expect problems("<style>td[width] ~ td:hover\{top:0}</style>{row}") == []
+  expect problems("<style>td[width]:hover ~ td\{top:0}</style>{row}") == [:withheld_width]
+}
