@@ -209,13 +209,13 @@ fn Page.has_mark(self, position: Int, mark: Str, view: View) -> Bool {
   }
 }
 
-// A value in a test of an attribute is never empty or quoted.
+// A value in a test of an attribute is never empty, and any quotes are single.
 fn Node.has_mark(self, mark: Str) -> Bool {
   if mark[0] != '[' { return @marks.has(mark) }
 
   (left, right) = mark.trim_chars(ascii_set("[]")).cut('=')
   value = @tag.get(left.trim_chars(ascii_set("~|^$*"))) else return false
-  wanted = right else return true
+  wanted = (right else return true).trim_chars("'")
   match left[left.size - 1] {
     '~' => " {value} ".contains(" {wanted} ")
     '|' => "{value}-".starts_with("{wanted}-")

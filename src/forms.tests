@@ -82,6 +82,12 @@ test "an emptied sheet is left in the body just when a rule that stays depends o
   )
 }
 
+test "a rule that isn't understood doesn't hold an emptied sheet in the body" {
+  rule = `<style>p:first-child::before { content: "*" }</style>`
+  expect outcome_of(rule + `<body><p>Hello</p><style>p { color: navy }</style></body>`)
+    == (rule + `<body><p style="color: navy">Hello</p></body>`, [:unread_rule])
+}
+
 test "a last paragraph loses its margin, and text and comments aren't siblings" {
   source = `<style>p{margin:0 0 16px} p:last-child{margin-bottom:0} h1 + p{font-style:italic} `
     + `h1 ~ p{color:gray}</style><div><p>a</p><h1>T</h1> text <!-- note --><p>b</p>`

@@ -175,6 +175,8 @@ const scraps: List<Text> = [
   "<math>",
   "</br>",
   "<form>",
+  "<img",
+  " width",
 ]
 
 // Lists the elements in order, with their depths. It can leave out the sheets. It leaves out the
@@ -196,6 +198,10 @@ fn check_content(source: Str) {
   output = inline_styles(source).html
   expect content.is_same(source, output)
   expect nesting(output) == nesting(source)
+
+  // Every image, table and cell is offered a width attribute.
+  wide = "<style>*\{width:1px}</style>{source}"
+  expect nesting(inline_styles(wide, width_attributes: true).html) == nesting(wide)
 
   // While a rule that counts siblings stays, no element comes, goes or moves.
   counting = "<style>:nth-child(2):hover\{top:0}</style>{source}"
@@ -250,6 +256,7 @@ test "mangled CSS is safe in a sheet, a rule or an attribute" (picks: List<u8>, 
     "<style>p\{{css}} p\{margin-top:0;border-left-width:0}</style><p>a",
     "<style>p\{left:0} @media x\{{css}} p:hover\{left:1}</style><p>a",
     "<style>p\{margin-top:0!important}</style><p style=\"{css}\">a",
+    "<img style=\"width:{css}\">a",
   ] {
     check_content(source)
 

@@ -121,7 +121,8 @@ pub fn causes_of_new_matches(
   var leads_on = was_chosen.map(is_old => not is_old or selector.waits_for_another())
   var causes = List<Size>()
   for index, step in reverse selector.steps {
-    reached = chosen_by(Selector { ..selector, steps: copy selector.steps[..index + 1] }, after, places)
+    reached =
+      chosen_by(Selector { ..selector, steps: copy selector.steps[..index + 1] }, after, places)
     for position, edit is_on_way in leads_on {
       is_on_way = is_on_way and fits_step(after, places, position, step)
       if is_on_way and reached[position] and not fits_step(before, old_places, position, step) {
