@@ -83,13 +83,7 @@ pub fn chosen_by(selector: Selector, tree: [Element], places: [Place]) -> List<B
     }
 
     step = selector.steps[count]
-    related = match step.relation {
-      :child => children_of(chosen, tree)
-      :descendant => descendants_of(chosen, tree)
-      :next_sibling => places.map(place => place.previous is some(other) and chosen[other])
-      :later_sibling => later_siblings_of(chosen, tree, places)
-    }
-
+    related = related_to(chosen, step.relation, tree, places)
     chosen = List.filled_by(
       tree.size,
       position => related[position] and fits_step(tree, places, position, step),
@@ -103,37 +97,103 @@ pub fn chosen_by(selector: Selector, tree: [Element], places: [Place]) -> List<B
   chosen
 }
 
-// The two trees differ only in attributes. Returns the elements whose attributes in `after` let the
-// selector choose something that it didn't in `before`. It follows each such match back, a step at
-// a time.
-pub fn causes_of_new_matches(
-  selector: Selector,
-  before: [Element],
-  after: [Element],
-) -> List<Size> {
-  require before.size == after.size
+// Returns whether each element has this relation to a chosen one.
+fn related_to(chosen: [Bool], relation: Relation, tree: [Element], places: [Place]) -> List<Bool> {
+  proved require are_places(places, tree), chosen.size == tree.size
 
+  match relation {
+    :child => children_of(chosen, tree)
+    :descendant => descendants_of(chosen, tree)
+    :next_sibling => places.map(place => place.previous is some(other) and chosen[other])
+    :later_sibling => later_siblings_of(chosen, tree, places)
+  }
+}
+
+// The two trees differ only in attributes. Returns the elements whose attributes bear on a change
+// in what a selector chooses.
+pub fn causes_of_changes(list: [Selector], before: [Element], after: [Element]) -> Set<Size> {
   old_places = siblings.places_in(before)
   places = siblings.places_in(after)
-  was_chosen = chosen_by(selector, before, old_places)
+  var causes = Set<Size>()
+  for selector in list {
+    if selector.waits_for_another()
+        or chosen_by(selector, before, old_places) != chosen_by(selector, after, places) {
+      fits_by_step = selector.steps.map(step => List.filled_by(after.size, position => {
+        Fit {
+          before: fits_step(before, old_places, position, step),
+          after: fits_step(after, places, position, step),
+        }
+      }))
 
-  // If it waits for the state of another element, a new match may hold when the old one doesn't.
-  var leads_on = was_chosen.map(is_old => not is_old or selector.waits_for_another())
-  var causes = List<Size>()
-  for index, step in reverse selector.steps {
-    reached =
-      chosen_by(Selector { ..selector, steps: copy selector.steps[..index + 1] }, after, places)
-    for position, edit is_on_way in leads_on {
-      is_on_way = is_on_way and fits_step(after, places, position, step)
-      if is_on_way and reached[position] and not fits_step(before, old_places, position, step) {
-        causes.push(position)
-      }
+      causes.extend(causes_of_doubt(selector, fits_by_step, after, places))
     }
-
-    leads_on = leading_to(leads_on, step.relation, after, places)
   }
 
   causes
+}
+
+// Whether an element fits a step in each of two trees.
+data Fit { before: Bool, after: Bool }
+
+// Returns the elements that fit a step in just one tree, on the way to a choice that depends on
+// such elements. If these stay as they were, it doesn't matter which of the others change.
+fn causes_of_doubt(
+  selector: Selector,
+  fits_by_step: [List<Fit>],
+  tree: [Element],
+  places: [Place],
+) -> List<Size> {
+  proved require are_places(places, tree)
+
+  possible = reached_by(selector, fits_by_step, fit => fit.before or fit.after, tree, places)
+  certain = reached_by(selector, fits_by_step, fit => fit.before and fit.after, tree, places)
+
+  // A match that waits for the state of another element is never certain.
+  waits = selector.waits_for_another()
+  var leads_on = List.filled_by(tree.size, position => {
+    tree[position].can_be_styled() and (waits or not certain[certain.size - 1][position])
+  })
+
+  var causes = List<Size>()
+  for index, step in reverse selector.steps {
+    on_way = List.filled_by(tree.size, position => leads_on[position] and possible[index][position])
+    for position, fit in fits_by_step[index] {
+      if on_way[position] and fit.before != fit.after { causes.push(position) }
+    }
+
+    leads_on = leading_to(on_way, step.relation, tree, places)
+  }
+
+  causes
+}
+
+// Returns, for each step, whether the selector gets that far at each element.
+fn reached_by(
+  selector: Selector,
+  fits_by_step: [List<Fit>],
+  is_enough: fn(Fit) -> Bool,
+  tree: [Element],
+  places: [Place],
+) -> List<List<Bool>> {
+  proved require are_places(places, tree)
+
+  var reached = List<List<Bool>>()
+  for index, step in selector.steps {
+    related = if reached.last() is some(earlier) {
+      related_to(earlier, step.relation, tree, places)
+    } else {
+      List.filled(tree.size, true)
+    }
+
+    reached.push(
+      List.filled_by(
+        tree.size,
+        position => related[position] and is_enough(fits_by_step[index][position]),
+      )
+    )
+  }
+
+  reached
 }
 
 // Returns whether each element is the parent, an ancestor or an earlier sibling of a chosen one,

@@ -38,8 +38,8 @@ pub fn choose(tree: [Element], given: [List<Ranked>], staying: [Selector]) -> Wi
   Widths { attributes, notices: found }
 }
 
-// Leaves out the attributes that would change what the selectors choose. Leaving one out can call
-// for more, as with `td[width] + td:not([width])`, so this repeats until none does.
+// Leaves out the attributes that would change what the selectors choose. Leaving some out for
+// one selector can upset another, such as `td[width] + td:not([width])`, so this repeats.
 fn without_clashes(
   take attributes: Map<Size, Text>,
   tree: [Element],
@@ -48,13 +48,10 @@ fn without_clashes(
   if selectors.is_empty() { return attributes }
 
   loop {
-    var widened = copy tree, clashes = Set<Size>()
+    var widened = copy tree
     for position, value in attributes { widened[position].attributes.push(("width", value)) }
-    for selector in selectors {
-      clashes.extend(matching.causes_of_new_matches(selector, tree, widened))
-      clashes.extend(matching.causes_of_new_matches(selector, widened, tree))
-    }
 
+    clashes = matching.causes_of_changes(selectors, tree, widened)
     if clashes.is_empty() { return attributes }
     attributes.retain((position, _) => not clashes.has(position))
   }

@@ -83,3 +83,26 @@ expect_count 19999 'style="color: red"'
 expect_count 500 'width: '
 expect_count 1 '<td style="width: 1px"><a href="mailto:a@b.example">'
 expect_count 1 '<table style="left: 0">'
+
+# 20,000 rows with widths, under 100 staying rules that each test for the attribute on 100 images.
+awk 'BEGIN {
+  print "<style>td { width: 50% } img { width: 280px } .wide { width: 100% } @media print {"
+  for (i = 0; i < 100; i++) printf ".c%d > img[width] { top: 0 }\n", i
+  print "}</style><table>"
+  for (i = 0; i < 20000; i++) printf "<tr><td class=c%d><img><img class=wide>\n", i % 200
+}' > widths
+timeout 60 "$PROGRAM" widths --width-attributes -o saved 2> out
+expect_count 10000 'no width attribute, since a rule in the sheet'
+expect_count 20000 'no width attribute, since its style'
+mv saved out
+expect_count 20000 '<td width="50%" style="width: 50%"'
+expect_count 10000 '<img width="280" style="width: 280px">'
+
+# 20,000 cells, each of which can only have its attribute if the next one does. The last has no width.
+awk 'BEGIN {
+  print "<style>td[width] + td:not([width]) { top: 0 }</style><table>"
+  for (i = 0; i < 20000; i++) print "<td style=width:1px>"
+  print "<td>"
+}' > chained
+timeout 30 "$PROGRAM" chained --width-attributes 2> out > /dev/null
+expect_count 20000 'no width attribute, since a rule in the sheet'
