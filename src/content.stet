@@ -37,6 +37,35 @@ spec fn count_tags(tokens: [Token], name: Str) -> Int {
   tokens.count(token => token is :start(tag) and tag.name == name)
 }
 
+// The start tags other than a sheet's, without their styles.
+pub spec fn tags_of(tokens: [Token]) -> [Tag] {
+  last = tokens.last() else return []
+  earlier = tags_of(tokens[..tokens.size - 1])
+  :start(tag) = last else return earlier
+  if tag.name == "style" and not tag.foreign { return earlier }
+  earlier + [Tag { ..tag, attributes: tag.attributes.filter(attribute => attribute.0 != "style") }]
+}
+
+// Whether it has just the attributes that it had, or else those and a `width` that it lacked.
+spec fn is_kept_as(before: Tag, after: Tag, may_add_widths: Bool) -> Bool {
+  after.name == before.name
+    and (after.attributes == before.attributes
+      or (may_add_widths
+        and after.attributes.filter(attribute => attribute.0 != "width") == before.attributes))
+}
+
+// Whether each tag is still there, in its order. Any other has no attributes.
+pub spec fn keeps_attributes(before: [Tag], after: [Tag], may_add_widths: Bool) -> Bool {
+  decreases after.size
+
+  last = after.last() else return before.is_empty()
+  earlier = after[..after.size - 1]
+  (last.attributes.is_empty() and keeps_attributes(before, earlier, may_add_widths))
+    or (before.last() is some(original)
+      and is_kept_as(original, last, may_add_widths)
+      and keeps_attributes(before[..before.size - 1], earlier, may_add_widths))
+}
+
 // What a reader would notice: the same text, the same addresses in the same order, and no fewer
 // paragraphs, rows or other elements.
 pub spec fn reads_the_same(before: [Token], after: [Token]) -> Bool {
@@ -51,6 +80,10 @@ pub spec fn reads_the_same(before: [Token], after: [Token]) -> Bool {
 // link. All that it may add is a tag that HTML implies, and a `width` if `may_add_widths` is true.
 pub fn is_same(before: Str, after: Str, may_add_widths: Bool = false) -> Bool {
   claim if result { reads_the_same(html.tokens(before), html.tokens(after)) }
+  claim if result {
+    keeps_attributes(tags_of(html.tokens(before)), tags_of(html.tokens(after)), may_add_widths)
+  }
+
   claim if before == after { result }
 
   original = without_styles(html.tokens(before))
@@ -60,8 +93,15 @@ pub fn is_same(before: Str, after: Str, may_add_widths: Bool = false) -> Bool {
 
 spec fn tokens_of(marks: [Mark]) -> [Token] { marks.map(mark => mark.token) }
 
+spec fn tags_in(marks: [Mark]) -> [Tag] {
+  last = marks.last() else return []
+  earlier = tags_in(marks[..marks.size - 1])
+  if last.token is :start(tag) { earlier + [tag] } else { earlier }
+}
+
 fn without_styles(tokens: [Token]) -> Content {
   claim result.text.bytes == text_of(tokens)
+  claim tags_in(result.marks) == tags_of(tokens)
   claim addresses_of(tokens_of(result.marks)) == addresses_of(tokens)
   claim every name: Text {
     name == "style" or count_tags(tokens_of(result.marks), name) == count_tags(tokens, name)
@@ -71,6 +111,7 @@ fn without_styles(tokens: [Token]) -> Content {
   for index, token in tokens {
     invariant is_in_sheet == ends_in_sheet(tokens[..index])
     invariant text.bytes == text_of(tokens[..index])
+    invariant tags_in(marks) == tags_of(tokens[..index])
     invariant addresses_of(tokens_of(marks)) == addresses_of(tokens[..index])
     invariant every name: Text {
       name == "style" or count_tags(tokens_of(marks), name) == count_tags(tokens[..index], name)
@@ -103,11 +144,16 @@ fn adds_only_implied(before: [Mark], after: [Mark], may_add_widths: Bool) -> Boo
     }
   }
 
+  claim if result {
+    keeps_attributes(tags_in(before), tags_in(after), may_add_widths)
+  }
+
   claim if before == after { result }
 
   var found = 0
   for index, mark in after {
     invariant if before == after { found == index }
+    invariant keeps_attributes(tags_in(before[..found]), tags_in(after[..index]), may_add_widths)
     invariant addresses_of(tokens_of(after[..index])) == addresses_of(tokens_of(before[..found]))
     invariant every name: Text {
       count_tags(tokens_of(after[..index]), name) >= count_tags(tokens_of(before[..found]), name)

@@ -32,6 +32,14 @@ pub fn inline_styles(
     content.reads_the_same(html.tokens(source), html.tokens(result.html))
   }
 
+  claim if succeeds {
+    content.keeps_attributes(
+      content.tags_of(html.tokens(source)),
+      content.tags_of(html.tokens(result.html)),
+      width_attributes,
+    )
+  }
+
   outcome = move_styles(source, keep_unused, width_attributes)
   if not content.is_same(source, outcome.html, width_attributes) { fail ContentChanged {} }
   outcome

@@ -112,6 +112,8 @@ fn related_to(chosen: [Bool], relation: Relation, tree: [Element], places: [Plac
 // The two trees differ only in attributes. Returns the elements whose attributes bear on a change
 // in what a selector chooses.
 pub fn causes_of_changes(list: [Selector], before: [Element], after: [Element]) -> Set<Size> {
+  require before.size == after.size
+
   old_places = siblings.places_in(before)
   places = siblings.places_in(after)
   var causes = Set<Size>()

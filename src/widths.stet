@@ -12,8 +12,34 @@ import ./tokens
 // `attributes` has the value of each one that's added, by its element's position.
 pub data Widths { attributes: Map<Size, Text>, notices: List<Notice> }
 
+// Whether a mail program that reads the style takes its width from a value that means the same as
+// this attribute: the number in pixels, or the same percentage.
+spec fn says_the_width(attribute: Str, style: [Ranked]) -> Bool {
+  any given in style {
+    styles.shows(style, given, "width")
+      and given.entry is :understood(declaration)
+      and declaration.property == "width"
+      and declaration.values.last() is some(value)
+      and means_the_same(attribute.bytes, value.bytes)
+  }
+}
+
+spec fn means_the_same(attribute: [u8], value: [u8]) -> Bool {
+  if attribute.last() == '%' { return value == attribute }
+  value.size == attribute.size + 2
+    and value[..attribute.size] == attribute
+    and value[attribute.size] is 'p' | 'P'
+    and value[attribute.size + 1] is 'x' | 'X'
+}
+
 // `given` has each element's finished style, and `staying` has the selectors that stay in a sheet.
 pub fn choose(tree: [Element], given: [List<Ranked>], staying: [Selector]) -> Widths {
+  proved require given.size == tree.size, every style in given { styles.last_one_counts(style) }
+
+  claim every position, attribute in result.attributes {
+    position < tree.size and says_the_width(attribute, given[position])
+  }
+
   var wanted = Map<Size, Text>()
   for position, element in tree {
     if lacks_width(element) and attribute_for(element.name, given[position]) is some(value) {
@@ -45,6 +71,8 @@ fn without_clashes(
   tree: [Element],
   selectors: [Selector],
 ) -> Map<Size, Text> {
+  claim every position, value in result { (old attributes).get(position) == value }
+
   if selectors.is_empty() { return attributes }
 
   loop {
@@ -67,6 +95,10 @@ const unit_chars = ascii_set("pxPX%")
 
 // The style has its weakest declaration first.
 fn attribute_for(name: Str, style: [Ranked]) -> Text? {
+  proved require styles.last_one_counts(style)
+
+  claim if result is some(attribute) { says_the_width(attribute, style) }
+
   winner = try style.last_where(each => may_set_width(each.entry))
   :understood(declaration) = winner.entry else return none
   if declaration.property != "width" { return none }
