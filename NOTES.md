@@ -98,8 +98,9 @@
 - A tag in an Outlook comment or a `<template>`, a cell outside any table and a `<td>` of SVG or MathML get
   no `width` attribute, and no report about it.
 - Whether a `width` attribute would change what a staying rule selects is judged as a browser sees the tags.
-  If it takes several to change that, as for `td[width] + td[width]`, none of them is added. If the rule waits
-  for a state of another tag, as `td[width]:hover ~ td` does, any new or lost way to match counts as a change.
+  If several have a part in the change, as for `td[width] + td[width]`, none of them is added. If the rule
+  waits for a state of another tag, as `td[width]:hover ~ td` does, any new or lost way to match counts as a
+  change. A rule that isn't understood holds no attribute back.
 - The output has the input's encoding. UTF-16, UTF-32 and ISO-2022 (as in Japanese mail) are refused.
 - Unless a newsletter is in UTF-8 or a Western encoding, a class or another attribute that's spelled with
   a reference, such as `&eacute;`, doesn't match one that's spelled without.

@@ -45,6 +45,23 @@ report looks like this:
 - Such a comment is reported if it holds a `<style>`. That sheet isn't read, and the styles on the tags
   beat it unless you mark it `!important`.
 
+## Width attributes for Outlook
+Outlook for Windows goes by an image's `width` attribute and ignores its style. With `--width-attributes`,
+an `<img>`, `<table>`, `<td>` or `<th>` that has no such attribute gets one, just ahead of its `style`:
+
+    <img src="ring.png" width="280" style="width: 280px; height: auto">
+
+- The width is the one that wins in the tag's finished style, from the sheet or the tag itself. `max-width`
+  doesn't count. An attribute that you wrote is left as it is, and tags in Outlook's comments get none.
+- `280px` gives `width="280"`. `33.33%` gives `width="33.33%"`, though not on an image, where Outlook takes
+  a percentage of the picture's own size. The number has to be above zero, in digits with perhaps a point
+  between them. Other values, such as `40em` or `calc()`, give no attribute.
+- A tag doesn't get one if that would change what an understood rule that stays in the sheet selects, as it
+  can with `img[width]` or `img:not([width])`.
+- If such a tag has a width other than `auto` and is left without the attribute, that's reported with the
+  words `no width attribute`.
+
+## Reports and exit codes
 Reports go to standard error. The exit code is 0 if the result was written, with or without reports,
 1 if the check on text and links failed, 2 for a bad option or input, and 3 if the output couldn't be
 written. `-o` refuses to overwrite the newsletter itself. It can't tell if the newsletter comes through
@@ -53,7 +70,8 @@ a pipe, and nothing protects it from the shell's `>` or `>>`.
 ## What's checked on every run
 The result is read again and compared with the original. If any text, link, comment, tag or attribute
 differs, apart from the styles, nothing is written. All that may be added is a tag that HTML can imply
-at that place, such as `<tbody>` just ahead of a row.
+at that place, such as `<tbody>` just ahead of a row, and with `--width-attributes` a `width` on an image,
+a table or a cell that had none.
 
 ## What's proved, and where each proof stops
 The numbers are those of the rules in [NOTES.md](NOTES.md). The proofs start from HTML and CSS that have
@@ -61,8 +79,8 @@ been read, and from the list of shorthands in src/properties.stet. They don't ru
 
 1. **Text and links.** The inliner can't return a result that hasn't passed the check above. One that
    passes has the same text, the same `href` on each `<a>`, `<area>` and `<base>` in the same order, and
-   no fewer tags of any kind but `<style>`. The rest of the check is only tested, as are decoding the
-   file before it, encoding the result after it, and that the inliner's results do pass. The check
+   no fewer tags of any kind but `<style>`. The rest of the check, apart from 14, is only tested, as are decoding
+   the file before it, encoding the result after it, and that the inliner's results do pass. The check
    doesn't ask whether a style hides any text.
 2. **The winner.** The style that's worked out for an element sets every property that its own style
    or an inlined rule declares for it. A mail program that reads that style takes each property from
@@ -96,9 +114,16 @@ been read, and from the list of shorthands in src/properties.stet. They don't ru
     takes each property from the same declaration with it as without it. Telling a gradient, and choosing
     its fallback, are only tested.
 11. **What a staying rule selects.** A test of the `style` attribute is never read as understood. The rest
-    is only tested, including which emptied sheets are left.
+    is only tested, including which emptied sheets are left and which `width` attributes are withheld.
 12. **Hooks.** In a rule that uses any of the further forms, a selector that matches nothing keeps each of
     its declarations among what stays, and the rule isn't reported as matching nothing.
+13. **Added widths.** The value that's chosen for a `width` attribute is the number of pixels, or the
+    percentage, of the `width` that a mail program takes from the style in 2. Which tags and values get one,
+    giving way to `inline-size` and the like, writing it on the tag and the reports are only tested.
+14. **Your attributes.** This is checked on every run. A result that passes has each start tag but a sheet's,
+    in the same order, and with the same attributes and values apart from `style` and an added `width`.
+15. **Without `--width-attributes`,** a result that passes has no added `width` either. That there's then no
+    report about one is only tested.
 
 ## What's only tested
 Besides the above: reading HTML and CSS, telling a misspelled value, nesting and ordering the elements,
@@ -112,6 +137,9 @@ and the lists of shorthands. No real mail program was used.
   have gradients, and have to keep their background colors in a program without them. Some use the
   further forms, and have sheets in the body. Each understood selector that stays has to select the tags
   that it did.
+- Generated newsletters with tables and images are inlined with and without `--width-attributes`. The two
+  results may differ only by the added attributes. Each has to be the width that the model shows, each that's
+  missing has to be reported at its tag, and each staying selector has to select the same tags.
 - Each shorthand for a margin, padding or border is split for every set of sides that it could win, and
   compared in the same model.
 - Mangled HTML has to keep its content and its nesting, and every sibling while a rule that counts them
