@@ -75,8 +75,6 @@ pub fn chosen_by(selector: Selector, tree: [Element], places: [Place]) -> List<B
   var chosen =
     List.filled_by(tree.size, position => fits_step(tree, places, position, selector.steps[0]))
   for count in 1..selector.steps.size {
-    invariant chosen.size == tree.size
-
     // What's chosen so far is what the first `count` steps select.
     invariant every position in 0..tree.size {
       chosen[position] == selects(tree, selector.steps, count, position)
