@@ -74,14 +74,24 @@ at that place, such as `<tbody>` just ahead of a row, and with `--width-attribut
 a table or a cell that had none.
 
 ## What's proved, and where each proof stops
-The numbers are those of the rules in [NOTES.md](NOTES.md). The proofs start from HTML and CSS that have
-been read, and from the list of shorthands in src/properties.stet. They don't rule out a crash.
+The numbers are those of the rules in [NOTES.md](NOTES.md). The proofs share these limits:
 
-1. **Text and links.** The inliner can't return a result that hasn't passed the check above. One that
-   passes has the same text, the same `href` on each `<a>`, `<area>` and `<base>` in the same order, and
-   no fewer tags of any kind but `<style>`. The rest of the check, apart from 14, is only tested, as are decoding
-   the file before it, encoding the result after it, and that the inliner's results do pass. The check
-   doesn't ask whether a style hides any text.
+- They start from HTML and CSS that have been read, and from the list of shorthands in src/properties.stet.
+  They don't rule out a crash.
+- Those about what wins cover your ordinary tags, and the understood declarations that select them. They
+  leave out Outlook's tags and sheets, rules for markup that a mail program adds, and whatever isn't
+  understood. Such a rule can stay in the sheet and still lose where it used to win, even if you marked it
+  `!important`, and the change isn't reported.
+- They assume a mail program that knows every property and value. An older one may miss a declaration that
+  was dropped, as `word-wrap` is when `overflow-wrap` follows it.
+
+For each rule, this much is proved:
+
+1. **Text and links.** This is checked on every run, and the check can't be skipped. A result that passes
+   has the same text, the same `href` on each `<a>`, `<area>` and `<base>` in the same order, and no fewer
+   tags of any kind but `<style>`. Apart from 14 and 15, the rest of the check is only tested. So are
+   decoding the file, encoding the result, and that results do pass. The check doesn't ask whether a style
+   hides any text.
 2. **The winner.** The style that's worked out for an element sets every property that its own style
    or an inlined rule declares for it. A mail program that reads that style takes each property from
    the declaration that ranks highest, even after `!important` has been added or taken away. Writing the
@@ -96,15 +106,15 @@ been read, and from the list of shorthands in src/properties.stet. They don't ru
    that it wins, and no other. Which ones can be split, and the value that each side gets, are only
    tested. Any other declaration that's written keeps its value.
 5. **Screen width and hovering.** Such a rule keeps each of its declarations in the sheet, and none loses
-   `!important`. Given the ranks before and after inlining, the search for a changed winner misses none,
-   whichever conditions hold together. Choosing what gains `!important`, working out those ranks and
-   conditions, knowing which properties override each other, and printing the report are only tested.
+   `!important`. That it wins and loses as before, or else is reported, is only tested, apart from one step:
+   given how a tag's declarations rank before and after inlining, the search for a changed winner misses
+   none, on any screen and in any state.
 6. **Keeping and reporting.** A rule or a declaration in a sheet that wasn't understood is among what
    stays, and so is an unused rule under `--keep-unused`. A report is made for a rule that would be
    dropped whole for matching nothing, unless it has nothing to lose. Gathering the reports, making those
    on what isn't understood, and writing the sheet are only tested.
-7. **The original.** Only one function writes files, and it's always given the reader's answer as to which
-   file was read. That the answer is right, and that it refuses to overwrite that file, are only tested.
+7. **The original.** Only one function writes files, and it's always told which file was read. Recognizing
+   that file, and refusing to overwrite it, are only tested.
 8. **Sheets under a condition.** Every rule that's read from such a sheet waits for that condition, and by
    3 a rule that waits lands on no tag. Finding which sheets are under one is only tested.
 9. **Outlook's tags.** A selector that would choose one of them, however it was nested, keeps each of its
@@ -118,10 +128,12 @@ been read, and from the list of shorthands in src/properties.stet. They don't ru
 12. **Hooks.** In a rule that uses any of the further forms, a selector that matches nothing keeps each of
     its declarations among what stays, and the rule isn't reported as matching nothing.
 13. **Added widths.** The value that's chosen for a `width` attribute is the number of pixels, or the
-    percentage, of the `width` that a mail program takes from the style in 2. Which tags and values get one,
-    giving way to `inline-size` and the like, writing it on the tag and the reports are only tested.
-14. **Your attributes.** This is checked on every run. A result that passes has each start tag but a sheet's,
-    in the same order, and with the same attributes and values apart from `style` and an added `width`.
+    percentage, of the `width` that wins in the style in 2. A width that isn't understood, such as
+    `width: 600`, doesn't count. Which tags and values get one, giving way to `inline-size` and the like,
+    writing it on the tag and the reports are only tested.
+14. **Your attributes.** This is checked on every run. In a result that passes, every start tag but `<style>`
+    is still there, in the same order. It has the same attributes and values, apart from `style` and an
+    added `width`.
 15. **Without `--width-attributes`,** a result that passes has no added `width` either. That there's then no
     report about one is only tested.
 
