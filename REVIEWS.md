@@ -95,3 +95,87 @@ I saw each of these. They're deliberate or not ruled out, but could hurt.
   inlined, and hides the paragraphs from Outlook too, with no report.
 - **A rule is lost to Outlook if it needs an ancestor in an Outlook comment,** as `.card p` may. That isn't
   reported if another selector in its list matches.
+
+## 2027-01-08, second review, at ff0ecf7
+The code is as it was above, so those bugs still stand. I read it, and ran the built program on about 110
+hand-made newsletters, chosen for what that review left out: tags that only some mail programs see,
+attributes that a reader can change, merge tags outside a `style`, `media` attributes, escapes, byte order
+marks, implied tags, SVG and nested CSS. Again there was no browser or mail program, so the right answers
+come from the rules of HTML and CSS.
+
+These showed nothing wrong:
+- 60,000 drawn newsletters, in a model of the cascade that I wrote apart from the project's. They mixed
+  borders, margins, `font`, gradients, `var()` and newer names with `!important`, `@media`, `:hover` and tags in
+  Outlook's comments. In the 49,383 that reported no changed winner, no ordinary tag's winner changed.
+- Bad arguments, unreadable input, and output that can't be written. Each gave the right exit code.
+- A utility sheet of 40,000 rules on 3,000 tags, and 20,000 unclosed tags. None took over 2 seconds.
+
+### Bugs, worst first
+1. **A rule that needs a wrapper which is hidden from Outlook now reaches Outlook too, without a report.** It
+   can leave text unreadable there.
+
+       <style>.dark{background:black} .dark p{color:white}</style><!--[if !mso]><!--><div class="dark"><!--<![endif]--><p>Sale</p><!--[if !mso]><!--></div><!--<![endif]-->
+
+   - Right: Outlook still shows black on white, or else the change is reported. It has no `.dark`, so
+     neither rule selects anything there, and by rule 3 of NOTES.md a rule lands on no other tags.
+   - Got: `<p style="color: white">`, while the black background is on the `<div>` that Outlook never sees.
+     So "Sale" is white on white. With `.dark p{display:none}`, it's gone.
+
+2. **A rule that depends on whether a `<details>` is open is fixed for good, without a report.** Text that
+   the reader could reveal is then never shown.
+
+       <style>details:not([open]) .less{display:none}</style><details><summary>Care <span class="less">(close)</span></summary>Polish it.</details>
+
+   - Right: "(close)" still appears when the reader opens the section, since a click adds `open`. SPEC.md
+     says that the visible text never changes.
+   - Got: `<span class="less" style="display: none">`, and the sheet is removed. `details[open] .more` does the
+     same to a section that begins open.
+
+3. **A rule from the sheet gains `!important` on a tag, and beats that tag's own declaration if it isn't
+   understood.** This is close to bug 1 above, but here the loser is on an ordinary tag, and it always loses.
+
+       <style>a{color:black} .nav .btn{color:gold} a:hover{color:red}</style><p class="nav"><a class="btn" style="color:{{brand}}">Buy</a></p><a>More</a>
+
+   - Right: the tag's own color still wins, by rule 2 of NOTES.md, or else the change is reported.
+   - Got: `style="color: gold !important; color:{{brand}}"`, so it's gold. The only report says that
+     `color:{{brand}}` is "kept as it is". Valid CSS with an escape, such as `font-family:\5B8B\4F53`, loses
+     in the same way.
+
+4. **A tag loses `!important`, and is overruled by a weaker rule for Outlook, without a report.** This is
+   the reverse of bug 1 above.
+
+       <style>.btn{color:white !important} .btn:hover{color:red !important}</style><!--[if mso]><style>a{color:navy !important}</style><![endif]--><a class="btn">Buy</a>
+
+   - Right: the button is still white in Outlook, since `.btn` is more specific than `a`, or else that's
+     reported. README.md says that `!important` is "taken away where that keeps the same winners".
+   - Got: `style="color: white"`, so it's navy in Outlook. There's only the usual report on Outlook's sheet.
+
+5. **After a missing `</svg>`, the next cell and its contents lose styles and a width, without a report.**
+   Run this with `--width-attributes`:
+
+       <style>td{width:280px} td p{color:red}</style><table><tr><td><p>a</p><svg><path/></td><td><p>b</p></td></tr></table>
+
+   - Right: both paragraphs are red, and both cells get `width="280"`. A browser ends the SVG at `</td>`.
+     NOTES.md says that elements nest as in a browser, and this isn't among its exceptions.
+   - Got: the second cell has no attribute, and its paragraph has no style.
+
+### For the owner to decide
+I saw each of these. They're deliberate or not ruled out, but could hurt.
+- **A merge tag in a link can be cut in two, with no report.** Under `a{color:gold}`,
+  `<a href="{{ "/rings" | url }}">` becomes `<a href="{{ " style="color: gold"/rings" | url }}">`. The check on
+  links passes, since to a browser the address was only `{{ ` all along. But if templates are inlined before
+  they're filled in, the link is broken. Likewise the style lands inside `{% if x %}target="_blank"{% endif %}`.
+- **A template's branches in a sheet are merged.** Of
+  `{% if dark %} p{color:white} {% else %} p{color:black} {% endif %}`, black is always inlined. Only the three
+  markers are reported.
+- **A sheet that's repeated with each product takes a great deal of memory.** With five short rules ahead of each
+  card, one of them under `@media`, 300 cards took 1.2 GB, and 500 cards (158 KB) took 3.1 GB and 8 seconds.
+  100 small newsletters joined in one (262 KB) took 5.5 GB and 18 seconds.
+- **`<!--[endif]-->`, as in lists that are pasted from Word, doesn't end a condition.** After
+  `<!--[if !supportLists]-->1.<!--[endif]-->`, no later sheet is inlined, and there's no report.
+- **A sheet for screens can overrule one for print.** With `<style media="print">p{color:black}</style>` and then
+  `<style media="screen">p{color:white}</style>`, the text now prints white, and there's no report.
+- **An added width can distort an image that has a `height` attribute.** Under `img{width:280px;height:auto}`,
+  `<img height="600">` gets `width="280"`, so a program that goes by the attributes makes it 280 by 600.
+- **An alternative sheet is inlined.** Of `<style title="a">` and `<style title="b">`, a browser uses only the
+  first. Both are inlined, so the second wins, with no report.
