@@ -1,4 +1,5 @@
 // Newsletters that are inlined before their template is filled in.
+import html
 import ./inliner { inline_styles }
 
 fn inlined(css: Str, body: Str) -> Text {
@@ -45,4 +46,61 @@ test "a tag that's quoted in template code is left alone, and reported" {
   code = `{{ note | replace: "/", "<br>" }}`
   expect inlined(`br{top:0}`, "{code}<br>") == "{code}<br style=\"top: 0\">"
   expect reported(`br{top:0}`, "{code}<br>") == ["<br>"]
+}
+
+// What a tag may hold. `code` is the part that the template replaces, with `filling`.
+table Piece | ahead: Str            | code: Str                        | filling: Str | behind: Str | is_unquoted_code: Bool {
+  quoted    | ` class="b"`          | ""                               | ""           | ""          | false
+  bare      | " hidden"             | ""                               | ""           | ""          | false
+  lookalike | ` rel="{ { %} }} |*"` | ""                               | ""           | ""          | false
+  own_style | ` style="left:0"`     | ""                               | ""           | ""          | false
+  link      | ` href="`             | `{{ "/r" | url }}`               | "/r"         | `"`         | false
+  phrase    | ` title='`            | `{% t 'a' %}`                    | "a"          | `'`         | false
+  merge_tag | ` name="`             | `*|NAME|*`                       | "Ann"        | `"`         | false
+  value     | " id="                | `{{ id | default: "a" }}`        | "a"          | ""          | true
+  liquid    | " "                   | `{% if y %} alt="a" {% endif %}` | ""           | ""          | true
+  mustache  | "\n"                  | `{{#if y}}lang="en"{{/if}}`      | ""           | ""          | true
+  mailchimp | " "                   | `*|IF:Y|* dir="ltr" *|END:IF|*`  | ""           | ""          | true
+}
+
+// Template code in the text, which only looks as if it held tags.
+const quoting: List<Text> = [
+  "",
+  `{{ n | append: "<img>" }}`,
+  `{% assign n = "</p><b>" %}`,
+  `*|IF:N=<b>|*`,
+  `{{ n }}`,
+]
+
+fn filled_in(template: Str) -> Text {
+  var page = Text(template)
+  for piece in Piece.all.filter(piece => not piece.code.is_empty()) {
+    page = page.replace(piece.code, piece.filling)
+  }
+
+  for code in quoting[1..] { page = page.replace(code, "") }
+  page
+}
+
+// Lists the tokens, with each tag's attributes in a fixed order.
+fn as_read(page: Str) -> List<html.Token> {
+  html.tokens(page).map(token => {
+    :start(tag) = token else return token
+    :start(html.Tag { ..tag, attributes: tag.attributes.sorted() })
+  })
+}
+
+test "inlining and then filling in a template gives what the other order does" (
+  images: List<(List<Piece>, u8)>,
+) {
+  css = `*{top:0} img{width:1px}`
+  var body = "<html><body>", unknown = List<Text>()
+  for (pieces, pick) in images {
+    tag = "<img{pieces.map(piece => "{piece.ahead}{piece.code}{piece.behind}").join("")}>"
+    body.add("{tag}{quoting[Int(pick) % quoting.size]}<br>")
+    if pieces.any(piece => piece.is_unquoted_code) { unknown.push(tag) }
+  }
+
+  expect as_read(filled_in(inlined(css, body))) == as_read(inlined(css, filled_in(body)))
+  expect reported(css, body).filter(tag => tag.starts_with("<img") and tag != "<img>") == unknown
 }
