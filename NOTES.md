@@ -1,9 +1,7 @@
 # Notes
 
 ## Open questions
-- **Should a `width` attribute be added even where a staying rule tests for one?** For now it isn't, since
-  rule 11 outranks it. With `img[width]` or `img:not([width])` left in the sheet, the attribute would change
-  what that selects. Such a tag is reported, with `no width attribute`.
+None.
 
 ## Rules that must always hold
 1. My visible text and my link addresses never change.
@@ -25,6 +23,7 @@
 13. A `width` attribute that's added says the same width as the tag's style.
 14. An attribute that I wrote, other than `style`, is never changed or removed.
 15. Without `--width-attributes`, no such attribute is added, and none is reported as missing.
+16. A new attribute never lands inside my template code.
 
 ## Other rules
 - A staying rule may gain `!important` where it needs it, even on an animated property, whose animation
@@ -101,6 +100,11 @@
   If several have a part in the change, as for `td[width] + td[width]`, none of them is added. If the rule
   waits for a state of another tag, as `td[width]:hover ~ td` does, any new or lost way to match counts as a
   change. A rule that isn't understood holds no attribute back.
+- A tag that gets no style because of template code is exempt from rules 2 and 3, and is reported. It still
+  counts as an ancestor and a sibling.
+- Template code in the text runs from a mark to its `}}`, `%}` or `|*`. A mark that isn't closed ahead of the
+  next of its kind is just text. Tags in the head and in Outlook's comments are reported for template code
+  too, but not those in a `<template>`.
 - The output has the input's encoding. UTF-16, UTF-32 and ISO-2022 (as in Japanese mail) are refused.
 - Unless a newsletter is in UTF-8 or a Western encoding, a class or another attribute that's spelled with
   a reference, such as `&eacute;`, doesn't match one that's spelled without.

@@ -61,6 +61,26 @@ an `<img>`, `<table>`, `<td>` or `<th>` that has no such attribute gets one, jus
 - If such a tag has a width other than `auto` and is left without the attribute, that's reported with the
   words `no width attribute`.
 
+## Template code
+You can inline before a template is filled in. The marks of template code are `{{`, `{%` and `*|`.
+
+- In a start tag that holds a mark anywhere, a new `style` or `width` goes straight after the tag's name. An
+  existing `style` stays where it is.
+- A tag whose name runs into a mark, as in `<a{% if`, gets no new attribute. A tag that's itself inside some
+  code in the text, as in `{{ note | append: "<br>" }}`, is left alone.
+- Both are reported with the words `template code`, and so is any tag with a mark outside its quoted values.
+
+The template is never run, which has these limits:
+
+- Tags are read as a browser would read them unfilled. A rule can miss a class or an attribute that the code
+  supplies, or go by one that it takes away. A `style` that the code supplies loses to the new one, which
+  comes first. A `>` inside the code ends the tag, and a quote inside it can end a value.
+- All branches count as present, and a loop as running once. An implied tag that's written out, such as
+  `<tbody>`, can be inside a branch or a loop with its row.
+- Code in a sheet or in a `style` is read as CSS. It can be damaged if the tag gains anything, as when
+  its double quotes become `&quot;`.
+- Other marks, such as `<%` and `${`, aren't known.
+
 ## Reports and exit codes
 Reports go to standard error. The exit code is 0 if the result was written, with or without reports,
 1 if the check on text and links failed, 2 for a bad option or input, and 3 if the output couldn't be

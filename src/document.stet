@@ -6,6 +6,7 @@ import ./elements { Element }
 import ./notices { Notice, Problem }
 import ./outlook
 import ./tags
+import ./templates
 
 // A `<style>` element, which is at `start..end`. Its text is at `css_start..css_end`.
 // It's removable if the text on either side of it would mean the same without it. `condition` is
@@ -35,6 +36,7 @@ data OpenElement { position: Size, name: Text, is_foreign: Bool = false }
 
 // `strays` has the positions of the elements that are moved out in front of a table. `head` and
 // `early` wait for the body to begin, and `early` has what a browser has already put inside it.
+// `code_end` is where the template code ends that the text so far has begun.
 type Builder {
   source: Str,
   document: Document = Document {},
@@ -44,6 +46,7 @@ type Builder {
   early: List<Element> = [],
   has_body: Bool = false,
   condition: Text? = none,
+  code_end: Size = 0,
 }
 
 // The html, head and body elements come first, since the head's elements aren't listed.
@@ -73,13 +76,17 @@ pub fn parse(source: Str) -> Document {
 
     match span.token {
       :start(tag) => {
+        builder.look_for_code(span.lo, span.hi)
         builder.look_for_sheet(tag, spans[index..])
         builder.start_tag(tag, span.lo)
         is_in_metadata = tags.metadata_with_text.has(tag.name) and not tag.foreign
       }
       :end(_) if is_in_metadata => is_in_metadata = false
       :end(name) => builder.end_tag(name, span.lo)
-      :text(run) => if not is_in_metadata and not run.is_blank() { builder.begin_body(span.lo) }
+      :text(run) => if not is_in_metadata and not run.is_blank() {
+        builder.begin_body(span.lo)
+        builder.code_end = max(builder.code_end, templates.end_of_code(source, span.lo, span.hi))
+      }
       :comment(_) => {}
     }
   }
@@ -131,12 +138,27 @@ fn Builder.look_inside(edit self, comment: Span) {
   for span in find_spans(@source[start..comment.hi]) {
     :start(tag) = span.token else continue
     @document.hidden.push(elements.from_tag(@source, start + span.lo, tag))
+    @look_for_code(start + span.lo, start + span.hi)
     if tag.name == "style" { has_sheet = true }
   }
 
   if has_sheet {
     @report(comment.lo, :outlook_sheet, @source[comment.lo..comment.hi])
   }
+}
+
+// The start tag is at `start..end`.
+fn Builder.look_for_code(edit self, start: Size, end: Size) {
+  if start < @code_end {
+    @report(start, :inside_code, @source[start..end])
+  } else if elements.has_unquoted_code(@source[start..end]) {
+    @report(start, :unquoted_code, @source[start..end])
+  }
+}
+
+// Nothing is written on a tag that's a part of some template code, as in `{{ "<br>" }}`.
+fn Builder.spare_code(self, take element: Element) -> Element {
+  if element.start < @code_end { element.never_styled() } else { element }
 }
 
 // `spans` begins with `tag`.
@@ -200,7 +222,7 @@ fn Builder.begin_body(edit self, at: Size) {
 }
 
 fn Builder.start_tag(edit self, tag: html.Tag, at: Size) {
-  element = elements.from_tag(@source, at, tag)
+  element = @spare_code(elements.from_tag(@source, at, tag))
   @begin_root(at)
   if not tag.foreign {
     if tag.name == "html" { return @merge(root, element) }
@@ -256,7 +278,7 @@ fn Builder.merge(edit self, position: Size, from_tag: Element) {
 fn Builder.current(self) -> read OpenElement { @open[@open.size - 1] }
 
 fn Builder.add_implied(edit self, name: Str, at: Size) {
-  @add(Element { name, start: at, site: :missing_tag(at) })
+  @add(@spare_code(Element { name, start: at, site: :missing_tag(at) }))
 }
 
 // Adds an element that only counts as a sibling, unless it's in the head. A `</br>` ends the head.

@@ -177,6 +177,8 @@ const scraps: List<Text> = [
   "<form>",
   "<img",
   " width",
+  `{{`,
+  `}}`,
 ]
 
 // Lists the elements in order, with their depths. It can leave out the sheets. It leaves out the

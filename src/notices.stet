@@ -12,6 +12,8 @@ pub table Problem    | message: Str {
   outlook_sheet      | "this sheet for Outlook isn't read, and styles on tags beat it unless it's marked !important"
   uncopied_width     | "this tag gets no width attribute, since its style has no width that Outlook can use"
   withheld_width     | "this tag gets no width attribute, since a rule in the sheet would then select other tags"
+  unquoted_code      | "this tag has template code outside its quoted values, so its attributes can't be known"
+  inside_code        | "this tag is inside template code, and gets no style"
 }
 
 // `at` is an offset in the newsletter, and `subject` is the text that the notice is about.

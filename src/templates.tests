@@ -104,3 +104,15 @@ test "inlining and then filling in a template gives what the other order does" (
   expect as_read(filled_in(inlined(css, body))) == as_read(inlined(css, filled_in(body)))
   expect reported(css, body).filter(tag => tag.starts_with("<img") and tag != "<img>") == unknown
 }
+
+test "a mark that isn't closed holds no tag back" {
+  body = each(`*| <b>*|NAME|*`, `{{ <b>`, `{% <b>}}`, `<title>{{</title><b>}}`)
+  expect inlined(`b{top:0}`, body) == body.replace("<b>", `<b style="top: 0">`)
+  expect reported(`b{top:0}`, body).is_empty()
+}
+
+test "a tag is reported whether or not it gains anything, and in Outlook's comments too" {
+  tag = each(`<h{{n}}>`, `<a*|X|* style="top:0">`, `<meta {{x}}/>`, `<a b="c"{{d}}>`, `<a b={{c}}>`)
+  expect inlined(`i{}`, tag) == tag
+  expect reported("", each(Text(tag), "<!--[if mso]>{tag}<![endif]-->")) == [tag]
+}
