@@ -106,3 +106,51 @@ test "hovering over an ancestor doesn't bring along a rule for hovering over som
   css = "a\{top:1} div:hover a\{top:2} #b\{top:3} {stronger}\{top:4}"
   expect reported(css, "<div><p><a></a><a id=b>") == ["top: 2"]
 }
+
+fn overruled(source: Str) -> List<Text> {
+  inliner.inline_styles(source).notices
+    .filter(notice => notice.problem.message.contains("may be overruled"))
+    .map(notice => notice.subject)
+}
+
+test "a tag doesn't gain !important over a hook that's marked so, and that fits it" {
+  css = `a{color:gold} a:hover{color:red} .nav .btn, .nav .tab{color:black} `
+    + `[data-ogsc] .btn{color:white !important}`
+  body = `<p class="nav"><a class="btn">Buy</a><a class="tab">Care</a><a>More</a></p>`
+  expect inlined(css, body)
+    == `a:hover { color: red !important } [data-ogsc] .btn { color: white !important } `
+      + `<p class="nav"><a class="btn" style="color: black">Buy</a>`
+      + `<a class="tab" style="color: black !important">Care</a><a style="color: gold">More</a></p>`
+  expect reported(css, body) == ["color: red"]
+}
+
+test "a sheet for Outlook that a tag's new !important may overrule is reported" {
+  comment = `<!--[if mso]><style>a{color:navy !important}</style><![endif]-->`
+  source = `<style>a{color:gold} a:hover{color:red}</style>`
+    + "{comment}<a style=\"color:white\">Buy</a><a>More</a>"
+  expect inliner.inline_styles(source).html
+    == "<style>\na:hover \{ color: red !important }\n</style>{comment}"
+      + `<a style="color: white !important">Buy</a><a style="color: gold">More</a>`
+  expect overruled(source) == [comment]
+}
+
+// The second link gains `!important` for its color.
+const gaining =
+  `<style>a{color:gold} a:hover{color:red} .b{color:black}</style><a></a><a class=b></a>`
+
+test "so is whatever isn't understood, if it marks that property" {
+  (css, subject) = each(
+    (`a:is(.b){top:0; COLOR : navy ! IMPORTANT}`, none),
+    (`@layer x{@media print{a{all:unset!important}}}`, none),
+    (`a:empty{c\olor:{{brand}} !important`, none),
+    (`a{color:{{brand}} !important}`, some(`color:{{brand}} !important`)),
+    (`a{&.b{color:navy!important}}`, some(`&.b{color:navy!important}`)),
+  )
+  expect overruled("{gaining}<style>{css}</style>") == [subject else css]
+  expect overruled("{gaining}<svg><style>{css}</style></svg>") == ["<style>"]
+}
+
+test "so is a tag's own declaration that isn't understood, marked or not" {
+  own = each(`color:{{brand}}`, `{% if x %}color:navy{% endif %}`, `{{ styles }}`)
+  expect overruled("{gaining}<a class=b style='{own}'>") == [own]
+}
