@@ -1,7 +1,9 @@
 # Notes
 
 ## Open questions
-None.
+- **Should an `!important` that I wrote also give way to a hook?** For now it doesn't, since rule 17 is about
+  one that's gained. With `.btn{color:black !important} [data-ogsc] .btn{color:white !important}`, the black
+  is on the tag with its `!important` and beats the hook, without a report.
 
 ## Rules that must always hold
 1. My visible text and my link addresses never change.
@@ -24,6 +26,7 @@ None.
 14. An attribute that I wrote, other than `style`, is never changed or removed.
 15. Without `--width-attributes`, no such attribute is added, and none is reported as missing.
 16. A new attribute never lands inside my template code.
+17. An `!important` that a tag gains never changes a winner without a report.
 
 ## Other rules
 - A staying rule may gain `!important` where it needs it, even on an animated property, whose animation
@@ -53,8 +56,12 @@ None.
   placed, with text taken to run from left to right. A shorthand that neither src/properties.stet nor
   src/overlaps.stet lists, such as `scroll-margin`, doesn't.
 - A `border` that's split doesn't cancel a `border-image`.
-- `!important` stays on an inlined declaration unless a rule in the sheet has to beat it. A tag's own
-  declaration may gain it, to stay ahead of a rule that gained it.
+- `!important` stays on an inlined declaration unless a rule in the sheet has to beat it. Any declaration on
+  a tag may gain it, to stay ahead of a rule that gained it. Only that counts as a gain.
+- A kept selector that matches nothing holds a tag back whatever it's kept for, and however specific it is.
+  It does so for any property that competes with the marked one, such as `margin` for `margin-top`.
+- A report with `may be overruled` is made once for each comment, rule or declaration. In what isn't
+  understood, any name ahead of a colon is taken for a property.
 - The report of a changed winner treats differently worded media queries as unrelated, so it may name
   two that never hold together.
 - `@supports` and `@container` stay as `@media` does. Fonts, animations, `@page` and `@charset` stay

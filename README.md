@@ -45,6 +45,28 @@ report looks like this:
 - Such a comment is reported if it holds a `<style>`. That sheet isn't read, and the styles on the tags
   beat it unless you mark it `!important`.
 
+## When a tag gains `!important`
+If `a:hover` gains `!important`, a tag's style that used to beat it gains it too. That could overrule a rule
+which you marked yourself:
+
+- A tag doesn't gain it for a property that's marked under a kept selector that matches nothing, such as
+  `[data-ogsc] .btn`, if that selector's last part fits the tag. Positions and `:not()` are taken to hold.
+  If `a:hover` may then win where it used to lose, that's reported.
+- A sheet for Outlook, a sheet that isn't inlined, and a rule or a declaration that isn't understood change
+  nothing in the output. But each is reported with the words `may be overruled` if it marks a property for
+  which any tag gains `!important`, even a tag that it doesn't select.
+- So is a tag's own declaration that isn't understood, such as `color: {{brand}}`, if it now loses to a gain.
+
+These can still lose to a gain without a report:
+
+- A linked or imported sheet, which isn't read, and an animation.
+- A selector whose last part only fits once a mail program changes the tag, as `.btn[data-ogsc]` does.
+- A selector that matches some of your tags, and would match another in markup that a mail program adds.
+
+Only a tag's gain is looked at. A hook, a sheet for Outlook or a rule that isn't understood can also lose to
+an inlined `!important` that you wrote, or to one that a staying rule gains. And it can win over a tag that
+has lost one. None of that is reported.
+
 ## Width attributes for Outlook
 Outlook for Windows goes by an image's `width` attribute and ignores its style. With `--width-attributes`,
 an `<img>`, `<table>`, `<td>` or `<th>` that has no such attribute gets one, just ahead of its `style`:

@@ -1,5 +1,6 @@
 // Reads the declarations in a rule's braces, or in a tag's style attribute.
 import ./boxes
+import ./properties
 import ./tokens { Token }
 import ./values
 
@@ -54,8 +55,7 @@ fn parse_declaration(css: [Token]) -> Declaration? {
   (value, is_important) = strip_important(tokens.trim(css[colon + 1..]))
   if not is_plausible_value(value) { return none }
 
-  // Only custom properties are case-sensitive.
-  property = if name.text.starts_with("--") { Text(name.text) } else { name.text.lower_ascii() }
+  property = properties.normalized(name.text)
   text = tokens.compact(value)
   if boxes.is_malformed(property, text) or values.is_malformed(property, text) { return none }
 

@@ -5,6 +5,7 @@ import html/editing { Span }
 import ./elements { Element }
 import ./notices { Notice, Problem }
 import ./outlook
+import ./overruling { UnreadCss }
 import ./tags
 import ./templates
 
@@ -23,11 +24,13 @@ pub data StyleElement {
 }
 
 // `hidden` has the start tags in Outlook's comments. Their nesting can't be known, so they have no
-// parents, and they're never written on.
+// parents, and they're never written on. `unread_sheets` has the sheets in those comments, and any
+// others that are CSS and aren't inlined.
 pub data Document {
   elements: List<Element> = [],
   hidden: List<Element> = [],
   sheets: List<StyleElement> = [],
+  unread_sheets: List<UnreadCss> = [],
   notices: List<Notice> = [],
 }
 
@@ -134,17 +137,27 @@ fn find_spans(source: Str) -> List<Span> {
 
 fn Builder.look_inside(edit self, comment: Span) {
   start = comment.lo + "<!--".size
-  var has_sheet = false
-  for span in find_spans(@source[start..comment.hi]) {
+  inside = @source[start..comment.hi]
+  spans = find_spans(inside)
+  var sheets = List<Text>()
+  for index, span in spans {
     :start(tag) = span.token else continue
     @document.hidden.push(elements.from_tag(@source, start + span.lo, tag))
     @look_for_code(start + span.lo, start + span.hi)
-    if tag.name == "style" { has_sheet = true }
+    if tag.name == "style" { sheets.push(text_after(inside, spans[index..])) }
   }
 
-  if has_sheet {
-    @report(comment.lo, :outlook_sheet, @source[comment.lo..comment.hi])
+  if not sheets.is_empty() {
+    subject = @source[comment.lo..comment.hi]
+    @report(comment.lo, :outlook_sheet, subject)
+    @document.unread_sheets.push(UnreadCss { at: comment.lo, subject, pieces: sheets })
   }
+}
+
+// Returns the text between the first of these spans and the next tag.
+fn text_after(source: Str, spans: [Span]) -> Str {
+  next = spans[1..].first_where(span => span.token is :start(_) | :end(_))
+  source[spans[0].hi..next?.lo else source.size]
 }
 
 // The start tag is at `start..end`.
@@ -187,7 +200,12 @@ fn Builder.look_for_sheet(edit self, tag: html.Tag, spans: [Span]) {
       is_in_body: @is_in_body(),
     })
   } else {
-    @report(start, :skipped_sheet, @source[start..css_start])
+    subject = @source[start..css_start]
+    @report(start, :skipped_sheet, subject)
+    if is_css {
+      pieces: List<Text> = [text_after(@source, spans)]
+      @document.unread_sheets.push(UnreadCss { at: start, subject, pieces })
+    }
   }
 }
 

@@ -239,7 +239,7 @@ fn describe(block: Block) -> Text {
   "{block.selectors} {Set.of(block.body.map(setting => setting.text)).keys()}"
 }
 
-// All that the writer should be told, apart from changed winners.
+// All that the writer should be told, apart from winners that may change.
 fn expected_reports(page: Page, keep_unused: Bool) -> Set<(Problem, Text)> {
   var reports = Set<(Problem, Text)>(), settings = page.nodes.flat_map(node => node.style)
   for block in page.blocks {
@@ -267,7 +267,7 @@ fn expected_reports(page: Page, keep_unused: Bool) -> Set<(Problem, Text)> {
 
 fn report_in(notice: Notice) -> (Problem, Text)? {
   match notice.problem {
-    :upset => none
+    :upset | :overruled => none
     :unread_declaration => (notice.problem, notice.subject.trim_suffix(" !important"))
     else => (notice.problem, describe(browser.load("<style>{notice.subject}</style>").blocks[0]))
   }

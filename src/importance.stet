@@ -12,8 +12,13 @@ import ./upsets { Standing }
 
 // A declaration that's on an element, or that stays in the sheet and may apply to it. `condition`
 // is none for the first kind. Two with the same condition always apply together. `longhands` has
-// all that it can override.
-pub data Contender { ranked: Ranked, longhands: List<Text>, condition: Text? }
+// all that it can override. One that's held back mustn't gain `!important` on the tag.
+pub data Contender {
+  ranked: Ranked,
+  longhands: List<Text>,
+  condition: Text?,
+  is_held_back: Bool = false,
+}
 
 // An element's contenders, with the weakest first.
 pub type Contest { pub readonly contenders: List<Contender> }
@@ -38,7 +43,8 @@ pub type Promotions = Set<Int>
 // The offsets of the declarations that lose `!important` where they stay just for Outlook's tags.
 pub type Demotions = Set<Int>
 
-pub fn Contest.new(on_tag: [Ranked], staying: [(Ranked, Text)]) -> Contest {
+// `reserved` has the properties for which the tag mustn't gain `!important`.
+pub fn Contest.new(on_tag: [Ranked], staying: [(Ranked, Text)], reserved: Set<Text>) -> Contest {
   claim every ranked: Ranked { result.on_tag().has(ranked) == on_tag.has(ranked) }
   claim styles.is_weakest_first(result.on_tag())
 
@@ -46,7 +52,10 @@ pub fn Contest.new(on_tag: [Ranked], staying: [(Ranked, Text)]) -> Contest {
     + staying.filter_map(((ranked, _)) => ranked.entry.property())
 
   var contenders = staying.map(((ranked, condition)) => contender(ranked, condition, rivals))
-  contenders.append(on_tag.map(ranked => contender(ranked, none, rivals)))
+  contenders.append(on_tag.map(ranked => {
+    Contender { ..contender(ranked, none, rivals), is_held_back: is_held_back(ranked, reserved) }
+  }))
+
   contenders.sort_by(each => each.ranked.rank.key())
   Contest { contenders }
 }
@@ -54,6 +63,11 @@ pub fn Contest.new(on_tag: [Ranked], staying: [(Ranked, Text)]) -> Contest {
 fn contender(ranked: Ranked, condition: Str?, rivals: [Str]) -> Contender {
   property = ranked.entry.property() else return Contender { ranked, longhands: [], condition }
   Contender { ranked, longhands: overlaps.overridden_by(property, rivals), condition }
+}
+
+fn is_held_back(ranked: Ranked, reserved: Set<Text>) -> Bool {
+  property = ranked.entry.property() else return false
+  not ranked.rank.is_important and reserved.any(other => overlaps.compete(property, other))
 }
 
 fn Contender.is_on_tag(self) -> Bool { @condition is none }
@@ -139,7 +153,7 @@ fn Contest.yielders(self) -> List<Bool> {
       }
     }
 
-    must_yield[index] = each.sets_any(contested)
+    must_yield[index] = each.is_held_back or each.sets_any(contested)
     if not each.is_on_tag() or must_yield[index] { contested.extend(each.longhands) }
   }
 

@@ -136,7 +136,7 @@ test "a sheet for Outlook that a tag's new !important may overrule is reported" 
 
 // The second link gains `!important` for its color.
 const gaining =
-  `<style>a{color:gold} a:hover{color:red} .b{color:black}</style><a></a><a class=b></a>`
+  `<style>a{color:gold} a:hover{color:red} .b.b{color:black}</style><a></a><a class=b></a>`
 
 test "so is whatever isn't understood, if it marks that property" {
   (css, subject) = each(
@@ -151,6 +151,42 @@ test "so is whatever isn't understood, if it marks that property" {
 }
 
 test "so is a tag's own declaration that isn't understood, marked or not" {
-  own = each(`color:{{brand}}`, `{% if x %}color:navy{% endif %}`, `{{ styles }}`)
+  own = each(`color:{{brand}}`, `{% if x %}color:navy{% endif %}`, `{{ a | default: b }}`)
   expect overruled("{gaining}<a class=b style='{own}'>") == [own]
+}
+
+test "nothing is reported unless it marks a property that a tag gains" {
+  css = each(
+    `a:empty{color:navy; top:0!important}`,
+    `a:empty{color:navy} b:empty{top:0!important}`,
+    `@layer x{a{color:navy} b{top:0!important}}`,
+    `a:empty{content:"color:navy!important" /* color:navy!important */}`,
+    `@keyframes k{to{color:navy!important}}`,
+  )
+  expect overruled("{gaining}<style>{css}</style>").is_empty()
+  expect overruled("{gaining}<!--[if mso]><p style='color:navy!important'><style></style>-->") == []
+  expect overruled("{gaining}<a class=b style='{each(`top:{{a}}`, `color:{{a}}!important`)}'>")
+    == []
+  expect overruled(`<style>a{color:gold!important} a:empty{color:navy!important}</style><a>`) == []
+}
+
+test "any kept selector that matches nothing holds a tag back, by any name for the property" {
+  (rule, keep_unused, is_held_back) = each(
+    (`#outlook a{color:navy!important}`, true, true),
+    (`#outlook a{color:navy!important}`, false, false),
+    (`#outlook a, [x]{all:unset!important}`, false, true),
+    (`@media m{.dark a{color:navy!important}}`, false, true),
+    (`.dark a:focus{color:navy!important}`, false, true),
+    (`.card .b{color:navy!important}`, false, true),  // It stays for Outlook's tag.
+    (`[x] a{color:navy; top:0!important}`, false, false),
+    (`[x] a[y]{color:navy!important}`, false, false),
+    (`@media m{p a{color:navy!important}}`, false, false),
+  )
+  source = "{gaining}<style>{rule}</style><p><a></a></p><!--[if mso]><i class=b>-->"
+  expect inliner.inline_styles(source, keep_unused).html.contains(`"color: black"`) == is_held_back
+}
+
+test "what a held-back declaration overrides is held back with it" {
+  css = `a{left:1} a:hover{left:2} #b{left:3;inset-inline:4} [x] a{right:5!important}`
+  expect inlined(css, "<a><a id='b'>").ends_with(`<a id='b' style="left: 3; inset-inline: 4">`)
 }

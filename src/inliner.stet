@@ -9,9 +9,10 @@ import ./gradients
 import ./importance { Demotions, Promotions }
 import ./matching
 import ./notices { Notice }
-import ./placement { always_holds, is_conditional }
+import ./overruling { UnreadCss }
+import ./placement { Reservation, always_holds, is_conditional }
 import ./selectors { Selector }
-import ./sheets { Item, Rule }
+import ./sheets { Item, Rule, Sheet }
 import ./styles
 import ./tokens
 import ./widths
@@ -54,7 +55,8 @@ fn move_styles(source: Str, keep_unused: Bool, width_attributes: Bool) -> Outcom
 
   rules = all_sheets.flat_map(sheet => sheet.rules())
   own = page.elements.map(element => declarations.parse(tokens.tokenize(element.style() else "")))
-  placed = placement.place(rules, page.elements, own)
+  reservations = reservations_in(rules, keep_unused, page.hidden)
+  placed = placement.place(rules, page.elements, own, reservations)
 
   var edits = List<Edit>(), found = page.notices + all_sheets.flat_map(sheet => sheet.notices)
   for position, element in page.elements {
@@ -72,6 +74,9 @@ fn move_styles(source: Str, keep_unused: Bool, width_attributes: Bool) -> Outcom
   for upset in placed.upsets {
     found.push(Notice { at: upset.rank.order, problem: :upset, subject: upset.entry.css() })
   }
+
+  unread_css = page.unread_sheets + all_sheets.flat_map(sheet => unread_css_in(sheet))
+  found.append(overruling.find(unread_css, page.elements, placed.styles))
 
   needs = Needs { used: placed.used, keep_unused, hidden: page.hidden }
   demotions = placement.choose_demotions(rules, page.hidden, page.elements, placed.styles)
@@ -190,6 +195,38 @@ fn Needs.fate_of(self, rule: Rule, selector: Selector, keeps_unused: Bool) -> Fa
   }
 
   if matching.last_part_fits(selector, @hidden) { :echoes } else { :leaves }
+}
+
+fn reservations_in(rules: [Rule], keep_unused: Bool, hidden: [Element]) -> List<Reservation> {
+  if_unused = Needs { used: Set(), keep_unused, hidden }
+  var reservations = List<Reservation>()
+  for rule in rules {
+    marked = rule.entries.filter_map(entry => {
+      if entry is :understood(declaration) and declaration.is_important {
+        declaration.property
+      } else {
+        none
+      }
+    })
+
+    if marked.is_empty() { continue }
+
+    keeps_unused = keep_unused or rule.may_be_hook()
+    for selector in rule.selectors {
+      if if_unused.fate_of(rule, selector, keeps_unused) is not :leaves {
+        reservations.append(marked.map(property => Reservation { selector, property }))
+      }
+    }
+  }
+
+  reservations
+}
+
+// A notice about what isn't understood quotes all of it.
+fn unread_css_in(sheet: Sheet) -> List<UnreadCss> {
+  sheet.notices
+    .filter(notice => notice.problem is :unread_rule | :unread_declaration)
+    .map(notice => UnreadCss { at: notice.at, subject: notice.subject, pieces: [notice.subject] })
 }
 
 fn with_importance_at(offsets: Set<Int>, entries: [Entry], is_important: Bool) -> List<Entry> {

@@ -6,6 +6,7 @@ pub table Problem    | message: Str {
   unread_declaration | "this declaration isn't understood, and is kept as it is"
   unused_rule        | "this rule matches nothing, and is dropped"
   upset              | "this declaration is !important in the output, and may win where it used to lose"
+  overruled          | "this may be overruled by an !important that a tag gains"
   misnested          | "this tag isn't closed where it should be, so rules may miss what follows it"
   linked_sheet       | "a sheet in another file isn't inlined"
   skipped_sheet      | "this sheet isn't inlined, and is kept as it is"

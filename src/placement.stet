@@ -20,6 +20,9 @@ pub data Placement {
   upsets: List<Ranked>,
 }
 
+// A property that's marked `!important` under a selector which is kept even if it matches nothing.
+pub data Reservation { selector: Selector, property: Text }
+
 // A rule that applies to an element. `rule` is its position among the rules of all the sheets.
 data Match { rule: Size, specificity: Specificity, condition: Text? }
 
@@ -84,7 +87,12 @@ spec fn are_all_used(used: Set<Text>, rules: [Rule], tree: [Element]) -> Bool {
 }
 
 // `own` has the entries of each element's style attribute.
-pub fn place(rules: [Rule], tree: [Element], own: [List<Entry>]) -> Placement {
+pub fn place(
+  rules: [Rule],
+  tree: [Element],
+  own: [List<Entry>],
+  reservations: [Reservation],
+) -> Placement {
   require own.size == tree.size
 
   claim are_all_used(result.used, rules, tree)
@@ -94,6 +102,7 @@ pub fn place(rules: [Rule], tree: [Element], own: [List<Entry>]) -> Placement {
   }
 
   matches = find_matches(rules, tree)
+  unmatched = reservations.filter(each => not matches.used.has(each.selector.text))
   var contests = List<Contest>(), fallbacks = List<Fallback?>()
   for position, found in matches.by_element {
     invariant contests.size == position
@@ -101,7 +110,8 @@ pub fn place(rules: [Rule], tree: [Element], own: [List<Entry>]) -> Placement {
       is_style_of(contest.on_tag(), rules, tree, done, own[done])
     }
 
-    (contest, fallback) = contest_for(own[position], found, rules)
+    reserved = reserved_for(tree[position..position + 1], found, unmatched)
+    (contest, fallback) = contest_for(own[position], found, rules, reserved)
     proof matches_bring_what_lands(found, rules, tree, position)
     contests.push(contest)
     fallbacks.push(fallback)
@@ -119,6 +129,16 @@ pub fn place(rules: [Rule], tree: [Element], own: [List<Entry>]) -> Placement {
   }
 
   Placement { styles: given, fallbacks, used: matches.used, promotions, upsets }
+}
+
+// A selector that matches nothing may choose the tag in markup that a mail program adds. Without a
+// staying rule among its `matches`, a tag has no call to gain `!important` anyway.
+fn reserved_for(tag: [Element], matches: [Match], unmatched: [Reservation]) -> Set<Text> {
+  if matches.all(found => found.condition is none) { return Set() }
+
+  Set.of(unmatched.filter_map(each => {
+    if matching.last_part_fits(each.selector, tag) { each.property } else { none }
+  }))
 }
 
 // A selector that stays for the `hidden` tags still applies to ordinary ones, and mustn't change a
@@ -307,7 +327,12 @@ spec fn brings(matches: [Match], rules: [Rule], source: Ranked) -> Bool {
 }
 
 // A fallback takes no part in the contest, since it never wins.
-fn contest_for(own: [Entry], matches: [Match], rules: [Rule]) -> (Contest, Fallback?) {
+fn contest_for(
+  own: [Entry],
+  matches: [Match],
+  rules: [Rule],
+  reserved: Set<Text>,
+) -> (Contest, Fallback?) {
   claim any applied: List<Ranked> {
     styles.has_winners(result.0.on_tag(), applied) and every source: Ranked {
       applied.has(source) == (is_own(own, source) or brings(matches, rules, source))
@@ -329,7 +354,7 @@ fn contest_for(own: [Entry], matches: [Match], rules: [Rule]) -> (Contest, Fallb
   }
 
   winners = styles.winners(certain)
-  contest = Contest(winners, staying)
+  contest = Contest(winners, staying, reserved)
   proof styles.copies_have_winners(contest.on_tag(), winners, certain)
   (contest, gradients.fallback_for(winners, certain))
 }

@@ -17,6 +17,11 @@ pub fn longhands(property: Str) -> List<Text> {
   shorthands.get(property) else [property]
 }
 
+// Only custom properties are case-sensitive.
+pub fn normalized(name: Str) -> Text {
+  if name.starts_with("--") { name } else { name.lower_ascii() }
+}
+
 const vendors: List<Text> = ["-webkit-", "-moz-", "-ms-", "-o-"]
 
 pub fn without_vendor(name: Str) -> Str {
