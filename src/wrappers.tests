@@ -1,4 +1,6 @@
 // Newsletters with wrappers that only some mail programs see.
+import random
+import ./browser
 import ./inliner { inline_styles }
 
 fn reported(source: Str) -> List<Text> {
@@ -15,4 +17,79 @@ test "a rule that lands through a hidden wrapper is still inlined, and is report
     == `<!--[if !mso]><!--><div class="dark" style="background: black"><!--<![endif]-->`
       + `<p style="color: white">Sale</p><!--[if !mso]><!--></div><!--<![endif]-->`
   expect reported(source) == [`.dark p { color: white }`]
+}
+
+// `open` has the wordings of the conditions that are open, and `under` has those of each start tag.
+type Writer { rng: random.Rng, open: List<Text> = [], under: List<List<Text>> = [] }
+
+fn Writer.pick(edit self, choices: Str) -> Text {
+  list = choices.split('|').list()
+  list[@rng.below(list.size)]
+}
+
+fn Writer.conditions(edit self) -> Text {
+  var source = ""
+  if @rng.below(2) == 0 {
+    source.add(@pick("<![endif]>|<!--<![endif]-->"))
+    @open.clear()
+  }
+
+  while @rng.below(3) == 0 {
+    wording = @pick("!mso|!mso|!IE|true")
+    source.add(@pick("<![if W]>|<!--[IF W]><!-->").replace("W", wording))
+    @open.push(wording)
+  }
+
+  source
+}
+
+fn Writer.element(edit self, depth: Int) -> Text {
+  name = @pick("div|span")
+  var source = "{@conditions()}<{name} class={@pick("a|b")}>"
+  @under.push(@open)
+  for _ in 0..@rng.below(5 - depth) { source.add(@element(depth + 1)) }
+  "{source}{@conditions()}</{name}>"
+}
+
+fn Writer.selector(edit self) -> Text {
+  first = @pick("div|span|.a|.b|div.a|.b:first-child")
+  if @rng.below(3) == 0 { first } else { first + @pick(" | | > | + | ~ |, ") + @selector() }
+}
+
+// Returns how many rules were reported.
+fn check_wrappers(seed: u64) -> Int {
+  var writer = Writer { rng: random.new(seed) }, css = ""
+  for number in 0..6 { css.add("{writer.selector()} \{ top: {number} }") }
+  source = "<style>{css}</style>{writer.element(0)}{writer.element(1)}"
+  page = browser.load(source)
+
+  var needy = Set<Text>()
+  for position, node in page.nodes {
+    // An ancestor that's under a condition which this tag isn't can't be chosen by anything.
+    var masked = copy page
+    for ancestor in node.path {
+      if not writer.under[ancestor].all(wording => writer.under[position].has(wording)) {
+        masked.nodes[ancestor].marks.clear()
+      }
+    }
+
+    for block in page.blocks {
+      if block.selectors.any(selector => page.selected_by(selector)[position])
+          and not block.selectors.any(selector => masked.selected_by(selector)[position]) {
+        needy.add("{block.selectors.join(", ")} \{ {block.body[0].text} }")
+      }
+    }
+  }
+
+  expect reported(source).sorted() == needy.keys().sorted()
+  needy.size
+}
+
+test "a rule is reported once, just when it needs a hidden wrapper to reach some tag" (seed: u64) {
+  _ = check_wrappers(seed)
+}
+
+test "so it is in a few hundred newsletters that are the same in every run" {
+  set_time_limit(120s)
+  expect 100 < List.filled_by(300, seed => check_wrappers(u64(seed))).sum() < 900
 }
