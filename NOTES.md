@@ -107,6 +107,8 @@
   If several have a part in the change, as for `td[width] + td[width]`, none of them is added. If the rule
   waits for a state of another tag, as `td[width]:hover ~ td` does, any new or lost way to match counts as a
   change. A rule that isn't understood holds no attribute back.
+- A rule that needs a hidden wrapper is reported even if its declarations all lose on that tag. An implied
+  element is never a hidden wrapper. Two conditions are the same if their wordings differ only in case.
 - A tag that gets no style because of template code is exempt from rules 2 and 3, and is reported. It still
   counts as an ancestor and a sibling.
 - Template code in the text runs from a mark to its `}}`, `%}` or `|*`. A mark that isn't closed ahead of the

@@ -45,6 +45,19 @@ report looks like this:
 - Such a comment is reported if it holds a `<style>`. That sheet isn't read, and the styles on the tags
   beat it unless you mark it `!important`.
 
+## Hidden wrappers
+Outlook never sees the wrapper in `<!--[if !mso]><!--><div class="dark"><!--<![endif]--><p>`. But once
+`.dark p` is inlined, it applies there too. No output suits every mail program, so the rule is inlined as
+usual, and is reported once with the words `hidden wrapper`. That happens if it lands on some tag only through
+an ancestor whose start tag is under a condition that the tag's isn't under.
+
+- Conditions are compared by their wording and never evaluated. So the report may name a wrapper that every
+  mail program sees, or one whose condition follows from the tag's.
+- Only the ancestors that a selector names are looked at. There's no report if a hidden tag matters as a
+  neighbor, to a position, or because a tag inherits from it.
+- Nor is there one if another selector in the rule's list reaches the tag, even a less specific one.
+- A wrapper that's wholly inside a comment for Outlook isn't an ancestor, so no rule lands through it.
+
 ## When a tag gains `!important`
 If `a:hover` gains `!important`, a tag's style that used to beat it gains it too. That could overrule a rule
 which you marked yourself:

@@ -4,7 +4,7 @@ import html
 import html/editing { Span }
 import ./elements { Element }
 import ./notices { Notice, Problem }
-import ./outlook
+import ./outlook { Conditions }
 import ./overruling { UnreadCss }
 import ./tags
 import ./templates
@@ -31,6 +31,7 @@ pub data Document {
   hidden: List<Element> = [],
   sheets: List<StyleElement> = [],
   unread_sheets: List<UnreadCss> = [],
+  conditions: Conditions = Conditions(),
   notices: List<Notice> = [],
 }
 
@@ -48,7 +49,6 @@ type Builder {
   head: Element? = none,
   early: List<Element> = [],
   has_body: Bool = false,
-  condition: Text? = none,
   code_end: Size = 0,
 }
 
@@ -60,7 +60,7 @@ pub fn parse(source: Str) -> Document {
   var builder = Builder { source }, template_depth = 0, is_in_metadata = false
   spans = find_spans(source)
   for index, span in spans {
-    builder.condition = outlook.condition_after(source, span, builder.condition)
+    builder.document.conditions.pass(source, span)
     if outlook.is_conditional_comment(source, span) { builder.look_inside(span) }
 
     // A template's contents aren't part of the document.
@@ -195,7 +195,7 @@ fn Builder.look_for_sheet(edit self, tag: html.Tag, spans: [Span]) {
       css_end: last.lo,
       end: last.hi,
       media,
-      condition: @condition,
+      condition: @document.conditions.current,
       is_removable: @is_removable(start, last.hi),
       is_in_body: @is_in_body(),
     })

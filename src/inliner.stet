@@ -16,6 +16,7 @@ import ./sheets { Item, Rule, Sheet }
 import ./styles
 import ./tokens
 import ./widths
+import ./wrappers
 
 // The notices are in the order of the source.
 pub data Outcome { html: Text, notices: List<Notice> }
@@ -77,6 +78,7 @@ fn move_styles(source: Str, keep_unused: Bool, width_attributes: Bool) -> Outcom
 
   unread_css = page.unread_sheets + all_sheets.flat_map(sheet => unread_css_in(sheet))
   found.append(overruling.find(unread_css, page.elements, placed.styles))
+  found.append(wrappers.find(rules, page.elements, page.conditions))
 
   needs = Needs { used: placed.used, keep_unused, hidden: page.hidden }
   demotions = placement.choose_demotions(rules, page.hidden, page.elements, placed.styles)

@@ -95,6 +95,33 @@ pub fn chosen_by(selector: Selector, tree: [Element], places: [Place]) -> List<B
   chosen
 }
 
+// Returns whether each element is selected by way of just those ancestors that are usable.
+pub fn chosen_through(
+  selector: Selector,
+  is_usable: [Bool],
+  tree: [Element],
+  places: [Place],
+) -> List<Bool> {
+  proved require are_places(places, tree)
+
+  var chosen =
+    List.filled_by(tree.size, position => fits_step(tree, places, position, selector.steps[0]))
+  for step in selector.steps[1..] {
+    usable = List.filled_by(
+      tree.size,
+      position => chosen[position] and (step.relation.is_sibling or is_usable[position]),
+    )
+
+    related = related_to(usable, step.relation, tree, places)
+    chosen = List.filled_by(
+      tree.size,
+      position => related[position] and fits_step(tree, places, position, step),
+    )
+  }
+
+  chosen
+}
+
 // Returns whether each element has this relation to a chosen one.
 fn related_to(chosen: [Bool], relation: Relation, tree: [Element], places: [Place]) -> List<Bool> {
   proved require are_places(places, tree), chosen.size == tree.size

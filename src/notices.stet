@@ -7,6 +7,7 @@ pub table Problem    | message: Str {
   unused_rule        | "this rule matches nothing, and is dropped"
   upset              | "this declaration is !important in the output, and may win where it used to lose"
   overruled          | "this may be overruled by an !important that a tag gains"
+  hidden_wrapper     | "this rule needs a hidden wrapper, but now applies in mail programs that don't see it"
   misnested          | "this tag isn't closed where it should be, so rules may miss what follows it"
   linked_sheet       | "a sheet in another file isn't inlined"
   skipped_sheet      | "this sheet isn't inlined, and is kept as it is"

@@ -8,19 +8,57 @@ pub fn is_conditional_comment(source: Str, span: Span) -> Bool {
 
 const condition_end = "<![endif]"
 
-// Returns the condition that holds after this span, given the one that held before it. Its wording
-// is never evaluated, and only tells which sheets apply together.
-pub fn condition_after(source: Str, span: Span, take before: Text?) -> Text? {
+// The conditions that end at the same `<![endif]`, or else with the newsletter. `openings` has the
+// offset from which each wording holds.
+data Stretch { start: Size, end: Size, openings: Map<Text, Size> }
+
+// Where the conditions hold, as far as the newsletter has been read. A wording is never evaluated,
+// and only tells what applies together. `current` names all that's open.
+pub type Conditions { pub readonly current: Text? = none, stretches: List<Stretch> = [] }
+
+pub fn Conditions.new() -> Conditions { Conditions {} }
+
+// Reads the newsletter's next span.
+pub fn Conditions.pass(edit self, source: Str, span: Span) {
   text = source[span.lo..span.hi].lower_ascii()
   (ahead, behind) = text.cut_last_text(condition_end)
-  still_open = if behind is none { before } else { none }
-  if span.token is not :comment(_) { return still_open }
+  if behind is not none and @current is not none {
+    @current = none
+    @stretches[@stretches.size - 1].end = span.lo
+  }
+
+  if span.token is not :comment(_) { return }
 
   unended = if behind is none { wording_of(text) } else { none }
-  wording = opened_by(behind else ahead) else unended else return still_open
+  wording = opened_by(behind else ahead) else unended else return
+  if @current is none {
+    @current = "[if{wording}]"
+    @stretches.push(Stretch { start: span.hi, end: source.size, openings: Map() })
+  } else {
+    // A condition inside another can fail where the same wording holds elsewhere.
+    @current = "[if{wording}] at {span.lo}"
+  }
 
-  // A condition inside another can fail where the same wording holds elsewhere.
-  if still_open is none { "[if{wording}]" } else { "[if{wording}] at {span.lo}" }
+  _ = @stretches[@stretches.size - 1].openings.get_or_insert(wording, span.hi)
+}
+
+fn Conditions.stretch_at(self, at: Size) -> read Stretch? {
+  stretch = try @stretches.get(@stretches.partition_point(each => each.end <= at))
+  if stretch.start <= at { stretch } else { none }
+}
+
+// Returns those of the wordings that hold at this offset.
+pub fn Conditions.holding_at(self, at: Size, among: Set<Text>) -> List<Text> {
+  stretch = @stretch_at(at) else return []
+  among.filter_map(wording => {
+    if stretch.openings.get(wording) is some(start) and start <= at { wording } else { none }
+  })
+}
+
+// Returns the wordings that may hold at `from` and not at `to`.
+pub fn Conditions.ended_between(self, from: Size, to: Size) -> List<Text> {
+  stretch = @stretch_at(from) else return []
+  if from <= to < stretch.end { [] } else { stretch.openings.keys() }
 }
 
 // Returns the wording of the condition that this comment begins with.

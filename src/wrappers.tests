@@ -19,6 +19,19 @@ test "a rule that lands through a hidden wrapper is still inlined, and is report
   expect reported(source) == [`.dark p { color: white }`]
 }
 
+test "a rule isn't reported unless it's inlined, and nor is an implied element a wrapper" {
+  css = each(
+    `.dark p:hover{top:0}`,
+    `@media m{.dark p{top:0}}`,
+    `.dark p{top 0}`,
+    `html > body p{top:0}`,
+    `.dark p, p{top:0}`,
+  )
+  expect reported("<![if !mso]><div class=dark><![endif]><p><style>{css}</style>") == []
+  expect reported(`<![if !mso]><body class=a><![endif]><p><style>.a p, p:hover{top:0}</style>`)
+    == [`.a p, p:hover { top: 0 }`]
+}
+
 // `open` has the wordings of the conditions that are open, and `under` has those of each start tag.
 type Writer { rng: random.Rng, open: List<Text> = [], under: List<List<Text>> = [] }
 
