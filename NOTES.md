@@ -51,10 +51,10 @@
   What's inside `calc()` and the like is taken on trust.
 - Other shorthands, such as `font`, and any that use `var()`, are written whole, before whatever
   overrides a part of them.
-- A newer or prefixed name, such as `margin-inline`, `grid` or `-webkit-transform`, is written beside
-  what it overrides, since a mail program may know only one of them. They compete when `!important` is
-  placed, with text taken to run from left to right. A shorthand that neither src/properties.stet nor
-  src/overlaps.stet lists, such as `scroll-margin`, doesn't.
+- Older and newer names compete when `!important` is placed, with text taken to run from left to right. A
+  shorthand that neither src/properties.stet nor src/overlaps.stet lists, such as `scroll-margin`, doesn't.
+- `gap` counts as newer than `column-gap` and `row-gap`. `overflow`, `background-position` and
+  `text-decoration` are older than their longhands, so they're written even if those override all of them.
 - A `border` that's split doesn't cancel a `border-image`.
 - `!important` stays on an inlined declaration unless a rule in the sheet has to beat it. Any declaration on
   a tag may gain it, to stay ahead of a rule that gained it. Only that counts as a gain.

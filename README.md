@@ -27,6 +27,9 @@ report looks like this:
   emptied one is left there if an understood rule that stays uses a position or a neighbor.
 - The winner is chosen by `!important`, then the tag's own `style`, then specificity, then order.
 - A `margin`, `padding` or `border` that loses some of its sides is written as the sides that it wins.
+- A newer or prefixed name is written beside what it overrides, with the winner last, since a mail program
+  may know only one of them. So it is with `word-wrap` and `overflow-wrap`, `top` and `inset`, `margin-left`
+  and `margin-inline`, or `-webkit-transform` and `transform`.
 - A `background` with a gradient gets a fallback. The strongest `background` or `background-color` that
   it beats and that has no gradient is written just ahead of it, without `!important`. Other losers are
   dropped.
@@ -138,7 +141,9 @@ The numbers are those of the rules in [NOTES.md](NOTES.md). The proofs share the
   understood. Such a rule can stay in the sheet and still lose where it used to win, even if you marked it
   `!important`, and the change isn't reported.
 - They assume a mail program that knows every property and value. An older one may miss a declaration that
-  was dropped, as `word-wrap` is when `overflow-wrap` follows it.
+  was dropped for a newer value in another rule.
+- They take an older and a newer name, such as `word-wrap` and `overflow-wrap`, for two properties. That the
+  right one of the two wins is only tested.
 
 For each rule, this much is proved:
 

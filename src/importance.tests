@@ -54,7 +54,8 @@ const rivals = """
   font-variant/font-variant-numeric white-space/text-wrap page-break-after/break-after
   mask/mask-image text-emphasis/text-emphasis-color -webkit-text-stroke/-webkit-text-stroke-width
   -webkit-transform/transform -webkit-border-radius/border-top-left-radius
-  -moz-columns/column-width -webkit-transition/transition-delay
+  -moz-columns/column-width -webkit-transition/transition-delay word-wrap/overflow-wrap
+  inset/top inset/inset-inline gap/column-gap grid-gap/gap
   """
 
 // And these can't.

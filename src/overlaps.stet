@@ -50,6 +50,7 @@ const shorthands_and_aliases: List<(Text, Text)> = [
   ("container", "-name -type"),
   ("font-variant", "-alternates -caps -east-asian -emoji -ligatures -numeric -position"),
   ("font", "-variant -feature-settings -kerning -optical-sizing -size-adjust -variation-settings"),
+  ("gap", "row-gap column-gap"),
   ("grid-template", "-rows -columns -areas"),
   ("grid", "-template -auto-rows -auto-columns -auto-flow"),
   ("grid-row", "-start -end"),
@@ -58,6 +59,7 @@ const shorthands_and_aliases: List<(Text, Text)> = [
   ("grid-gap", "gap"),
   ("grid-row-gap", "row-gap"),
   ("grid-column-gap", "column-gap"),
+  ("inset", "top right bottom left"),
   ("mask", "-image -mode -position -size -repeat -origin -clip -composite"),
   ("page-break-before", "break-before"),
   ("page-break-after", "break-after"),
@@ -69,6 +71,7 @@ const shorthands_and_aliases: List<(Text, Text)> = [
   ("text-stroke", "-width -color"),
   ("text-wrap", "-mode -style"),
   ("white-space", "-collapse text-wrap-mode"),
+  ("word-wrap", "overflow-wrap"),
 ]
 
 // Text is taken to run from left to right.

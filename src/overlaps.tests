@@ -60,3 +60,13 @@ test "no newer name displaces an older one, and the stronger comes later" (
 fn css_of(name: Str, written: Written) -> Text {
   "{name}: unset{if written.is_important { " !important" } else { "" }}"
 }
+
+test "an older shorthand still displaces what it overrides" {
+  (weaker, stronger) = each(
+    ("overflow-x", "overflow"),
+    ("text-decoration-color", "text-decoration"),
+    ("background-position", "background"),
+  )
+  expect inline_styles("<style>p\{{weaker}:unset;{stronger}:unset}</style><p>").html
+    == "<p style=\"{stronger}: unset\">"
+}

@@ -1,5 +1,6 @@
 // Which properties compete with each other. A longhand, such as `margin-top`, sets one thing, and a
 // shorthand sets several. Two declarations compete if they have a longhand in common.
+// The loser is dropped, so a shorthand that's newer than what it sets belongs in overlaps.stet.
 
 pub const sides: List<Text> = ["top", "right", "bottom", "left"]
 pub const border_aspects: List<Text> = ["width", "style", "color"]
@@ -45,9 +46,6 @@ fn list_shorthands() -> Map<Text, List<Text>> {
   all["border"] = sides.flat_map(side => border_aspects.map(aspect => "border-{side}-{aspect}"))
   all["border-radius"] =
     ["top-left", "top-right", "bottom-right", "bottom-left"].map(corner => "border-{corner}-radius")
-  all["inset"] = sides
-  all["gap"] = ["row-gap", "column-gap"]
-  all["word-wrap"] = ["overflow-wrap"]
   all["flex-flow"] = ["flex-direction", "flex-wrap"]
   all["background-position"] = ["background-position-x", "background-position-y"]
 
@@ -69,6 +67,13 @@ fn list_shorthands() -> Map<Text, List<Text>> {
   }
 
   all["font"].push("line-height")
+
+  // These are older than their longhands. Each sets itself too, so that those can't displace it.
+  for shorthand in ["background-position", "overflow", "text-decoration"] {
+    all[shorthand].push(shorthand)
+  }
+
+  all["background"].push("background-position")
   all
 }
 
