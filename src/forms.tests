@@ -151,3 +151,21 @@ test ":not() is taken to hold for Outlook's tags, and can make a hook" {
       [],
     )
 }
+
+test "a rule for a closed section stays in the sheet" {
+  source = `<style>details:not([open]) .less{display:none}</style><details><summary>Care `
+    + `<span class="less">(close)</span></summary>Polish it.</details>`
+  expect outcome_of(source) == (source, [])
+}
+
+test "so does one for an open section, and it gains !important where it needs it" {
+  source = `<style>.less{display:none} details[open] .less{display:inline} `
+    + `details[open] .more{display:none} summary{color:gold}</style><details open><summary>Care `
+    + `<span class="more">(more)</span><span class="less">(close)</span></summary>Polish it.</details>`
+  expected = "<style>\n"
+    + "details[open] .less \{ display: inline !important }\n"
+    + "details[open] .more \{ display: none }\n"
+    + `</style><details open><summary style="color: gold">Care <span class="more">(more)</span>`
+    + `<span class="less" style="display: none">(close)</span></summary>Polish it.</details>`
+  expect outcome_of(source) == (expected, [])
+}
