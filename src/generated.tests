@@ -491,6 +491,51 @@ test "nor does it in a few hundred newsletters of each kind that are the same in
   expect changed.has(true) == (outsider is not :hook)
 }
 
+const open_tests: List<Text> = [
+  "[open]", ":not([open])", ":not(.a[open])", "[open=y]", "[open]:hover",
+]
+
+// Each tag that can be opened has one of two attributes, and each set of them is opened in turn.
+fn with_opened(source: Str, opened: Int) -> Text {
+  source
+    .replace(" first", if opened % 2 == 1 { " open" } else { "" })
+    .replace(" second", if opened >= 2 { " open=y" } else { "" })
+}
+
+fn check_opening(seed: u64) {
+  var writer = Writer(seed, :basic), source = ""
+  for part in generated_newsletter(seed, :basic).split_text(":hover") {
+    source.add(if source.is_empty() { part } else { writer.pick(open_tests) + part })
+  }
+
+  source = source
+    .replace("<div class=a", "<div first class=a")
+    .replace("<div id", "<div second id")
+    .replace("<span class", "<span second class")
+  outcome = inline_styles(source)
+  for opened in 0..4 {
+    // It makes no difference which tags begin open.
+    page = with_opened(source, opened)
+    output = with_opened(outcome.html, opened)
+    expect inline_styles(page).html == output
+
+    before = browser.load(page)
+    after = browser.load(output)
+    for view in views_of(before).filter(view => view.width <= 800 and not view.is_dark) {
+      check_view(source, before, after, outcome.notices, view)
+    }
+  }
+}
+
+test "a newsletter looks the same after inlining, whatever the reader opens" (seed: u64) {
+  check_opening(seed)
+}
+
+test "so do a hundred with such rules that are the same in every run" {
+  set_time_limit(120s)
+  for seed in 0..100 { check_opening(u64(seed)) }
+}
+
 fn background_colors(source: Str, view: View) -> List<Text> {
   browser.load(source).display(view).map(shown => shown.get("background-color") else "transparent")
 }

@@ -4,7 +4,7 @@ import ./elements { Element }
 import ./gradients { Fallback }
 import ./importance { Contest, Demotions, Promotions }
 import ./matching
-import ./selectors { Selector, Specificity }
+import ./selectors { Part, Selector, Specificity }
 import ./sheets { Rule }
 import ./siblings
 import ./styles { Ranked }
@@ -30,7 +30,16 @@ data Matches { by_element: List<List<Match>>, used: Set<Text> }
 
 // Whether this selector of the rule waits for neither a kind of screen nor a state.
 pub spec fn always_holds(rule: Rule, selector: Selector) -> Bool {
-  rule.condition.is_empty() and every step in selector.steps { step.states.is_empty() }
+  rule.condition.is_empty() and every step in selector.steps {
+    step.states.is_empty()
+      and ignores_clicks(step.required)
+      and every part in step.excluded { ignores_clicks(part) }
+  }
+}
+
+// A reader's click adds or removes the `open` attribute.
+spec fn ignores_clicks(part: Part) -> Bool {
+  every wanted in part.attributes { wanted.name != "open" }
 }
 
 spec fn is_declared_in(rule: Rule, source: Ranked) -> Bool {
