@@ -27,6 +27,7 @@
 15. Without `--width-attributes`, no such attribute is added, and none is reported as missing.
 16. A new attribute never lands inside my template code.
 17. An `!important` that a tag gains never changes a winner without a report.
+18. A rule that depends on whether something is open never lands on a tag.
 
 ## Other rules
 - A staying rule may gain `!important` where it needs it, even on an animated property, whose animation
@@ -37,6 +38,8 @@
 - Reports leave the exit code at 0.
 - A rule that isn't understood is kept as it is, and gains nothing, so inlined styles beat it.
 - `@media screen` and `a:link` stay in the sheet, without a report.
+- A test of `open` waits on any tag, and not just on a `<details>` or a `<dialog>`. A `:not()` that has one is
+  taken to hold, whatever else is in it.
 - A property that one rule repeats straight away is taken as a fallback, and both values are written.
 - A gradient's fallback is chosen among the declarations that are understood, and keeps each of its
   repeated values that has no gradient. A `background` whose own repeated values include a plain one
@@ -63,7 +66,7 @@
 - A report with `may be overruled` is made once for each comment, rule or declaration. In what isn't
   understood, any name ahead of a colon is taken for a property.
 - The report of a changed winner treats differently worded media queries as unrelated, so it may name
-  two that never hold together.
+  two that never hold together. So it does `[open]` and `:not([open])`.
 - `@supports` and `@container` stay as `@media` does. Fonts, animations, `@page` and `@charset` stay
   without a report.
 - A `<style>` is inlined if its `media` holds on every screen, and its styles then apply in print too.

@@ -19,8 +19,8 @@ report looks like this:
     five `-of-type` forms. The parentheses take `odd`, `even` or any `An+B`.
   - Attributes: `[name]`, and `[name=value]` with `=`, `~=`, `|=`, `^=`, `$=` or `*=`. The value may be
     quoted, and may be followed by `i`.
-  - `:not()` around one part, such as `:not(p:last-child)`, with no state, comma, combinator or other
-    `:not()` inside.
+  - `:not()` around one part, such as `:not(p:last-child)`, with no comma, combinator, other `:not()` or
+    state such as `:hover` inside.
 - A test of the `style` attribute isn't understood, since inlining changes it. Nor are `:root`, `:empty`,
   `:is()`, `:has()`, `:nth-child(… of …)` and pseudo-elements.
 - Siblings are counted as a browser sees them in the original. A `<style>` in the body counts, so an
@@ -35,6 +35,8 @@ report looks like this:
   dropped.
 - Rules under `@media`, or with a state such as `:hover`, stay in the sheet. `!important` is added or
   taken away where that keeps the same winners. Where it can't, that's reported.
+- A test of the `open` attribute counts as a state, also inside `:not()`, since a click on a `<details>`
+  changes it. It makes no difference whether the tag begins open.
 - Any other rule or declaration is kept as it is, and reported. The styles on the tags will now beat
   it, unless you mark it `!important`.
 - A rule that matches nothing is dropped and reported. `--keep-unused` keeps it, which suits rules

@@ -62,6 +62,9 @@ fn parse_comparison(css: [Token]) -> Comparison? {
   }
 }
 
+// A reader's click adds or removes `open`, so a test of it waits for a state as `:hover` does.
+pub fn AttributeTest.is_state(self) -> Bool { @name == "open" }
+
 pub fn AttributeTest.passes(self, element: Element) -> Bool {
   value = element.attribute(@name) else return false
   comparison = @comparison else return true

@@ -169,3 +169,22 @@ test "so does one for an open section, and it gains !important where it needs it
     + `<span class="less" style="display: none">(close)</span></summary>Polish it.</details>`
   expect outcome_of(source) == (expected, [])
 }
+
+test "any test of open waits, on any tag, and still makes its rule a hook" {
+  selector =
+    each("[OPEN]", "p[open='']", `[\6f pen] *`, ":not(b[open])", "[open] + p", "[open], .gone")
+  source = "<style>{selector}\{top:0}</style><dialog open></dialog><p open>"
+  expect outcome_of(source) == (source, [])
+  expect outcome_of(`<style>[opened], [a=open]{top:0}</style><p opened><p a=open>`)
+    == (`<p style="top: 0" opened><p style="top: 0" a=open>`, [])
+}
+
+test "two rules come along together only if they wait for the same test of open" {
+  (stronger, reports) = each<(Str, List<Problem>)>(
+    ("#b[open]", []),
+    ("#b:not([open])", [:upset]),
+    ("#b[open=x]", [:upset]),
+  )
+  css = "p\{top:1} p[open]\{top:2} #b\{top:3} {stronger}\{top:4}"
+  expect outcome_of("<style>{css}</style><p><p id=b>").1 == reports
+}

@@ -1,5 +1,5 @@
-// Finds the elements that a selector chooses. A state such as `:hover` is taken to hold, so for a
-// selector that has one, these are the elements that it may choose.
+// Finds the elements that a selector chooses. A state such as `:hover`, `[open]` or `:not([open])`
+// is taken to hold, so for a selector that has one, these are the elements that it may choose.
 import ./elements { Element }
 import ./selectors { Part, Relation, Selector, Step }
 import ./siblings { Place, are_places, count_siblings, is_earlier_sibling, is_just_ahead }
@@ -9,7 +9,7 @@ spec fn meets(element: Element, part: Part) -> Bool {
   (part.tag is none or part.tag == element.name)
     and (every id in part.ids { element.id == id })
     and (every class in part.classes { element.classes.has(class) })
-    and (every wanted in part.attributes { wanted.passes(element) })
+    and (every wanted in part.attributes { wanted.name == "open" or wanted.passes(element) })
 }
 
 spec fn meets_at(tree: [Element], position: Int, part: Part) -> Bool {
@@ -22,8 +22,9 @@ spec fn meets_at(tree: [Element], position: Int, part: Part) -> Bool {
 }
 
 spec fn meets_step(tree: [Element], position: Int, step: Step) -> Bool {
-  meets_at(tree, position, step.required)
-    and every part in step.excluded { not meets_at(tree, position, part) }
+  meets_at(tree, position, step.required) and every part in step.excluded {
+    (any wanted in part.attributes { wanted.name == "open" }) or not meets_at(tree, position, part)
+  }
 }
 
 spec fn is_ancestor(tree: [Element], ancestor: Int, position: Int) -> Bool {
@@ -143,6 +144,14 @@ pub fn causes_of_changes(list: [Selector], before: [Element], after: [Element]) 
   places = siblings.places_in(after)
   var causes = Set<Size>()
   for selector in list {
+    // A part such as `:not([width][open])` is taken to hold, but its other tests decide when it
+    // does.
+    for part in selector.steps.flat_map(step => step.excluded).filter(part => part.has_state()) {
+      for position, element in after {
+        if fits(element, part) != fits(before[position], part) { causes.add(position) }
+      }
+    }
+
     if selector.waits_for_another()
         or chosen_by(selector, before, old_places) != chosen_by(selector, after, places) {
       fits_by_step = selector.steps.map(step => List.filled_by(after.size, position => {
@@ -271,7 +280,9 @@ inline fn fits_step(tree: [Element], places: [Place], position: Size, step: Step
   claim result == meets_step(tree, position, step)
 
   fits_at(tree[position], places[position], step.required)
-    and not step.excluded.any(part => fits_at(tree[position], places[position], part))
+    and not step.excluded.any(
+      part => not part.has_state() and fits_at(tree[position], places[position], part)
+    )
 }
 
 inline fn fits_at(element: Element, place: Place, part: Part) -> Bool {
@@ -284,7 +295,7 @@ inline fn fits(element: Element, part: Part) -> Bool {
   if part.tag is some(tag) and tag != element.name { return false }
   part.ids.all(id => element.id == id)
     and part.classes.all(class => element.classes.has(class))
-    and part.attributes.all(wanted => wanted.passes(element))
+    and part.attributes.all(wanted => wanted.is_state() or wanted.passes(element))
 }
 
 fn children_of(chosen: [Bool], tree: [Element]) -> List<Bool> {

@@ -217,7 +217,7 @@ fn condition_of(rule: Rule, selector: Selector) -> Text? {
   state = if selector.waits_for_another() {
     selector.text
   } else {
-    selector.steps[last].states.join(":")
+    selector.steps[last].describe_states()
   }
 
   "{rule.condition} \{ {state}"

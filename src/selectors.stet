@@ -198,7 +198,19 @@ fn Specificity.add(edit self, part: Part) {
   if part.tag is not none { @tags += 1 }
 }
 
-pub fn Selector.has_state(self) -> Bool { @steps.any(step => not step.states.is_empty()) }
+pub fn Selector.has_state(self) -> Bool { @steps.any(step => step.has_state()) }
+
+fn Step.has_state(self) -> Bool {
+  not @states.is_empty() or @required.has_state() or @excluded.any(part => part.has_state())
+}
+
+pub fn Part.has_state(self) -> Bool { @attributes.any(each => each.is_state()) }
+
+// On any one element, two steps for which this is the same wait for the same thing.
+pub fn Step.describe_states(self) -> Text {
+  required = @required.attributes.filter(each => each.is_state())
+  "{@states.join(":")} {required} {@excluded.filter(part => part.has_state())}"
+}
 
 // Whether what it selects can change when an element is taken out from among its siblings.
 pub fn Selector.depends_on_siblings(self) -> Bool {
@@ -220,7 +232,7 @@ fn Part.tests_attribute(self, name: Str) -> Bool { @attributes.any(each => each.
 
 // Whether it depends on the state of an ancestor or a sibling.
 pub fn Selector.waits_for_another(self) -> Bool {
-  @steps[..@steps.size - 1].any(step => not step.states.is_empty())
+  @steps[..@steps.size - 1].any(step => step.has_state())
 }
 
 // Whether it has a `+`, a `~`, a position, an attribute or a `:not()`.

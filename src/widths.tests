@@ -187,6 +187,8 @@ test "a rule holds an attribute back whatever it stays for, and not once it's in
     (`img[width] { top: 0 }`, none),          // It may be a hook.
     (`[alt]:not([width]) { top: 0 }`, none),  // It stays for Outlook's tag.
     (`img:not([width]) { top 0 }`, none),
+    (`img:not([width][open]) { top: 0 }`, none),
+    (`img:not([open]) { top: 0 }`, "1"),
     (`img:not([width]) { top: 0 }`, "1"),
     (`img[width]::before { top: 0 }`, "1"),
   )
