@@ -106,3 +106,26 @@ awk 'BEGIN {
 }' > chained
 timeout 30 "$PROGRAM" chained --width-attributes 2> out > /dev/null
 expect_count 20000 'no width attribute, since a rule in the sheet'
+
+# 20,000 rows with template code inside one hidden wrapper, each under one of 10 conditions. Their
+# links gain !important unless one of 100 hooks fits, and 1,000 rules that aren't understood mark it.
+awk 'BEGIN {
+  print "<style>a { color: gold } a:hover { color: red } .dark p a.b { color: white }"
+  print "details[open] a { top: 0 }"
+  for (i = 0; i < 100; i++) printf "[data-ogsc] .c%d { color: navy !important } p .c%d { left: 0 }\n", i, i
+  for (i = 0; i < 1000; i++) printf "a:is(.d%d) { color: navy !important }\n", i
+  print "</style><![if !mso]><div class=dark><![endif]><details><a></a>"
+  for (i = 0; i < 20000; i++) {
+    printf "<![if v%d]><p {%% if y %%}lang=en{%% endif %%}>{{ unclosed ", i % 10
+    printf "<a class=\"b c%d\" href=\"{{ \"/r\" | url }}\">Ring</a></p><![endif]>\n", i % 200
+  }
+}' > templated
+timeout 60 "$PROGRAM" templated -o saved 2> out
+expect_count 20000 'template code'
+expect_count 1000 'may be overruled'
+expect_count 1 'hidden wrapper'
+expect_count 1 'used to lose'
+mv saved out
+expect_count 10000 '<a style="left: 0; color: white" class='
+expect_count 10000 '<a style="color: white !important" class='
+expect_count 1 'details[open] a { top: 0 }'
