@@ -4,6 +4,9 @@
 - **Should an `!important` that I wrote also give way to a hook?** For now it doesn't, since rule 17 is about
   one that's gained. With `.btn{color:black !important} [data-ogsc] .btn{color:white !important}`, the black
   is on the tag with its `!important` and beats the hook, without a report.
+- **Should rule 17 reach what can't be seen to apply?** For now a tag isn't held back, and there's no report,
+  for `.btn[data-ogsc]`, whose last part fits no tag as it's written, or for a linked sheet or an animation.
+  Taking attributes to hold would also hold links back for `a[x-apple-data-detectors]`.
 
 ## Rules that must always hold
 1. My visible text and my link addresses never change.

@@ -38,7 +38,7 @@ report looks like this:
 - A test of the `open` attribute counts as a state, also inside `:not()`, since a click on a `<details>`
   changes it. It makes no difference whether the tag begins open.
 - Any other rule or declaration is kept as it is, and reported. The styles on the tags will now beat
-  it, unless you mark it `!important`.
+  it, unless you mark it `!important` and the tag has no `!important` for that property.
 - A rule that matches nothing is dropped and reported. `--keep-unused` keeps it, which suits rules
   such as `#outlook a`. A rule that uses any of the further forms is always treated that way, without a
   report, since it may aim at markup that a mail program adds, as `u + .body a` does.
@@ -48,7 +48,7 @@ report looks like this:
   positions and `:not()` are taken to hold. `.card td` stays for any `<td>` there. But `.card p` doesn't
   stay for a `.card` there that surrounds an ordinary `<p>`, nor `tbody` for one that's only implied.
 - Such a comment is reported if it holds a `<style>`. That sheet isn't read, and the styles on the tags
-  beat it unless you mark it `!important`.
+  beat it in the same way as a rule that isn't understood.
 
 ## Hidden wrappers
 Outlook never sees the wrapper in `<!--[if !mso]><!--><div class="dark"><!--<![endif]--><p>`. But once
@@ -78,7 +78,8 @@ which you marked yourself:
 These can still lose to a gain without a report:
 
 - A linked or imported sheet, which isn't read, and an animation.
-- A selector whose last part only fits once a mail program changes the tag, as `.btn[data-ogsc]` does.
+- A selector whose last part only fits once a mail program or your template changes the tag, as
+  `.btn[data-ogsc]` does.
 - A selector that matches some of your tags, and would match another in markup that a mail program adds.
 
 Only a tag's gain is looked at. A hook, a sheet for Outlook or a rule that isn't understood can also lose to
@@ -87,7 +88,8 @@ has lost one. None of that is reported.
 
 ## Width attributes for Outlook
 Outlook for Windows goes by an image's `width` attribute and ignores its style. With `--width-attributes`,
-an `<img>`, `<table>`, `<td>` or `<th>` that has no such attribute gets one, just ahead of its `style`:
+an `<img>`, `<table>`, `<td>` or `<th>` that has no such attribute gets one. It goes just ahead of the
+`style`, unless the tag holds template code:
 
     <img src="ring.png" width="280" style="width: 280px; height: auto">
 
@@ -141,7 +143,8 @@ The numbers are those of the rules in [NOTES.md](NOTES.md). The proofs share the
 - Those about what wins cover your ordinary tags, and the understood declarations that select them. They
   leave out Outlook's tags and sheets, rules for markup that a mail program adds, and whatever isn't
   understood. Such a rule can stay in the sheet and still lose where it used to win, even if you marked it
-  `!important`, and the change isn't reported.
+  `!important`. "When a tag gains `!important`" says which of those changes are reported.
+- They take the tags as a browser reads them, with the template unfilled and every wrapper there.
 - They assume a mail program that knows every property and value. An older one may miss a declaration that
   was dropped for a newer value in another rule.
 - They take an older and a newer name, such as `word-wrap` and `overflow-wrap`, for two properties. That the
@@ -160,10 +163,11 @@ For each rule, this much is proved:
    style onto the tag, or leaving alone a tag that gains nothing, is only tested. So are keeping and
    ranking the tag's own declarations that aren't understood.
 3. **Where a rule lands.** Given the elements, their nesting and their order, a selector chooses exactly
-   those that CSS says it does, of the ones that can be styled, with states such as `:hover` taken to
-   hold. That covers neighbors, counting siblings, `An+B` and `:not()`. Whether an attribute passes its
-   test is only tested. An element's style comes only from its own, and from rules that choose it and wait
-   for no screen or state.
+   those that CSS says it does, of the ones that can be styled, with states such as `:hover` and any test of
+   `open` taken to hold. A tag that gets no style because of template code can't be styled. That covers
+   neighbors, counting siblings, `An+B` and `:not()`. Whether an attribute passes its test is only tested.
+   An element's style comes only from its own, and from rules that choose it and wait for no screen or
+   state.
 4. **Shorthands.** A margin, padding or border that can be split is written as parts that set every side
    that it wins, and no other. Which ones can be split, and the value that each side gets, are only
    tested. Any other declaration that's written keeps its value.
@@ -198,22 +202,37 @@ For each rule, this much is proved:
     added `width`.
 15. **Without `--width-attributes`,** a result that passes has no added `width` either. That there's then no
     report about one is only tested.
+16. **Template code.** Nothing is proved. The check on every run reads tags as a browser does, so it can't
+    see template code being cut.
+17. **A gained `!important`.** Among the understood rules that select the tag, 2 and 5 cover it. Holding a tag
+    back for a hook, and the reports with `may be overruled`, are only tested.
+18. **Open or closed.** A selector that tests `open` anywhere, even inside `:not()`, gives nothing to any
+    element's style, and keeps each of its declarations in the sheet. That it wins and loses as before is
+    covered as far as in 5.
 
 ## What's only tested
 Besides the above: reading HTML and CSS, telling a misspelled value, nesting and ordering the elements,
 and the lists of shorthands. No real mail program was used.
 
 - Generated newsletters are compared before and after in a plain model of a mail program: at four widths,
-  light and dark, with the pointer over each element in turn, with the focus in various places, and with
-  the sheet discarded. A property may differ only where the declaration that now wins it was reported.
-  The remaining sheet and the other reports have to be just the expected ones, with and without
-  `--keep-unused`. Some have tags in Outlook's comments, and are also read as Outlook reads them. Some
-  have gradients, and have to keep their background colors in a program without them. Some use the
-  further forms, and have sheets in the body. Each understood selector that stays has to select the tags
+  light and dark, with the pointer over each element in turn, with the focus in various places, and with the
+  sheet discarded. A property may differ only where the declaration that now wins it was reported. The
+  remaining sheet, and the reports on what's unused or isn't understood, have to be just the expected ones,
+  with and without `--keep-unused`. Some have tags in Outlook's comments, and are also read as Outlook reads
+  them. Some have gradients, and have to keep their background colors in a program without them. Some use
+  the further forms, and have sheets in the body. Each understood selector that stays has to select the tags
   that it did.
 - Generated newsletters with tables and images are inlined with and without `--width-attributes`. The two
   results may differ only by the added attributes. Each has to be the width that the model shows, each that's
   missing has to be reported at its tag, and each staying selector has to select the same tags.
+- Generated newsletters with a hook, a sheet for Outlook or something that isn't understood are read as a mail
+  program that applies it would. A gained `!important` may change a winner only with a report, and never a
+  hook's. Others test `open`, and are compared with different tags opened.
+- In generated newsletters with tags under conditions, just the rules that need a hidden wrapper in the model
+  have to be reported.
+- Generated templates have to give the same tags whether they're inlined before or after they're filled in.
+- Older and newer names are declared at every rank and in either order. The older one has to be written, and
+  the stronger one has to come later.
 - Each shorthand for a margin, padding or border is split for every set of sides that it could win, and
   compared in the same model.
 - Mangled HTML has to keep its content and its nesting, and every sibling while a rule that counts them
