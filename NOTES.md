@@ -1,13 +1,5 @@
 # Notes
 
-## Open questions
-- **Should an `!important` that I wrote also give way to a hook?** For now it doesn't, since rule 17 is about
-  one that's gained. With `.btn{color:black !important} [data-ogsc] .btn{color:white !important}`, the black
-  is on the tag with its `!important` and beats the hook, without a report.
-- **Should rule 17 reach what can't be seen to apply?** For now a tag isn't held back, and there's no report,
-  for `.btn[data-ogsc]`, whose last part fits no tag as it's written, or for a linked sheet or an animation.
-  Taking attributes to hold would also hold links back for `a[x-apple-data-detectors]`.
-
 ## Rules that must always hold
 1. My visible text and my link addresses never change.
 2. Each tag gets the declaration that wins: by importance, then the tag's own style, then
@@ -29,7 +21,9 @@
 14. An attribute that I wrote, other than `style`, is never changed or removed.
 15. Without `--width-attributes`, no such attribute is added, and none is reported as missing.
 16. A new attribute never lands inside my template code.
-17. An `!important` that a tag gains never changes a winner without a report.
+17. An `!important` that a tag gains never changes a winner without a report, within these limits. One that
+    I wrote doesn't give way to a hook. No tag is held back, and nothing is reported, for a selector such as
+    `.btn[data-ogsc]`, whose last part fits no tag as it's written, or for a linked sheet or an animation.
 18. A rule that depends on whether something is open never lands on a tag.
 
 ## Other rules
