@@ -102,12 +102,13 @@ test "an encoding whose text can pass for tags, or whose tags for text, is refus
 
 test "the original is never overwritten" with scenarios {
   with_tool(() => {
-    expect run_command("in -o ./in") == CommandResult {
+    write_file("news.html", newsletter)
+    expect run_command("news.html -o ./news.html") == CommandResult {
       exit_code: 2,
       stderr: "inline-styles: the output is the newsletter itself, which would lose its style sheet\n",
     }
 
-    expect read_file("in") == newsletter
+    expect read_file("news.html") == newsletter
   })
 }
 
@@ -126,6 +127,121 @@ test "whatever fails, the output is the old one or the new one" with scenarios {
 
 test "two runs that save the same file act as if one ran after the other" with scenarios {
   with_tool(() => check_concurrent("in -o out", "other -o out"))
+}
+
+test "an unused rule that's kept holds a tag back, and the upset is reported" with scenarios {
+  with_tool(() => {
+    write_file(
+      "news.html",
+      `<style>a{color:gold} a:hover{color:red} .nav .btn{color:black} `
+        + `#outlook a{color:navy !important} .old{margin:0}</style>`
+        + "<p class=\"nav\"><a class=\"btn\">Buy</a></p><a>More</a>\n",
+    )
+    expect run_command("news.html --keep-unused") == CommandResult {
+      stdout: "<style>\na:hover \{ color: red !important }\n"
+        + "#outlook a \{ color: navy !important }\n.old \{ margin: 0 }\n</style>"
+        + `<p class="nav"><a class="btn" style="color: black">Buy</a></p>`
+        + "<a style=\"color: gold\">More</a>\n",
+      stderr: "news.html:1: this declaration is !important in the output, and may win where it "
+        + "used to lose: color: red\n",
+    }
+  })
+}
+
+// Pipes one line through the tool, and expects these reports about it.
+fn check_line(arguments: Str, input: Str, output: Str, reports: List<Text> = []) {
+  expect run_command(arguments, input: "{input}\n") == CommandResult {
+    stdout: "{output}\n",
+    stderr: reports.map(report => "-:1: {report}\n").join(""),
+  }
+}
+
+test "a border is split, while a misspelled color stays in the sheet" with scenarios {
+  with_tool(
+    () => check_line(
+      "",
+      input: `<style>div{border:1px solid gold;color:navy} .top{border-top:0;color:glod}</style>`
+        + `<div class="top">Rings</div>`,
+      output: "<style>\n.top \{ color:glod }\n</style>"
+        + `<div class="top" style="border-right: 1px solid gold; border-bottom: 1px solid gold; `
+        + `border-left: 1px solid gold; color: navy; border-top: 0">Rings</div>`,
+      reports: ["this declaration isn't understood, and is kept as it is: color:glod"],
+    )
+  )
+}
+
+test "only the image that a staying rule would select goes without its width" with scenarios {
+  with_tool(
+    () => check_line(
+      "--width-attributes",
+      input: `<style>img{width:280px} @media (max-width:600px){.hero img[width]{height:auto}}</style>`
+        + `<div class="hero"><img src="a.png"></div><img src="b.png">`,
+      output: "<style>\n@media (max-width:600px) \{\n  .hero img[width] \{ height: auto }\n}\n</style>"
+        + `<div class="hero"><img src="a.png" style="width: 280px"></div>`
+        + `<img src="b.png" width="280" style="width: 280px">`,
+      reports: [
+        "this tag gets no width attribute, since a rule in the sheet would then select other tags: "
+          + "<img> width: 280px",
+      ],
+    )
+  )
+}
+
+test "a rule that stays for Outlook gives up !important along with the tag" with scenarios {
+  comment = `<!--[if mso]><a href="/o">Outlook</a><![endif]-->`
+  with_tool(
+    () => check_line(
+      "",
+      input: `<style>a{color:gold !important} .btn{color:navy !important} `
+        + "a:hover\{color:red !important}</style>{comment}<a class=\"btn\">Buy</a>",
+      output: "<style>\na \{ color: gold }\na:hover \{ color: red !important }\n</style>{comment}"
+        + `<a class="btn" style="color: navy">Buy</a>`,
+    )
+  )
+}
+
+test "neither a width nor a style lands inside template code" with scenarios {
+  with_tool(
+    () => check_line(
+      "--width-attributes",
+      input: `<style>br{clear:both} img{width:48px}</style>`
+        + `<p>{{ note | replace: "/", "<br>" }}<br><IMG src="{{ logo }}" style="border:0"></p>`,
+      output: `<p>{{ note | replace: "/", "<br>" }}<br style="clear: both">`
+        + `<IMG width="48" src="{{ logo }}" style="width: 48px; border: 0"></p>`,
+      reports: ["this tag is inside template code, and gets no style: <br>"],
+    )
+  )
+}
+
+test "a tag's own declaration is reported first as unread, and then as overruled" with scenarios {
+  with_tool(
+    () => check_line(
+      "",
+      input: `<style>a{color:black} .nav .btn{color:gold} a:hover{color:red} `
+        + `a:is(.x){margin:0 !important}</style>`
+        + `<p class="nav"><a class="btn" style="color:{{brand}}">Buy</a></p><a>More</a>`,
+      output: "<style>\na:hover \{ color: red !important }\na:is(.x)\{margin:0 !important}\n</style>"
+        + `<p class="nav"><a class="btn" style="color: gold !important; color:{{brand}}">Buy</a></p>`
+        + `<a style="color: black">More</a>`,
+      reports: [
+        `this rule isn't understood, and is kept in the sheet: a:is(.x){margin:0 !important}`,
+        `this declaration isn't understood, and is kept as it is: color:{{brand}}`,
+        `this may be overruled by an !important that a tag gains: color:{{brand}}`,
+      ],
+    )
+  )
+}
+
+test "newer names are written beside older ones, while a shorthand displaces" with scenarios {
+  with_tool(
+    () => check_line(
+      "",
+      input: `<style>p{overflow:hidden;background-position:0 0;column-gap:4px} `
+        + `.a{overflow-x:auto;overflow-y:scroll;background:white;gap:8px}</style><p class="a">Rings</p>`,
+      output: `<p class="a" style="overflow: hidden; column-gap: 4px; overflow-x: auto; `
+        + `overflow-y: scroll; background: white; gap: 8px">Rings</p>`,
+    )
+  )
 }
 
 const example: [u8] = embed "../examples/spring.html"
