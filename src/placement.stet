@@ -9,24 +9,23 @@ import ./sheets { Rule }
 import ./siblings
 import ./styles { Ranked }
 
-// `styles` has each element's style, and `fallbacks` has what goes behind its gradient. `used` has
-// the selectors that choose any element. `upsets` has the declarations that can now win where they
-// used to lose.
+// `styles` has each element's style, and `fallbacks` has what goes behind its gradient. `upsets`
+// has the declarations that can now win where they used to lose.
 pub data Placement {
   styles: List<List<Ranked>>,
   fallbacks: List<Fallback?>,
-  used: Set<Text>,
   promotions: Promotions,
   upsets: List<Ranked>,
 }
 
-// A property that's marked `!important` under a selector which is kept even if it matches nothing.
+// A property that's marked `!important` under a selector which matches nothing, and is kept.
 pub data Reservation { selector: Selector, property: Text }
 
 // A rule that applies to an element. `rule` is its position among the rules of all the sheets.
-data Match { rule: Size, specificity: Specificity, condition: Text? }
+pub data Match { rule: Size, specificity: Specificity, condition: Text? }
 
-data Matches { by_element: List<List<Match>>, used: Set<Text> }
+// `used` has the selectors that choose any element.
+pub data Matches { by_element: List<List<Match>>, used: Set<Text> }
 
 // Whether this selector of the rule waits for neither a kind of screen nor a state.
 pub spec fn always_holds(rule: Rule, selector: Selector) -> Bool {
@@ -100,18 +99,17 @@ pub fn place(
   rules: [Rule],
   tree: [Element],
   own: [List<Entry>],
+  matches: Matches,
   reservations: [Reservation],
 ) -> Placement {
   require own.size == tree.size
+  proved require are_the_matches(matches.by_element, rules, tree)
 
-  claim are_all_used(result.used, rules, tree)
   claim result.styles.size == tree.size
   claim every position, style in result.styles {
     is_style_of(style, rules, tree, position, own[position]) and styles.last_one_counts(style)
   }
 
-  matches = find_matches(rules, tree)
-  unmatched = reservations.filter(each => not matches.used.has(each.selector.text))
   var contests = List<Contest>(), fallbacks = List<Fallback?>()
   for position, found in matches.by_element {
     invariant contests.size == position
@@ -119,7 +117,7 @@ pub fn place(
       is_style_of(contest.on_tag(), rules, tree, done, own[done])
     }
 
-    reserved = reserved_for(tree[position..position + 1], found, unmatched)
+    reserved = reserved_for(tree[position..position + 1], found, reservations)
     (contest, fallback) = contest_for(own[position], found, rules, reserved)
     proof matches_bring_what_lands(found, rules, tree, position)
     contests.push(contest)
@@ -137,46 +135,17 @@ pub fn place(
     upsets.append(contest.upsets(promotions))
   }
 
-  Placement { styles: given, fallbacks, used: matches.used, promotions, upsets }
+  Placement { styles: given, fallbacks, promotions, upsets }
 }
 
 // A selector that matches nothing may choose the tag in markup that a mail program adds. Without a
 // staying rule among its `matches`, a tag has no call to gain `!important` anyway.
-fn reserved_for(tag: [Element], matches: [Match], unmatched: [Reservation]) -> Set<Text> {
+fn reserved_for(tag: [Element], matches: [Match], reservations: [Reservation]) -> Set<Text> {
   if matches.all(found => found.condition is none) { return Set() }
 
-  Set.of(unmatched.filter_map(each => {
+  Set.of(reservations.filter_map(each => {
     if matching.last_part_fits(each.selector, tag) { each.property } else { none }
   }))
-}
-
-// A selector that stays for the `hidden` tags still applies to ordinary ones, and mustn't change a
-// winner there. `given` has each element's style.
-pub fn choose_demotions(
-  rules: [Rule],
-  hidden: [Element],
-  tree: [Element],
-  given: [List<Ranked>],
-) -> Demotions {
-  places = siblings.places_in(tree)
-  var demotions = Demotions()
-  for rule in rules {
-    for selector in rule.selectors {
-      if is_conditional(rule, selector) or not matching.last_part_fits(selector, hidden) {
-        continue
-      }
-
-      echoes = ranked_entries(rule, selector.specificity())
-      for position, is_chosen in matching.chosen_by(selector, tree, places) {
-        if not is_chosen { continue }
-        for echo in echoes {
-          if importance.would_overrule(echo, given[position]) { demotions.add(echo.rank.order) }
-        }
-      }
-    }
-  }
-
-  demotions
 }
 
 proof fn copies_are_the_style(
@@ -252,20 +221,24 @@ spec fn is_recorded(
     or any found in matches { found.rule == index and describes(found, rule, selector) }
 }
 
-fn find_matches(rules: [Rule], tree: [Element]) -> Matches {
-  claim are_all_used(result.used, rules, tree)
-  claim result.by_element.size == tree.size
-  claim every position, matches in result.by_element {
-    every found in matches { is_match(found, rules, tree, position) }
-  }
-
-  claim every position, matches in result.by_element {
-    every index, rule in rules {
-      every selector in rule.selectors {
-        is_recorded(matches, index, rule, selector, tree, position)
+// Whether each element has all of its matches, and no others.
+spec fn are_the_matches(by_element: [List<Match>], rules: [Rule], tree: [Element]) -> Bool {
+  by_element.size == tree.size
+    and (every position, matches in by_element {
+      every found in matches { is_match(found, rules, tree, position) }
+    })
+    and every position, matches in by_element {
+      every index, rule in rules {
+        every selector in rule.selectors {
+          is_recorded(matches, index, rule, selector, tree, position)
+        }
       }
     }
-  }
+}
+
+pub fn find_matches(rules: [Rule], tree: [Element]) -> Matches {
+  claim are_all_used(result.used, rules, tree)
+  claim are_the_matches(result.by_element, rules, tree)
 
   places = siblings.places_in(tree)
   var by_element = List.filled(tree.size, List<Match>()), used = Set<Text>()
@@ -368,7 +341,7 @@ fn contest_for(
   (contest, gradients.fallback_for(winners, certain))
 }
 
-fn ranked_entries(rule: Rule, specificity: Specificity) -> List<Ranked> {
+pub fn ranked_entries(rule: Rule, specificity: Specificity) -> List<Ranked> {
   claim every source: Ranked {
     result.has(source) == (is_declared_in(rule, source) and source.rank.specificity == specificity)
   }
