@@ -9,7 +9,7 @@ import ./gradients
 import ./importance { Demotions, Promotions }
 import ./matching
 import ./notices { Notice }
-import ./overruling { UnreadCss }
+import ./overruling
 import ./placement
 import ./remainders { Needs }
 import ./selectors { Selector }
@@ -79,7 +79,7 @@ fn move_styles(source: Str, keep_unused: Bool, width_attributes: Bool) -> Outcom
     found.push(Notice { at: upset.rank.order, problem: :upset, subject: upset.entry.css() })
   }
 
-  unread_css = page.unread_sheets + all_sheets.flat_map(sheet => unread_css_in(sheet))
+  unread_css = page.unread_sheets + all_sheets.flat_map(sheet => sheet.unread)
   found.append(overruling.find(unread_css, page.elements, placed.styles))
   found.append(wrappers.find(rules, page.elements, page.conditions))
 
@@ -109,13 +109,6 @@ fn move_styles(source: Str, keep_unused: Bool, width_attributes: Bool) -> Outcom
   found.sort_by(notice => notice.at)
   found.dedup()
   Outcome { html: elements.apply(source, edits), notices: found }
-}
-
-// A notice about what isn't understood quotes all of it.
-fn unread_css_in(sheet: Sheet) -> List<UnreadCss> {
-  sheet.notices
-    .filter(notice => notice.problem is :unread_rule | :unread_declaration)
-    .map(notice => UnreadCss { at: notice.at, subject: notice.subject, pieces: [notice.subject] })
 }
 
 fn selectors_of(item: Item) -> List<Selector> {

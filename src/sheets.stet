@@ -2,6 +2,7 @@
 import html/css_syntax
 import ./declarations { Entry }
 import ./notices { Notice, Problem }
+import ./overruling { UnreadCss }
 import ./selectors { Selector }
 import ./tokens { Token }
 
@@ -12,7 +13,8 @@ pub data Rule { selectors: List<Selector>, entries: List<Entry>, condition: Text
 // A sheet is a flat list, in which the rules of an `@media` come between its start and its end.
 pub type Item = rule(Rule) | group_start(Text) | group_end | verbatim(Text)
 
-pub data Sheet { items: List<Item> = [], notices: List<Notice> = [] }
+// `unread` has the rules and declarations that aren't understood.
+pub data Sheet { items: List<Item> = [], unread: List<UnreadCss> = [], notices: List<Notice> = [] }
 
 pub fn Sheet.rules(self) -> List<Rule> {
   @items.filter_map(item => if item is :rule(rule) { rule } else { none })
@@ -75,7 +77,7 @@ fn Sheet.read_item(edit self, css: [Token], outer: Str?, edit conditions: List<T
   whole = css[..end]
 
   if not is_complete {
-    @keep(whole, :unread_rule)
+    @keep_unread(whole)
   } else if at_rule is some(name) {
     match treatment_of(name) {
       :group if css[stop].is_block() => {
@@ -83,30 +85,40 @@ fn Sheet.read_item(edit self, css: [Token], outer: Str?, edit conditions: List<T
         @items.push(:group_start(tokens.compact(prelude)))
         return stop + 1
       }
-      :keep => @keep(whole, none)
-      :link => @keep(whole, :linked_sheet)
-      :group | :unknown => @keep(whole, :unread_rule)
+      :keep => @items.push(:verbatim(text_of(whole)))
+      :link => {
+        @notices.push(Notice { at: css[0].at, problem: :linked_sheet, subject: text_of(whole) })
+        @items.push(:verbatim(text_of(whole)))
+      }
+      :group | :unknown => @keep_unread(whole)
     }
   } else if selectors.parse_list(prelude) is some(list) {
     entries = declarations.parse(css[stop + 1..end - 1])
-    @notices.append(notices.about_unread(entries))
+    for entry in entries {
+      if entry is :unread(unread) { @note_unread(unread.at, :unread_declaration, unread.text) }
+    }
+
     inner = conditions.join(" ")
     condition = if outer is some(wording) { "{wording} {inner}" } else { inner }
     @items.push(:rule(Rule { selectors: list, entries, condition, at: css[0].at }))
   } else {
-    @keep(whole, :unread_rule)
+    @keep_unread(whole)
   }
 
   end
 }
 
-fn Sheet.keep(edit self, css: [Token], problem: Problem?) {
-  text = tokens.verbatim(tokens.trim(css))
-  if problem is some(reason) {
-    @notices.push(Notice { at: css[0].at, problem: reason, subject: text })
-  }
+fn text_of(css: [Token]) -> Text { tokens.verbatim(tokens.trim(css)) }
 
+fn Sheet.keep_unread(edit self, rule: [Token]) {
+  text = text_of(rule)
+  @note_unread(rule[0].at, :unread_rule, text)
   @items.push(:verbatim(text))
+}
+
+fn Sheet.note_unread(edit self, at: Size, problem: Problem, css: Str) {
+  @notices.push(Notice { at, problem, subject: css })
+  @unread.push(UnreadCss { at, subject: css, pieces: [css] })
 }
 
 // Returns the text of a `<style>` element that holds these items, each on a line of its own.

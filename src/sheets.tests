@@ -61,3 +61,11 @@ test "a declaration that isn't understood is reported where it is" {
   expect parse(`p { top: 0; color red }`, 100, "").notices
     == [Notice { at: 112, problem: :unread_declaration, subject: "color red" }]
 }
+
+test "a sheet lists the rules and declarations that aren't understood, but not an import" {
+  sheet = parse(`@import "a"; p:empty {top:0} p { color red } @page {}`, 100, "")
+  expect sheet.unread == [
+    UnreadCss { at: 113, subject: `p:empty {top:0}`, pieces: [`p:empty {top:0}`] },
+    UnreadCss { at: 133, subject: "color red", pieces: ["color red"] },
+  ]
+}
