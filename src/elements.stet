@@ -115,8 +115,14 @@ pub fn Element.can_be_styled(self) -> Bool { @site is not :nowhere(_) }
 
 pub fn Element.never_styled(self) -> Element { Element { ..self, site: :nowhere(@at()) } }
 
-// Returns the edit that gives the element this style in place of its own.
-pub fn Element.restyle(self, style: Str) -> Edit {
+// Adds the edits that give the element a `width` attribute, a style in place of its own, or both.
+// The two can be inserted at the same place, so their order here is their order in the tag.
+pub fn Element.write(self, width: Str?, style: Str?, edit edits: List<Edit>) {
+  if width is some(value) { edits.push(@add_width(value)) }
+  if style is some(css) { edits.push(@restyle(css)) }
+}
+
+fn Element.restyle(self, style: Str) -> Edit {
   attribute = "style=\"{style.replace("&", "&amp;").replace("\"", "&quot;")}\""
   match @site {
     :attribute(start, end) => Edit { start, end, text: attribute }
@@ -127,8 +133,8 @@ pub fn Element.restyle(self, style: Str) -> Edit {
 }
 
 // Returns the edit that puts a `width` just ahead of the style, or straight after the name in a tag
-// whose style may be inside template code. It has to be made before `restyle`'s.
-pub fn Element.add_width(self, width: Str) -> Edit {
+// whose style may be inside template code.
+fn Element.add_width(self, width: Str) -> Edit {
   site: Site = if @holds_code { :inside_tag(@start + "<".size + @name.size) } else { @site }
   match site {
     :attribute(at, _) => Edit { start: at, end: at, text: "width=\"{width}\" " }

@@ -2,21 +2,17 @@
 // everything else stays exactly as it was written.
 import html
 import ./content
-import ./declarations { Entry, is_marked, says_the_same }
-import ./document { StyleElement }
-import ./elements { Edit, Element }
-import ./gradients
-import ./importance { Demotions, Promotions }
-import ./matching
+import ./declarations { Entry }
+import ./document { Document }
+import ./elements
 import ./notices { Notice }
 import ./overruling
-import ./placement
+import ./placement { Placement }
 import ./remainders { Needs }
-import ./selectors { Selector }
+import ./rewriting
 import ./sheets { Item, Rule, Sheet }
-import ./styles
 import ./tokens
-import ./widths
+import ./widths { Widths }
 import ./wrappers
 
 // The notices are in the order of the source.
@@ -49,6 +45,17 @@ pub fn inline_styles(
 }
 
 fn move_styles(source: Str, keep_unused: Bool, width_attributes: Bool) -> Outcome {
+  newsletter = read_newsletter(source)
+  plan = make_plan(newsletter, keep_unused, width_attributes)
+  edits = rewriting.edit_tags(newsletter.page.elements, plan.placed, plan.widths.attributes)
+    + rewriting.edit_sheets(source, newsletter.page.sheets, newsletter.sheets, plan.remaining)
+  Outcome { html: elements.apply(source, edits), notices: gather_notices(newsletter, plan) }
+}
+
+// `rules` has those of all the sheets, and `own` has the entries of each element's style attribute.
+data Newsletter { page: Document, sheets: List<Sheet>, rules: List<Rule>, own: List<List<Entry>> }
+
+fn read_newsletter(source: Str) -> Newsletter {
   page = document.parse(source)
   all_sheets = page.sheets.map(place => {
     css = source[place.css_start..place.css_end]
@@ -57,73 +64,54 @@ fn move_styles(source: Str, keep_unused: Bool, width_attributes: Bool) -> Outcom
 
   rules = all_sheets.flat_map(sheet => sheet.rules())
   own = page.elements.map(element => declarations.parse(tokens.tokenize(element.style() else "")))
-  matches = placement.find_matches(rules, page.elements)
-  needs = Needs { used: matches.used, keep_unused, hidden: page.hidden }
+  Newsletter { page, sheets: all_sheets, rules, own }
+}
+
+// What the tags are given, and what's `remaining` in each sheet.
+data Plan { needs: Needs, placed: Placement, remaining: List<List<Item>>, widths: Widths }
+
+fn make_plan(newsletter: Newsletter, keep_unused: Bool, width_attributes: Bool) -> Plan {
+  rules = newsletter.rules
+  tree = newsletter.page.elements
+  matches = placement.find_matches(rules, tree)
+  needs = Needs { used: matches.used, keep_unused, hidden: newsletter.page.hidden }
   reservations = remainders.reservations_in(rules, needs)
-  placed = placement.place(rules, page.elements, own, matches, reservations)
+  placed = placement.place(rules, tree, newsletter.own, matches, reservations)
 
-  var edits = List<Edit>(), found = page.notices + all_sheets.flat_map(sheet => sheet.notices)
-  for position, element in page.elements {
-    unread = notices.about_unread(own[position])
-    found.append(unread.map(notice => Notice { ..notice, at: element.at() }))
-
-    style = placed.styles[position]
-    fallback = placed.fallbacks[position]
-    gains_fallback = fallback is some(chosen) and not chosen.ranked.rank.is_inline
-    if gains_fallback or not style.all(each => each.is_as_written()) {
-      edits.push(element.restyle(styles.attribute_text(gradients.with_fallback(style, fallback))))
-    }
-  }
-
-  for upset in placed.upsets {
-    found.push(Notice { at: upset.rank.order, problem: :upset, subject: upset.entry.css() })
-  }
-
-  unread_css = page.unread_sheets + all_sheets.flat_map(sheet => sheet.unread)
-  found.append(overruling.find(unread_css, page.elements, placed.styles))
-  found.append(wrappers.find(rules, page.elements, page.conditions))
-
-  demotions = remainders.choose_demotions(rules, needs, page.elements, placed.styles)
-  remaining = all_sheets.map(sheet => {
+  demotions = remainders.choose_demotions(rules, needs, tree, placed.styles)
+  remaining = newsletter.sheets.map(sheet => {
     sheet.items.flat_map(item => remainders.of(item, needs, placed.promotions, demotions))
   })
 
-  keeps_siblings = remaining.any(items => items.any(item => depends_on_siblings(item)))
-  for index, items in remaining {
-    if items != all_sheets[index].items {
-      edits.push(rewrite(source, page.sheets[index], items, keeps_siblings))
-    }
+  chosen = if width_attributes {
+    widths.choose(tree, placed.styles, remaining.flat_map(items => sheets.selectors_in(items)))
+  } else {
+    Widths {}
   }
 
-  found.append(rules.filter_map(rule => remainders.notice_if_unused(rule, needs)))
+  Plan { needs, placed, remaining, widths: chosen }
+}
 
-  if width_attributes {
-    staying = remaining.flat_map(items => items.flat_map(item => selectors_of(item)))
-    chosen = widths.choose(page.elements, placed.styles, staying)
-    edits =
-      chosen.attributes.map((position, width) => page.elements[position].add_width(width)) + edits
-    found.append(chosen.notices)
+// Notices about the same place keep the order in which they're gathered here.
+fn gather_notices(newsletter: Newsletter, plan: Plan) -> List<Notice> {
+  page = newsletter.page
+  var found = page.notices + newsletter.sheets.flat_map(sheet => sheet.notices)
+  for position, element in page.elements {
+    found.append(notices.about_unread(newsletter.own[position], element.at()))
   }
+
+  for upset in plan.placed.upsets {
+    found.push(Notice { at: upset.rank.order, problem: :upset, subject: upset.entry.css() })
+  }
+
+  unread_css = page.unread_sheets + newsletter.sheets.flat_map(sheet => sheet.unread)
+  found.append(overruling.find(unread_css, page.elements, plan.placed.styles))
+  found.append(wrappers.find(newsletter.rules, page.elements, page.conditions))
+  found.append(newsletter.rules.filter_map(rule => remainders.notice_if_unused(rule, plan.needs)))
+  found.extend(plan.widths.notices)
 
   // A declaration that's upset on many elements is reported once.
   found.sort_by(notice => notice.at)
   found.dedup()
-  Outcome { html: elements.apply(source, edits), notices: found }
-}
-
-fn selectors_of(item: Item) -> List<Selector> {
-  if item is :rule(rule) { rule.selectors } else { [] }
-}
-
-fn depends_on_siblings(item: Item) -> Bool {
-  item is :rule(rule) and rule.selectors.any(selector => selector.depends_on_siblings())
-}
-
-fn rewrite(source: Str, place: StyleElement, remaining: [Item], keeps_siblings: Bool) -> Edit {
-  if remaining.is_empty() and place.is_removable and not (keeps_siblings and place.is_in_body) {
-    return Edit { start: place.start, end: place.end, text: "" }
-  }
-
-  line_break = if source[place.css_start..place.css_end].contains("\r\n") { "\r\n" } else { "\n" }
-  Edit { start: place.css_start, end: place.css_end, text: sheets.render(remaining, line_break) }
+  found
 }

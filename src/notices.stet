@@ -21,9 +21,10 @@ pub table Problem    | message: Str {
 // `at` is an offset in the newsletter, and `subject` is the text that the notice is about.
 pub data Notice { at: Size, problem: Problem, subject: Text }
 
-pub fn about_unread(entries: [Entry]) -> List<Notice> {
+// `entries` is the style of the tag that's at this offset.
+pub fn about_unread(entries: [Entry], at: Size) -> List<Notice> {
   entries.filter_map(entry => {
     :unread(unread) = entry else return none
-    Notice { at: unread.at, problem: :unread_declaration, subject: unread.text }
+    Notice { at, problem: :unread_declaration, subject: unread.text }
   })
 }

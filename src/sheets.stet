@@ -20,6 +20,10 @@ pub fn Sheet.rules(self) -> List<Rule> {
   @items.filter_map(item => if item is :rule(rule) { rule } else { none })
 }
 
+pub fn selectors_in(items: [Item]) -> List<Selector> {
+  items.flat_map(item => if item is :rule(rule) { rule.selectors } else { [] })
+}
+
 spec fn all_have_conditions(items: [Item]) -> Bool {
   every item in items {
     if item is :rule(rule) { not rule.condition.is_empty() }

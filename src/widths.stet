@@ -10,7 +10,7 @@ import ./styles { Ranked }
 import ./tokens
 
 // `attributes` has the value of each one that's added, by its element's position.
-pub data Widths { attributes: Map<Size, Text>, notices: List<Notice> }
+pub data Widths { attributes: Map<Size, Text> = Map(), notices: List<Notice> = [] }
 
 // Whether a mail program that reads the style takes its width from a value that means the same as
 // this attribute: the number in pixels, or the same percentage.
