@@ -1,8 +1,8 @@
-// Finds a newsletter's elements and style sheets. Elements are nested as a browser nests them, with
-// the tags that HTML lets a writer leave out, because that's the tree that a selector sees.
+// Reads a newsletter's HTML, and finds its elements and its style sheets.
 import html
 import html/editing { Span }
-import ./elements { Element }
+import ./elements { Element, Site }
+import ./nesting { Builder }
 import ./notices { Notice, Problem }
 import ./outlook { Conditions }
 import ./overruling { UnreadCss }
@@ -35,38 +35,25 @@ pub data Document {
   notices: List<Notice> = [],
 }
 
-// `position` is the element's place in the document's list.
-data OpenElement { position: Size, name: Text, is_foreign: Bool = false }
-
-// `strays` has the positions of the elements that are moved out in front of a table. `head` and
-// `early` wait for the body to begin, and `early` has what a browser has already put inside it.
 // `code_end` is where the template code ends that the text so far has begun.
-type Builder {
+type Reader {
   source: Str,
   document: Document = Document {},
-  open: List<OpenElement> = [],
-  strays: Set<Size> = Set(),
-  head: Element? = none,
-  early: List<Element> = [],
-  has_body: Bool = false,
+  tree: Builder = Builder(),
   code_end: Size = 0,
 }
 
-// The html, head and body elements come first, since the head's elements aren't listed.
-const root = 0
-const body = 2
-
 pub fn parse(source: Str) -> Document {
-  var builder = Builder { source }, template_depth = 0, is_in_metadata = false
+  var reader = Reader { source }, template_depth = 0, is_in_metadata = false
   spans = find_spans(source)
   for index, span in spans {
-    builder.document.conditions.pass(source, span)
-    if outlook.is_conditional_comment(source, span) { builder.look_inside(span) }
+    reader.document.conditions.pass(source, span)
+    if outlook.is_conditional_comment(source, span) { reader.look_inside(span) }
 
     // A template's contents aren't part of the document.
     if span.is_start_tag("template") and span.token is :start(tag) {
       if template_depth == 0 {
-        builder.add_unstyled(elements.from_tag(source, span.lo, tag))
+        reader.tree.add_unstyled(elements.from_tag(source, span.lo, tag))
       }
 
       template_depth += 1
@@ -77,49 +64,28 @@ pub fn parse(source: Str) -> Document {
       continue
     }
 
+    gap: Site = if span.lo < reader.code_end { :nowhere(span.lo) } else { :missing_tag(span.lo) }
     match span.token {
       :start(tag) => {
-        builder.look_for_code(span.lo, span.hi)
-        builder.look_for_sheet(tag, spans[index..])
-        builder.start_tag(tag, span.lo)
+        reader.look_for_code(span.lo, span.hi)
+        reader.look_for_sheet(tag, spans[index..])
+        reader.tree.start_tag(tag, reader.spare_code(elements.from_tag(source, span.lo, tag)), gap)
         is_in_metadata = tags.metadata_with_text.has(tag.name) and not tag.foreign
       }
       :end(_) if is_in_metadata => is_in_metadata = false
-      :end(name) => builder.end_tag(name, span.lo)
+      :end(name) => reader.tree.end_tag(name, gap)
       :text(run) => if not is_in_metadata and not run.is_blank() {
-        builder.begin_body(span.lo)
-        builder.code_end = max(builder.code_end, templates.end_of_code(source, span.lo, span.hi))
+        reader.tree.begin_body(gap)
+        reader.code_end = max(reader.code_end, templates.end_of_code(source, span.lo, span.hi))
       }
       :comment(_) => {}
     }
   }
 
-  var document = take builder.document
-  if not builder.strays.is_empty() {
-    document.elements = with_strays_moved(document.elements, builder.strays)
-  }
-
+  var document = take reader.document
+  document.notices.extend(reader.tree.notices)
+  document.elements = reader.tree.finish()
   document
-}
-
-// Lists the elements again, with each stray ahead of the table that it was written in.
-fn with_strays_moved(tree: [Element], strays: Set<Size>) -> List<Element> {
-  var children = List.filled(tree.size, List<Size>())
-  for position, element in tree {
-    parent = element.parent else continue
-
-    // While a table is open, it's its parent's last child.
-    edit siblings = children[parent]
-    siblings.insert(if strays.has(position) { siblings.size - 1 } else { siblings.size }, position)
-  }
-
-  var ordered = List<Element>(), waiting: List<(Size, Size?)> = [(root, none)]
-  while waiting.pop() is some((position, parent)) {
-    for child in reverse children[position] { waiting.push((child, ordered.size)) }
-    ordered.push(Element { ..tree[position], parent })
-  }
-
-  ordered
 }
 
 // The tokenizer ignores `</>`, and counts it as part of whatever follows. The span of a start tag
@@ -135,7 +101,7 @@ fn find_spans(source: Str) -> List<Span> {
   spans
 }
 
-fn Builder.look_inside(edit self, comment: Span) {
+fn Reader.look_inside(edit self, comment: Span) {
   start = comment.lo + "<!--".size
   inside = @source[start..comment.hi]
   spans = find_spans(inside)
@@ -161,7 +127,7 @@ fn text_after(source: Str, spans: [Span]) -> Str {
 }
 
 // The start tag is at `start..end`.
-fn Builder.look_for_code(edit self, start: Size, end: Size) {
+fn Reader.look_for_code(edit self, start: Size, end: Size) {
   if start < @code_end {
     @report(start, :inside_code, @source[start..end])
   } else if elements.has_unquoted_code(@source[start..end]) {
@@ -170,12 +136,12 @@ fn Builder.look_for_code(edit self, start: Size, end: Size) {
 }
 
 // Nothing is written on a tag that's a part of some template code, as in `{{ "<br>" }}`.
-fn Builder.spare_code(self, take element: Element) -> Element {
+fn Reader.spare_code(self, take element: Element) -> Element {
   if element.start < @code_end { element.never_styled() } else { element }
 }
 
 // `spans` begins with `tag`.
-fn Builder.look_for_sheet(edit self, tag: html.Tag, spans: [Span]) {
+fn Reader.look_for_sheet(edit self, tag: html.Tag, spans: [Span]) {
   start = spans[0].lo
   css_start = spans[0].hi
   if tag.name == "link" and (tag.get("rel") else "").lower_ascii().words().has("stylesheet") {
@@ -197,7 +163,7 @@ fn Builder.look_for_sheet(edit self, tag: html.Tag, spans: [Span]) {
       media,
       condition: @document.conditions.current,
       is_removable: @is_removable(start, last.hi),
-      is_in_body: @is_in_body(),
+      is_in_body: @tree.is_in_body(),
     })
   } else {
     subject = @source[start..css_start]
@@ -213,224 +179,13 @@ const byte_order_mark = "\u{feff}"
 
 // Taking an element out of `&am<style></style>p;` would change the text. So would moving a line
 // break to the start of a `<pre>`, or a byte order mark to the start of the file.
-fn Builder.is_removable(self, start: Size, end: Size) -> Bool {
+fn Reader.is_removable(self, start: Size, end: Size) -> Bool {
   before = @source[..start].trim_prefix(byte_order_mark)
   before.bytes.last() is none | some('>' | ' ' | '\t' | '\n')
     and not @source[end..].starts_with(byte_order_mark)
-    and not @open.any(each => each.name is "pre" | "listing")
+    and not @tree.is_preformatted()
 }
 
-fn Builder.report(edit self, at: Size, problem: Problem, subject: Str) {
+fn Reader.report(edit self, at: Size, problem: Problem, subject: Str) {
   @document.notices.push(Notice { at, problem, subject })
-}
-
-fn Builder.is_in_body(self) -> Bool { @has_body or not @early.is_empty() }
-
-fn Builder.begin_root(edit self, at: Size) {
-  if @open.is_empty() { @add_implied("html", at) }
-}
-
-fn Builder.begin_body(edit self, at: Size) {
-  if @has_body { return }
-  @begin_root(at)
-  @has_body = true
-  @add_unstyled(@head.take() else Element { name: "head", start: at, site: :nowhere(at) })
-  @add_implied("body", at)
-  for element in take replace(edit @early, []) { @add_unstyled(element) }
-}
-
-fn Builder.start_tag(edit self, tag: html.Tag, at: Size) {
-  element = @spare_code(elements.from_tag(@source, at, tag))
-  @begin_root(at)
-  if not tag.foreign {
-    if tag.name == "html" { return @merge(root, element) }
-    if tag.name == "head" {
-      if @head is none { @head = element }
-      return
-    }
-
-    if tags.metadata.has(tag.name) { return @add_unstyled(element) }
-    if tag.name == "noscript" and not @has_body { return }
-
-    @begin_body(at)
-    if tag.name == "body" { return @merge(body, element) }
-
-    @leave_foreign()
-    if tags.table_parents(tag.name).is_empty() {
-      @close_before(tag.name)
-    } else {
-      // A browser ignores a cell or a row that's outside any table.
-      table_at = @open.find_last_where(each => each.name == "table") else return
-      @enter_parent_of(tag.name, table_at, at)
-    }
-  }
-
-  is_empty = if element.is_foreign {
-    tag.is_self_closing
-  } else {
-    html.is_void(tag.name) or (tag.name == "form" and tags.table_frame.has(@current().name))
-  }
-
-  @add(element)
-  if is_empty { _ = @open.pop() }
-}
-
-// Closes the SVG and MathML elements that can't hold HTML.
-fn Builder.leave_foreign(edit self) {
-  while @current().is_foreign and not html.is_integration_tag(@current().name) { _ = @open.pop() }
-}
-
-// An `<html>` or `<body>` tag adds to the one element of that name whichever attributes it lacks.
-fn Builder.merge(edit self, position: Size, from_tag: Element) {
-  edit element = @document.elements[position]
-  if element.id is none { element.id = from_tag.id }
-  if element.classes.is_empty() { element.classes = from_tag.classes }
-  if element.site is :missing_tag(_) or (element.style() is none and from_tag.style() is not none) {
-    element.site = from_tag.site
-  }
-
-  lacking = from_tag.attributes.filter(((name, _)) => element.attribute(name) is none)
-  element.attributes.append(lacking)
-}
-
-fn Builder.current(self) -> read OpenElement { @open[@open.size - 1] }
-
-fn Builder.add_implied(edit self, name: Str, at: Size) {
-  @add(@spare_code(Element { name, start: at, site: :missing_tag(at) }))
-}
-
-// Adds an element that only counts as a sibling, unless it's in the head. A `</br>` ends the head.
-fn Builder.add_unstyled(edit self, element: Element) {
-  if @has_body {
-    @leave_foreign()
-    @add(element.never_styled())
-    _ = @open.pop()
-  } else if element.name == "br" or @is_in_body() {
-    @early.push(element)
-  }
-}
-
-fn Builder.add(edit self, take element: Element) {
-  // A group of columns can't hold a `<style>`, say, so its table does.
-  element.parent = @open.last_where(each => {
-    each.name != "colgroup" or each.is_foreign or element.name is "col" | "template"
-  })?.position
-
-  if @table_left_by(element) is some(table) {
-    element.parent = @document.elements[table].parent
-    @strays.add(@document.elements.size)
-  }
-
-  @open.push(OpenElement {
-    position: @document.elements.size,
-    name: element.name,
-    is_foreign: element.is_foreign,
-  })
-
-  @document.elements.push(element)
-}
-
-// Returns the position of the table that this element is moved out of, if it can't be where it is.
-fn Builder.table_left_by(self, element: Element) -> Size? {
-  current = try @open.last()
-  if not tags.table_frame.has(current.name) or can_be_in_frame(element) { return none }
-  @open.last_where(each => each.name == "table")?.position
-}
-
-fn can_be_in_frame(element: Element) -> Bool {
-  not tags.table_parents(element.name).is_empty()
-    or tags.table_guests.has(element.name)
-    or (element.name == "input" and element.attribute("type")?.lower_ascii() == "hidden")
-}
-
-// Closes or implies elements until the current one can hold this part of a table.
-fn Builder.enter_parent_of(edit self, name: Str, table_at: Size, at: Size) {
-  parents = tags.table_parents(name)
-  if @open[table_at..].find_last_where(each => parents.has(each.name)) is some(offset) {
-    @open.truncate(table_at + offset + 1)
-  } else {
-    @enter_parent_of(parents[0], table_at, at)
-    @add_implied(parents[0], at)
-  }
-}
-
-// Closes the elements that a start tag ends, as `<li>` ends the item before it.
-fn Builder.close_before(edit self, name: Str) {
-  match name {
-    "li" => _ = @close(each => each == "li", each => holds_items(each))
-    "dd" | "dt" => _ = @close(each => each is "dd" | "dt", each => holds_items(each))
-    "a" | "button" | "option" => _ = @close(each => each == name, each => tags.scopes.has(each))
-    "optgroup" | "hr" => {
-      _ = @close(each => each == "option", each => tags.special.has(each))
-      _ = @close(each => each == "optgroup", each => tags.special.has(each))
-    }
-    "rp" | "rt" => if @current().name is "rb" | "rp" | "rt" { _ = @open.pop() }
-    "table" => _ = @close(each => each == "table", each => tags.scopes.has(each))
-    else => {}
-  }
-
-  if tags.blocks.has(name) { _ = @close_paragraph() }
-  if tags.is_heading(name) and tags.is_heading(@current().name) { _ = @open.pop() }
-}
-
-fn holds_items(name: Str) -> Bool {
-  tags.special.has(name) and name is not "address" | "div" | "p"
-}
-
-fn Builder.close_paragraph(edit self) -> Bool {
-  @close(each => each == "p", each => each == "button" or tags.scopes.has(each))
-}
-
-fn Builder.end_tag(edit self, name: Str, at: Size) {
-  // A browser takes this for `<br>`.
-  if name == "br" {
-    return @add_unstyled(Element { name, start: at, site: :nowhere(at) })
-  }
-
-  if not @has_body or name is "html" | "body" { return }
-
-  if name == "p" {
-    @leave_foreign()
-
-    // A browser makes an empty paragraph of a stray `</p>`, and its margins show.
-    if not @close_paragraph() {
-      @add_implied("p", at)
-      _ = @open.pop()
-    }
-  } else if name == "table" or not tags.table_parents(name).is_empty() {
-    if @find_open(each => each == name, each => each == "table") is some(depth) {
-      @open.truncate(depth)
-    }
-  } else if tags.is_heading(name) {
-    _ = @close(each => tags.is_heading(each), each => tags.scopes.has(each))
-  } else if name == "li" {
-    _ = @close(each => each == name, each => each is "ol" | "ul" or tags.scopes.has(each))
-  } else if tags.special.has(name) or tags.formatting.has(name) {
-    _ = @close(each => each == name, each => tags.scopes.has(each))
-  } else {
-    _ = @close(each => each == name, each => tags.special.has(each))
-  }
-}
-
-// Returns the depth of the innermost open target, unless a barrier is open inside it.
-fn Builder.find_open(self, is_target: fn(Str) -> Bool, is_barrier: fn(Str) -> Bool) -> Size? {
-  depth = try @open.find_last_where(each => is_target(each.name) or is_barrier(each.name))
-  if is_target(@open[depth].name) { depth } else { none }
-}
-
-// Closes what `find_open` finds, and returns false if it finds nothing. Where formatting overlaps
-// another element, as in `<b><p></b></p>`, a browser makes copies of it, which have no tags of
-// their own to write on. So that's reported, and not imitated.
-fn Builder.close(edit self, is_target: fn(Str) -> Bool, is_barrier: fn(Str) -> Bool) -> Bool {
-  depth = @find_open(is_target, is_barrier) else return false
-  is_cut_short = tags.formatting.has(@open[depth].name)
-    and @open[depth..].any(each => tags.special.has(each.name))
-  closed = if is_cut_short { List.filled(1, @open.remove(depth)) } else { @open.split_off(depth) }
-  for index, each in closed {
-    if tags.formatting.has(each.name) and (is_cut_short or index > 0) {
-      @report(@document.elements[each.position].at(), :misnested, "<{each.name}>")
-    }
-  }
-
-  true
 }

@@ -1,3 +1,5 @@
+import ./nesting { body, root }
+
 // Shows the elements inside one, as in `p(b i)`. An element that has no tag begins with a plus, and
 // one that's never styled with a minus.
 fn children(document: Document, parent: Size?) -> Text {

@@ -9,6 +9,12 @@ pub type Site =
   | missing_tag(at: Size)              // in a new tag, where HTML implies one such as `<tbody>`
   | nowhere(at: Size)                  // it only counts as a sibling, as a `<style>` does
 
+pub fn Site.at(self) -> Size {
+  match self {
+    :attribute(at, _) | :inside_tag(at) | :missing_tag(at) | :nowhere(at) => at
+  }
+}
+
 // `parent` is a position in the list of all elements, where a parent comes before its children and
 // siblings are in order. An element of SVG or MathML is foreign. `start` is where its tag begins,
 // or would if it had one. `holds_code` is true if that tag has a mark of template code.
@@ -95,11 +101,7 @@ pub fn has_unquoted_code(tag: Str) -> Bool {
   }
 }
 
-pub fn Element.at(self) -> Size {
-  match @site {
-    :attribute(at, _) | :inside_tag(at) | :missing_tag(at) | :nowhere(at) => at
-  }
-}
+pub fn Element.at(self) -> Size { @site.at() }
 
 // `name` is in lower case.
 pub fn Element.attribute(self, name: Str) -> Str? {
