@@ -1,13 +1,13 @@
 // Reads a newsletter's HTML, and finds its elements and its style sheets.
 import html
 import html/editing { Span }
-import ./elements { Element, Site }
+import ./elements { Element }
 import ./nesting { Builder }
 import ./notices { Notice, Problem }
 import ./outlook { Conditions }
 import ./overruling { UnreadCss }
 import ./tags
-import ./templates
+import ./templates { Tracker }
 
 // A `<style>` element, which is at `start..end`. Its text is at `css_start..css_end`.
 // It's removable if the text on either side of it would mean the same without it. `condition` is
@@ -35,25 +35,25 @@ pub data Document {
   notices: List<Notice> = [],
 }
 
-// `code_end` is where the template code ends that the text so far has begun.
 type Reader {
   source: Str,
-  document: Document = Document {},
+  code: Tracker,
   tree: Builder = Builder(),
-  code_end: Size = 0,
+  document: Document = Document {},
 }
 
 pub fn parse(source: Str) -> Document {
-  var reader = Reader { source }, template_depth = 0, is_in_metadata = false
+  var reader = Reader { source, code: Tracker(source) }
+  var template_depth = 0, is_in_metadata = false
   spans = find_spans(source)
   for index, span in spans {
     reader.document.conditions.pass(source, span)
-    if outlook.is_conditional_comment(source, span) { reader.look_inside(span) }
+    if outlook.is_conditional_comment(source, span) { reader.read_outlook_comment(span) }
 
-    // A template's contents aren't part of the document.
+    // A `<template>`'s contents aren't part of the document.
     if span.is_start_tag("template") and span.token is :start(tag) {
       if template_depth == 0 {
-        reader.tree.add_unstyled(elements.from_tag(source, span.lo, tag))
+        reader.tree.add_unstyled(reader.code.read_tag(tag, span.lo, span.hi).element)
       }
 
       template_depth += 1
@@ -64,19 +64,19 @@ pub fn parse(source: Str) -> Document {
       continue
     }
 
-    gap: Site = if span.lo < reader.code_end { :nowhere(span.lo) } else { :missing_tag(span.lo) }
+    gap = reader.code.gap_at(span.lo)
     match span.token {
       :start(tag) => {
-        reader.look_for_code(span.lo, span.hi)
+        element = reader.read_tag(tag, span.lo, span.hi)
         reader.look_for_sheet(tag, spans[index..])
-        reader.tree.start_tag(tag, reader.spare_code(elements.from_tag(source, span.lo, tag)), gap)
+        reader.tree.start_tag(tag, element, gap)
         is_in_metadata = tags.metadata_with_text.has(tag.name) and not tag.foreign
       }
       :end(_) if is_in_metadata => is_in_metadata = false
       :end(name) => reader.tree.end_tag(name, gap)
       :text(run) => if not is_in_metadata and not run.is_blank() {
         reader.tree.begin_body(gap)
-        reader.code_end = max(reader.code_end, templates.end_of_code(source, span.lo, span.hi))
+        reader.code.read_text(span.lo, span.hi)
       }
       :comment(_) => {}
     }
@@ -101,15 +101,15 @@ fn find_spans(source: Str) -> List<Span> {
   spans
 }
 
-fn Reader.look_inside(edit self, comment: Span) {
+fn Reader.read_outlook_comment(edit self, comment: Span) {
   start = comment.lo + "<!--".size
   inside = @source[start..comment.hi]
   spans = find_spans(inside)
   var sheets = List<Text>()
   for index, span in spans {
     :start(tag) = span.token else continue
-    @document.hidden.push(elements.from_tag(@source, start + span.lo, tag))
-    @look_for_code(start + span.lo, start + span.hi)
+    element = @read_tag(tag, start + span.lo, start + span.hi)
+    @document.hidden.push(element)
     if tag.name == "style" { sheets.push(text_after(inside, spans[index..])) }
   }
 
@@ -127,17 +127,10 @@ fn text_after(source: Str, spans: [Span]) -> Str {
 }
 
 // The start tag is at `start..end`.
-fn Reader.look_for_code(edit self, start: Size, end: Size) {
-  if start < @code_end {
-    @report(start, :inside_code, @source[start..end])
-  } else if elements.has_unquoted_code(@source[start..end]) {
-    @report(start, :unquoted_code, @source[start..end])
-  }
-}
-
-// Nothing is written on a tag that's a part of some template code, as in `{{ "<br>" }}`.
-fn Reader.spare_code(self, take element: Element) -> Element {
-  if element.start < @code_end { element.never_styled() } else { element }
+fn Reader.read_tag(edit self, tag: html.Tag, start: Size, end: Size) -> Element {
+  reading = @code.read_tag(tag, start, end)
+  if reading.problem is some(problem) { @report(start, problem, @source[start..end]) }
+  reading.element
 }
 
 // `spans` begins with `tag`.

@@ -1,7 +1,6 @@
 // An element of the newsletter, and the place in the source where its style is written.
 import html
 import html/scan
-import ./templates
 
 pub type Site =
   | attribute(start: Size, end: Size)  // in place of the style attribute that's there
@@ -16,8 +15,9 @@ pub fn Site.at(self) -> Size {
 }
 
 // `parent` is a position in the list of all elements, where a parent comes before its children and
-// siblings are in order. An element of SVG or MathML is foreign. `start` is where its tag begins,
-// or would if it had one. `holds_code` is true if that tag has a mark of template code.
+// siblings are in order. An element of SVG or MathML is foreign. `start` is the offset of the `<`
+// that its tag begins with, or would if it had one, while `site` is where its style goes.
+// `width_at` is where a new `width` goes, if that mustn't be just ahead of the style.
 pub data Element {
   name: Text,
   is_foreign: Bool = false,
@@ -27,7 +27,7 @@ pub data Element {
   parent: Size? = none,
   start: Size,
   site: Site,
-  holds_code: Bool = false,
+  width_at: Size? = none,
 }
 
 // Replaces the source from `start` to `end`.
@@ -35,73 +35,52 @@ pub data Edit { start: Size, end: Size, text: Text }
 
 const html_spaces = ascii_set(" \t\n\r\u{c}")
 
-// `tag` is the start tag that begins at `at`.
-pub fn from_tag(source: Str, at: Size, tag: html.Tag) -> Element {
+pub fn from_tag(tag: html.Tag, start: Size, site: Site) -> Element {
   classes = (tag.get("class") else "").split_in(html_spaces).filter(class => not class.is_empty())
-  (site, holds_code) = find_site(source, at)
   Element {
     name: tag.name,
     is_foreign: tag.foreign or tag.name is "svg" | "math",
     id: tag.get("id"),
     classes: classes.map(class => Text(class)),
     attributes: tag.attributes,
-    start: at,
+    start,
     site,
-    holds_code,
   }
 }
 
-// Also returns whether the tag holds template code.
-fn find_site(source: Str, at: Size) -> (Site, Bool) {
+// Finds where the style goes in the start tag that begins at `start`, and holds no template code.
+pub fn find_site(source: Str, start: Size) -> Site {
   var attributes = List<scan.Attribute>()
-  tag = scan.tag(source.bytes, at + 1, edit attributes)
+  tag = scan.tag(source.bytes, start + 1, edit attributes)
     else panic("the tokenizer found a whole tag here")
-  holds_code = templates.has_mark(source[at..tag.end])
+  if find_own_style(source, attributes) is some(site) { return site }
 
-  // Text that's added after an unquoted attribute, such as `href=`, could become its value. With
-  // template code, even a closing quote may be inside the code.
-  var insert_at = tag.name_end
-  for attribute in attributes {
-    has_quotes = is_quoted(source, attribute)
-    end = if has_quotes { attribute.value_end + 1 } else { attribute.value_end }
-    if source[attribute.name_start..attribute.name_end].equals_no_case_ascii("style") {
-      return (:attribute(attribute.name_start, end), holds_code)
-    }
-
-    if has_quotes and not holds_code { insert_at = end }
-  }
-
-  if templates.has_mark(source[at..tag.name_end]) { return (:nowhere(at), holds_code) }
-  (:inside_tag(insert_at), holds_code)
+  // Text that's added after an unquoted attribute, such as `href=`, could become its value.
+  last =
+    attributes.last_where(each => is_quoted(source, each)) else return :inside_tag(tag.name_end)
+  :inside_tag(end_of(source, last))
 }
 
-fn is_quoted(source: Str, attribute: scan.Attribute) -> Bool {
+// Returns the site of the first `style` among a tag's attributes.
+pub fn find_own_style(source: Str, attributes: [scan.Attribute]) -> Site? {
+  style = try attributes.first_where(each => {
+    source[each.name_start..each.name_end].equals_no_case_ascii("style")
+  })
+
+  :attribute(style.name_start, end_of(source, style))
+}
+
+pub fn is_quoted(source: Str, attribute: scan.Attribute) -> Bool {
   attribute.value_start > attribute.name_end and source[attribute.value_start - 1] is '"' | '\''
 }
 
-const between_attributes = ascii_set(" \t\n\r\u{c}/")
-
-// Whether this start tag has template code outside its quoted values. A repeated attribute counts,
-// though a browser ignores it.
-pub fn has_unquoted_code(tag: Str) -> Bool {
-  if not templates.has_mark(tag) { return false }
-
-  var at = tag.find_in(between_attributes) else tag.size - 1, outside = 0
-  loop {
-    at = tag.bytes.skip(at, between_attributes)
-    if tag[at] == '>' { return templates.has_mark(tag[outside..]) }
-
-    (attribute, end) = scan.attribute(tag.bytes, at)
-    if is_quoted(tag, attribute) {
-      if templates.has_mark(tag[outside..attribute.value_start]) { return true }
-      outside = attribute.value_end
-    }
-
-    at = end
-  }
+fn end_of(source: Str, attribute: scan.Attribute) -> Size {
+  if is_quoted(source, attribute) { attribute.value_end + 1 } else { attribute.value_end }
 }
 
-pub fn Element.at(self) -> Size { @site.at() }
+// Where the element's style is written, or would be. That can be lines after its `start`, and for
+// the body it can be in a late `<body>` tag.
+pub fn Element.style_at(self) -> Size { @site.at() }
 
 // `name` is in lower case.
 pub fn Element.attribute(self, name: Str) -> Str? {
@@ -115,7 +94,7 @@ pub fn Element.style(self) -> Str? {
 
 pub fn Element.can_be_styled(self) -> Bool { @site is not :nowhere(_) }
 
-pub fn Element.never_styled(self) -> Element { Element { ..self, site: :nowhere(@at()) } }
+pub fn Element.never_styled(self) -> Element { Element { ..self, site: :nowhere(@style_at()) } }
 
 // Adds the edits that give the element a `width` attribute, a style in place of its own, or both.
 // The two can be inserted at the same place, so their order here is their order in the tag.
@@ -134,10 +113,8 @@ fn Element.restyle(self, style: Str) -> Edit {
   }
 }
 
-// Returns the edit that puts a `width` just ahead of the style, or straight after the name in a tag
-// whose style may be inside template code.
 fn Element.add_width(self, width: Str) -> Edit {
-  site: Site = if @holds_code { :inside_tag(@start + "<".size + @name.size) } else { @site }
+  site: Site = if @width_at is some(at) { :inside_tag(at) } else { @site }
   match site {
     :attribute(at, _) => Edit { start: at, end: at, text: "width=\"{width}\" " }
     :inside_tag(at) => Edit { start: at, end: at, text: " width=\"{width}\"" }

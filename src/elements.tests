@@ -1,6 +1,6 @@
 fn element_of(source: Str) -> Element {
   :start(tag) = html.tokens(source)[0] else panic("the test begins with a start tag")
-  from_tag(source, 0, tag)
+  from_tag(tag, 0, find_site(source, 0))
 }
 
 fn restyled(source: Str, style: Str = "S") -> Text {

@@ -97,7 +97,7 @@ fn gather_notices(newsletter: Newsletter, plan: Plan) -> List<Notice> {
   page = newsletter.page
   var found = page.notices + newsletter.sheets.flat_map(sheet => sheet.notices)
   for position, element in page.elements {
-    found.append(notices.about_unread(newsletter.own[position], element.at()))
+    found.append(notices.about_unread(newsletter.own[position], element.style_at()))
   }
 
   for upset in plan.placed.upsets {

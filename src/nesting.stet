@@ -252,7 +252,7 @@ fn Builder.close(edit self, is_target: fn(Str) -> Bool, is_barrier: fn(Str) -> B
   closed = if is_cut_short { List.filled(1, @open.remove(depth)) } else { @open.split_off(depth) }
   for index, each in closed {
     if tags.formatting.has(each.name) and (is_cut_short or index > 0) {
-      at = @elements[each.position].at()
+      at = @elements[each.position].style_at()
       @notices.push(Notice { at, problem: :misnested, subject: "<{each.name}>" })
     }
   }

@@ -23,7 +23,11 @@ pub fn find(unread: [UnreadCss], tree: [Element], given: [List<Ranked>]) -> List
           weaker_gains.add(declaration.property)
         }
         :unread(own) => if loses_on_tag(own.text, weaker_gains) {
-          found.push(Notice { at: tree[position].at(), problem: :overruled, subject: own.text })
+          found.push(Notice {
+            at: tree[position].style_at(),
+            problem: :overruled,
+            subject: own.text,
+          })
         }
       }
     }

@@ -116,3 +116,9 @@ test "a tag is reported whether or not it gains anything, and in Outlook's comme
   expect inlined(`i{}`, tag) == tag
   expect reported("", each(Text(tag), "<!--[if mso]>{tag}<![endif]-->")) == [tag]
 }
+
+test "code in the quotes of a repeated attribute isn't reported" {
+  body = `<a x=1 X="{{a}}">`
+  expect inlined(`a{top:0}`, body) == `<a style="top: 0" x=1 X="{{a}}">`
+  expect reported(`a{top:0}`, body).is_empty()
+}

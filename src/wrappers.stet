@@ -13,13 +13,13 @@ pub fn find(rules: [Rule], tree: [Element], conditions: Conditions) -> List<Noti
   var hiding = Set<Text>()
   for element in tree {
     parent = element.parent else continue
-    hiding.extend(conditions.ended_between(tree[parent].at(), element.at()))
+    hiding.extend(conditions.ended_between(tree[parent].style_at(), element.style_at()))
   }
 
   if hiding.is_empty() { return [] }
 
   places = siblings.places_in(tree)
-  under = tree.map(element => conditions.holding_at(element.at(), among: hiding))
+  under = tree.map(element => conditions.holding_at(element.style_at(), among: hiding))
   rules.filter(rule => needs_wrapper(rule, under, tree, places)).map(rule => {
     Notice { at: rule.at, problem: :hidden_wrapper, subject: rule.css() }
   })
