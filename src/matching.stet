@@ -124,7 +124,12 @@ pub fn chosen_through(
 }
 
 // Returns whether each element has this relation to a chosen one.
-fn related_to(chosen: [Bool], relation: Relation, tree: [Element], places: [Place]) -> List<Bool> {
+pub fn related_to(
+  chosen: [Bool],
+  relation: Relation,
+  tree: [Element],
+  places: [Place],
+) -> List<Bool> {
   proved require are_places(places, tree), chosen.size == tree.size
 
   match relation {
@@ -133,118 +138,6 @@ fn related_to(chosen: [Bool], relation: Relation, tree: [Element], places: [Plac
     :next_sibling => places.map(place => place.previous is some(other) and chosen[other])
     :later_sibling => later_siblings_of(chosen, tree, places)
   }
-}
-
-// The two trees differ only in attributes. Returns the elements whose attributes bear on a change
-// in what a selector chooses.
-pub fn causes_of_changes(list: [Selector], before: [Element], after: [Element]) -> Set<Size> {
-  require before.size == after.size
-
-  old_places = siblings.places_in(before)
-  places = siblings.places_in(after)
-  var causes = Set<Size>()
-  for selector in list {
-    // A part such as `:not([width][open])` is taken to hold, but its other tests decide when it
-    // does.
-    for part in selector.steps.flat_map(step => step.excluded).filter(part => part.has_state()) {
-      for position, element in after {
-        if fits(element, part) != fits(before[position], part) { causes.add(position) }
-      }
-    }
-
-    if selector.waits_for_another()
-        or chosen_by(selector, before, old_places) != chosen_by(selector, after, places) {
-      fits_by_step = selector.steps.map(step => List.filled_by(after.size, position => {
-        Fit {
-          before: fits_step(before, old_places, position, step),
-          after: fits_step(after, places, position, step),
-        }
-      }))
-
-      causes.extend(causes_of_doubt(selector, fits_by_step, after, places))
-    }
-  }
-
-  causes
-}
-
-// Whether an element fits a step in each of two trees.
-data Fit { before: Bool, after: Bool }
-
-// Returns the elements that fit a step in just one tree, on the way to a choice that depends on
-// such elements. If these stay as they were, it doesn't matter which of the others change.
-fn causes_of_doubt(
-  selector: Selector,
-  fits_by_step: [List<Fit>],
-  tree: [Element],
-  places: [Place],
-) -> List<Size> {
-  proved require are_places(places, tree)
-
-  possible = reached_by(selector, fits_by_step, fit => fit.before or fit.after, tree, places)
-  certain = reached_by(selector, fits_by_step, fit => fit.before and fit.after, tree, places)
-
-  // A match that waits for the state of another element is never certain.
-  waits = selector.waits_for_another()
-  var leads_on = List.filled_by(tree.size, position => {
-    tree[position].can_be_styled() and (waits or not certain[certain.size - 1][position])
-  })
-
-  var causes = List<Size>()
-  for index, step in reverse selector.steps {
-    on_way = List.filled_by(tree.size, position => leads_on[position] and possible[index][position])
-    for position, fit in fits_by_step[index] {
-      if on_way[position] and fit.before != fit.after { causes.push(position) }
-    }
-
-    leads_on = leading_to(on_way, step.relation, tree, places)
-  }
-
-  causes
-}
-
-// Returns, for each step, whether the selector gets that far at each element.
-fn reached_by(
-  selector: Selector,
-  fits_by_step: [List<Fit>],
-  is_enough: fn(Fit) -> Bool,
-  tree: [Element],
-  places: [Place],
-) -> List<List<Bool>> {
-  proved require are_places(places, tree)
-
-  var reached = List<List<Bool>>()
-  for index, step in selector.steps {
-    related = if reached.last() is some(earlier) {
-      related_to(earlier, step.relation, tree, places)
-    } else {
-      List.filled(tree.size, true)
-    }
-
-    reached.push(
-      List.filled_by(
-        tree.size,
-        position => related[position] and is_enough(fits_by_step[index][position]),
-      )
-    )
-  }
-
-  reached
-}
-
-// Returns whether each element is the parent, an ancestor or an earlier sibling of a chosen one,
-// whichever the relation asks for.
-fn leading_to(chosen: [Bool], relation: Relation, tree: [Element], places: [Place]) -> List<Bool> {
-  var leads = List.filled(tree.size, false)
-  for position, element in reverse tree {
-    link =
-      (if relation.is_sibling { places[position].previous } else { element.parent }) else continue
-    if chosen[position] or (leads[position] and relation is :descendant | :later_sibling) {
-      leads[link] = true
-    }
-  }
-
-  leads
 }
 
 // Whether the selector could choose a tag like one of these, wherever it was put. Positions and
@@ -274,7 +167,7 @@ pub fn last_part_fits(selector: Selector, tags: [Element]) -> Bool {
   tags.any(tag => fits(tag, selector.steps[selector.steps.size - 1].required))
 }
 
-inline fn fits_step(tree: [Element], places: [Place], position: Size, step: Step) -> Bool {
+pub inline fn fits_step(tree: [Element], places: [Place], position: Size, step: Step) -> Bool {
   proved require are_places(places, tree), position < tree.size
 
   claim result == meets_step(tree, position, step)
@@ -289,7 +182,7 @@ inline fn fits_at(element: Element, place: Place, part: Part) -> Bool {
   fits(element, part) and part.positions.all(wanted => wanted.passes(place))
 }
 
-inline fn fits(element: Element, part: Part) -> Bool {
+pub inline fn fits(element: Element, part: Part) -> Bool {
   claim result == meets(element, part)
 
   if part.tag is some(tag) and tag != element.name { return false }

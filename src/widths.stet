@@ -1,8 +1,8 @@
 // Copies the width of an image, a table or a cell from its style to an attribute, since that's what
 // Outlook goes by.
+import ./clashes
 import ./declarations { Entry }
 import ./elements { Element }
-import ./matching
 import ./notices { Notice }
 import ./overlaps
 import ./selectors { Selector }
@@ -79,9 +79,9 @@ fn without_clashes(
     var widened = copy tree
     for position, value in attributes { widened[position].attributes.push(("width", value)) }
 
-    clashes = matching.causes_of_changes(selectors, tree, widened)
-    if clashes.is_empty() { return attributes }
-    attributes.retain((position, _) => not clashes.has(position))
+    causes = clashes.causes_of_changes(selectors, tree, widened)
+    if causes.is_empty() { return attributes }
+    attributes.retain((position, _) => not causes.has(position))
   }
 }
 
