@@ -34,6 +34,12 @@ fn Needs.fates_in(self, rule: Rule) -> List<Fate> {
 }
 
 fn selectors_fated(rule: Rule, fates: [Fate], wanted: [Fate]) -> List<Selector> {
+  require fates.size == rule.selectors.size
+
+  claim every index, selector in rule.selectors {
+    if wanted.has(fates[index]) { result.has(selector) }
+  }
+
   var found = List<Selector>()
   for index, selector in rule.selectors {
     if wanted.has(fates[index]) { found.push(selector) }
