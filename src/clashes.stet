@@ -1,7 +1,7 @@
 // Finds the new attributes that would change what a selector chooses, as a `width` can for
 // `img[width]`.
 import ./elements { Element }
-import ./matching { chosen_by, fits, fits_step, related_to }
+import ./matching { chosen_by, fits, fits_step }
 import ./selectors { Relation, Selector }
 import ./siblings { Place, are_places }
 
@@ -26,8 +26,8 @@ pub fn causes_of_changes(list: [Selector], before: [Element], after: [Element]) 
         or chosen_by(selector, before, old_places) != chosen_by(selector, after, places) {
       fits_by_step = selector.steps.map(step => List.filled_by(after.size, position => {
         Fit {
-          before: fits_step(before, old_places, position, step),
-          after: fits_step(after, places, position, step),
+          before: fits_step(before[position], old_places[position], step),
+          after: fits_step(after[position], places[position], step),
         }
       }))
 
@@ -83,21 +83,11 @@ fn reached_by(
 ) -> List<List<Bool>> {
   proved require are_places(places, tree)
 
-  var reached = List<List<Bool>>()
-  for index, step in selector.steps {
-    related = if reached.last() is some(earlier) {
-      related_to(earlier, step.relation, tree, places)
-    } else {
-      List.filled(tree.size, true)
-    }
-
-    reached.push(
-      List.filled_by(
-        tree.size,
-        position => related[position] and is_enough(fits_by_step[index][position]),
-      )
-    )
-  }
+  var reached = List.filled(selector.steps.size, List.filled(tree.size, false))
+  _ = matching.walk(selector, tree, places, (index, _, position) => {
+    reached[index][position] = is_enough(fits_by_step[index][position])
+    reached[index][position]
+  })
 
   reached
 }

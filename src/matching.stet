@@ -65,29 +65,16 @@ pub spec fn chooses(selector: Selector, tree: [Element], position: Int) -> Bool 
   selects(tree, selector.steps, selector.steps.size, position) and tree[position].can_be_styled()
 }
 
-// Returns whether each element is chosen. It takes one pass for each step, and never backtracks, so
-// deep nesting can't make it slow.
+// Returns whether each element is chosen.
 pub fn chosen_by(selector: Selector, tree: [Element], places: [Place]) -> List<Bool> {
   proved require are_places(places, tree)
 
   claim result.size == tree.size
   claim every position in 0..tree.size { result[position] == chooses(selector, tree, position) }
 
-  var chosen =
-    List.filled_by(tree.size, position => fits_step(tree, places, position, selector.steps[0]))
-  for count in 1..selector.steps.size {
-    // What's chosen so far is what the first `count` steps select.
-    invariant every position in 0..tree.size {
-      chosen[position] == selects(tree, selector.steps, count, position)
-    }
-
-    step = selector.steps[count]
-    related = related_to(chosen, step.relation, tree, places)
-    chosen = List.filled_by(
-      tree.size,
-      position => related[position] and fits_step(tree, places, position, step),
-    )
-  }
+  var chosen = walk(selector, tree, places, (_, step, position) => {
+    fits_step(tree[position], places[position], step)
+  })
 
   for position, edit is_chosen in chosen {
     if is_chosen and not tree[position].can_be_styled() { is_chosen = false }
@@ -96,40 +83,54 @@ pub fn chosen_by(selector: Selector, tree: [Element], places: [Place]) -> List<B
   chosen
 }
 
-// Returns whether each element is selected by way of just those ancestors that are usable.
-pub fn chosen_through(
+// Follows the selector from left to right, and returns whether its last step reaches each element.
+// A step reaches an element that has its relation to one which the previous step reached, provided
+// that `admits` agrees. That's given the step's index, the step and the position of each element
+// which has the relation. This takes one pass for each step, and never backtracks, so deep nesting
+// can't make it slow.
+pub inline fn walk(
   selector: Selector,
-  is_usable: [Bool],
   tree: [Element],
   places: [Place],
+  admits: fn(Size, Step, Size) -> Bool,
 ) -> List<Bool> {
   proved require are_places(places, tree)
 
-  var chosen =
-    List.filled_by(tree.size, position => fits_step(tree, places, position, selector.steps[0]))
-  for step in selector.steps[1..] {
-    usable = List.filled_by(
-      tree.size,
-      position => chosen[position] and (step.relation.is_sibling or is_usable[position]),
-    )
-
-    related = related_to(usable, step.relation, tree, places)
-    chosen = List.filled_by(
-      tree.size,
-      position => related[position] and fits_step(tree, places, position, step),
-    )
+  // If each step admits just the elements that meet it, the walk selects what CSS does.
+  spec is_plain = every index, step in selector.steps {
+    every position in 0..tree.size {
+      admits(index, step, position) == meets_step(tree, position, step)
+    }
   }
 
-  chosen
+  claim result.size == tree.size
+  claim if is_plain {
+    every position in 0..tree.size {
+      result[position] == selects(tree, selector.steps, selector.steps.size, position)
+    }
+  }
+
+  first = selector.steps[0]
+  var reached = List.filled_by(tree.size, position => admits(0, first, position))
+  for index in 1..selector.steps.size {
+    // What's reached so far is what the steps ahead of this one select.
+    invariant if is_plain {
+      every position in 0..tree.size {
+        reached[position] == selects(tree, selector.steps, index, position)
+      }
+    }
+
+    step = selector.steps[index]
+    related = related_to(reached, step.relation, tree, places)
+    reached =
+      List.filled_by(tree.size, position => related[position] and admits(index, step, position))
+  }
+
+  reached
 }
 
 // Returns whether each element has this relation to a chosen one.
-pub fn related_to(
-  chosen: [Bool],
-  relation: Relation,
-  tree: [Element],
-  places: [Place],
-) -> List<Bool> {
+fn related_to(chosen: [Bool], relation: Relation, tree: [Element], places: [Place]) -> List<Bool> {
   proved require are_places(places, tree), chosen.size == tree.size
 
   match relation {
@@ -167,15 +168,15 @@ pub fn last_part_fits(selector: Selector, tags: [Element]) -> Bool {
   tags.any(tag => fits(tag, selector.steps[selector.steps.size - 1].required))
 }
 
-pub inline fn fits_step(tree: [Element], places: [Place], position: Size, step: Step) -> Bool {
-  proved require are_places(places, tree), position < tree.size
+pub inline fn fits_step(element: Element, place: Place, step: Step) -> Bool {
+  fits_at(element, place, step.required)
+    and not step.excluded.any(part => not part.has_state() and fits_at(element, place, part))
+}
 
-  claim result == meets_step(tree, position, step)
+pub proof fn fitting_is_meeting(tree: [Element], places: [Place], position: Size, step: Step) {
+  require are_places(places, tree), position < tree.size
 
-  fits_at(tree[position], places[position], step.required)
-    and not step.excluded.any(
-      part => not part.has_state() and fits_at(tree[position], places[position], part)
-    )
+  claim fits_step(tree[position], places[position], step) == meets_step(tree, position, step)
 }
 
 inline fn fits_at(element: Element, place: Place, part: Part) -> Bool {

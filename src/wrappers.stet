@@ -5,6 +5,7 @@ import ./matching
 import ./notices { Notice }
 import ./outlook { Conditions }
 import ./placement { is_conditional }
+import ./selectors { Selector }
 import ./sheets { Rule }
 import ./siblings { Place, are_places }
 
@@ -46,7 +47,23 @@ fn needs_wrapper(rule: Rule, under: [List<Text>], tree: [Element], places: [Plac
       tree[position].site is :missing_tag(_) or under[position].all(each => wordings.has(each))
     })
 
-    ways = inlined.map(selector => matching.chosen_through(selector, is_seen, tree, places))
+    ways = inlined.map(selector => chosen_through(selector, is_seen, tree, places))
     positions.any(position => not ways.any(chosen => chosen[position]))
+  })
+}
+
+// Returns whether each element is selected by way of just those ancestors that are seen.
+fn chosen_through(
+  selector: Selector,
+  is_seen: [Bool],
+  tree: [Element],
+  places: [Place],
+) -> List<Bool> {
+  proved require are_places(places, tree)
+
+  matching.walk(selector, tree, places, (index, step, position) => {
+    is_ancestor = selector.steps.get(index + 1) is some(next) and not next.relation.is_sibling
+    (is_seen[position] or not is_ancestor)
+      and matching.fits_step(tree[position], places[position], step)
   })
 }
