@@ -21,12 +21,12 @@ pub data Setting { text: Text, is_important: Bool }
 // A rule, and the at-rules that it's inside.
 pub data Block { inside: List<Text>, selectors: List<Text>, body: List<Setting> }
 
-// `hidden` has the tags in the comments for Outlook. `children` has the positions of the elements
-// that are directly inside each path, with none for a sheet.
+// `outlook_tags` has the tags in the comments for Outlook. `children` has the positions of the
+// elements that are directly inside each path, with none for a sheet.
 pub data Page {
   nodes: List<Node> = [],
   blocks: List<Block> = [],
-  hidden: List<Node> = [],
+  outlook_tags: List<Node> = [],
   children: Map<List<Int>, List<Int?>> = Map(),
 }
 
@@ -52,7 +52,7 @@ pub fn load(source: Str) -> Page {
         page.nodes.push(Node { tag, marks, style: read_settings(tag.get("style") else ""), path })
       }
       :end(name) if name != "style" => _ = path.pop()
-      :comment(text) if text.starts_with("[if") => page.hidden.append(load(text).nodes)
+      :comment(text) if text.starts_with("[if") => page.outlook_tags.append(load(text).nodes)
       else => {}
     }
   }
@@ -89,7 +89,7 @@ pub fn Block.is_understood(self) -> Bool {
     and not ["+ >", "[style", ":empty", "@"].any(sign => @selectors.join(",").contains(sign))
 }
 
-pub fn Block.has_new_form(self) -> Bool {
+pub fn Block.has_further_form(self) -> Bool {
   ["+", "~", "[", "-child", "-of-type", ":not"].any(sign => @selectors.join(",").contains(sign))
 }
 
@@ -109,9 +109,9 @@ pub fn Page.selected_by(self, selector: Str) -> List<Bool> {
 }
 
 // Whether the selector's last part fits a tag in a comment for Outlook.
-pub fn Page.fits_hidden(self, selector: Str) -> Bool {
+pub fn Page.fits_outlook_tag(self, selector: Str) -> Bool {
   words = selector.words().list()
-  @hidden.any(
+  @outlook_tags.any(
     node => marks_of(words[words.size - 1])
       .all(mark => (mark[0] == ':' and mark is not ":hover" | ":focus") or node.has_mark(mark))
   )

@@ -23,12 +23,12 @@ pub data StyleElement {
   is_in_body: Bool,
 }
 
-// `hidden` has the start tags in Outlook's comments. Their nesting can't be known, so they have no
-// parents, and they're never written on. `unread_sheets` has the sheets in those comments, and any
-// others that are CSS and aren't inlined.
+// `outlook_tags` has the start tags in Outlook's comments. Their nesting can't be known, so they
+// have no parents, and they're never written on. `unread_sheets` has the sheets in those comments,
+// and any others that are CSS and aren't inlined.
 pub data Document {
   elements: List<Element> = [],
-  hidden: List<Element> = [],
+  outlook_tags: List<Element> = [],
   sheets: List<StyleElement> = [],
   unread_sheets: List<UnreadCss> = [],
   conditions: Conditions = Conditions(),
@@ -109,7 +109,7 @@ fn Reader.read_outlook_comment(edit self, comment: Span) {
   for index, span in spans {
     :start(tag) = span.token else continue
     element = @read_tag(tag, start + span.lo, start + span.hi)
-    @document.hidden.push(element)
+    @document.outlook_tags.push(element)
     if tag.name == "style" { sheets.push(text_after(inside, spans[index..])) }
   }
 

@@ -32,7 +32,7 @@ test "in a rule that may be a hook, each selector that matches nothing stays wit
     == ("<style>\n.aBn \{ top: 1 }\n</style><p style=\"top: 1\" y>", [])
 }
 
-test "under a screen or a state, the new forms stay and gain !important" {
+test "under a screen or a state, the further forms stay and gain !important" {
   source = `<style>td{width:50%} .menu{display:none} `
     + `@media (max-width:600px){td[class="col"]{width:100%}} `
     + `input:checked ~ .menu{display:block}</style><table><tr><td class="col">a</td></tr>`

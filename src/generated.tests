@@ -11,7 +11,7 @@ const compounds: List<Text> = ["div", "div", "span", ".a", ".a.b", "#x", "div:ho
 const attributes: List<Text> = ["", "class=a", "class=b", "class='a b'", "id=x", "id=x class='b a'"]
 
 // Each F becomes a formula.
-const new_forms: List<Text> = [
+const further_forms: List<Text> = [
   ":first-child", ":last-child", ":only-child", ":nth-child(F)", ":nth-last-child(F)",
   ":first-of-type", ":last-of-type", ":only-of-type", ":nth-of-type(F)", ":nth-last-of-type(F)",
   "[id]", "[class=a]", "[class~=b]", "[class|=a]", "[class^=b]", "[class$=b]", "[class*=a]",
@@ -74,7 +74,7 @@ type Writer {
   variety: Variety,
   templates: List<Text>,
   number: Int = 100,
-  uses_new_forms: Bool = false,
+  uses_further_forms: Bool = false,
 }
 
 fn Writer.pick(edit self, choices: [Text]) -> Text { choices[@rng.below(choices.size)] }
@@ -100,13 +100,13 @@ fn Writer.selector(edit self) -> Text {
   if @adds_oddity() { return ".unused" }
 
   first = @pick(if @variety is :basic { compounds } else { compounds + [".a:focus"] })
-  if @uses_new_forms and @rng.below(2) == 0 { return first + @new_form() }
+  if @uses_further_forms and @rng.below(2) == 0 { return first + @further_form() }
   if @rng.below(3) > 0 { first } else { first + @pick([" ", " > ", ", "]) + @selector() }
 }
 
 // Returns the rest of a selector.
-fn Writer.new_form(edit self) -> Text {
-  form = @pick(new_forms).replace("F", @pick(formulas))
+fn Writer.further_form(edit self) -> Text {
+  form = @pick(further_forms).replace("F", @pick(formulas))
   match @rng.below(8) {
     0 => ":not({@pick([".a", "#x", "div.b", "span{form}", form])})"
     1 | 2 => @pick([" + ", " ~ "]) + @selector()
@@ -135,7 +135,7 @@ fn Writer.element(edit self, depth: Int) -> Text {
   count = @rng.below(3)
   var source = "<{name} {@pick(attributes)} style='{@declarations(count)}'>"
   for _ in 0..@rng.below(4 - depth) {
-    if @uses_new_forms and @rng.below(6) == 0 { source.add(@sheet("<style>", 2)) }
+    if @uses_further_forms and @rng.below(6) == 0 { source.add(@sheet("<style>", 2)) }
     source.add(@element(depth + 1))
   }
 
@@ -160,8 +160,8 @@ fn Writer.new(seed: u64, variety: Variety) -> Writer {
   Writer { rng, variety, templates }
 }
 
-fn generated_newsletter(seed: u64, variety: Variety, uses_new_forms: Bool = false) -> Text {
-  var writer = Writer { ..Writer(seed, variety), uses_new_forms }
+fn generated_newsletter(seed: u64, variety: Variety, uses_further_forms: Bool = false) -> Text {
+  var writer = Writer { ..Writer(seed, variety), uses_further_forms }
   source = writer.sheet("<style>", 8) + writer.element(0) + writer.element(1)
   if writer.rng.below(4) > 0 { return source }
 
@@ -215,8 +215,8 @@ fn stays(page: Page, block: Block, selector: Str, keep_unused: Bool) -> Bool {
     or not block.inside.is_empty()
     or selector.contains(":hover")
     or selector.contains(":focus")
-    or ((keep_unused or block.has_new_form()) and not page.has_match(selector))
-    or page.fits_hidden(selector)
+    or ((keep_unused or block.has_further_form()) and not page.has_match(selector))
+    or page.fits_outlook_tag(selector)
 }
 
 // Lists each selector and declaration of the sheets that `is_wanted` accepts.
@@ -280,12 +280,12 @@ fn unread_on_tags(page: Page) -> List<List<Setting>> {
 fn has_important_echo(page: Page) -> Bool {
   page.blocks.any(block => {
     block.inside.is_empty()
-      and block.selectors.any(selector => page.fits_hidden(selector))
+      and block.selectors.any(selector => page.fits_outlook_tag(selector))
       and block.body.any(setting => setting.is_important)
   })
 }
 
-// Whether a selector is left that only stayed for the new form in another of its list.
+// Whether a selector is left that only stayed for the further form in another of its list.
 fn has_stranded_selector(page: Page, keep_unused: Bool) -> Bool {
   page.blocks.any(block => {
     block.body.any(setting => setting.is_understood())
@@ -304,7 +304,7 @@ fn check_against_model(source: Str, keep_unused: Bool = false) -> Bool {
 
   // An important rule that stays for Outlook is inlined afresh, which can reorder a tag's style.
   again = inline_styles(outcome.html, keep_unused).html
-  if before.blocks.any(block => block.has_new_form() and block.selectors.size > 1)
+  if before.blocks.any(block => block.has_further_form() and block.selectors.size > 1)
       and has_stranded_selector(after, keep_unused) {
     expect browser.load(again).display(View { discards_sheets: true }) == plain
   } else if has_important_echo(after) {
@@ -376,8 +376,8 @@ fn as_outlook_reads(source: Str) -> Page {
 }
 
 // Ordinary tags look as they did, and Outlook's own still have every rule that selected them.
-fn check_for_outlook(seed: u64, keep_unused: Bool, uses_new_forms: Bool = false) {
-  source = generated_newsletter(seed, :for_outlook, uses_new_forms)
+fn check_for_outlook(seed: u64, keep_unused: Bool, uses_further_forms: Bool = false) {
+  source = generated_newsletter(seed, :for_outlook, uses_further_forms)
   before = as_outlook_reads(source)
   after = as_outlook_reads(inline_styles(source, keep_unused).html)
   expect pairs_in(after, (_, _, _) => true)
@@ -398,21 +398,24 @@ test "so do those of several hundred newsletters for Outlook that are the same i
   for seed in 0..500 { check_for_outlook(u64(seed), keep_unused: seed % 4 == 0) }
 }
 
-fn check_new_forms(seed: u64, keep_unused: Bool) {
-  _ = check_against_model(generated_newsletter(seed, :varied, uses_new_forms: true), keep_unused)
-  check_for_outlook(seed, keep_unused, uses_new_forms: true)
+fn check_further_forms(seed: u64, keep_unused: Bool) {
+  _ = check_against_model(
+    generated_newsletter(seed, :varied, uses_further_forms: true),
+    keep_unused,
+  )
+  check_for_outlook(seed, keep_unused, uses_further_forms: true)
 }
 
 test "positions, neighbors and attributes select the same tags, inlined or not" (
   seed: u64,
   keep_unused: Bool,
 ) {
-  check_new_forms(seed, keep_unused)
+  check_further_forms(seed, keep_unused)
 }
 
 test "so do those of a few hundred newsletters that are the same in every run" {
   set_time_limit(120s)
-  for seed in 0..200 { check_new_forms(u64(seed), keep_unused: seed % 4 == 0) }
+  for seed in 0..200 { check_further_forms(u64(seed), keep_unused: seed % 4 == 0) }
 }
 
 // The ways for a declaration to apply in some mail program, though it's inlined on no tag. S and D

@@ -43,8 +43,8 @@ pub type Promotions = Set<Int>
 // The offsets of the declarations that lose `!important` where they stay just for Outlook's tags.
 pub type Demotions = Set<Int>
 
-// `reserved` has the properties for which the tag mustn't gain `!important`.
-pub fn Contest.new(on_tag: [Ranked], staying: [(Ranked, Text)], reserved: Set<Text>) -> Contest {
+// `held_back` has the properties for which the tag mustn't gain `!important`.
+pub fn Contest.new(on_tag: [Ranked], staying: [(Ranked, Text)], held_back: Set<Text>) -> Contest {
   claim every ranked: Ranked { result.on_tag().has(ranked) == on_tag.has(ranked) }
   claim styles.is_weakest_first(result.on_tag())
 
@@ -53,7 +53,7 @@ pub fn Contest.new(on_tag: [Ranked], staying: [(Ranked, Text)], reserved: Set<Te
 
   var contenders = staying.map(((ranked, condition)) => contender(ranked, condition, rivals))
   contenders.append(on_tag.map(ranked => {
-    Contender { ..contender(ranked, none, rivals), is_held_back: is_held_back(ranked, reserved) }
+    Contender { ..contender(ranked, none, rivals), is_held_back: is_held_back(ranked, held_back) }
   }))
 
   contenders.sort_by(each => each.ranked.rank.key())
@@ -65,9 +65,9 @@ fn contender(ranked: Ranked, condition: Str?, rivals: [Str]) -> Contender {
   Contender { ranked, longhands: overlaps.overridden_by(property, rivals), condition }
 }
 
-fn is_held_back(ranked: Ranked, reserved: Set<Text>) -> Bool {
+fn is_held_back(ranked: Ranked, held_back: Set<Text>) -> Bool {
   property = ranked.entry.property() else return false
-  not ranked.rank.is_important and reserved.any(other => overlaps.compete(property, other))
+  not ranked.rank.is_important and held_back.any(other => overlaps.compete(property, other))
 }
 
 fn Contender.is_on_tag(self) -> Bool { @condition is none }

@@ -74,9 +74,9 @@ fn make_plan(newsletter: Newsletter, keep_unused: Bool, width_attributes: Bool) 
   rules = newsletter.rules
   tree = newsletter.page.elements
   matches = placement.find_matches(rules, tree)
-  needs = Needs { used: matches.used, keep_unused, hidden: newsletter.page.hidden }
-  reservations = remainders.reservations_in(rules, needs)
-  placed = placement.place(rules, tree, newsletter.own, matches, reservations)
+  needs = Needs { used: matches.used, keep_unused, outlook_tags: newsletter.page.outlook_tags }
+  holdbacks = remainders.holdbacks_in(rules, needs)
+  placed = placement.place(rules, tree, newsletter.own, matches, holdbacks)
 
   demotions = remainders.choose_demotions(rules, needs, tree, placed.styles)
   remaining = newsletter.sheets.map(sheet => {

@@ -68,24 +68,24 @@ test "just the last part of a selector has to fit, and the others in its list go
 }
 
 // Returns the remaining sheet and the body on one line, where Outlook has a link of its own.
-fn with_hidden_link(css: Str, body: Str) -> Text {
+fn with_outlook_link(css: Str, body: Str) -> Text {
   comment = "<!--[if mso]><a><![endif]-->"
   output = inline_styles("<style>{css}</style>{comment}{body}").html
   output.replace("<style>", "").replace("</style>{comment}", "").words().list().join(" ")
 }
 
 test "a selector that stays for Outlook doesn't gain !important with the rest of its list" {
-  expect with_hidden_link(`a, a:hover{top:1} .b{top:2}`, "<a class='b'>")
+  expect with_outlook_link(`a, a:hover{top:1} .b{top:2}`, "<a class='b'>")
     == `a { top: 1 } a:hover { top: 1 !important } <a class='b' style="top: 2">`
-  expect with_hidden_link(`a:focus, a, a:hover{top:1}`, "<p>") == `a:focus, a, a:hover{top:1}<p>`
+  expect with_outlook_link(`a:focus, a, a:hover{top:1}`, "<p>") == `a:focus, a, a:hover{top:1}<p>`
 }
 
 test "it loses !important only where it would overrule a stronger style that has lost it" {
   css = `a{top:1!important;left:1!important} .b{top:2!important} a:hover{top:3!important}`
-  expect with_hidden_link(css, "<a>")
+  expect with_outlook_link(css, "<a>")
     == `a { top: 1 !important; left: 1 !important } a:hover { top: 3 !important } `
       + `<a style="top: 1; left: 1 !important">`
-  expect with_hidden_link(css, "<a class='b'>")
+  expect with_outlook_link(css, "<a class='b'>")
     == `a { top: 1; left: 1 !important } a:hover { top: 3 !important } `
       + `<a class='b' style="left: 1 !important; top: 2">`
 }

@@ -18,8 +18,9 @@ pub data Placement {
   upsets: List<Ranked>,
 }
 
-// A property that's marked `!important` under a selector which matches nothing, and is kept.
-pub data Reservation { selector: Selector, property: Text }
+// A property that's marked `!important` under a selector which matches nothing, and is kept. A
+// tag that the selector could choose is held back from gaining `!important` for that property.
+pub data Holdback { selector: Selector, property: Text }
 
 // A rule that applies to an element. `rule` is its position among the rules of all the sheets.
 pub data Match { rule: Size, specificity: Specificity, condition: Text? }
@@ -100,7 +101,7 @@ pub fn place(
   tree: [Element],
   own: [List<Entry>],
   matches: Matches,
-  reservations: [Reservation],
+  holdbacks: [Holdback],
 ) -> Placement {
   require own.size == tree.size
   proved require are_the_matches(matches.by_element, rules, tree)
@@ -117,8 +118,8 @@ pub fn place(
       is_style_of(contest.on_tag(), rules, tree, done, own[done])
     }
 
-    reserved = reserved_for(tree[position..position + 1], found, reservations)
-    (contest, fallback) = contest_for(own[position], found, rules, reserved)
+    held_back = held_back_for(tree[position..position + 1], found, holdbacks)
+    (contest, fallback) = contest_for(own[position], found, rules, held_back)
     proof matches_bring_what_lands(found, rules, tree, position)
     contests.push(contest)
     fallbacks.push(fallback)
@@ -140,10 +141,10 @@ pub fn place(
 
 // A selector that matches nothing may choose the tag in markup that a mail program adds. Without a
 // staying rule among its `matches`, a tag has no call to gain `!important` anyway.
-fn reserved_for(tag: [Element], matches: [Match], reservations: [Reservation]) -> Set<Text> {
+fn held_back_for(tag: [Element], matches: [Match], holdbacks: [Holdback]) -> Set<Text> {
   if matches.all(found => found.condition is none) { return Set() }
 
-  Set.of(reservations.filter_map(each => {
+  Set.of(holdbacks.filter_map(each => {
     if matching.last_part_fits(each.selector, tag) { each.property } else { none }
   }))
 }
@@ -313,7 +314,7 @@ fn contest_for(
   own: [Entry],
   matches: [Match],
   rules: [Rule],
-  reserved: Set<Text>,
+  held_back: Set<Text>,
 ) -> (Contest, Fallback?) {
   claim any applied: List<Ranked> {
     styles.has_winners(result.0.on_tag(), applied) and every source: Ranked {
@@ -336,7 +337,7 @@ fn contest_for(
   }
 
   winners = styles.winners(certain)
-  contest = Contest(winners, staying, reserved)
+  contest = Contest(winners, staying, held_back)
   proof styles.copies_have_winners(contest.on_tag(), winners, certain)
   (contest, gradients.fallback_for(winners, certain))
 }

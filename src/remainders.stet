@@ -4,15 +4,15 @@ import ./elements { Element }
 import ./importance { Demotions, Promotions }
 import ./matching
 import ./notices { Notice }
-import ./placement { Reservation, always_holds, is_conditional }
+import ./placement { Holdback, always_holds, is_conditional }
 import ./selectors { Selector }
 import ./sheets { Item, Rule }
 import ./siblings
 import ./styles { Ranked }
 
 // What decides which selectors stay in the sheet. `used` has those that choose any element, and
-// `hidden` has the tags in Outlook's comments.
-pub data Needs { used: Set<Text>, keep_unused: Bool, hidden: List<Element> }
+// `outlook_tags` has the tags in Outlook's comments.
+pub data Needs { used: Set<Text>, keep_unused: Bool, outlook_tags: List<Element> }
 
 type Fate =
   | stays    // it isn't inlined, since it waits for a condition or is kept though it's unused
@@ -28,7 +28,7 @@ fn Needs.fates_in(self, rule: Rule) -> List<Fate> {
 
     is_used = @used.has(selector.text)
     if keeps_unused and not is_used { return :stays }
-    if matching.last_part_fits(selector, @hidden) { return :echoes }
+    if matching.last_part_fits(selector, @outlook_tags) { return :echoes }
     if is_used { :moves } else { :dropped }
   })
 }
@@ -88,7 +88,7 @@ pub fn of(item: Item, needs: Needs, promotions: Promotions, demotions: Demotions
   claim if item is :rule(whole) {
     every selector in whole.selectors {
       every entry in whole.entries {
-        if matching.could_choose(selector, needs.hidden) {
+        if matching.could_choose(selector, needs.outlook_tags) {
           is_kept(result, whole, selector, entry, may_weaken: true)
         }
       }
@@ -128,8 +128,8 @@ fn part_of(rule: Rule, selectors: [Selector], entries: [Entry]) -> List<Item> {
 }
 
 // Lists what's marked `!important` under the selectors that match nothing and are kept.
-pub fn reservations_in(rules: [Rule], needs: Needs) -> List<Reservation> {
-  var reservations = List<Reservation>()
+pub fn holdbacks_in(rules: [Rule], needs: Needs) -> List<Holdback> {
+  var holdbacks = List<Holdback>()
   for rule in rules {
     marked = rule.entries.filter_map(entry => {
       if entry is :understood(declaration) and declaration.is_important {
@@ -143,12 +143,12 @@ pub fn reservations_in(rules: [Rule], needs: Needs) -> List<Reservation> {
 
     for selector in selectors_fated(rule, needs.fates_in(rule), [:stays, :echoes]) {
       if not needs.used.has(selector.text) {
-        reservations.append(marked.map(property => Reservation { selector, property }))
+        holdbacks.append(marked.map(property => Holdback { selector, property }))
       }
     }
   }
 
-  reservations
+  holdbacks
 }
 
 // A selector that echoes still applies to ordinary tags, and mustn't change a winner there. `given`
@@ -185,7 +185,7 @@ pub fn notice_if_unused(rule: Rule, needs: Needs) -> Notice? {
         always_holds(rule, selector)
           and not needs.keep_unused
           and not needs.used.has(selector.text)
-          and not matching.could_choose(selector, needs.hidden)
+          and not matching.could_choose(selector, needs.outlook_tags)
       })
 
   if rule.entries.all(entry => entry is :unread(_)) { return none }

@@ -235,18 +235,17 @@ pub fn Selector.waits_for_another(self) -> Bool {
   @steps[..@steps.size - 1].any(step => step.has_state())
 }
 
-// Whether it has a `+`, a `~`, a position, an attribute or a `:not()`.
-pub spec fn Selector.goes_beyond_basics(self) -> Bool {
+// The further forms are a `+`, a `~`, a position, an attribute and a `:not()`.
+pub spec fn Selector.has_further_form(self) -> Bool {
   any step in @steps {
     step.relation is :next_sibling | :later_sibling
       or step.required.positions.size + step.required.attributes.size + step.excluded.size > 0
   }
 }
 
-// Whether it asks about nothing but tags, classes, identifiers, ancestry and states.
-pub fn Selector.is_basic(self) -> Bool {
-  claim result == not @goes_beyond_basics()
+pub fn Selector.uses_further_form(self) -> Bool {
+  claim result == @has_further_form()
 
-  not @depends_on_siblings()
-    and @steps.all(step => step.required.attributes.is_empty() and step.excluded.is_empty())
+  @depends_on_siblings()
+    or @steps.any(step => not step.required.attributes.is_empty() or not step.excluded.is_empty())
 }

@@ -146,9 +146,9 @@ pub fn render(items: [Item], line_break: Str) -> Text {
 
 // A rule such as `a[x-apple-data-detectors], .aBn` may aim at markup that a mail program adds.
 pub fn Rule.may_be_hook(self) -> Bool {
-  claim result == any selector in @selectors { selector.goes_beyond_basics() }
+  claim result == any selector in @selectors { selector.has_further_form() }
 
-  @selectors.any(selector => not selector.is_basic())
+  @selectors.any(selector => selector.uses_further_form())
 }
 
 pub fn Rule.css(self) -> Text {
