@@ -4,7 +4,7 @@ import html/editing { Span }
 import ./elements { Element }
 import ./nesting { Builder }
 import ./notices { Notice, Problem }
-import ./outlook { Conditions }
+import ./outlook { Condition, Conditions }
 import ./overruling { UnreadCss }
 import ./tags
 import ./templates { Tracker }
@@ -18,7 +18,7 @@ pub data StyleElement {
   css_end: Size,
   end: Size,
   media: Text,
-  condition: Text? = none,
+  condition: Condition? = none,
   is_removable: Bool,
   is_in_body: Bool,
 }
@@ -47,7 +47,7 @@ pub fn parse(source: Str) -> Document {
   var template_depth = 0, is_in_metadata = false
   spans = find_spans(source)
   for index, span in spans {
-    reader.document.conditions.pass(source, span)
+    reader.document.conditions.read_span(source, span)
     if outlook.is_conditional_comment(source, span) { reader.read_outlook_comment(span) }
 
     // A `<template>`'s contents aren't part of the document.
@@ -154,7 +154,7 @@ fn Reader.look_for_sheet(edit self, tag: html.Tag, spans: [Span]) {
       css_end: last.lo,
       end: last.hi,
       media,
-      condition: @document.conditions.current,
+      condition: @document.conditions.innermost,
       is_removable: @is_removable(start, last.hi),
       is_in_body: @tree.is_in_body(),
     })

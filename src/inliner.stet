@@ -59,7 +59,7 @@ fn read_newsletter(source: Str) -> Newsletter {
   page = document.parse(source)
   all_sheets = page.sheets.map(place => {
     css = source[place.css_start..place.css_end]
-    sheets.parse(css, place.css_start, place.media, place.condition)
+    sheets.parse(css, place.css_start, place.media, place.condition?.label())
   })
 
   rules = all_sheets.flat_map(sheet => sheet.rules())

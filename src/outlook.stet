@@ -12,18 +12,27 @@ const condition_end = "<![endif]"
 // offset from which each wording holds.
 data Stretch { start: Size, end: Size, openings: Map<Text, Size> }
 
-// Where the conditions hold, as far as the newsletter has been read. A wording is never evaluated,
-// and only tells what applies together. `current` names all that's open.
-pub type Conditions { pub readonly current: Text? = none, stretches: List<Stretch> = [] }
+// A wording is never evaluated, and only tells what applies together. `nested_at` is where the
+// condition opens if that's inside another, since it can then fail where the same wording holds.
+pub data Condition { wording: Text, nested_at: Size? = none }
+
+// Two sheets whose conditions have the same label always apply together.
+pub fn Condition.label(self) -> Text {
+  if @nested_at is some(at) { "[if{@wording}] at {at}" } else { "[if{@wording}]" }
+}
+
+// Where the conditions hold, as far as the newsletter has been read. `innermost` is the last to
+// have opened, unless they've all ended.
+pub type Conditions { pub readonly innermost: Condition? = none, stretches: List<Stretch> = [] }
 
 pub fn Conditions.new() -> Conditions { Conditions {} }
 
-// Reads the newsletter's next span.
-pub fn Conditions.pass(edit self, source: Str, span: Span) {
+// The newsletter's spans have to be read in order.
+pub fn Conditions.read_span(edit self, source: Str, span: Span) {
   text = source[span.lo..span.hi].lower_ascii()
   (ahead, behind) = text.cut_last_text(condition_end)
-  if behind is not none and @current is not none {
-    @current = none
+  if behind is not none and @innermost is not none {
+    @innermost = none
     @stretches[@stretches.size - 1].end = span.lo
   }
 
@@ -31,12 +40,10 @@ pub fn Conditions.pass(edit self, source: Str, span: Span) {
 
   unended = if behind is none { wording_of(text) } else { none }
   wording = opened_by(behind else ahead) else unended else return
-  if @current is none {
-    @current = "[if{wording}]"
+  is_nested = @innermost is not none
+  @innermost = Condition { wording, nested_at: if is_nested { span.lo } else { none } }
+  if not is_nested {
     @stretches.push(Stretch { start: span.hi, end: source.size, openings: Map() })
-  } else {
-    // A condition inside another can fail where the same wording holds elsewhere.
-    @current = "[if{wording}] at {span.lo}"
   }
 
   _ = @stretches[@stretches.size - 1].openings.get_or_insert(wording, span.hi)

@@ -19,7 +19,12 @@ test "such a sheet gains !important where it needs it, and the tags beside it ar
 test "a condition is the same one however it's opened" {
   opening = each("<!--[if !mso]>-->", "<!--[if !mso]><!-->", "<!--[IF !mso]><p>[1]-->")
   sheet = document.parse("{opening}<style></style>").sheets[0]
-  expect sheet.condition == "[if !mso]"
+  expect sheet.condition?.label() == "[if !mso]"
+}
+
+test "a condition inside another isn't the same one as its wording alone" {
+  sheet = document.parse("<![if !IE]><![if !mso]><style></style>").sheets[0]
+  expect sheet.condition?.label() == "[if !mso] at 11"
 }
 
 // The pieces of a newsletter, by what they do to a condition. Each W becomes a condition's wording,
