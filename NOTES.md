@@ -52,7 +52,7 @@
 - Other shorthands, such as `font`, and any that use `var()`, are written whole, before whatever
   overrides a part of them.
 - Older and newer names compete when `!important` is placed, with text taken to run from left to right. A
-  shorthand that neither src/properties.stet nor src/overlaps.stet lists, such as `scroll-margin`, doesn't.
+  shorthand that src/shorthands.stet doesn't list, such as `scroll-margin`, doesn't.
 - `gap` counts as newer than `column-gap` and `row-gap`. `overflow`, `background-position` and
   `text-decoration` are older than their longhands, so they're written even if those override all of them.
 - A `border` that's split doesn't cancel a `border-image`.

@@ -138,7 +138,7 @@ a table or a cell that had none.
 ## What's proved, and where each proof stops
 The numbers are those of the rules in [NOTES.md](NOTES.md). The proofs share these limits:
 
-- They start from HTML and CSS that have been read, and from the list of shorthands in src/properties.stet.
+- They start from HTML and CSS that have been read, and from the list of shorthands in src/shorthands.stet.
   They don't rule out a crash.
 - Those about what wins cover your ordinary tags, and the understood declarations that select them. They
   leave out Outlook's tags and sheets, rules for markup that a mail program adds, and whatever isn't

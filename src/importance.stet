@@ -67,7 +67,7 @@ fn contender(ranked: Ranked, condition: Str?, rivals: [Str]) -> Contender {
 
 fn is_held_back(ranked: Ranked, held_back: Set<Text>) -> Bool {
   property = ranked.entry.property() else return false
-  not ranked.rank.is_important and held_back.any(other => overlaps.compete(property, other))
+  not ranked.rank.is_important and held_back.any(other => overlaps.overlap(property, other))
 }
 
 fn Contender.is_on_tag(self) -> Bool { @condition is none }
@@ -114,12 +114,12 @@ pub fn would_overrule(echo: Ranked, style: [Ranked]) -> Bool {
       and given.rank.outranks(echo.rank)
       and echo.entry is :understood(weaker)
       and weaker.at != stronger.at
-      and overlaps.compete(weaker.property, stronger.property)
+      and overlaps.overlap(weaker.property, stronger.property)
   })
 }
 
-// Whether both are on the tag, and set the same longhand.
-spec fn compete_on_tag(a: Contender, b: Contender) -> Bool {
+// Whether both are on the tag, and can override the same longhand.
+spec fn overlap_on_tag(a: Contender, b: Contender) -> Bool {
   a.condition is none
     and b.condition is none
     and any longhand in a.longhands { b.longhands.has(longhand) }
@@ -131,7 +131,7 @@ fn Contest.yielders(self) -> List<Bool> {
   claim result.size == @contenders.size
   claim every later in 0..result.size {
     every earlier in 0..later {
-      if result[later] and compete_on_tag(@contenders[earlier], @contenders[later]) {
+      if result[later] and overlap_on_tag(@contenders[earlier], @contenders[later]) {
         result[earlier]
       }
     }
@@ -147,7 +147,7 @@ fn Contest.yielders(self) -> List<Bool> {
 
     invariant every later in index..must_yield.size {
       every earlier in index..later {
-        if must_yield[later] and compete_on_tag(@contenders[earlier], @contenders[later]) {
+        if must_yield[later] and overlap_on_tag(@contenders[earlier], @contenders[later]) {
           must_yield[earlier]
         }
       }
@@ -165,7 +165,7 @@ fn Contest.marks(self, promotions: Promotions) -> List<Bool> {
   claim result.size == @contenders.size
   claim every later in 0..result.size {
     every earlier in 0..later {
-      if result[earlier] and compete_on_tag(@contenders[earlier], @contenders[later]) {
+      if result[earlier] and overlap_on_tag(@contenders[earlier], @contenders[later]) {
         result[later]
       }
     }

@@ -39,7 +39,7 @@ pub fn find(unread: [UnreadCss], tree: [Element], given: [List<Ranked>]) -> List
 
   for each in unread {
     mentions = each.pieces.flat_map(css => mentions_in(css))
-    if mentions.any(mention => mention.is_marked and mention.competes_with(gained)) {
+    if mentions.any(mention => mention.is_marked and mention.overlaps_any(gained)) {
       found.push(Notice { at: each.at, problem: :overruled, subject: each.subject })
     }
   }
@@ -53,14 +53,14 @@ fn loses_on_tag(own: Str, gains: Set<Text>) -> Bool {
 
   // Template code in the place of a property could set any.
   templates.has_mark(own.cut(':').0)
-    or mentions_in(own).any(mention => not mention.is_marked and mention.competes_with(gains))
+    or mentions_in(own).any(mention => not mention.is_marked and mention.overlaps_any(gains))
 }
 
 // A name that's followed by a colon, and so may be a property's.
 data Mention { name: Text, is_marked: Bool = false }
 
-fn Mention.competes_with(self, gains: Set<Text>) -> Bool {
-  gains.any(property => overlaps.compete(@name, property))
+fn Mention.overlaps_any(self, gains: Set<Text>) -> Bool {
+  gains.any(property => overlaps.overlap(@name, property))
 }
 
 // Looks at every depth, so that it needn't know the at-rules or the selectors. An `!important`
