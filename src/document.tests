@@ -20,7 +20,10 @@ fn children(document: Document, parent: Size?) -> Text {
 }
 
 fn outline(source: Str) -> Text { children(parse(source), body) }
-fn problems(source: Str) -> List<Problem> { parse(source).notices.map(notice => notice.problem) }
+
+fn parse_problems(source: Str) -> List<Problem> {
+  parse(source).notices.map(notice => notice.problem)
+}
 
 test "html and body are there, with or without their tags" {
   expect children(parse("<!doctype html><html><head><title>a</title></head><body><p>"), none)
@@ -118,8 +121,8 @@ test "a sheet's end tag doesn't close an SVG element of the same name" {
 }
 
 test "overlapping formatting is reported" {
-  expect problems(each("<b><p></b></p>", "<p><b></p>", "<b><i></b></i>")) == [:misnested]
-  expect problems("<p><b></b></p><table><td><b></td></table>").is_empty()
+  expect parse_problems(each("<b><p></b></p>", "<p><b></p>", "<b><i></b></i>")) == [:misnested]
+  expect parse_problems("<p><b></b></p><table><td><b></td></table>").is_empty()
 }
 
 test "sheets are found, and the ones that can't be inlined are reported" {
@@ -134,8 +137,8 @@ test "sheets are found, and the ones that can't be inlined are reported" {
       is_in_body: true,
     },
   ]
-  expect problems("<link rel=Stylesheet href=a.css><link rel=icon>") == [:linked_sheet]
-  expect problems(each("<style type=text/less></style>", "<svg><style></style>", "<style>a"))
+  expect parse_problems("<link rel=Stylesheet href=a.css><link rel=icon>") == [:linked_sheet]
+  expect parse_problems(each("<style type=text/less></style>", "<svg><style></style>", "<style>a"))
     == [:skipped_sheet]
 }
 

@@ -29,7 +29,7 @@ fn Form.kanji(self, pick: u8) -> List<u8> {
   }
 }
 
-fn inlined(bytes: [u8]) -> List<u8>? {
+fn inlined_bytes(bytes: [u8]) -> List<u8>? {
   (source, encoding) = try decode(bytes)
   encoding.encode(inliner.inline_styles(source).html)
 }
@@ -41,7 +41,7 @@ test "text comes through if it can't be taken for tags, and is refused otherwise
 ) {
   start = opening.flat_map(each => form.kanji(each))
   end = form.kanji(pick) + form.markup("</b>")
-  output = inlined(start + form.markup(" <style>body *\{top:0}</style><b>") + end)
+  output = inlined_bytes(start + form.markup(" <style>body *\{top:0}</style><b>") + end)
   if form is :utf8 | :shift_jis {
     expect output == start + form.markup(` <b style="top: 0">`) + end
   } else {
@@ -51,8 +51,11 @@ test "text comes through if it can't be taken for tags, and is refused otherwise
 
 test "a reference in a style doesn't become some other alphabet's letter" {
   head = "<meta charset=windows-1251>"
-  expect inlined(concat([head, `<style>p{top:0}</style><p style="mask:url(caf&eacute;)">`, [0xe9]]))
-    == concat([head, `<p style="top: 0; mask: url(caf&#233;)">`, [0xe9]])
+  expect inlined_bytes(concat([
+    head,
+    `<style>p{top:0}</style><p style="mask:url(caf&eacute;)">`,
+    [0xe9],
+  ])) == concat([head, `<p style="top: 0; mask: url(caf&#233;)">`, [0xe9]])
 }
 
 type HighByte = u8 where it >= 0xa0
@@ -67,12 +70,12 @@ test "outside Western encodings, a byte stays a byte and a reference a reference
     `<meta http-equiv=Content-Type content="text/html; CHARSET=ISO-8859-15">`,
   )
   font = concat(["font-family: ", [byte], "&#{code};&#{byte};"])
-  expect inlined(concat([head, `<style>p{top:0}</style><p style="`, font, `">`]))
+  expect inlined_bytes(concat([head, `<style>p{top:0}</style><p style="`, font, `">`]))
     == concat([head, `<p style="top: 0; `, font, `">`])
 }
 
 test "in a Western one, a byte matches the reference for it" {
   head = each("", "<meta charset=ISO-8859-1>", `<meta charset="windows-1252"/>`)
-  expect inlined(concat([head, "<style>.", [0xe9], `{top:0}</style><p class="&eacute;">`]))
+  expect inlined_bytes(concat([head, "<style>.", [0xe9], `{top:0}</style><p class="&eacute;">`]))
     == concat([head, `<p class="&eacute;" style="top: 0">`])
 }

@@ -444,7 +444,7 @@ fn check_gains(seed: u64, outsider: Outsider) -> Bool {
   usual = "{writer.sheet("<style>", 8)}<main>{writer.element(0)}{writer.element(1)}"
   source = "{usual.replace(" !important", "")}{markup}</main>"
   outcome = inline_styles(source)
-  reports = outcome.notices.count(notice => notice.problem.message.contains("may be overruled"))
+  reports = outcome.notices.count(notice => notice.problem is :overruled)
 
   before = browser.load(source.replace(outsider.written, outsider.meant))
   after = browser.load(outcome.html.replace(outsider.written, outsider.meant))

@@ -1,6 +1,4 @@
-import ./inliner { inline_styles }
-
-fn inlined(css: Str, body: Str) -> Text { inline_styles("<style>{css}</style>{body}").html }
+import ./helpers { inlined }
 
 test "the color behind a gradient is kept" {
   expect inlined(

@@ -1,43 +1,38 @@
+import ./helpers { on_one_line, reported, with_sheet }
 import ./inliner
 
-// Returns the remaining sheet and the body, on one line.
-fn inlined(css: Str, body: Str) -> Text {
-  html = inliner.inline_styles("<style>{css}</style>{body}").html
-  html.replace("<style>", "").replace("</style>", "").words().list().join(" ")
-}
-
 test "a staying declaration becomes important only if it has to beat a style on a tag" {
-  expect inlined(`a{top:1} a:hover{top:2;left:2}`, "<a>")
+  expect on_one_line(`a{top:1} a:hover{top:2;left:2}`, "<a>")
     == `a:hover { top: 2 !important; left: 2 } <a style="top: 1">`
-  expect inlined(`@media m{a{margin-top:0}} a{margin:1px}`, "<a>")
+  expect on_one_line(`@media m{a{margin-top:0}} a{margin:1px}`, "<a>")
     == `@media m { a { margin-top: 0 } } <a style="margin: 1px">`
-  expect inlined(`a:hover{top:2}`, "<a style=top:1>") == `a:hover{top:2}<a style=top:1>`
-  expect inlined(`a{font:1px a}`, `<style media=print>a{line-height:2}</style><a>`)
+  expect on_one_line(`a:hover{top:2}`, "<a style=top:1>") == `a:hover{top:2}<a style=top:1>`
+  expect on_one_line(`a{font:1px a}`, `<style media=print>a{line-height:2}</style><a>`)
     == `<style media=print> a { line-height: 2 !important } <a style="font: 1px a">`
 }
 
 test "a style that used to beat a promoted declaration still does" {
-  expect inlined(`a{top:1} a:hover{top:2} #b{top:3}`, "<a><a id='b'><a style=top:4>")
+  expect on_one_line(`a{top:1} a:hover{top:2} #b{top:3}`, "<a><a id='b'><a style=top:4>")
     == `a:hover { top: 2 !important } <a style="top: 1"><a id='b' style="top: 3 !important">`
       + `<a style="top: 4 !important">`
 }
 
 test "so does a staying declaration" {
-  expect inlined(`.a{top:1} a:hover{top:2} #b:hover{top:3}`, "<a id='b'><a class='a'>")
+  expect on_one_line(`.a{top:1} a:hover{top:2} #b:hover{top:3}`, "<a id='b'><a class='a'>")
     == `a:hover { top: 2 !important } #b:hover { top: 3 !important } <a id='b'><a class='a' style="top: 1">`
 }
 
 test "an important style that has to yield to the sheet loses its mark" {
-  expect inlined(`a{top:1!important;left:1!important} a:hover{top:2!important}`, "<a>")
+  expect on_one_line(`a{top:1!important;left:1!important} a:hover{top:2!important}`, "<a>")
     == `a:hover { top: 2 !important } <a style="top: 1; left: 1 !important">`
-  expect inlined(
+  expect on_one_line(
     `a{font:1px a!important;font-size:2px!important} a:hover{font-size:3px!important}`,
     "<a>",
   ) == `a:hover { font-size: 3px !important } <a style="font: 1px a; font-size: 2px">`
 }
 
 test "a rule for a narrow screen still overrides a margin that goes by another name" {
-  expect inlined(`p{margin-inline:auto} @media m{p{margin-left:0}}`, "<p>")
+  expect on_one_line(`p{margin-inline:auto} @media m{p{margin-left:0}}`, "<p>")
     == `@media m { p { margin-left: 0 !important } } <p style="margin-inline: auto">`
 }
 
@@ -70,7 +65,7 @@ test "a staying declaration overrides whatever sets the same thing, by any name"
   for pair in pairs.words() {
     names = pair.split('/').list()
     for (plain, hover) in [(names[0], names[1]), (names[1], names[0])] {
-      expect inlined("a\{{plain}:unset} a:hover\{{hover}:inherit}", "<a>")
+      expect on_one_line("a\{{plain}:unset} a:hover\{{hover}:inherit}", "<a>")
         == "a:hover \{ {hover}: inherit{mark} } <a style=\"{plain}: unset\">"
     }
   }
@@ -80,49 +75,47 @@ test "both names are written, since a mail program may know only one" {
   for pair in rivals.words() {
     names = pair.split('/').list()
     for style in ["{names[0]}: unset; {names[1]}: unset", "{names[1]}: unset; {names[0]}: unset"] {
-      expect inlined("a\{{style}}", "<a>") == "<a style=\"{style}\">"
+      expect on_one_line("a\{{style}}", "<a>") == "<a style=\"{style}\">"
     }
   }
 }
 
-fn reported(css: Str, body: Str) -> List<Text> {
-  outcome = inliner.inline_styles("<style>{css}</style>{body}")
-  outcome.notices.filter(notice => notice.problem is :upset).map(notice => notice.subject)
-}
-
 test "an order that can't be kept is reported once, and the plain look is still right" {
   css = `a{top:1} a:hover{top:2} #b{top:3} @media m{#b{top:4}}`
-  expect reported(css, "<a><a id=b><a id=b>") == ["top: 2"]
-  expect inlined(css, "<a><a id='b'>").ends_with(`<a style="top: 1"><a id='b' style="top: 3">`)
-  expect reported(`a{top:1} #b:hover{top:2} @media m{a{top:3!important}}`, "<a id=b>") == ["top: 2"]
+  expect reported([:upset], with_sheet(css, "<a><a id=b><a id=b>")) == ["top: 2"]
+  expect on_one_line(css, "<a><a id='b'>").ends_with(`<a style="top: 1"><a id='b' style="top: 3">`)
+  expect reported(
+    [:upset],
+    with_sheet(`a{top:1} #b:hover{top:2} @media m{a{top:3!important}}`, "<a id=b>"),
+  ) == ["top: 2"]
 }
 
 test "there's no report if the right winner always comes along" {
-  expect reported(`a{top:1} a:hover{top:2} #b{top:3} #b:hover{top:4}`, "<a><a id=b>").is_empty()
-  expect reported(`p{top:1} .b{top:2} @media m{p{top:3} .b{top:4}}`, "<p><p class=b>").is_empty()
+  expect reported(
+    [:upset],
+    with_sheet(`a{top:1} a:hover{top:2} #b{top:3} #b:hover{top:4}`, "<a><a id=b>"),
+  ).is_empty()
+  expect reported(
+    [:upset],
+    with_sheet(`p{top:1} .b{top:2} @media m{p{top:3} .b{top:4}}`, "<p><p class=b>"),
+  ).is_empty()
 }
 
 test "hovering over an ancestor doesn't bring along a rule for hovering over something else" {
   stronger = each("#b:hover", "p:hover #b")
   css = "a\{top:1} div:hover a\{top:2} #b\{top:3} {stronger}\{top:4}"
-  expect reported(css, "<div><p><a></a><a id=b>") == ["top: 2"]
-}
-
-fn overruled(source: Str) -> List<Text> {
-  inliner.inline_styles(source).notices
-    .filter(notice => notice.problem.message.contains("may be overruled"))
-    .map(notice => notice.subject)
+  expect reported([:upset], with_sheet(css, "<div><p><a></a><a id=b>")) == ["top: 2"]
 }
 
 test "a tag doesn't gain !important over a hook that's marked so, and that fits it" {
   css = `a{color:gold} a:hover{color:red} .nav .btn, .nav .tab{color:black} `
     + `[data-ogsc] .btn{color:white !important}`
   body = `<p class="nav"><a class="btn">Buy</a><a class="tab">Care</a><a>More</a></p>`
-  expect inlined(css, body)
+  expect on_one_line(css, body)
     == `a:hover { color: red !important } [data-ogsc] .btn { color: white !important } `
       + `<p class="nav"><a class="btn" style="color: black">Buy</a>`
       + `<a class="tab" style="color: black !important">Care</a><a style="color: gold">More</a></p>`
-  expect reported(css, body) == ["color: red"]
+  expect reported([:upset], with_sheet(css, body)) == ["color: red"]
 }
 
 test "a sheet for Outlook that a tag's new !important may overrule is reported" {
@@ -132,7 +125,7 @@ test "a sheet for Outlook that a tag's new !important may overrule is reported" 
   expect inliner.inline_styles(source).html
     == "<style>\na:hover \{ color: red !important }\n</style>{comment}"
       + `<a style="color: white !important">Buy</a><a style="color: gold">More</a>`
-  expect overruled(source) == [comment]
+  expect reported([:overruled], source) == [comment]
 }
 
 // The second link gains `!important` for its color.
@@ -147,13 +140,13 @@ test "so is whatever isn't understood, if it marks that property" {
     (`a{color:{{brand}} !important}`, some(`color:{{brand}} !important`)),
     (`a{&.b{color:navy!important}}`, some(`&.b{color:navy!important}`)),
   )
-  expect overruled("{gaining}<style>{css}</style>") == [subject else css]
-  expect overruled("{gaining}<svg><style>{css}</style></svg>") == ["<style>"]
+  expect reported([:overruled], "{gaining}<style>{css}</style>") == [subject else css]
+  expect reported([:overruled], "{gaining}<svg><style>{css}</style></svg>") == ["<style>"]
 }
 
 test "so is a tag's own declaration that isn't understood, marked or not" {
   own = each(`color:{{brand}}`, `{% if x %}color:navy{% endif %}`, `{{ a | default: b }}`)
-  expect overruled("{gaining}<a class=b style='{own}'>") == [own]
+  expect reported([:overruled], "{gaining}<a class=b style='{own}'>") == [own]
 }
 
 test "nothing is reported unless it marks a property that a tag gains" {
@@ -164,11 +157,19 @@ test "nothing is reported unless it marks a property that a tag gains" {
     `a:empty{content:"color:navy!important" /* color:navy!important */}`,
     `@keyframes k{to{color:navy!important}}`,
   )
-  expect overruled("{gaining}<style>{css}</style>").is_empty()
-  expect overruled("{gaining}<!--[if mso]><p style='color:navy!important'><style></style>-->") == []
-  expect overruled("{gaining}<a class=b style='{each(`top:{{a}}`, `color:{{a}}!important`)}'>")
-    == []
-  expect overruled(`<style>a{color:gold!important} a:empty{color:navy!important}</style><a>`) == []
+  expect reported([:overruled], "{gaining}<style>{css}</style>").is_empty()
+  expect reported(
+    [:overruled],
+    "{gaining}<!--[if mso]><p style='color:navy!important'><style></style>-->",
+  ) == []
+  expect reported(
+    [:overruled],
+    "{gaining}<a class=b style='{each(`top:{{a}}`, `color:{{a}}!important`)}'>",
+  ) == []
+  expect reported(
+    [:overruled],
+    `<style>a{color:gold!important} a:empty{color:navy!important}</style><a>`,
+  ) == []
 }
 
 test "any kept selector that matches nothing holds a tag back, by any name for the property" {
@@ -189,5 +190,5 @@ test "any kept selector that matches nothing holds a tag back, by any name for t
 
 test "what a held-back declaration overrides is held back with it" {
   css = `a{left:1} a:hover{left:2} #b{left:3;inset-inline:4} [x] a{right:5!important}`
-  expect inlined(css, "<a><a id='b'>").ends_with(`<a id='b' style="left: 3; inset-inline: 4">`)
+  expect on_one_line(css, "<a><a id='b'>").ends_with(`<a id='b' style="left: 3; inset-inline: 4">`)
 }

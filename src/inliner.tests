@@ -1,10 +1,5 @@
+import ./helpers { inlined, problems, with_sheet }
 import ./notices { Problem }
-
-fn inlined(css: Str, body: Str) -> Text { inline_styles("<style>{css}</style>{body}").html }
-
-fn problems(css: Str, body: Str) -> List<Problem> {
-  inline_styles("<style>{css}</style>{body}").notices.map(notice => notice.problem)
-}
 
 test "the winner is chosen by importance, then specificity, then order" {
   tag = "<p id=a class=b>"
@@ -39,7 +34,7 @@ test "an element with no tag gets one, and the head gets no styles" {
 test "a sheet or a script in the body gets no style, and doesn't count as a match" {
   body = "<p><script style=oops></script></br></p>"
   expect inlined(`p > *{top:1} head{top:2}`, body) == body
-  expect problems(`p > *{top:1} head{top:2}`, body) == [:unused_rule, :unused_rule]
+  expect problems(with_sheet(`p > *{top:1} head{top:2}`, body)) == [:unused_rule, :unused_rule]
 }
 
 test "rules for screen width and hovering stay in the sheet" {
@@ -52,7 +47,7 @@ test "rules for screen width and hovering stay in the sheet" {
     }
     </style><a style="top: 1">
     """
-  expect problems(css, "<a>").is_empty()
+  expect problems(with_sheet(css, "<a>")).is_empty()
 
   for_print = `<style media=print>a{top:1}</style><a>`
   expect inline_styles(for_print).html == for_print
@@ -73,7 +68,8 @@ test "what isn't understood is kept and reported, and the rest is inlined" {
   css = `p:empty{top:1} p{left:1; color red}`
   expect inlined(css, "<p>")
     == "<style>\np:empty\{top:1}\np \{ color red }\n</style><p style=\"left: 1\">"
-  expect problems(css, "<p style=oops>") == [:unread_rule, :unread_declaration, :unread_declaration]
+  expect problems(with_sheet(css, "<p style=oops>"))
+    == [:unread_rule, :unread_declaration, :unread_declaration]
 }
 
 test "a misspelled value is kept and reported, and the good one still wins" {
@@ -87,7 +83,7 @@ test "a misspelled value is kept and reported, and the good one still wins" {
   css = "p\{{good}} .a\{{bad}}"
   expect inlined(css, "<p class=a>")
     == "<style>\n.a \{ {bad} }\n</style><p style=\"{good}\" class=a>"
-  expect problems(css, "<p class=a>") == [:unread_declaration]
+  expect problems(with_sheet(css, "<p class=a>")) == [:unread_declaration]
   expect inlined("p\{{good}}", "<p style='{bad}'>") == "<p style=\"{good}; {bad}\">"
 }
 

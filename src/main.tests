@@ -5,7 +5,7 @@ import server/scenarios {
 }
 
 const newsletter = `<style>p { color: gold }</style><p>Rings</p>`
-const inlined = `<p style="color: gold">Rings</p>`
+const inlined_newsletter = `<p style="color: gold">Rings</p>`
 
 fn with_tool(scene: fn()) {
   files = [("in", newsletter), ("other", "<p>Pins</p>"), ("out", "old")]
@@ -14,12 +14,12 @@ fn with_tool(scene: fn()) {
 
 test "it reads a file or standard input, and prints or saves" with scenarios {
   with_tool(() => {
-    expect run_command("in") == CommandResult { stdout: inlined }
-    expect run_command("", input: newsletter) == CommandResult { stdout: inlined }
-    expect run_command("- -o -", input: newsletter) == CommandResult { stdout: inlined }
+    expect run_command("in") == CommandResult { stdout: inlined_newsletter }
+    expect run_command("", input: newsletter) == CommandResult { stdout: inlined_newsletter }
+    expect run_command("- -o -", input: newsletter) == CommandResult { stdout: inlined_newsletter }
     expect run_command("", input: "") == CommandResult {}
     expect run_command("in -o out") == CommandResult {}
-    expect read_file("out") == inlined
+    expect read_file("out") == inlined_newsletter
     expect run_command("--help").stdout.contains("--keep-unused")
   })
 }
@@ -76,7 +76,7 @@ test "an older encoding is kept, and UTF-16 is refused" with scenarios {
   with_tool(() => {
     write_file("in", concat([newsletter, [0xa3, 0x80]]))
     expect run_command("in -o out") == CommandResult {}
-    expect read_file_bytes("out") == concat([inlined, [0xa3, 0x80]])
+    expect read_file_bytes("out") == concat([inlined_newsletter, [0xa3, 0x80]])
 
     write_file("in", [0xff, 0xfe, '<', 0])
     expect run_command("in") == CommandResult {

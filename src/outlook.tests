@@ -1,4 +1,5 @@
 import ./document
+import ./helpers { inlined }
 import ./inliner { inline_styles }
 
 test "a sheet that's hidden from Outlook stays as it is, without a report" {
@@ -75,7 +76,7 @@ test "just the last part of a selector has to fit, and the others in its list go
 // Returns the remaining sheet and the body on one line, where Outlook has a link of its own.
 fn with_outlook_link(css: Str, body: Str) -> Text {
   comment = "<!--[if mso]><a><![endif]-->"
-  output = inline_styles("<style>{css}</style>{comment}{body}").html
+  output = inlined(css, comment + body)
   output.replace("<style>", "").replace("</style>{comment}", "").words().list().join(" ")
 }
 
@@ -134,5 +135,5 @@ test "each comment for Outlook that holds a sheet is reported once" (comments: L
   outcome = inline_styles(source)
   expect outcome.html == source
   expect outcome.notices.map(notice => notice.at) == expected
-  expect outcome.notices.all(notice => notice.problem.message.contains("Outlook"))
+  expect outcome.notices.all(notice => notice.problem is :outlook_sheet)
 }

@@ -1,27 +1,24 @@
 // Newsletters that are inlined before their template is filled in.
 import html
+import ./helpers { reported, with_sheet }
 import ./inliner { inline_styles }
+import ./notices { Problem }
 
-fn inlined(css: Str, body: Str) -> Text {
-  inline_styles("<style>{css}</style>{body}", width_attributes: true).html
+fn inlined_with_widths(css: Str, body: Str) -> Text {
+  inline_styles(with_sheet(css, body), width_attributes: true).html
 }
 
-// Returns the subjects of the reports on template code.
-fn reported(css: Str, body: Str) -> List<Text> {
-  inline_styles("<style>{css}</style>{body}").notices
-    .filter(notice => notice.problem.message.contains("template code"))
-    .map(notice => notice.subject)
-}
+const about_code: List<Problem> = [:unquoted_code, :inside_code]
 
 test "a new style goes ahead of a tag's template code, and an existing one stays where it is" {
   body = `<a href="{{ "/rings" | url }}">Rings</a><a href="*|UNSUB|*">Leave</a>`
     + `<a href="{{ "/care" | url }}" style="margin:0">Care</a><a href="/home">Home</a>`
-  expect inlined(`a{color:gold}`, body)
+  expect inlined_with_widths(`a{color:gold}`, body)
     == `<a style="color: gold" href="{{ "/rings" | url }}">Rings</a>`
       + `<a style="color: gold" href="*|UNSUB|*">Leave</a>`
       + `<a href="{{ "/care" | url }}" style="color: gold; margin: 0">Care</a>`
       + `<a href="/home" style="color: gold">Home</a>`
-  expect reported(`a{color:gold}`, body).is_empty()
+  expect reported(about_code, with_sheet(`a{color:gold}`, body)).is_empty()
 }
 
 test "so does a width, and a tag whose name runs into template code gets neither" {
@@ -30,22 +27,22 @@ test "so does a width, and a tag whose name runs into template code gets neither
   paragraph = `<p {{#if x}}lang="en"{{/if}}>`
   box = `<div{% if y %} class="b"{% endif %}>`
   body = "{image}{paragraph}a</p>{box}b</div>"
-  expect inlined(css, body)
+  expect inlined_with_widths(css, body)
     == `<img width="280" style="width: 280px" src="r.png" {% if y %}alt="Ring"{% endif %}>`
       + `<p style="margin: 0" {{#if x}}lang="en"{{/if}}>a</p>`
       + "{box}b</div>"
-  expect reported(css, body) == [image, paragraph, box]
+  expect reported(about_code, with_sheet(css, body)) == [image, paragraph, box]
 }
 
 test "a width doesn't follow an existing style into a condition" {
-  expect inlined(`img{width:1px}`, `<img {% if y %} style="top:0" {% endif %}>`)
+  expect inlined_with_widths(`img{width:1px}`, `<img {% if y %} style="top:0" {% endif %}>`)
     == `<img width="1" {% if y %} style="width: 1px; top: 0" {% endif %}>`
 }
 
 test "a tag that's quoted in template code is left alone, and reported" {
   code = `{{ note | replace: "/", "<br>" }}`
-  expect inlined(`br{top:0}`, "{code}<br>") == "{code}<br style=\"top: 0\">"
-  expect reported(`br{top:0}`, "{code}<br>") == ["<br>"]
+  expect inlined_with_widths(`br{top:0}`, "{code}<br>") == "{code}<br style=\"top: 0\">"
+  expect reported(about_code, with_sheet(`br{top:0}`, "{code}<br>")) == ["<br>"]
 }
 
 // What a tag may hold. `code` is the part that the template replaces, with `filling`.
@@ -101,24 +98,28 @@ test "inlining and then filling in a template gives what the other order does" (
     if pieces.any(piece => piece.is_unquoted_code) { unknown.push(tag) }
   }
 
-  expect as_read(filled_in(inlined(css, body))) == as_read(inlined(css, filled_in(body)))
-  expect reported(css, body).filter(tag => tag.starts_with("<img") and tag != "<img>") == unknown
+  expect as_read(filled_in(inlined_with_widths(css, body)))
+    == as_read(inlined_with_widths(css, filled_in(body)))
+  expect reported(about_code, with_sheet(css, body))
+      .filter(tag => tag.starts_with("<img") and tag != "<img>")
+    == unknown
 }
 
 test "a mark that isn't closed holds no tag back" {
   body = each(`*| <b>*|NAME|*`, `{{ <b>`, `{% <b>}}`, `<title>{{</title><b>}}`)
-  expect inlined(`b{top:0}`, body) == body.replace("<b>", `<b style="top: 0">`)
-  expect reported(`b{top:0}`, body).is_empty()
+  expect inlined_with_widths(`b{top:0}`, body) == body.replace("<b>", `<b style="top: 0">`)
+  expect reported(about_code, with_sheet(`b{top:0}`, body)).is_empty()
 }
 
 test "a tag is reported whether or not it gains anything, and in Outlook's comments too" {
   tag = each(`<h{{n}}>`, `<a*|X|* style="top:0">`, `<meta {{x}}/>`, `<a b="c"{{d}}>`, `<a b={{c}}>`)
-  expect inlined(`i{}`, tag) == tag
-  expect reported("", each(Text(tag), "<!--[if mso]>{tag}<![endif]-->")) == [tag]
+  expect inlined_with_widths(`i{}`, tag) == tag
+  expect reported(about_code, with_sheet("", each(Text(tag), "<!--[if mso]>{tag}<![endif]-->")))
+    == [tag]
 }
 
 test "code in the quotes of a repeated attribute isn't reported" {
   body = `<a x=1 X="{{a}}">`
-  expect inlined(`a{top:0}`, body) == `<a style="top: 0" x=1 X="{{a}}">`
-  expect reported(`a{top:0}`, body).is_empty()
+  expect inlined_with_widths(`a{top:0}`, body) == `<a style="top: 0" x=1 X="{{a}}">`
+  expect reported(about_code, with_sheet(`a{top:0}`, body)).is_empty()
 }

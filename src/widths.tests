@@ -1,5 +1,6 @@
 // Whole newsletters that are given `width` attributes.
 import html
+import ./helpers { problems }
 import ./inliner { inline_styles }
 import ./notices { Problem }
 
@@ -10,10 +11,6 @@ fn attribute_in(source: Str) -> Text? {
   tags =
     html.tokens(widened(source)).filter_map(token => if token is :start(tag) { tag } else { none })
   Text(try tags[tags.size - 1].get("width"))
-}
-
-fn problems(source: Str) -> List<Problem> {
-  inline_styles(source, width_attributes: true).notices.map(notice => notice.problem)
 }
 
 test "a table, its cells and an image get their widths, but only on request" {
@@ -105,7 +102,7 @@ test "any other value gives no attribute, and is reported" {
     + "9pt calc(5px) var(--a) inherit -moz-5px 5é"
   for value in values.words() {
     expect attribute_in("<table style='width: {value}'>") is none
-    expect problems("<table style='width: {value}'>").has(:uncopied_width)
+    expect problems("<table style='width: {value}'>", width_attributes: true).has(:uncopied_width)
   }
 }
 
@@ -114,7 +111,7 @@ test "tags in Outlook's comments get none" {
   end = `<!--[if mso]></td></tr></table><![endif]-->`
   expect widened(start + `<img src="a.png" style="width:48px">` + end)
     == start + `<img src="a.png" width="48" style="width:48px">` + end
-  expect problems(start + end).is_empty()
+  expect problems(start + end, width_attributes: true).is_empty()
 }
 
 test "nor does what isn't shown as an image, a table or a cell" {
@@ -145,7 +142,7 @@ test "a width is reported just when it's not auto and the tag is left without an
     ("<img style='width: auto; width: 600'>", [:unread_declaration]),
     (`<img style='width: auto; w\idth: 1px'>`, [:uncopied_width, :unread_declaration]),
   )
-  expect problems(tag) == expected
+  expect problems(tag, width_attributes: true) == expected
   expect inline_styles(tag).notices.all(notice => notice.problem is :unread_declaration)
 }
 
@@ -198,6 +195,7 @@ test "a rule holds an attribute back whatever it stays for, and not once it's in
 
 test "a second way to match counts if it waits for the state of another tag" {
   row = "<table><td width><td style=width:1px><td>"
-  expect problems("<style>td[width] ~ td:hover\{top:0}</style>{row}") == []
-  expect problems("<style>td[width]:hover ~ td\{top:0}</style>{row}") == [:withheld_width]
+  expect problems("<style>td[width] ~ td:hover\{top:0}</style>{row}", width_attributes: true) == []
+  expect problems("<style>td[width]:hover ~ td\{top:0}</style>{row}", width_attributes: true)
+    == [:withheld_width]
 }

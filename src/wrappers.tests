@@ -1,13 +1,8 @@
 // Newsletters with wrappers that only some mail programs see.
 import random
 import ./browser
+import ./helpers { reported }
 import ./inliner { inline_styles }
-
-fn reported(source: Str) -> List<Text> {
-  inline_styles(source).notices
-    .filter(notice => notice.problem.message.contains("hidden wrapper"))
-    .map(notice => notice.subject)
-}
 
 test "a rule that lands through a hidden wrapper is still inlined, and is reported" {
   source = `<style>.dark{background:black} .dark p{color:white}</style>`
@@ -16,7 +11,7 @@ test "a rule that lands through a hidden wrapper is still inlined, and is report
   expect inline_styles(source).html
     == `<!--[if !mso]><!--><div class="dark" style="background: black"><!--<![endif]-->`
       + `<p style="color: white">Sale</p><!--[if !mso]><!--></div><!--<![endif]-->`
-  expect reported(source) == [`.dark p { color: white }`]
+  expect reported([:hidden_wrapper], source) == [`.dark p { color: white }`]
 }
 
 test "a rule isn't reported unless it's inlined, and nor is an implied element a wrapper" {
@@ -27,9 +22,14 @@ test "a rule isn't reported unless it's inlined, and nor is an implied element a
     `html > body p{top:0}`,
     `.dark p, p{top:0}`,
   )
-  expect reported("<![if !mso]><div class=dark><![endif]><p><style>{css}</style>") == []
-  expect reported(`<![if !mso]><body class=a><![endif]><p><style>.a p, p:hover{top:0}</style>`)
-    == [`.a p, p:hover { top: 0 }`]
+  expect reported(
+    [:hidden_wrapper],
+    "<![if !mso]><div class=dark><![endif]><p><style>{css}</style>",
+  ) == []
+  expect reported(
+    [:hidden_wrapper],
+    `<![if !mso]><body class=a><![endif]><p><style>.a p, p:hover{top:0}</style>`,
+  ) == [`.a p, p:hover { top: 0 }`]
 }
 
 // `open` has the wordings of the conditions that are open, and `under` has those of each start tag.
@@ -94,7 +94,7 @@ fn check_wrappers(seed: u64) -> Int {
     }
   }
 
-  expect reported(source).sorted() == needy.keys().sorted()
+  expect reported([:hidden_wrapper], source).sorted() == needy.keys().sorted()
   needy.size
 }
 
