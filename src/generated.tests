@@ -1,338 +1,10 @@
-// Generates newsletters, and compares them before and after inlining in the model of a mail
-// program.
+// Drawn newsletters have to look the same after inlining.
 import random
-import ./browser { Block, Origin, Page, Setting, View }
+import ./browser { Page, Setting, View }
+import ./comparison { check_against_model, check_view, pairs_in, views_of }
 import ./inliner { inline_styles }
-import ./notices { Notice, Problem }
-
-// The generated newsletters use few names, so that rules often compete. Each N becomes a number
-// that no other declaration has.
-const compounds: List<Text> = ["div", "div", "span", ".a", ".a.b", "#x", "div:hover", ".b:hover"]
-const attributes: List<Text> = ["", "class=a", "class=b", "class='a b'", "id=x", "id=x class='b a'"]
-
-// Each F becomes a formula.
-const further_forms: List<Text> = [
-  ":first-child", ":last-child", ":only-child", ":nth-child(F)", ":nth-last-child(F)",
-  ":first-of-type", ":last-of-type", ":only-of-type", ":nth-of-type(F)", ":nth-last-of-type(F)",
-  "[id]", "[class=a]", "[class~=b]", "[class|=a]", "[class^=b]", "[class$=b]", "[class*=a]",
-]
-
-const formulas: List<Text> = ["odd", "even", "2", "-n+2", "3n-1", "n+3"]
-
-const queries: List<Text> = [
-  "(max-width: 600px)",
-  "(max-width: 480px)",
-  "(min-width: 900px)",
-  "(prefers-color-scheme: dark)",
-]
-
-const unread_selectors: List<Text> = ["div + > span", ".a[style]", "span:empty"]
-const unread_declarations: List<Text> = ["color #N", "*zoom: N", "margin-top: N px"]
-
-const families: List<List<Text>> = [
-  ["color: #N"],
-  ["font: Npx fN", "font-size: Npx"],
-  [
-    "margin: Npx",
-    "margin: Npx N1px",
-    "margin: Npx N1px N2px",
-    "margin-SIDE: Npx",
-    "margin-SIDE: -Npx",
-  ],
-  ["padding: Npx", "padding: Npx N1px", "padding: Npx N1px N2px N3px", "padding-SIDE: Npx"],
-  [
-    "border: Npx solid #N",
-    "border: #N dashed",
-    "border-SIDE: #N",
-    "border-SIDE: double Npx #N",
-    "border-width: Npx N1px N2px N3px",
-    "border-style: dotted groove",
-    "border-style: none solid dashed double",
-    "border-color: #N",
-    "border-color: #N #N1 #N2",
-    "border-SIDE-width: Npx",
-    "border-SIDE-style: groove",
-    "border-SIDE-color: #N",
-  ],
-]
-
-const backgrounds: List<Text> = [
-  "background: linear-gradient(#N,red)",
-  "background: #N -webkit-radial-gradient(#N1,red)",
-  "background: #N",
-  "background: url(N) #N",
-  "background-color: #N",
-  "background-image: url(N)",
-]
-
-// A basic newsletter has one media query and one state, and all of it is understood. In one for
-// Outlook, some tags are in comments, and more declarations are important.
-type Variety = basic | varied | for_outlook
-
-type Writer {
-  rng: random.Rng,
-  variety: Variety,
-  templates: List<Text>,
-  number: Int = 100,
-  uses_further_forms: Bool = false,
-}
-
-fn Writer.pick(edit self, choices: [Text]) -> Text { choices[@rng.below(choices.size)] }
-
-fn Writer.adds_oddity(edit self) -> Bool { @variety is not :basic and @rng.below(16) == 0 }
-
-fn Writer.declarations(edit self, count: Int) -> Text {
-  var list = List<Text>()
-  for _ in 0..count {
-    @number += 1
-    side = @pick(["top", "right", "bottom", "left"])
-    template = if @adds_oddity() { @pick(unread_declarations) } else { @pick(@templates) }
-    declaration = template.replace("N", "{@number}").replace("SIDE", side)
-    is_important = if @variety is :for_outlook { @rng.below(2) == 0 } else { @rng.below(5) == 4 }
-    list.push(if is_important { "{declaration} !important" } else { declaration })
-  }
-
-  list.join("; ")
-}
-
-fn Writer.selector(edit self) -> Text {
-  if @adds_oddity() { return @pick(unread_selectors) }
-  if @adds_oddity() { return ".unused" }
-
-  first = @pick(if @variety is :basic { compounds } else { compounds + [".a:focus"] })
-  if @uses_further_forms and @rng.below(2) == 0 { return first + @further_form() }
-  if @rng.below(3) > 0 { first } else { first + @pick([" ", " > ", ", "]) + @selector() }
-}
-
-// Returns the rest of a selector.
-fn Writer.further_form(edit self) -> Text {
-  form = @pick(further_forms).replace("F", @pick(formulas))
-  match @rng.below(8) {
-    0 => ":not({@pick([".a", "#x", "div.b", "span{form}", form])})"
-    1 | 2 => @pick([" + ", " ~ "]) + @selector()
-    3 => form + @pick([" ", " > ", ", ", " + ", " ~ "]) + @selector()
-    else => form
-  }
-}
-
-fn Writer.query(edit self) -> Text {
-  if @variety is :basic { queries[0] } else { @pick(queries) }
-}
-
-fn Writer.rule(edit self) -> Text {
-  count = 1 + @rng.below(3)
-  var rule = "{@selector()} \{ {@declarations(count)} }"
-  if @adds_oddity() {
-    rule = @pick(["@layer base \{ {rule} }", "@font-face \{ src: f{@number} }"])
-  }
-
-  while @rng.below(4) == 0 { rule = "@media {@query()} \{ {rule} }" }
-  rule
-}
-
-fn Writer.element(edit self, depth: Int) -> Text {
-  name = @pick(["div", "div", "span"])
-  count = @rng.below(3)
-  var source = "<{name} {@pick(attributes)} style='{@declarations(count)}'>"
-  for _ in 0..@rng.below(4 - depth) {
-    if @uses_further_forms and @rng.below(6) == 0 { source.add(@sheet("<style>", 2)) }
-    source.add(@element(depth + 1))
-  }
-
-  source.add("</{name}>")
-  if @variety is not :for_outlook or @rng.below(3) > 0 { return source }
-
-  classes = @pick(["", "a", "b", "a b", "unused"])
-  start = "<{@pick(["div", "span", "div id=x"])} class='ghost {classes}'>"
-  "<!--[if mso]>{start}<![endif]-->{source}<!--[if mso]></div><![endif]-->"
-}
-
-// Each rule has a line of its own, so that a report's line says which rule it's about.
-fn Writer.sheet(edit self, tag: Str, max_rules: Int) -> Text {
-  var source = "{tag}\n"
-  for _ in 0..2 + @rng.below(max_rules - 1) { source.add("{@rule()}\n") }
-  source + "</style>"
-}
-
-fn Writer.new(seed: u64, variety: Variety) -> Writer {
-  var rng = random.new(seed)
-  templates = families[rng.below(families.size)] + families[rng.below(families.size)]
-  Writer { rng, variety, templates }
-}
-
-fn generated_newsletter(seed: u64, variety: Variety, uses_further_forms: Bool = false) -> Text {
-  var writer = Writer { ..Writer(seed, variety), uses_further_forms }
-  source = writer.sheet("<style>", 8) + writer.element(0) + writer.element(1)
-  if writer.rng.below(4) > 0 { return source }
-
-  query = writer.query()
-  tag = writer.pick(["<style>", "<style media='{query}'>"])
-  source + writer.sheet(tag, 2)
-}
-
-// On each kind of screen, the pointer is over nothing, everything, and each element in turn, which
-// includes its ancestors. The focus moves at its own pace, and is sometimes past the last element.
-fn views_of(page: Page) -> List<View> {
-  count = page.nodes.size
-  var views = List<View>()
-  for width in [400, 550, 800, 1000] {
-    for is_dark in [false, true] {
-      for hovered in page.nodes.map(node => node.path) + [[], List.filled_by(count, at => at)] {
-        views.push(View { width, is_dark, hovered, focused: views.size % (count + 1) })
-      }
-    }
-  }
-
-  views
-}
-
-fn line_at(source: Str, at: Int) -> Str { source.lines()[source[..at].count("\n")] }
-
-fn is_reported(origin: Origin, source: Str, found: [Notice]) -> Bool {
-  selector = origin.selector else return false
-  found.any(notice => {
-    notice.problem is :upset
-      and notice.subject.replace(" !important", "").split_text("; ").has(origin.setting.text)
-      and line_at(source, notice.at).contains(selector)
-  })
-}
-
-// A property may differ only if the declaration that now wins it was reported.
-fn check_view(source: Str, before: Page, after: Page, found: [Notice], view: View) {
-  expected = before.display(view)
-  for position, shown in after.display(view) {
-    expect shown.size == expected[position].size
-    for property, value in expected[position] {
-      expect shown.get(property) == value
-        or (after.origin_of(position, property, view) is some(origin)
-          and is_reported(origin, source, found))
-    }
-  }
-}
-
-fn stays(page: Page, block: Block, selector: Str, keep_unused: Bool) -> Bool {
-  not block.is_understood()
-    or not block.inside.is_empty()
-    or selector.contains(":hover")
-    or selector.contains(":focus")
-    or ((keep_unused or block.has_further_form()) and not page.has_match(selector))
-    or page.fits_outlook_tag(selector)
-}
-
-// Lists each selector and declaration of the sheets that `is_wanted` accepts.
-fn pairs_in(page: Page, is_wanted: fn(Block, Str, Setting) -> Bool) -> Set<Text> {
-  var pairs = Set<Text>()
-  for block in page.blocks {
-    for selector in block.selectors {
-      for setting in block.body {
-        if is_wanted(block, selector, setting) {
-          pairs.add("{block.inside} {selector} | {setting.text}")
-        }
-      }
-    }
-  }
-
-  pairs
-}
-
-fn describe(block: Block) -> Text {
-  "{block.selectors} {Set.of(block.body.map(setting => setting.text)).keys()}"
-}
-
-// All that the writer should be told, apart from winners that may change.
-fn expected_reports(page: Page, keep_unused: Bool) -> Set<(Problem, Text)> {
-  var reports = Set<(Problem, Text)>(), settings = page.nodes.flat_map(node => node.style)
-  for block in page.blocks {
-    if not block.is_understood() {
-      if block.selectors != ["@font-face"] { reports.add((:unread_rule, describe(block))) }
-      continue
-    }
-
-    settings.extend(block.body)
-    is_dropped = block.selectors.all(selector => {
-      not page.has_match(selector) and not stays(page, block, selector, keep_unused)
-    })
-
-    if is_dropped and block.body.any(setting => setting.is_understood()) {
-      reports.add((:unused_rule, describe(block)))
-    }
-  }
-
-  for setting in settings {
-    if not setting.is_understood() { reports.add((:unread_declaration, setting.text)) }
-  }
-
-  reports
-}
-
-fn report_in(notice: Notice) -> (Problem, Text)? {
-  match notice.problem {
-    :upset | :overruled => none
-    :unread_declaration => (notice.problem, notice.subject.trim_suffix(" !important"))
-    else => (notice.problem, describe(browser.load("<style>{notice.subject}</style>").blocks[0]))
-  }
-}
-
-fn unread_on_tags(page: Page) -> List<List<Setting>> {
-  page.nodes.map(node => node.style.filter(setting => not setting.is_understood()))
-}
-
-fn has_important_echo(page: Page) -> Bool {
-  page.blocks.any(block => {
-    block.inside.is_empty()
-      and block.selectors.any(selector => page.fits_outlook_tag(selector))
-      and block.body.any(setting => setting.is_important)
-  })
-}
-
-// Whether a selector is left that only stayed for the further form in another of its list.
-fn has_stranded_selector(page: Page, keep_unused: Bool) -> Bool {
-  page.blocks.any(block => {
-    block.body.any(setting => setting.is_understood())
-      and block.selectors.any(selector => not stays(page, block, selector, keep_unused))
-  })
-}
-
-// Returns whether the inliner reported an order that it couldn't keep.
-fn check_against_model(source: Str, keep_unused: Bool = false) -> Bool {
-  outcome = inline_styles(source, keep_unused)
-  before = browser.load(source)
-  after = browser.load(outcome.html)
-  plain = before.display(View {})
-  expect after.display(View { discards_sheets: true }) == plain
-  expect after.display(View {}) == plain
-
-  // An important rule that stays for Outlook is inlined afresh, which can reorder a tag's style.
-  again = inline_styles(outcome.html, keep_unused).html
-  if before.blocks.any(block => block.has_further_form() and block.selectors.size > 1)
-      and has_stranded_selector(after, keep_unused) {
-    expect browser.load(again).display(View { discards_sheets: true }) == plain
-  } else if has_important_echo(after) {
-    expect browser.load(again).blocks == after.blocks
-    expect browser.load(again).display(View { discards_sheets: true }) == plain
-  } else {
-    expect again == outcome.html
-  }
-
-  // What isn't inlined is kept or reported.
-  expect pairs_in(after, (_, _, _) => true) == pairs_in(before, (block, selector, setting) => {
-    stays(before, block, selector, keep_unused) or not setting.is_understood()
-  })
-
-  // What stays selects the tags that it did.
-  for block in after.blocks.filter(block => block.is_understood()) {
-    for selector in block.selectors {
-      expect after.selected_by(selector) == before.selected_by(selector)
-    }
-  }
-
-  expect unread_on_tags(after) == unread_on_tags(before)
-  expect Set.of(outcome.notices.filter_map(notice => report_in(notice)))
-    == expected_reports(before, keep_unused)
-
-  for view in views_of(before) { check_view(source, before, after, outcome.notices, view) }
-  outcome.notices.any(notice => notice.problem is :upset)
-}
+import ./notices { Problem }
+import ./writer { Variety, Writer, attributes, compounds, generated_newsletter, queries }
 
 test "a newsletter looks the same after inlining, and a second run changes nothing" (
   seed: u64,
@@ -538,6 +210,15 @@ test "so do a hundred with such rules that are the same in every run" {
   set_time_limit(120s)
   for seed in 0..100 { check_opening(u64(seed)) }
 }
+
+const backgrounds: List<Text> = [
+  "background: linear-gradient(#N,red)",
+  "background: #N -webkit-radial-gradient(#N1,red)",
+  "background: #N",
+  "background: url(N) #N",
+  "background-color: #N",
+  "background-image: url(N)",
+]
 
 fn background_colors(source: Str, view: View) -> List<Text> {
   browser.load(source).display(view).map(shown => shown.get("background-color") else "transparent")
