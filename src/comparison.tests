@@ -53,7 +53,7 @@ fn stays(page: Page, block: Block, selector: Str, keep_unused: Bool) -> Bool {
 }
 
 // Lists each selector and declaration of the sheets that `is_wanted` accepts.
-pub fn pairs_in(page: Page, is_wanted: fn(Block, Str, Setting) -> Bool) -> Set<Text> {
+fn pairs_in(page: Page, is_wanted: fn(Block, Str, Setting) -> Bool) -> Set<Text> {
   var pairs = Set<Text>()
   for block in page.blocks {
     for selector in block.selectors {
@@ -165,4 +165,18 @@ pub fn check_against_model(source: Str, keep_unused: Bool = false) -> Bool {
 
   for view in views_of(before) { check_view(source, before, after, outcome.notices, view) }
   outcome.notices.any(notice => notice.problem is :upset)
+}
+
+fn as_outlook_reads(source: Str) -> Page {
+  browser.load(source.replace("<!--[if mso]>", "").replace("<![endif]-->", ""))
+}
+
+// Ordinary tags look as they did, and Outlook's own still have every rule that selected them.
+pub fn check_for_outlook(source: Str, keep_unused: Bool) {
+  before = as_outlook_reads(source)
+  after = as_outlook_reads(inline_styles(source, keep_unused).html)
+  expect pairs_in(after, (_, _, _) => true)
+    .has_all(pairs_in(before, (_, selector, _) => before.has_match_in(selector, "ghost")))
+
+  _ = check_against_model(source, keep_unused)
 }

@@ -1,6 +1,9 @@
 // Whole newsletters whose rules choose tags by position, neighbor and attribute.
+import ./browser
+import ./comparison { check_against_model, check_for_outlook, check_view, views_of }
 import ./inliner { inline_styles }
 import ./notices { Problem }
+import ./writer { Writer, generated_newsletter }
 
 fn outcome_of(source: Str) -> (Text, List<Problem>) {
   outcome = inline_styles(source)
@@ -187,4 +190,69 @@ test "two rules come along together only if they wait for the same test of open"
   )
   css = "p\{top:1} p[open]\{top:2} #b\{top:3} {stronger}\{top:4}"
   expect outcome_of("<style>{css}</style><p><p id=b>").1 == reports
+}
+
+fn check_further_forms(seed: u64, keep_unused: Bool) {
+  _ = check_against_model(
+    generated_newsletter(seed, :varied, uses_further_forms: true),
+    keep_unused,
+  )
+  check_for_outlook(generated_newsletter(seed, :for_outlook, uses_further_forms: true), keep_unused)
+}
+
+test "positions, neighbors and attributes select the same tags, inlined or not" (
+  seed: u64,
+  keep_unused: Bool,
+) {
+  check_further_forms(seed, keep_unused)
+}
+
+test "so do those of a few hundred newsletters that are the same in every run" {
+  set_time_limit(120s)
+  for seed in 0..200 { check_further_forms(u64(seed), keep_unused: seed % 4 == 0) }
+}
+
+const open_tests: List<Text> = [
+  "[open]", ":not([open])", ":not(.a[open])", "[open=y]", "[open]:hover",
+]
+
+// Each tag that can be opened has one of two attributes, and each set of them is opened in turn.
+fn with_opened(source: Str, opened: Int) -> Text {
+  source
+    .replace(" first", if opened % 2 == 1 { " open" } else { "" })
+    .replace(" second", if opened >= 2 { " open=y" } else { "" })
+}
+
+fn check_opening(seed: u64) {
+  var writer = Writer(seed, :basic), source = ""
+  for part in generated_newsletter(seed, :basic).split_text(":hover") {
+    source.add(if source.is_empty() { part } else { writer.pick(open_tests) + part })
+  }
+
+  source = source
+    .replace("<div class=a", "<div first class=a")
+    .replace("<div id", "<div second id")
+    .replace("<span class", "<span second class")
+  outcome = inline_styles(source)
+  for opened in 0..4 {
+    // It makes no difference which tags begin open.
+    page = with_opened(source, opened)
+    output = with_opened(outcome.html, opened)
+    expect inline_styles(page).html == output
+
+    before = browser.load(page)
+    after = browser.load(output)
+    for view in views_of(before).filter(view => view.width <= 800 and not view.is_dark) {
+      check_view(source, before, after, outcome.notices, view)
+    }
+  }
+}
+
+test "a newsletter looks the same after inlining, whatever the reader opens" (seed: u64) {
+  check_opening(seed)
+}
+
+test "so do a hundred with such rules that are the same in every run" {
+  set_time_limit(120s)
+  for seed in 0..100 { check_opening(u64(seed)) }
 }

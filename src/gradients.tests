@@ -1,4 +1,9 @@
+import random
+import ./browser { View }
+import ./comparison { check_against_model }
 import ./helpers { inlined }
+import ./inliner { inline_styles }
+import ./writer { Variety, Writer }
 
 test "the color behind a gradient is kept" {
   expect inlined(
@@ -76,4 +81,39 @@ test "a fallback doesn't gain !important with its gradient" {
   css = "p\{background: red} p:hover\{background: blue} #a\{{gradient}}"
   expect inlined(css, "<p></p><p id='a'>")
     .ends_with("<p id='a' style=\"background: red; {gradient} !important\">")
+}
+
+const backgrounds: List<Text> = [
+  "background: linear-gradient(#N,red)",
+  "background: #N -webkit-radial-gradient(#N1,red)",
+  "background: #N",
+  "background: url(N) #N",
+  "background-color: #N",
+  "background-image: url(N)",
+]
+
+fn background_colors(source: Str, view: View) -> List<Text> {
+  browser.load(source).display(view).map(shown => shown.get("background-color") else "transparent")
+}
+
+// A mail program without gradients shows the colors that it did. The model checks that one with
+// them shows all that it did.
+fn check_backgrounds(seed: u64, variety: Variety) {
+  var writer = Writer { rng: random.new(seed), variety, templates: backgrounds }
+  source = writer.sheet("<style>", 8) + writer.element(0) + writer.element(1)
+  output = inline_styles(source).html
+  expect background_colors(output, View { knows_gradients: false, discards_sheets: true })
+    == background_colors(source, View { knows_gradients: false })
+
+  _ = check_against_model(source)
+}
+
+test "a background has the right color with gradients and without" (seed: u64, variety: Variety) {
+  check_backgrounds(seed, variety)
+}
+
+test "so do several hundred backgrounds that are the same in every run" {
+  set_time_limit(120s)
+  variety = each(Variety.varied, :for_outlook)
+  for seed in 0..250 { check_backgrounds(u64(seed), variety) }
 }

@@ -1,6 +1,8 @@
+import ./comparison { check_for_outlook }
 import ./document
 import ./helpers { inlined }
 import ./inliner { inline_styles }
+import ./writer { Writer, generated_newsletter }
 
 test "a sheet that's hidden from Outlook stays as it is, without a report" {
   source = `<!--[if !mso]><!--><style>.old{display:none}</style><!--<![endif]-->`
@@ -136,4 +138,30 @@ test "each comment for Outlook that holds a sheet is reported once" (comments: L
   expect outcome.html == source
   expect outcome.notices.map(notice => notice.at) == expected
   expect outcome.notices.all(notice => notice.problem is :outlook_sheet)
+}
+
+test "sheets under a condition fare just as sheets for print do" (seed: u64, keep_unused: Bool) {
+  var writer = Writer(seed, :varied)
+  source = "<![if !mso]>{writer.sheet("<style >", 3)}<![endif]>{writer.sheet("<style>", 8)}"
+    + "<!--[if !mso]><!-->{writer.sheet("<style >", 3)}{writer.element(0)}"
+
+  outcome = inline_styles(source, keep_unused)
+  for_print = inline_styles(source.replace("<style >", "<style media=print>"), keep_unused)
+  expect outcome.html == for_print.html.replace("<style media=print>", "<style >")
+  expect outcome.notices.map(notice => (notice.problem, notice.subject))
+    == for_print.notices.map(notice => (notice.problem, notice.subject))
+}
+
+test "Outlook's tags keep their rules, which change no winner elsewhere" (
+  seed: u64,
+  keep_unused: Bool,
+) {
+  check_for_outlook(generated_newsletter(seed, :for_outlook), keep_unused)
+}
+
+test "so do those of several hundred newsletters for Outlook that are the same in every run" {
+  set_time_limit(120s)
+  for seed in 0..500 {
+    check_for_outlook(generated_newsletter(u64(seed), :for_outlook), keep_unused: seed % 4 == 0)
+  }
 }

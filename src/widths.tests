@@ -1,8 +1,12 @@
 // Whole newsletters that are given `width` attributes.
 import html
+import random
+import ./browser { Page, View }
+import ./comparison { views_of }
 import ./helpers { problems }
 import ./inliner { inline_styles }
 import ./notices { Problem }
+import ./writer { Writer, attributes, queries }
 
 fn widened(source: Str) -> Text { inline_styles(source, width_attributes: true).html }
 
@@ -198,4 +202,128 @@ test "a second way to match counts if it waits for the state of another tag" {
   expect problems("<style>td[width] ~ td:hover\{top:0}</style>{row}", width_attributes: true) == []
   expect problems("<style>td[width]:hover ~ td\{top:0}</style>{row}", width_attributes: true)
     == [:withheld_width]
+}
+
+const width_templates: List<Text> = [
+  "width: Npx", "width: N.5px", "width: N%", "width: Nem", "width: auto", "max-width: Npx",
+  "color: #N",
+]
+
+const table_compounds: List<Text> = ["table", "td", "td", "img", "img", ".a", ".b"]
+
+// An attribute that's written by hand is never in double quotes, so an added one can be told apart.
+fn Writer.start_tag(edit self, name: Str) -> Text {
+  count = @rng.below(3)
+  width = @pick(["", "", "", "", " width=15", " width=''"])
+  "<{name}{width} {@pick(attributes)} style='{@declarations(count)}'\n>"
+}
+
+fn Writer.table_or_image(edit self, depth: Int) -> Text {
+  if @rng.below(3) < depth { return @start_tag("img") + "</img>" }
+
+  var source = @start_tag("table") + "<tbody><tr>"
+  for _ in 0..1 + @rng.below(3) {
+    source.add(@start_tag("td"))
+    for _ in 0..@rng.below(3) { source.add(@table_or_image(depth + 2)) }
+    source.add("</td>")
+  }
+
+  source + "</tr></tbody></table>"
+}
+
+// A plain selector tests the width once, and has no `:not()` or state. So one attribute changes
+// what it selects either by itself or not at all.
+fn Writer.width_selector(edit self, is_plain: Bool) -> Text {
+  var selector = @pick(table_compounds) + @pick(["[width]", "[width$='5']", "[width^='10']"])
+  if not is_plain and @rng.below(2) == 0 { selector = "{@pick(table_compounds)}:not([width])" }
+
+  for _ in 0..@rng.below(3) {
+    extra = if is_plain { "" } else { @pick(["", "[width]", ":not([width])", ":hover", ":focus"]) }
+    other = @pick(table_compounds) + extra
+    sign = @pick([" ", " ", " > ", " + ", " ~ "])
+    selector = if @rng.below(2) == 0 { selector + sign + other } else { other + sign + selector }
+  }
+
+  selector
+}
+
+fn newsletter_with_widths(seed: u64, is_plain: Bool) -> Text {
+  var writer = Writer { rng: random.new(seed), variety: :basic, templates: width_templates }
+  var css = ""
+  for _ in 0..4 {
+    css.add("{writer.pick(table_compounds)} \{ {writer.declarations(2)} }")
+  }
+
+  for _ in 0..writer.rng.below(4) {
+    rule = "{writer.width_selector(is_plain)} \{ {writer.declarations(1)} }"
+    css.add(if writer.rng.below(2) == 0 { rule } else { "@media {queries[0]} \{ {rule} }" })
+  }
+
+  "<style>{css}</style>{writer.table_or_image(0)}{writer.table_or_image(1)}"
+}
+
+fn without_added_widths(output: Str) -> Text {
+  (ahead, some(rest)) = output.cut_text(` width="`) else return output
+  ahead + without_added_widths(rest.cut('"').1 else panic("the attribute has its closing quote"))
+}
+
+fn selections(page: Page) -> List<List<Bool>> {
+  page.blocks.flat_map(block => block.selectors.map(selector => page.selected_by(selector)))
+}
+
+// Returns how many attributes were added, and how many were withheld.
+fn check_widths(seed: u64, is_plain: Bool) -> (Int, Int) {
+  source = newsletter_with_widths(seed, is_plain)
+  usual = inline_styles(source)
+  outcome = inline_styles(source, width_attributes: true)
+  expect without_added_widths(outcome.html) == usual.html
+
+  before = browser.load(usual.html)
+  after = browser.load(outcome.html)
+  expect selections(after) == selections(before)
+  for view in views_of(before).filter(view => view.width == 400 and not view.is_dark) {
+    expect after.display(view) == before.display(view)
+  }
+
+  var added = 0, reports = List<(Problem, Int)>(), line = 0
+  for position, shown in after.display(View { discards_sheets: true }) {
+    tag = before.nodes[position].tag
+    attribute = after.nodes[position].tag.get("width")
+    width = shown.get("width") else "auto"
+    if tag.name is "tbody" | "tr" or tag.get("width") is not none or width == "auto" {
+      expect attribute == tag.get("width")
+    } else if width.ends_with("em") or (width.ends_with("%") and tag.name == "img") {
+      expect attribute is none
+      reports.push((:uncopied_width, line))
+    } else if attribute is some(value) {
+      expect value == width.trim_suffix("px")
+      added += 1
+    } else {
+      var widened = copy before
+      widened.nodes[position].tag.attributes.push(("width", width.trim_suffix("px")))
+      expect selections(widened) != selections(before) or not is_plain
+      reports.push((:withheld_width, line))
+    }
+
+    if tag.name is not "tbody" | "tr" { line += 1 }
+  }
+
+  about_widths = outcome.notices.filter(notice => not usual.notices.has(notice))
+  expect about_widths.map(notice => (notice.problem, source[..notice.at].count("\n"))) == reports
+  expect outcome.notices.size == usual.notices.size + reports.size
+  (added, reports.count(report => report.0 is :withheld_width))
+}
+
+test "an added width is the style's, a missing one is reported, and nothing else changes" (
+  seed: u64,
+  is_plain: Bool,
+) {
+  _ = check_widths(seed, is_plain)
+}
+
+test "so it is in a few hundred newsletters with tables that are the same in every run" {
+  set_time_limit(120s)
+  is_plain = each(false, true)
+  counts = List.filled_by(200, seed => check_widths(u64(seed), is_plain))
+  expect counts.sum(count => count.0) > 200 and counts.sum(count => count.1) > 20
 }
