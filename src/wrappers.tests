@@ -1,8 +1,9 @@
 // Newsletters with wrappers that only some mail programs see.
 import random
 import ./browser
-import ./helpers { reported }
+import ./helpers { reported, with_sheet }
 import ./inliner { inline_styles }
+import ./writer { Writer }
 
 test "a rule that lands through a hidden wrapper is still inlined, and is reported" {
   source = `<style>.dark{background:black} .dark p{color:white}</style>`
@@ -33,47 +34,48 @@ test "a rule isn't reported unless it's inlined, and nor is an implied element a
 }
 
 // `open` has the wordings of the conditions that are open, and `under` has those of each start tag.
-type Writer { rng: random.Rng, open: List<Text> = [], under: List<List<Text>> = [] }
+data Wordings { open: List<Text> = [], under: List<List<Text>> = [] }
 
-fn Writer.pick(edit self, choices: Str) -> Text {
-  list = choices.split('|').list()
-  list[@rng.below(list.size)]
-}
-
-fn Writer.conditions(edit self) -> Text {
+fn Writer.conditions(edit self, edit wordings: Wordings) -> Text {
   var source = ""
   if @rng.below(2) == 0 {
-    source.add(@pick("<![endif]>|<!--<![endif]-->"))
-    @open.clear()
+    source.add(@pick(["<![endif]>", "<!--<![endif]-->"]))
+    wordings.open.clear()
   }
 
   while @rng.below(3) == 0 {
-    wording = @pick("!mso|!mso|!IE|true")
-    source.add(@pick("<![if W]>|<!--[IF W]><!-->").replace("W", wording))
-    @open.push(wording)
+    wording = @pick(["!mso", "!mso", "!IE", "true"])
+    source.add(@pick(["<![if W]>", "<!--[IF W]><!-->"]).replace("W", wording))
+    wordings.open.push(wording)
   }
 
   source
 }
 
-fn Writer.element(edit self, depth: Int) -> Text {
-  name = @pick("div|span")
-  var source = "{@conditions()}<{name} class={@pick("a|b")}>"
-  @under.push(@open)
-  for _ in 0..@rng.below(5 - depth) { source.add(@element(depth + 1)) }
-  "{source}{@conditions()}</{name}>"
+fn Writer.element_under_conditions(edit self, depth: Int, edit wordings: Wordings) -> Text {
+  name = @pick(["div", "span"])
+  var source = "{@conditions(edit wordings)}<{name} class={@pick(["a", "b"])}>"
+  wordings.under.push(wordings.open)
+  for _ in 0..@rng.below(5 - depth) {
+    source.add(@element_under_conditions(depth + 1, edit wordings))
+  }
+
+  "{source}{@conditions(edit wordings)}</{name}>"
 }
 
-fn Writer.selector(edit self) -> Text {
-  first = @pick("div|span|.a|.b|div.a|.b:first-child")
-  if @rng.below(3) == 0 { first } else { first + @pick(" | | > | + | ~ |, ") + @selector() }
+fn Writer.stateless_selector(edit self) -> Text {
+  first = @pick(["div", "span", ".a", ".b", "div.a", ".b:first-child"])
+  if @rng.below(3) == 0 { return first }
+  first + @pick([" ", " ", " > ", " + ", " ~ ", ", "]) + @stateless_selector()
 }
 
 // Returns how many rules were reported.
 fn check_wrappers(seed: u64) -> Int {
-  var writer = Writer { rng: random.new(seed) }, css = ""
-  for number in 0..6 { css.add("{writer.selector()} \{ top: {number} }") }
-  source = "<style>{css}</style>{writer.element(0)}{writer.element(1)}"
+  var writer = Writer { rng: random.new(seed), variety: :basic, templates: [] }
+  var wordings = Wordings {}, css = ""
+  for number in 0..6 { css.add("{writer.stateless_selector()} \{ top: {number} }") }
+  first = writer.element_under_conditions(0, edit wordings)
+  source = with_sheet(css, first + writer.element_under_conditions(1, edit wordings))
   page = browser.load(source)
 
   var needy = Set<Text>()
@@ -81,7 +83,7 @@ fn check_wrappers(seed: u64) -> Int {
     // An ancestor that's under a condition which this tag isn't can't be chosen by anything.
     var masked = copy page
     for ancestor in node.path {
-      if not writer.under[ancestor].all(wording => writer.under[position].has(wording)) {
+      if not wordings.under[ancestor].all(wording => wordings.under[position].has(wording)) {
         masked.nodes[ancestor].marks.clear()
       }
     }
