@@ -61,7 +61,7 @@ test "whichever sides a shorthand wins, each keeps its value" {
   check_every_split(property, values.words().list()[..each(1..=4)].join(" "))
 }
 
-test "so does each part of a border" {
+test "whichever parts a border wins, each keeps its value" {
   set_time_limit(120s)
   check_every_split(
     each("border", "border-top", "border-right", "border-bottom", "border-left"),

@@ -1,11 +1,11 @@
-test "styles may change" {
+test "the check on content lets styles change" {
   expect is_same(
     "a<style>b</style>c<table><td style=d><a href=e>",
     `ac<table><tbody style="f"><td><a style="g" href=e>`,
   )
 }
 
-test "nothing else may" {
+test "the check on content refuses a changed text, link or comment" {
   after = each(
     "<a href=ring>Golf</a><!--c-->",
     "<a href=ring>Gold </a><!--c-->",
@@ -47,7 +47,7 @@ test "a tag may be added just ahead of what implies it" {
   )
 }
 
-test "and nowhere else" {
+test "a tag may not be added where nothing implies it" {
   after = each(
     "<p>Gold<p style=c> rings</p><td>",
     "<p>Gold rings</p><p style=c><td>",
@@ -67,7 +67,7 @@ test "an image, a table or a cell may gain a width, but only on request" {
   expect not is_same(before, after)
 }
 
-test "even then, no attribute may be changed or lost, and no other may be added" {
+test "where widths may be added, no attribute may be changed or lost, and no other added" {
   (before, after) = each(
     ("<img width=1>", "<img width=2>"),
     ("<img width>", "<img width=2>"),

@@ -74,7 +74,7 @@ test "outside Western encodings, a byte stays a byte and a reference a reference
     == concat([head, `<p style="top: 0; `, font, `">`])
 }
 
-test "in a Western one, a byte matches the reference for it" {
+test "in a Western encoding, a byte matches the reference for it" {
   head = each("", "<meta charset=ISO-8859-1>", `<meta charset="windows-1252"/>`)
   expect inlined_bytes(concat([head, "<style>.", [0xe9], `{top:0}</style><p class="&eacute;">`]))
     == concat([head, `<p class="&eacute;" style="top: 0">`])

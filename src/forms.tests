@@ -161,7 +161,7 @@ test "a rule for a closed section stays in the sheet" {
   expect outcome_of(source) == (source, [])
 }
 
-test "so does one for an open section, and it gains !important where it needs it" {
+test "a rule for an open section stays, and gains !important where it needs it" {
   source = `<style>.less{display:none} details[open] .less{display:inline} `
     + `details[open] .more{display:none} summary{color:gold}</style><details open><summary>Care `
     + `<span class="more">(more)</span><span class="less">(close)</span></summary>Polish it.</details>`
@@ -207,7 +207,7 @@ test "positions, neighbors and attributes select the same tags, inlined or not" 
   check_further_forms(seed, keep_unused)
 }
 
-test "so do those of a few hundred newsletters that are the same in every run" {
+test "the further forms select the same tags, inlined or not, for 200 fixed seeds" {
   set_time_limit(120s)
   for seed in 0..200 { check_further_forms(u64(seed), keep_unused: seed % 4 == 0) }
 }
@@ -252,7 +252,7 @@ test "a newsletter looks the same after inlining, whatever the reader opens" (se
   check_opening(seed)
 }
 
-test "so do a hundred with such rules that are the same in every run" {
+test "a newsletter looks the same whatever the reader opens, for 100 fixed seeds" {
   set_time_limit(120s)
   for seed in 0..100 { check_opening(u64(seed)) }
 }

@@ -10,7 +10,7 @@ test "a newsletter looks the same after inlining, and a second run changes nothi
   _ = check_against_model(generated_newsletter(seed, :varied), keep_unused)
 }
 
-test "so do several hundred that are the same in every run" {
+test "a newsletter looks the same after inlining, for 500 fixed seeds" {
   set_time_limit(120s)
   keep_unused = each(false, true)
   for seed in 0..500 {

@@ -13,7 +13,7 @@ test "the color behind a gradient is kept" {
     == `<p style="color: white; background-color: #123; background: linear-gradient(red,blue)">x</p>`
 }
 
-test "only the strongest loser is written, and without !important" {
+test "a gradient's fallback is just the strongest loser, without !important" {
   css = `p{background:#111} .h{background-color:#222 !important} `
     + `#t{background:radial-gradient(red,blue) !important}`
   expect inlined(css, `<p class="h" id="t">x</p><p class="h">y</p>`)
@@ -112,7 +112,7 @@ test "a background has the right color with gradients and without" (seed: u64, v
   check_backgrounds(seed, variety)
 }
 
-test "so do several hundred backgrounds that are the same in every run" {
+test "a background has the right color with gradients and without, for 250 fixed seeds" {
   set_time_limit(120s)
   variety = each(Variety.varied, :for_outlook)
   for seed in 0..250 { check_backgrounds(u64(seed), variety) }

@@ -17,7 +17,7 @@ test "a style that used to beat a promoted declaration still does" {
       + `<a style="top: 4 !important">`
 }
 
-test "so does a staying declaration" {
+test "a staying declaration that used to beat a promoted one still does" {
   expect on_one_line(`.a{top:1} a:hover{top:2} #b:hover{top:3}`, "<a id='b'><a class='a'>")
     == `a:hover { top: 2 !important } #b:hover { top: 3 !important } <a id='b'><a class='a' style="top: 1">`
 }
@@ -71,7 +71,7 @@ test "a staying declaration overrides whatever sets the same thing, by any name"
   }
 }
 
-test "both names are written, since a mail program may know only one" {
+test "two names for one thing are both written, since a mail program may know only one" {
   for pair in rivals.words() {
     names = pair.split('/').list()
     for style in ["{names[0]}: unset; {names[1]}: unset", "{names[1]}: unset; {names[0]}: unset"] {
@@ -132,7 +132,7 @@ test "a sheet for Outlook that a tag's new !important may overrule is reported" 
 const gaining =
   `<style>a{color:gold} a:hover{color:red} .b.b{color:black}</style><a></a><a class=b></a>`
 
-test "so is whatever isn't understood, if it marks that property" {
+test "CSS that isn't understood is reported if it marks a property that a tag gains" {
   (css, subject) = each(
     (`a:is(.b){top:0; COLOR : navy ! IMPORTANT}`, none),
     (`@layer x{@media print{a{all:unset!important}}}`, none),
@@ -144,12 +144,12 @@ test "so is whatever isn't understood, if it marks that property" {
   expect reported([:overruled], "{gaining}<svg><style>{css}</style></svg>") == ["<style>"]
 }
 
-test "so is a tag's own declaration that isn't understood, marked or not" {
+test "a tag's own declaration that isn't understood is reported if a gain overrules it" {
   own = each(`color:{{brand}}`, `{% if x %}color:navy{% endif %}`, `{{ a | default: b }}`)
   expect reported([:overruled], "{gaining}<a class=b style='{own}'>") == [own]
 }
 
-test "nothing is reported unless it marks a property that a tag gains" {
+test "nothing is reported as overruled unless it marks a property that a tag gains" {
   css = each(
     `a:empty{color:navy; top:0!important}`,
     `a:empty{color:navy} b:empty{top:0!important}`,

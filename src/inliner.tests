@@ -216,7 +216,7 @@ test "however mangled a newsletter is, its content comes through" (
   check_content(source)
 }
 
-test "a sheet can be anywhere around any two scraps" {
+test "the content comes through with a sheet anywhere around any two scraps of HTML" {
   set_time_limit(120s)
   for first in scraps {
     for second in scraps {

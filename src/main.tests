@@ -12,7 +12,7 @@ fn with_tool(scene: fn()) {
   scenarios.run(main, autostart: false, files: files.map(x => (x.0, x.1.bytes)), scene)
 }
 
-test "it reads a file or standard input, and prints or saves" with scenarios {
+test "the tool reads a file or standard input, and prints or saves" with scenarios {
   with_tool(() => {
     expect run_command("in") == CommandResult { stdout: inlined_newsletter }
     expect run_command("", input: newsletter) == CommandResult { stdout: inlined_newsletter }
@@ -247,7 +247,7 @@ test "newer names are written beside older ones, while a shorthand displaces" wi
 const example: [u8] = embed "../examples/spring.html"
 const example_inlined: [u8] = embed "../examples/spring.inlined.html"
 
-test "the example newsletter" with scenarios {
+test "examples/spring.html gives examples/spring.inlined.html" with scenarios {
   with_tool(() => {
     write_file("in", example)
     expect run_command("in -o out") == CommandResult {}

@@ -19,7 +19,7 @@ const page = """
   </div><b id=g></b>
   """
 
-test "by tag, class and identifier" {
+test "a selector chooses by tag, class and identifier" {
   expect ids("*", page) == "abcdefg"
   expect ids("B", page) == "cfg"
   expect ids(".gold", page) == "af"
@@ -27,7 +27,7 @@ test "by tag, class and identifier" {
   expect ids("#A", page) == "" and ids("#a#b", page) == "" and ids(".gol", page) == ""
 }
 
-test "by ancestry" {
+test "a selector chooses by ancestry" {
   expect ids("div b", page) == "cf"
   expect ids("div div", page) == "d"
   expect ids("div > * > b:hover", page) == "cf"
@@ -37,7 +37,7 @@ test "by ancestry" {
   expect ids("table > tbody > tr", "<table><tr id=a>") == "a"
 }
 
-test "by neighbor" {
+test "a selector chooses by neighbor" {
   row =
     "<h1 id=a><p id=b></p></h1> text <!-- note --><p id=c></p><style></style><p id=d></p><p id=e>"
   expect ids("h1 + p", row) == "c"
@@ -49,7 +49,7 @@ test "by neighbor" {
   expect ids("b + i", "<b></b><!--[if mso]><u></u><![endif]--><i id=a>") == "a"
 }
 
-test "by position" {
+test "a selector chooses by position" {
   row = "<div>text<b id=a></b><i id=b></i><!-- --><b id=c><s id=d></s></b><u id=e></u><b id=f></b>."
   (css, expected) = each(
     (":first-child", "ad"),
@@ -76,7 +76,7 @@ test "a position counts a sheet, the head and an implied element, but not Outloo
   expect ids("tr:first-child", "<table><thead><tr id=a></thead><tr id=b><tr id=c>") == "ab"
 }
 
-test "by what an element isn't" {
+test "a selector chooses by what an element isn't" {
   expect ids(":not(b)", page) == "abde"
   expect ids(":not(b.gold)", page) == "abcdeg" and ids(":not(b):not(.gold)", page) == "bde"
   expect ids("div:not(#a) :not([class])", page) == "e"

@@ -10,7 +10,7 @@ test "a sheet that's hidden from Outlook stays as it is, without a report" {
   expect inline_styles(source) == inliner.Outcome { html: source, notices: [] }
 }
 
-test "such a sheet gains !important where it needs it, and the tags beside it are styled" {
+test "a sheet under a condition gains !important where needed, and the tags there are styled" {
   source = `<style>p{color:red}</style><![if !mso]><style>p{color:blue}</style><i>new</i><![endif]>`
     + `<style>b, i{color:gold}</style><p><b>x</b></p>`
   expect inline_styles(source).html
@@ -68,7 +68,7 @@ test "a rule for a tag in an Outlook comment stays in the sheet, and is still in
     == [(:unused_rule, `i { color: blue }`)]
 }
 
-test "just the last part of a selector has to fit, and the others in its list go" {
+test "a selector stays if its last part fits Outlook's tag, and the others in its list go" {
   (open, close) =
     ("<!--[if mso]><table><tr><td><![endif]-->", "<!--[if mso]></td></tr></table><![endif]-->")
   expect inline_styles("<style>.card td, p\{padding:4px}</style>{open}<p>x</p>{close}").html
@@ -88,7 +88,7 @@ test "a selector that stays for Outlook doesn't gain !important with the rest of
   expect with_outlook_link(`a:focus, a, a:hover{top:1}`, "<p>") == `a:focus, a, a:hover{top:1}<p>`
 }
 
-test "it loses !important only where it would overrule a stronger style that has lost it" {
+test "a selector that stays for Outlook loses !important only to spare a stronger style" {
   css = `a{top:1!important;left:1!important} .b{top:2!important} a:hover{top:3!important}`
   expect with_outlook_link(css, "<a>")
     == `a { top: 1 !important; left: 1 !important } a:hover { top: 3 !important } `
@@ -98,7 +98,7 @@ test "it loses !important only where it would overrule a stronger style that has
       + `<a class='b' style="left: 1 !important; top: 2">`
 }
 
-test "a tag counts in any comment that begins as a condition does, and in no other" {
+test "a tag is Outlook's in any comment that begins as a condition does, and in no other" {
   (comment, is_kept) = each(
     ("<!--[if gte mso 9]><v:rect CLASS='a b'><![endif]-->", true),
     ("</><!--[IF mso]></><p class=b>", true),
@@ -159,7 +159,7 @@ test "Outlook's tags keep their rules, which change no winner elsewhere" (
   check_for_outlook(generated_newsletter(seed, :for_outlook), keep_unused)
 }
 
-test "so do those of several hundred newsletters for Outlook that are the same in every run" {
+test "Outlook's tags keep their rules, which change no winner elsewhere, for 500 fixed seeds" {
   set_time_limit(120s)
   for seed in 0..500 {
     check_for_outlook(generated_newsletter(u64(seed), :for_outlook), keep_unused: seed % 4 == 0)

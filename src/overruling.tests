@@ -73,7 +73,7 @@ test "an !important that a tag gains changes no winner without a report" (
   _ = check_gains(seed, outsider)
 }
 
-test "nor does it in a few hundred newsletters of each kind that are the same in every run" {
+test "a gained !important changes no winner without a report, for 300 fixed seeds" {
   set_time_limit(120s)
   outsider = each(Outsider.all)
   changed = List.filled_by(300, seed => check_gains(u64(seed), outsider))

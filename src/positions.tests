@@ -19,7 +19,7 @@ test "An+B can be written in all the ways that CSS allows" {
   expect formula_of(css) == Formula { step, start }
 }
 
-test "and in no other" {
+test "An+B isn't understood if it's written in a way that CSS doesn't allow" {
   expect formula_of(each("", "2n+", "2 n", "+ n", "- 1", "2n 1", "2n+-1", "n - +1", "1+n")) is none
   expect formula_of(each("--n", "nn", "1.0", "1e1", "1_0", "1/**/0", "'n'", "-odd", "né")) is none
   expect formula_of(each("2n of .a", "odd of p", "n+1 of p", "(n)", "9223372036854775808")) is none
@@ -32,7 +32,7 @@ test "a formula has the numbers that it gives for n = 0, 1, 2 and so on" (step: 
   }
 }
 
-test "the largest numbers don't overflow" {
+test "the largest numbers in An+B don't overflow" {
   expect Formula { step: 1, start: Int.min_value() }.has(5)
   expect Formula { step: -1, start: Int.max_value() }.has(5)
   expect not Formula { step: Int.min_value(), start: Int.min_value() }.has(5)

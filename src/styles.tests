@@ -64,7 +64,7 @@ test "a margin or a border is expanded only where it loses some of its sides" {
     == "border-width: 1px !important; border-style: solid !important; border-color: red !important"
 }
 
-test "a fallback is expanded too, and a variable is left whole" {
+test "a repeated value is expanded with its shorthand, and a variable is left whole" {
   expect style("border-top: solid gray; border-top: solid rgba(0,0,0,.5)", own: "border-width: 0")
     == "border-top-style: solid; border-top-color: gray; border-top-color: rgba(0,0,0,.5); border-width: 0"
   expect style("margin: var(--gap)", own: "margin-top: 0") == "margin: var(--gap); margin-top: 0"

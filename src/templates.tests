@@ -21,7 +21,7 @@ test "a new style goes ahead of a tag's template code, and an existing one stays
   expect reported(about_code, with_sheet(`a{color:gold}`, body)).is_empty()
 }
 
-test "so does a width, and a tag whose name runs into template code gets neither" {
+test "a new width goes ahead of template code, and a name that runs into it gets no attribute" {
   css = `img{width:280px} p, .b{margin:0}`
   image = `<img src="r.png" {% if y %}alt="Ring"{% endif %}>`
   paragraph = `<p {{#if x}}lang="en"{{/if}}>`
@@ -111,7 +111,7 @@ test "a mark that isn't closed holds no tag back" {
   expect reported(about_code, with_sheet(`b{top:0}`, body)).is_empty()
 }
 
-test "a tag is reported whether or not it gains anything, and in Outlook's comments too" {
+test "unquoted code is reported even if its tag gains nothing or is in Outlook's comments" {
   tag = each(`<h{{n}}>`, `<a*|X|* style="top:0">`, `<meta {{x}}/>`, `<a b="c"{{d}}>`, `<a b={{c}}>`)
   expect inlined_with_widths(`i{}`, tag) == tag
   expect reported(about_code, with_sheet("", each(Text(tag), "<!--[if mso]>{tag}<![endif]-->")))

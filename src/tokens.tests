@@ -19,7 +19,7 @@ test "compact text keeps the spaces in strings" {
   expect compact(tokenize("a \n/* b */ 'c  d'/**/e")) == "a 'c  d' e"
 }
 
-test "names" {
+test "a name's escapes are decoded, and it can't begin with a digit" {
   expect name_of(`sm\:w-1\/2`) == "sm:w-1/2"
   expect name_of(`\31 0\é`) == "10é"
   expect name_of("-x") == "-x"

@@ -32,7 +32,7 @@ test "a table, its cells and an image get their widths, but only on request" {
       + `<td style="width: 50%; padding: 8px">Gold ring</td></tr></table>`
 }
 
-test "an attribute that's there is left alone, and other tags get none" {
+test "a width attribute that's there is left alone, and other tags get none" {
   source = `<style>img, div { width: 280px }</style><div><img src="a.png" WIDTH="100">`
     + `<img src="b.png" width=""><img src="c.png"></div>`
   expect widened(source)
@@ -51,7 +51,7 @@ test "a tag's own width is copied, and nothing else in the tag changes" {
       + `<td style="max-width:90px">40</td></tr></table>`
 }
 
-test "the attribute goes just ahead of the style, however the tag is written" {
+test "a width attribute goes just ahead of the style, however the tag is written" {
   (before, after) = each(
     ("<img src=a/>", `<img width="1" style="width: 1px" src=a/>`),
     ("<img/>", `<img width="1" style="width: 1px"/>`),
@@ -75,7 +75,7 @@ test "the width is the one that wins, and a rule for small screens still beats i
       + `<img class="photo" src="b.png" width="300" style="width: 300px">`
 }
 
-test "repeats, misspellings and other names don't mislead it" {
+test "repeats, misspellings and other names don't mislead the choice of a width" {
   (own, expected) = each<(Str, Str?)>(
     ("width: 2px; width: 3px", "3"),
     ("width: 2px; width: 3px; width: 2px", "2"),
@@ -94,14 +94,14 @@ test "repeats, misspellings and other names don't mislead it" {
   expect attribute_in("<style>img\{width:1px}</style><img style='{own}'>") == expected
 }
 
-test "a number is copied as it's written" {
+test "a width's number is copied as it's written" {
   number = each("1", "280", "007", "0.5", "33.330", "0.001", "9".repeat(30))
   expect attribute_in("<img style='width: {number}{each("px", "PX", "Px", "pX")}'>") == number
   expect attribute_in("<table style='width: {number}%'>") == "{number}%"
   expect attribute_in("<img style='width: {number}%'>") is none
 }
 
-test "any other value gives no attribute, and is reported" {
+test "a width that isn't plain pixels or a percentage gives no attribute, and is reported" {
   values = "0 0px 00.0px 0% .5px .5% 5.px 1.2.3px +5px -5px 1e2px 1e2% 600 px % 5/**/px 5%px 40em "
     + "9pt calc(5px) var(--a) inherit -moz-5px 5é"
   for value in values.words() {
@@ -110,7 +110,7 @@ test "any other value gives no attribute, and is reported" {
   }
 }
 
-test "tags in Outlook's comments get none" {
+test "tags in Outlook's comments get no width attribute" {
   start = `<!--[if mso]><table style="width:600px"><tr><td><![endif]-->`
   end = `<!--[if mso]></td></tr></table><![endif]-->`
   expect widened(start + `<img src="a.png" style="width:48px">` + end)
@@ -118,7 +118,7 @@ test "tags in Outlook's comments get none" {
   expect problems(start + end, width_attributes: true).is_empty()
 }
 
-test "nor does what isn't shown as an image, a table or a cell" {
+test "what isn't shown as an image, a table or a cell gets no width attribute" {
   source = each(
     "<template><img style=width:1px></template>",
     "<svg><td style=width:1px>",
@@ -197,7 +197,7 @@ test "a rule holds an attribute back whatever it stays for, and not once it's in
   expect attribute_in(source) == expected
 }
 
-test "a second way to match counts if it waits for the state of another tag" {
+test "a width is withheld for a second way to match that waits for another tag's state" {
   row = "<table><td width><td style=width:1px><td>"
   expect problems("<style>td[width] ~ td:hover\{top:0}</style>{row}", width_attributes: true) == []
   expect problems("<style>td[width]:hover ~ td\{top:0}</style>{row}", width_attributes: true)
@@ -321,7 +321,7 @@ test "an added width is the style's, a missing one is reported, and nothing else
   _ = check_widths(seed, is_plain)
 }
 
-test "so it is in a few hundred newsletters with tables that are the same in every run" {
+test "an added width is the style's, and a missing one is reported, for 200 fixed seeds" {
   set_time_limit(120s)
   is_plain = each(false, true)
   counts = List.filled_by(200, seed => check_widths(u64(seed), is_plain))

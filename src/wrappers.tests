@@ -15,7 +15,7 @@ test "a rule that lands through a hidden wrapper is still inlined, and is report
   expect reported([:hidden_wrapper], source) == [`.dark p { color: white }`]
 }
 
-test "a rule isn't reported unless it's inlined, and nor is an implied element a wrapper" {
+test "only an inlined rule can need a hidden wrapper, and an implied element is never one" {
   css = each(
     `.dark p:hover{top:0}`,
     `@media m{.dark p{top:0}}`,
@@ -104,7 +104,7 @@ test "a rule is reported once, just when it needs a hidden wrapper to reach some
   _ = check_wrappers(seed)
 }
 
-test "so it is in a few hundred newsletters that are the same in every run" {
+test "a rule is reported just when it needs a hidden wrapper, for 300 fixed seeds" {
   set_time_limit(120s)
   expect 100 < List.filled_by(300, seed => check_wrappers(u64(seed))).sum() < 900
 }
