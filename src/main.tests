@@ -254,3 +254,16 @@ test "examples/spring.html gives examples/spring.inlined.html" with scenarios {
     expect read_file_bytes("out") == example_inlined
   })
 }
+
+const readme: [u8] = embed "../README.md"
+
+test "the example in README.md runs as it's shown" with scenarios {
+  // Each fenced block begins with a line that names its language.
+  parts = readme.utf8_lossy().split_text("```").map(part => Text(part.cut('\n').1 else ""))
+  [_, input, _, command, _, stdout, _, stderr, _] = parts else panic("README.md has four blocks")
+  with_tool(() => {
+    write_file("news.html", input)
+    expect run_command(command.trim().trim_prefix("out/inline-styles "))
+      == CommandResult { stdout, stderr }
+  })
+}
