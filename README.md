@@ -67,8 +67,9 @@ that results do pass. The check doesn't ask whether a style hides any text.
 
 **These things are proved for every newsletter,** each as far as it says:
 
-- **A selector chooses exactly the tags that CSS says it does,** among those that can be styled. That covers
-  ancestors, neighbors, positions and `:not()`. Whether an attribute passes its test is only tested.
+- **A selector chooses exactly the tags that CSS says it does,** among those that can be styled, with states
+  such as `:hover` taken to hold. That covers ancestors, neighbors, positions and `:not()`. Whether an attribute
+  passes its test is only tested.
 - **The right declaration wins.** The style that's worked out for a tag sets every property that's declared for
   it, and takes each from the declaration that ranks highest, even after `!important` has been added or taken
   away. It comes only from the tag's own style and from rules that choose the tag.
@@ -102,10 +103,11 @@ They leave out Outlook's tags and sheets, and markup that a mail program adds. T
 **Everything else is only tested.** That includes reading HTML and CSS, encodings, nesting the elements,
 telling a misspelled value, ranking a tag's own declarations that aren't understood, and which of an older and
 a newer name wins. It includes writing the tags and the sheet, template code, holding a tag back from
-`!important`, and making the other reports. No real mail program or template engine was used.
+`!important`, and gathering the reports and making the other kinds. No real mail program or template engine
+was used.
 
 ## Limits
-None of these is reported, unless it says so.
+Most of these come without a report.
 
 **Reading**
 - A sheet in Shift_JIS can be misread, and a letter can be cut in half. UTF-8 is safe.
@@ -122,8 +124,9 @@ None of these is reported, unless it says so.
   also stop an animation, and so leave text invisible.
 - A tag that loses `!important` can be overruled by Outlook's sheet, by a [hook](#selectors) or by a rule that
   isn't understood.
-- Those three lose to the styles on the tags unless you mark them `!important`. Even then they lose to an
-  inlined `!important` that you wrote, and can lose to one that a staying rule gains.
+- Outlook's sheet, a hook and a rule that isn't understood lose to the styles on the tags, unless you mark them
+  `!important`. Even then they lose to an inlined `!important` that you wrote, and can lose to one that a
+  staying rule gains.
 - A tag that gains `!important` can overrule a linked or imported sheet, an animation, or a selector such as
   `.btn[data-ogsc]`, whose last part fits no tag as it's written. It can also overrule a selector that matches
   some of your tags, and would match that one in markup that a mail program adds.
